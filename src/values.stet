@@ -1,0 +1,71 @@
+// What the tables hold: JSON values in which each entity has been replaced by a reference.
+
+import json
+
+// Replies, views and rebuilt values are walked by recursion, so the stack limits how deep they go.
+pub const max_nesting = 1_000
+
+// Names one entity. An identifier that was sent as a number is kept as its digits.
+pub data Ref { type_name: Text, id: Text }
+
+pub fn Ref.new(type_name: Str, id: Str) -> Ref { Ref { type_name, id } }
+
+// Names an entity whose type has several identifier fields, from their values in the same order.
+pub fn Ref.of_parts(type_name: Str, parts: List<Text>) -> Ref {
+  // As JSON, ["a,b", "c"] and ["a", "b,c"] stay apart.
+  Ref { type_name, id: if parts is [only] { only } else { json.encode(parts) } }
+}
+
+pub Ref is Shown {
+  fn text(self) -> Text { "{@type_name} {@id}" }
+}
+
+pub type Fields = Map<Text, Value>
+
+pub type Value =
+  | null
+  | bool(Bool)
+  | number(json.Number)
+  | text(Text)
+  | list(List<Value>)
+  | object(Fields)
+  | ref(Ref)
+
+// A value is shown as JSON, apart from a reference, which looks like <user 7>.
+pub Value is Shown {
+  fn text(self) -> Text {
+    var out = ""
+    write(self, edit out)
+    out
+  }
+}
+
+fn write(value: Value, edit out: Text) {
+  match value {
+    :null => out.add("null")
+    :bool(flag) => out.add("{flag}")
+    :number(number) => out.add(number.source)
+    :text(text) => out.add(json.quote(text))
+    :ref(ref) => out.add("<{ref}>")
+    :list(items) => {
+      out.add("[")
+      for index, item in items {
+        if index > 0 { out.add(",") }
+        write(item, edit out)
+      }
+
+      out.add("]")
+    }
+    :object(fields) => {
+      out.add("\{")
+      var separator = ""
+      for name, field in fields {
+        out.add("{separator}{json.quote(name)}:")
+        write(field, edit out)
+        separator = ","
+      }
+
+      out.add("}")
+    }
+  }
+}
