@@ -1,0 +1,75 @@
+// Combines a new copy of an entity with what's stored.
+
+import ./values { Fields, Value }
+
+// Which value stays when two copies disagree.
+pub type Winner = newer | older
+
+// The path is a field's name, after the names of any plain objects around it.
+pub data Conflict { path: List<Text>, older: Value, newer: Value }
+
+pub fn merge_fields(edit stored: Fields, incoming: Fields, winner: Winner) -> List<Conflict> {
+  var conflicts = List<Conflict>()
+  for name, value in incoming {
+    if edit stored.get(name) is some(known) {
+      for conflict in take merge(edit known, value, winner) {
+        conflicts.push(Conflict { ..conflict, path: [name] + conflict.path })
+      }
+    } else {
+      stored[name] = value
+    }
+  }
+
+  conflicts
+}
+
+// Objects are merged a field at a time. Any other value stands or falls as a whole, since a list's
+// items have no identifiers to pair them by once the lists differ.
+fn merge(edit stored: Value, incoming: Value, winner: Winner) -> List<Conflict> {
+  if incoming is :object(new_fields) and edit stored is :object(fields) {
+    return merge_fields(edit fields, new_fields, winner)
+  }
+
+  if agree(stored, incoming) {
+    fill_gaps(edit stored, incoming)
+    return []
+  }
+
+  conflict = Conflict { path: [], older: stored, newer: incoming }
+  if winner is :newer { stored = incoming }
+  [conflict]
+}
+
+// Returns true if the values differ only in which fields they omit.
+fn agree(a: Value, b: Value) -> Bool {
+  match (a, b) {
+    (:object(left), :object(right)) => {
+      right.all((name, value) => left.get(name) is none or agree(left[name], value))
+    }
+    (:list(left), :list(right)) => {
+      if left.size != right.size { return false }
+      for index, item in right {
+        if not agree(left[index], item) { return false }
+      }
+
+      true
+    }
+    (:number(left), :number(right)) => left == right or left.compare(right) == 0
+    else => a == b
+  }
+}
+
+// Adds the fields that only `incoming` has. The two values have to agree.
+fn fill_gaps(edit stored: Value, incoming: Value) {
+  if incoming is :object(new_fields) and edit stored is :object(fields) {
+    for name, value in new_fields {
+      if edit fields.get(name) is some(known) {
+        fill_gaps(edit known, value)
+      } else {
+        fields[name] = value
+      }
+    }
+  } else if incoming is :list(new_items) and edit stored is :list(items) {
+    for index, item in new_items { fill_gaps(edit items[index], item) }
+  }
+}
