@@ -3,7 +3,11 @@
 
 pub module
 
+import json
+import ./src/merging
 import ./src/schemas
+import ./src/splitting
+import ./src/storing
 import ./src/values
 
 pub type EntityType = schemas.EntityType
@@ -12,5 +16,51 @@ pub type SchemaError = schemas.SchemaError
 pub type Shape = schemas.Shape
 
 pub type Fields = values.Fields
+pub type Path = values.Path
 pub type Ref = values.Ref
 pub type Value = values.Value
+
+pub type Disagreement = storing.Disagreement
+pub type ReplyError = splitting.ReplyError
+pub type ReplyProblem = splitting.ReplyProblem
+pub type Winner = merging.Winner
+
+// `root` is the reply with a reference in place of each entity.
+pub data Added { root: Value, disagreements: List<Disagreement> }
+
+pub type Tables { schema: Schema, winner: Winner, rows: storing.Rows }
+
+// `winner` says which value stays when two copies of an entity disagree.
+pub fn Tables.new(take schema: Schema, winner: Winner = :newer) -> Tables {
+  Tables { schema, winner, rows: storing.Rows.new() }
+}
+
+// Stores every entity in a JSON reply. `shape` says where the outermost ones are. A reply that's
+// refused changes nothing.
+pub fn Tables.add(edit self, shape: Shape, reply: [u8]) -> Added
+    fails json.Error | ReplyError | SchemaError {
+  doc = json.parse_with(reply, json.Options { max_depth: values.max_nesting })
+  @add_node(shape, doc.root())
+}
+
+// Does what `add` does, for JSON that's already parsed, such as `doc.at("data")` or `tree.root()`.
+pub fn Tables.add_node(edit self, shape: Shape, reply: json.Node) -> Added
+    fails ReplyError | SchemaError {
+  splitting.Split { root, copies } = splitting.split(@schema, shape, reply)
+  var disagreements = List<Disagreement>()
+  for entity in take copies { disagreements.append(@rows.add(entity, @winner)) }
+  Added { root, disagreements }
+}
+
+// Returns all that's known about an entity, or none if no reply has mentioned it.
+pub fn Tables.get(self, ref: Ref) -> read Fields? {
+  from self
+
+  @rows.get(ref)
+}
+
+// Lists the entities in a type's table, in the order in which they were first stored.
+pub fn Tables.refs(self, type_name: Str) -> List<Ref> fails SchemaError {
+  _ = @schema.type_named(type_name)
+  @rows.refs(type_name)
+}

@@ -1,12 +1,11 @@
 // Combines a new copy of an entity with what's stored.
 
-import ./values { Fields, Value }
+import ./values { Fields, Path, Value }
 
 // Which value stays when two copies disagree.
 pub type Winner = newer | older
 
-// The path is a field's name, after the names of any plain objects around it.
-pub data Conflict { path: List<Text>, older: Value, newer: Value }
+pub data Conflict { path: Path, older: Value, newer: Value }
 
 pub fn merge_fields(edit stored: Fields, incoming: Fields, winner: Winner) -> List<Conflict> {
   var conflicts = List<Conflict>()

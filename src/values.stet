@@ -20,6 +20,9 @@ pub Ref is Shown {
   fn text(self) -> Text { "{@type_name} {@id}" }
 }
 
+// A field's name, after the names of any plain objects around it. Lists add nothing to a path.
+pub type Path = List<Text>
+
 pub type Fields = Map<Text, Value>
 
 pub type Value =

@@ -1,0 +1,83 @@
+import entities { Ref, ReplyError, SchemaError, Winner }
+import json
+import ./helpers { blog, row }
+
+test "an author in twenty comments is stored once, with every field" {
+  var tables = blog()
+  comments = List.filled_by(20, n => "\{\"id\":{n},\"author\":\{\"id\":7,\"field{n}\":{n}}}")
+  added = tables.add(:entity("post"), `{"id":1,"comments":[` + comments.join(",") + "]}")
+
+  expect added.root == :ref(Ref("post", "1")) and added.disagreements.is_empty()
+  expect tables.refs("user") == [Ref("user", "7")]
+  expect tables.refs("comment") == List.filled_by(20, n => Ref("comment", "{n}"))
+  author = try tables.get(Ref("user", "7"))
+  expect author.size == 21
+  for n in 0..20 { expect "{author["field{n}"]}" == "{n}" }
+}
+
+test "two types can use the same identifier" {
+  var tables = blog()
+  _ = tables.add(:entity("post"), `{"id":1,"title":"Hi","author":{"id":1,"name":"Ann"}}`)
+  expect row(tables, "post", "1") == `{"id":1,"title":"Hi","author":<user 1>}`
+  expect row(tables, "user", "1") == `{"id":1,"name":"Ann"}`
+  expect row(tables, "comment", "1") == "no row"
+  expect tables.refs("comment") == []
+  expect tables.refs("usr") fails SchemaError.unknown_type("usr")
+}
+
+test "a disagreement names the entity, the field and both values" {
+  winner = each(Winner.all)
+  var tables = blog(winner)
+  _ = tables.add(:entity("user"), `{"id":7,"home":{"city":"Oslo","zip":1}}`)
+  added = tables.add(:entity("post"), `{"id":1,"author":{"id":7,"home":{"city":"Rome"}}}`)
+
+  expect added.disagreements.map(each => "{each}")
+    == [`user 7: home.city was "Oslo", and then "Rome"`]
+  city = if winner is :newer { "Rome" } else { "Oslo" }
+  expect row(tables, "user", "7") == `{"id":7,"home":{"city":"` + city + `","zip":1}}`
+}
+
+test "a copy is newer than the copies inside it, wherever its fields are written" {
+  var tables = blog()
+  added = tables.add(:entity("user"), `{"name":"outer","id":7,"friends":[{"id":7,"name":"inner"}]}`)
+  expect added.disagreements.map(each => "{each}") == [`user 7: name was "inner", and then "outer"`]
+}
+
+test "a reference that changes is a disagreement, and both entities stay" {
+  var tables = blog()
+  added = tables.add(:entity("post"), `[{"id":1,"author":7},{"id":1,"author":8}]`)
+  expect added.disagreements.map(each => "{each}")
+    == ["post 1: author was <user 7>, and then <user 8>"]
+  expect tables.refs("user").size == 2
+}
+
+test "an identifier that's sent as a number and as a text is one entity, and that's noted" {
+  var tables = blog()
+  added = tables.add(:entity("user"), `[{"id":7,"a":1},{"id":"7","b":2}]`)
+  expect tables.refs("user") == [Ref("user", "7")]
+  expect added.disagreements.map(each => "{each}") == [`user 7: id was 7, and then "7"`]
+}
+
+test "a refused reply changes nothing" {
+  var tables = blog()
+  _ = tables.add(:entity("user"), `{"id":7,"name":"Ann"}`)
+  good = `[{"id":7,"name":"Bo"},{"id":8},`
+  expect tables.add(:entity("user"), good + `{"name":"Cy"}]`) fails ReplyError {
+    path: "[2].id",
+    ..,
+  }
+
+  expect tables.add(:entity("user"), good) fails json.Error { .. }
+  expect tables.add(:entity("user"), good + `{"id":1,"id":2}]`) fails json.Error { .. }
+  expect tables.refs("user") == [Ref("user", "7")]
+  expect row(tables, "user", "7") == `{"id":7,"name":"Ann"}`
+}
+
+test "part of a parsed document or a tree can be added" {
+  var tables = blog()
+  doc = json.parse(`{"data":{"id":7},"bad":[{}]}`)
+  _ = tables.add_node(:entity("user"), doc.at("data"))
+  expect row(tables, "user", "7") == `{"id":7}`
+  tree = doc.tree()
+  expect tables.add_node(:entity("user"), tree.at("bad")) fails ReplyError { path: "bad[0].id", .. }
+}

@@ -1,0 +1,22 @@
+import entities { EntityType, Ref, Schema, Tables, Value, Winner }
+
+pub fn blog(winner: Winner = :newer) -> Tables {
+  schema = Schema([
+    EntityType { name: "user", nests: [("posts", :entity("post")), ("friends", :entity("user"))] },
+    EntityType {
+      name: "post",
+      nests: [("author", :entity("user")), ("comments", :entity("comment"))],
+    },
+    EntityType {
+      name: "comment",
+      nests: [("author", :entity("user")), ("replies", :entity("comment"))],
+    },
+  ])
+
+  Tables(schema, winner)
+}
+
+pub fn row(tables: Tables, type_name: Str, id: Str) -> Text {
+  fields = tables.get(Ref(type_name, id)) else return "no row"
+  "{Value.object(fields)}"
+}
