@@ -9,6 +9,7 @@ import ./src/schemas
 import ./src/splitting
 import ./src/storing
 import ./src/values
+import ./src/views
 
 pub type EntityType = schemas.EntityType
 pub type Schema = schemas.Schema
@@ -19,6 +20,7 @@ pub type Fields = values.Fields
 pub type Path = values.Path
 pub type Ref = values.Ref
 pub type Value = values.Value
+pub type View = views.View
 
 pub type Disagreement = storing.Disagreement
 pub type ReplyError = splitting.ReplyError

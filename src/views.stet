@@ -1,0 +1,106 @@
+// A view says which fields to rebuild, as in `title author { name } comments { * }`.
+
+import json
+import scan
+import ./values { Fields, max_nesting }
+
+pub type BlockId = index of View.blocks
+
+// What to do with a field's value.
+pub type Pick =
+  | as_is  // Keep it whole, with just an identifier for each entity in it.
+  | block(BlockId)
+
+pub data Wanted { name: Text, pick: Pick }
+
+// What stands between two braces. `others` is for a `*`, and covers the fields that aren't named.
+pub data Block { named: List<Wanted> = [], others: Pick? = none }
+
+// The first block is the whole view.
+pub type View { blocks: List<Block> }
+
+pub fn View.parse(text: Str) -> View fails scan.ParseError {
+  var parser = Parser { input: scan.new(text), view: View { blocks: [] }, open: [] }
+  _ = parser.block()
+  parser.input.expect_end()
+  parser.view
+}
+
+pub fn top(view: View) -> BlockId { BlockId.at(view.blocks, 0) }
+
+// Lists what a block asks of an object that has these fields: first what it names, whether or not
+// the object has it, and then the others.
+pub fn wanted(view: View, id: BlockId, fields: Fields) -> List<Wanted> {
+  block = view.blocks[id]
+  pick = block.others else return block.named
+  block.named + fields.filter_map((name, _) => {
+    if block.named.any(each => each.name == name) { none } else { Wanted { name, pick } }
+  })
+}
+
+// `open` has the blocks that have begun and not yet ended, outermost first.
+type Parser { input: scan.Scanner, view: View, open: List<BlockId> }
+
+// Reads up to a closing brace, or to the end of the text.
+fn Parser.block(edit self) -> BlockId {
+  if @open.size >= max_nesting {
+    fail @input.error("a view can't be over {max_nesting} levels deep")
+  }
+
+  @view.blocks.push(Block {})
+  id = BlockId.at(@view.blocks, @view.blocks.size - 1)
+  @open.push(id)
+  while @input.skip_to_token() is some(next) and next != '}' {
+    @entry(id)
+    _ = @input.eat_token(",")
+  }
+
+  _ = @open.pop()
+  id
+}
+
+// A field that's asked for twice is refused, since one of its picks would be ignored.
+fn Parser.entry(edit self, id: BlockId) {
+  start = @input.offset()
+  if @input.eat("*") {
+    if @view.blocks[id].others is not none { fail @input.error_at(start, "* is asked for twice") }
+    pick = @pick()
+    @view.blocks[id].others = pick
+    return
+  }
+
+  name = read_name(edit @input)
+  if @view.blocks[id].named.any(each => each.name == name) {
+    fail @input.error_at(start, "{name} is asked for twice")
+  }
+
+  pick = @pick()
+  @view.blocks[id].named.push(Wanted { name, pick })
+}
+
+fn Parser.pick(edit self) -> Pick {
+  if not @input.eat_token("\{") { return :as_is }
+  inner = @block()
+  @input.expect_token("}")
+  :block(inner)
+}
+
+const name_chars =
+  ascii_set_where(c => c is 'a'..='z' | 'A'..='Z' | '0'..='9' | '_' | '-' | '$' | '@')
+
+// Reads a word, or a JSON string for a name with any other character.
+fn read_name(edit input: scan.Scanner) -> Text {
+  start = input.offset()
+  if not input.eat(`"`) {
+    word = input.eat_while(name_chars)
+    if word.is_empty() { fail input.error("expected a field's name") }
+    return word
+  }
+
+  var is_escaped = false
+  while input.next() is some(char) and (is_escaped or char != '"') {
+    is_escaped = char == '\\' and not is_escaped
+  }
+
+  json.unquote(input.text_since(start)) else fail input.error_at(start, "expected a JSON string")
+}
