@@ -5,6 +5,7 @@ pub module
 
 import json
 import ./src/merging
+import ./src/rebuilding
 import ./src/schemas
 import ./src/splitting
 import ./src/storing
@@ -20,12 +21,16 @@ pub type Fields = values.Fields
 pub type Path = values.Path
 pub type Ref = values.Ref
 pub type Value = values.Value
-pub type View = views.View
 
 pub type Disagreement = storing.Disagreement
 pub type ReplyError = splitting.ReplyError
 pub type ReplyProblem = splitting.ReplyProblem
 pub type Winner = merging.Winner
+
+pub type Missing = rebuilding.Missing
+pub type RebuildError = rebuilding.RebuildError
+pub type Rebuilt = rebuilding.Rebuilt
+pub type View = views.View
 
 // `root` is the reply with a reference in place of each entity.
 pub data Added { root: Value, disagreements: List<Disagreement> }
@@ -65,4 +70,16 @@ pub fn Tables.get(self, ref: Ref) -> read Fields? {
 pub fn Tables.refs(self, type_name: Str) -> List<Ref> fails SchemaError {
   _ = @schema.type_named(type_name)
   @rows.refs(type_name)
+}
+
+// Rebuilds the nesting that `view` asks for, and lists the fields that would have to be fetched to
+// complete it. `root` is an `Added.root`, a `:ref(…)` or a list of those. It fails if the result
+// would take more than about `max_bytes` of memory.
+pub fn Tables.rebuild(
+  self,
+  root: Value,
+  view: View,
+  max_bytes: Size = rebuilding.default_max_bytes,
+) -> Rebuilt fails RebuildError | SchemaError {
+  rebuilding.rebuild(@schema, @rows, root, view, max_bytes)
 }

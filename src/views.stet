@@ -28,13 +28,16 @@ pub fn View.parse(text: Str) -> View fails scan.ParseError {
 
 pub fn top(view: View) -> BlockId { BlockId.at(view.blocks, 0) }
 
-// Lists what a block asks of an object that has these fields: first what it names, whether or not
+pub fn has_star(view: View, id: BlockId) -> Bool { view.blocks[id].others is not none }
+
+// Lists what a pick asks of an object that has these fields: first what it names, whether or not
 // the object has it, and then the others.
-pub fn wanted(view: View, id: BlockId, fields: Fields) -> List<Wanted> {
+pub fn wanted(view: View, pick: Pick, fields: Fields) -> List<Wanted> {
+  :block(id) = pick else return fields.map((name, _) => Wanted { name, pick: :as_is })
   block = view.blocks[id]
-  pick = block.others else return block.named
+  others = block.others else return block.named
   block.named + fields.filter_map((name, _) => {
-    if block.named.any(each => each.name == name) { none } else { Wanted { name, pick } }
+    if block.named.any(each => each.name == name) { none } else { Wanted { name, pick: others } }
   })
 }
 

@@ -1,4 +1,4 @@
-import entities { EntityType, Ref, Schema, Tables, Value, Winner }
+import entities { EntityType, Ref, Schema, Tables, Value, View, Winner }
 
 pub fn blog(winner: Winner = :newer) -> Tables {
   schema = Schema([
@@ -19,4 +19,11 @@ pub fn blog(winner: Winner = :newer) -> Tables {
 pub fn row(tables: Tables, type_name: Str, id: Str) -> Text {
   fields = tables.get(Ref(type_name, id)) else return "no row"
   "{Value.object(fields)}"
+}
+
+// Returns the rebuilt JSON, and then a line for each entity that has missing fields.
+pub fn rebuilt(tables: Tables, root: Value, view: Str) -> List<Text> {
+  result = tables.rebuild(root, View.parse(view))
+  lines: List<Text> = [result.value.json()]
+  lines + result.missing.map(each => "{each}")
 }

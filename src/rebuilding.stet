@@ -1,0 +1,124 @@
+// Puts entities back in place of their references, as a view asks, and lists what isn't known.
+
+import json { Tree }
+import ./schemas { Schema, SchemaError }
+import ./storing { Rows }
+import ./values { Fields, Path, Ref, Value, max_nesting }
+import ./views { Pick, View, Wanted }
+
+// The fields to fetch for one entity. With no `ref`, they belong to the reply around the entities.
+pub data Missing { ref: Ref?, paths: List<Path> }
+
+pub Missing is Shown {
+  fn text(self) -> Text {
+    owner = if @ref is some(ref) { "{ref}" } else { "the reply" }
+    "{owner}: {@paths.map(path => path.join(".")).join(", ")}"
+  }
+}
+
+// A field that's missing is left out of `value`, so a null there is one that a reply sent.
+pub data Rebuilt { value: Tree, missing: List<Missing> }
+
+pub type RebuildError = too_deep | too_large(Int)
+
+pub RebuildError is Shown {
+  fn text(self) -> Text {
+    match self {
+      :too_deep => "the rebuilt value would be over {max_nesting} levels deep"
+      :too_large(limit) => "the rebuilt value would take more than max_bytes, which is {limit}"
+    }
+  }
+}
+
+// An entity is written once for each reference to it, so a short view of small tables can ask for
+// more than any memory holds. A rebuild therefore adds up roughly what its result takes.
+pub const default_max_bytes = 1 << 30
+const bytes_per_value = 64
+
+pub fn rebuild(schema: Schema, rows: Rows, root: Value, view: View, max_bytes: Size) -> Rebuilt
+    fails RebuildError | SchemaError {
+  var builder = Builder { schema, rows, view, max_bytes, bytes_left: max_bytes }
+  var place = Place { owner: none }
+  value = builder.value(root, :block(views.top(view)), edit place) catch TooDeep {} {
+    fail RebuildError.too_deep
+  }
+
+  Rebuilt {
+    value,
+    missing: builder.missing.map((ref, paths) => Missing { ref, paths: paths.keys() }),
+  }
+}
+
+type Builder {
+  schema: read Schema,
+  rows: read Rows,
+  view: read View,
+  max_bytes: Size,
+  bytes_left: Size,
+  missing: Map<Ref?, Set<Path>> = Map(),
+}
+
+// Where a value is stored: the nearest entity around it, and the path from there.
+type Place { owner: Ref?, path: Path = [] }
+
+fn Builder.value(edit self, value: Value, pick: Pick, edit place: Place) -> Tree {
+  max_depth max_nesting + 1
+
+  @spend(bytes_per_value)
+  match value {
+    :null => :null
+    :bool(flag) => @scalar(:bool(flag), 0, pick, place)
+    :number(number) => @scalar(:number(number), number.source.size, pick, place)
+    :text(text) => @scalar(:text(text), text.size, pick, place)
+    :list(items) => :list(items.map(item => @value(item, pick, edit place)))
+    :object(fields) => @object(fields, views.wanted(@view, pick, fields), edit place)
+    :ref(ref) => @entity(ref, pick)
+  }
+}
+
+// A scalar has no fields, so any that the view names in it are missing.
+fn Builder.scalar(edit self, take tree: Tree, size: Size, pick: Pick, place: Place) -> Tree {
+  @spend(size)
+  for each in views.wanted(@view, pick, Fields()) { @note_missing(place, each.name) }
+  tree
+}
+
+fn Builder.entity(edit self, ref: Ref, pick: Pick) -> Tree {
+  id_fields = @schema.type_named(ref.type_name).id_fields
+  var place = Place { owner: ref }
+  no_fields = Fields()
+  fields = @rows.get(ref) else no_fields
+  :block(id) = pick
+    else return @object(fields, id_fields.map(name => Wanted { name, pick: :as_is }), edit place)
+
+  // Otherwise `*` would pass for complete on an entity that no reply has mentioned.
+  if fields.is_empty() and views.has_star(@view, id) {
+    for name in id_fields { @note_missing(place, name) }
+  }
+
+  @object(fields, views.wanted(@view, pick, fields), edit place)
+}
+
+fn Builder.object(edit self, fields: Fields, wanted: [Wanted], edit place: Place) -> Tree {
+  var members = List<(Str, Tree)>()
+  for each in wanted {
+    if fields.get(each.name) is some(field) {
+      @spend(bytes_per_value + each.name.size)
+      place.path.push(each.name)
+      members.push((each.name, @value(field, each.pick, edit place)))
+      _ = place.path.pop()
+    } else {
+      @note_missing(place, each.name)
+    }
+  }
+
+  json.from_members(members)
+}
+
+fn Builder.note_missing(edit self, place: Place, name: Text) {
+  _ = @missing.get_or_insert(place.owner, Set()).add(place.path + [name])
+}
+
+fn Builder.spend(edit self, bytes: Int) {
+  @bytes_left = Size.of(@bytes_left - bytes) else fail RebuildError.too_large(@max_bytes)
+}

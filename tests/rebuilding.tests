@@ -1,0 +1,99 @@
+import entities { RebuildError, Ref, SchemaError, View }
+import ./helpers { blog, rebuilt }
+
+test "a view gets fields from every copy, in the order that it asks for them" {
+  var tables = blog()
+  root = tables.add(:entity("post"), `{"id":1,"title":"Hi","author":{"id":7,"name":"Ann"}}`).root
+  _ = tables.add(:entity("user"), `{"id":7,"age":30.50,"posts":[1]}`)
+  expect rebuilt(tables, root, `author { age name posts { title } } id`)
+    == [`{"author":{"age":30.50,"name":"Ann","posts":[{"title":"Hi"}]},"id":1}`]
+}
+
+test "without braces, plain data comes whole and an entity comes as its identifier" {
+  var tables = blog()
+  root =
+    tables.add(:entity("post"), `{"id":1,"tags":[{"a":1}],"author":{"id":7,"name":"Ann"}}`).root
+  expect rebuilt(tables, root, "author tags") == [`{"author":{"id":7},"tags":[{"a":1}]}`]
+  expect rebuilt(tables, root, "*") == [`{"id":1,"tags":[{"a":1}],"author":{"id":7}}`]
+  expect rebuilt(tables, root, `* author { name }`)
+    == [`{"author":{"name":"Ann"},"id":1,"tags":[{"a":1}]}`]
+}
+
+test "a missing field is left out, and listed once under its entity" {
+  var tables = blog()
+  reply = `{"id":1,"comments":[{"id":1,"author":{"id":7,"home":{}}},{"id":2,"author":7},{"id":3}]}`
+  root = tables.add(:entity("post"), reply).root
+  view = `title comments { author { name home { zip } } }`
+  expect rebuilt(tables, root, view) == [
+    `{"comments":[{"author":{"home":{}}},{"author":{"home":{}}},{}]}`,
+    "post 1: title",
+    "user 7: name, home.zip",
+    "comment 3: author",
+  ]
+
+  _ = tables.add(:entity("post"), `{"id":1,"title":"Hi"}`)
+  _ = tables.add(:entity("user"), `{"id":7,"name":"Ann","home":{"zip":5}}`)
+  _ = tables.add(:entity("comment"), `{"id":3,"author":7}`)
+  expect tables.rebuild(root, View.parse(view)).missing == []
+}
+
+test "a null and an empty list are answers, so nothing in them is missing" {
+  var tables = blog()
+  root = tables.add(:entity("post"), `{"id":1,"author":null,"comments":[]}`).root
+  expect rebuilt(tables, root, `author { name } comments { id }`)
+    == [`{"author":null,"comments":[]}`]
+}
+
+test "a scalar stays as it is, and fields that were asked of it are missing" {
+  var tables = blog()
+  root = tables.add(:entity("post"), `{"id":1,"editor":7}`).root
+  expect rebuilt(tables, root, `editor { name }`) == [`{"editor":7}`, "post 1: editor.name"]
+}
+
+test "an entity that no reply has mentioned is never complete" {
+  tables = blog()
+  expect rebuilt(tables, :ref(Ref("user", "9")), "id name") == ["\{}", "user 9: id, name"]
+  expect rebuilt(tables, :ref(Ref("user", "9")), "*") == ["\{}", "user 9: id"]
+  expect rebuilt(tables, :ref(Ref("usr", "9")), "*") fails SchemaError.unknown_type("usr")
+}
+
+test "the reply around the entities is rebuilt too" {
+  var tables = blog()
+  root = tables.add(
+    :object([("by_role", :each_field(:entity("user")))]),
+    `{"by_role":{"a":1,"b":2}}`,
+  ).root
+  _ = tables.add(:entity("user"), `{"id":1,"name":"Ann"}`)
+  expect rebuilt(tables, root, `by_role { * { name } } total`)
+    == [`{"by_role":{"a":{"name":"Ann"},"b":{}}}`, "user 2: name", "the reply: total"]
+}
+
+test "entities that refer to each other are nested just as deep as the view" {
+  var tables = blog()
+  root = tables.add(:entity("user"), `{"id":1,"friends":[{"id":2,"friends":[1]}]}`).root
+  expect rebuilt(tables, root, `id friends { id friends { id friends } }`)
+    == [`{"id":1,"friends":[{"id":2,"friends":[{"id":1,"friends":[{"id":2}]}]}]}`]
+}
+
+test "a view that asks for 2^60 values stops at the limit" {
+  var tables = blog()
+  root = tables.add(:entity("user"), `{"id":1,"friends":[1,1]}`).root
+  view = View.parse("friends\{".repeat(60) + "}".repeat(60))
+  expect tables.rebuild(root, view, max_bytes: 100_000) fails RebuildError.too_large(100_000)
+}
+
+test "long texts count toward the limit" {
+  var tables = blog()
+  root = tables.add(:entity("user"), `[{"id":1,"bio":"` + "x".repeat(1000) + `"},1,1]`).root
+  expect tables.rebuild(root, View.parse("bio"), max_bytes: 3000) fails RebuildError.too_large(3000)
+  expect tables.rebuild(root, View.parse("bio"), max_bytes: 4000).missing == []
+}
+
+test "the deepest reply can be merged and rebuilt, but not nested any deeper" {
+  var tables = blog()
+  reply = `{"id":1,"friends":1,"deep":` + `{"a":`.repeat(999) + "0" + "}".repeat(1000)
+  root = tables.add(:entity("user"), reply).root
+  expect tables.add(:entity("user"), reply).disagreements == []
+  expect rebuilt(tables, root, "*") == [reply.replace(`"friends":1`, `"friends":{"id":1}`)]
+  expect rebuilt(tables, root, `friends { * }`) fails RebuildError.too_deep
+}
