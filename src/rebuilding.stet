@@ -1,10 +1,11 @@
 // Puts entities back in place of their references, as a view asks, and lists what isn't known.
 
 import json { Tree }
+import ./repeating { Plan }
 import ./schemas { Schema, SchemaError }
 import ./storing { Rows }
 import ./values { Fields, Path, Ref, Value, max_nesting }
-import ./views { Pick, View, Wanted }
+import ./views { BlockId, Pick, View, Wanted }
 
 // The fields to fetch for one entity. With no `ref`, they belong to the reply around the entities.
 pub data Missing { ref: Ref?, paths: List<Path> }
@@ -49,6 +50,8 @@ pub fn rebuild(schema: Schema, rows: Rows, root: Value, view: View, max_bytes: S
   }
 }
 
+const no_fields = Fields()
+
 type Builder {
   schema: read Schema,
   rows: read Rows,
@@ -56,6 +59,7 @@ type Builder {
   max_bytes: Size,
   bytes_left: Size,
   missing: Map<Ref?, Set<Path>> = Map(),
+  plan: Plan? = none,  // For the repeating part of the view that was entered last.
 }
 
 // Where a value is stored: the nearest entity around it, and the path from there.
@@ -79,24 +83,49 @@ fn Builder.value(edit self, value: Value, pick: Pick, edit place: Place) -> Tree
 // A scalar has no fields, so any that the view names in it are missing.
 fn Builder.scalar(edit self, take tree: Tree, size: Size, pick: Pick, place: Place) -> Tree {
   @spend(size)
-  for each in views.wanted(@view, pick, Fields()) { @note_missing(place, each.name) }
+  for each in views.wanted(@view, pick, no_fields) { @note_missing(place, each.name) }
   tree
 }
 
 fn Builder.entity(edit self, ref: Ref, pick: Pick) -> Tree {
+  :block(id) = pick else return @identifier(ref)
+  cycle = views.cycle_of(@view, id) else return @in_full(ref, id)
+  if @plan?.cycle == cycle { return @repeated(ref, id) }
+
+  outer = replace(edit @plan, Plan(@rows, @view, cycle, ref, id))
+  tree = @repeated(ref, id)
+  @plan = outer
+  tree
+}
+
+fn Builder.repeated(edit self, ref: Ref, id: BlockId) -> Tree {
+  if not @current_plan().enter(ref, id) { return @identifier(ref) }
+  tree = @in_full(ref, id)
+  @current_plan().leave()
+  tree
+}
+
+fn Builder.current_plan(self) -> edit Plan {
+  @plan else panic("a repeating part begins with a plan")
+}
+
+fn Builder.in_full(edit self, ref: Ref, id: BlockId) -> Tree {
   id_fields = @schema.type_named(ref.type_name).id_fields
   var place = Place { owner: ref }
-  no_fields = Fields()
   fields = @rows.get(ref) else no_fields
-  :block(id) = pick
-    else return @object(fields, id_fields.map(name => Wanted { name, pick: :as_is }), edit place)
 
   // Otherwise `*` would pass for complete on an entity that no reply has mentioned.
   if fields.is_empty() and views.has_star(@view, id) {
     for name in id_fields { @note_missing(place, name) }
   }
 
-  @object(fields, views.wanted(@view, pick, fields), edit place)
+  @object(fields, views.wanted(@view, :block(id), fields), edit place)
+}
+
+fn Builder.identifier(edit self, ref: Ref) -> Tree {
+  wanted = @schema.type_named(ref.type_name).id_fields.map(name => Wanted { name, pick: :as_is })
+  var place = Place { owner: ref }
+  @object(@rows.get(ref) else no_fields, wanted, edit place)
 }
 
 fn Builder.object(edit self, fields: Fields, wanted: [Wanted], edit place: Place) -> Tree {

@@ -14,7 +14,9 @@ pub type Pick =
 pub data Wanted { name: Text, pick: Pick }
 
 // What stands between two braces. `others` is for a `*`, and covers the fields that aren't named.
-pub data Block { named: List<Wanted> = [], others: Pick? = none }
+// A `^` picks a block that's around it, which makes a cycle of blocks. Each block on a cycle has
+// the outermost of them as its `cycle`.
+pub data Block { named: List<Wanted> = [], others: Pick? = none, cycle: BlockId? = none }
 
 // The first block is the whole view.
 pub type View { blocks: List<Block> }
@@ -23,10 +25,20 @@ pub fn View.parse(text: Str) -> View fails scan.ParseError {
   var parser = Parser { input: scan.new(text), view: View { blocks: [] }, open: [] }
   _ = parser.block()
   parser.input.expect_end()
+  parser.view.join_cycles()
   parser.view
 }
 
+// Makes one cycle of those that share a block. Outer blocks come first, so one pass is enough.
+fn View.join_cycles(edit self) {
+  for index in 0..@blocks.size {
+    if @blocks[index].cycle is some(outer) { @blocks[index].cycle = @blocks[outer].cycle }
+  }
+}
+
 pub fn top(view: View) -> BlockId { BlockId.at(view.blocks, 0) }
+
+pub fn cycle_of(view: View, id: BlockId) -> BlockId? { view.blocks[id].cycle }
 
 pub fn has_star(view: View, id: BlockId) -> Bool { view.blocks[id].others is not none }
 
@@ -82,10 +94,28 @@ fn Parser.entry(edit self, id: BlockId) {
 }
 
 fn Parser.pick(edit self) -> Pick {
+  if @input.skip_to_token() == '^' { return :block(@repeated_block()) }
   if not @input.eat_token("\{") { return :as_is }
   inner = @block()
   @input.expect_token("}")
   :block(inner)
+}
+
+// Reads `^` for the block that it's in, `^^` for the one around that, and so on.
+fn Parser.repeated_block(edit self) -> BlockId {
+  start = @input.offset()
+  steps = @input.eat_while("^").size
+  if steps > @open.size {
+    fail @input.error_at(start, "there are more ^ than levels to repeat")
+  }
+
+  target = @open[@open.size - steps]
+  for id in @open.last_items(steps) {
+    edit block = @view.blocks[id]
+    block.cycle = min(block.cycle else target, target)
+  }
+
+  target
 }
 
 const name_chars =

@@ -46,3 +46,14 @@ test "a view may be as deep as the limit, and no deeper" {
 test "no text makes the parser panic" (text: Text) {
   _ = View.parse(text) catch _ { return }
 }
+
+fn cycles(text: Str) -> List<Int?> {
+  View.parse(text).blocks.map(block => block.cycle.map(id => Int(id)))
+}
+
+test "a ^ puts the blocks from its target down to itself on a cycle" {
+  expect cycles(`a { b { c ^^ d { e } } }`) == [none, 1, 1, none]
+  expect cycles(`a ^ b { c ^ }`) == [0, 1]
+  expect cycles(`a { b { c ^^ } d ^^ }`) == [0, 0, 0]
+  expect View.parse(`a { b ^^^ }`) fails scan.ParseError { offset: 6, .. }
+}

@@ -1,0 +1,77 @@
+// Decides where a repeating part of a view, such as `name friends ^`, writes each entity in full.
+//
+// Stopping only where an entity is inside itself would end too, but twenty people who all know each
+// other would be written 19! times. So each entity is written once, at the first place that's as
+// near to the start as any. That takes a breadth-first search, made here before the rebuild's own
+// depth-first walk.
+
+import ./storing { Rows }
+import ./values { Fields, Ref, Value, max_nesting }
+import ./views { BlockId, View }
+
+// An entity, and the block that it's to be written with.
+data Visit { ref: Ref, block: BlockId }
+
+// A distance counts references from the start. `distance` is that of the next entity that the
+// rebuild comes to.
+pub type Plan { pub readonly cycle: BlockId, unwritten: Map<Visit, Int>, distance: Int = 0 }
+
+pub fn Plan.new(rows: Rows, view: View, cycle: BlockId, start: Ref, block: BlockId) -> Plan {
+  var unwritten = Map<Visit, Int>()
+  var reached: List<Visit> = [Visit { ref: start, block }]
+
+  // The rebuild fails before it gets any further from the start than this.
+  for distance in 0..=max_nesting {
+    if reached.is_empty() { break }
+    for visit in replace(edit reached, []) {
+      if unwritten.has(visit) { continue }
+      unwritten[visit] = distance
+      fields = rows.get(visit.ref) else continue
+      find_in_fields(view, cycle, fields, visit.block, edit reached)
+    }
+  }
+
+  Plan { cycle, unwritten }
+}
+
+// Returns true if the entity is to be written in full here. If so, call `leave` once it has been.
+pub fn Plan.enter(edit self, ref: Ref, block: BlockId) -> Bool {
+  visit = Visit { ref, block }
+  if @unwritten.get(visit) != @distance { return false }
+  @unwritten.swap_remove(visit)
+  @distance += 1
+  true
+}
+
+pub fn Plan.leave(edit self) { @distance -= 1 }
+
+// Finds the references that the view follows from these fields without leaving the cycle.
+fn find_in_fields(
+  view: View,
+  cycle: BlockId,
+  fields: Fields,
+  block: BlockId,
+  edit found: List<Visit>,
+) {
+  for each in views.wanted(view, :block(block), fields) {
+    :block(inner) = each.pick else continue
+    if views.cycle_of(view, inner) == cycle and fields.get(each.name) is some(value) {
+      find_in_value(view, cycle, value, inner, edit found)
+    }
+  }
+}
+
+fn find_in_value(
+  view: View,
+  cycle: BlockId,
+  value: Value,
+  block: BlockId,
+  edit found: List<Visit>,
+) {
+  match value {
+    :null | :bool(_) | :number(_) | :text(_) => {}
+    :list(items) => for item in items { find_in_value(view, cycle, item, block, edit found) }
+    :object(fields) => find_in_fields(view, cycle, fields, block, edit found)
+    :ref(ref) => found.push(Visit { ref, block })
+  }
+}
