@@ -16,6 +16,7 @@ pub type EntityType = schemas.EntityType
 pub type Schema = schemas.Schema
 pub type SchemaError = schemas.SchemaError
 pub type Shape = schemas.Shape
+pub type Tag = schemas.Tag
 
 pub type Fields = values.Fields
 pub type Path = values.Path

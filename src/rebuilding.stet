@@ -2,7 +2,7 @@
 
 import json { Tree }
 import ./repeating { Plan }
-import ./schemas { Schema, SchemaError }
+import ./schemas { Schema, SchemaError, identifying_fields }
 import ./storing { Rows }
 import ./values { Fields, Path, Ref, Value, max_nesting }
 import ./views { BlockId, Pick, View, Wanted }
@@ -122,10 +122,14 @@ fn Builder.in_full(edit self, ref: Ref, id: BlockId) -> Tree {
   @object(fields, views.wanted(@view, :block(id), fields), edit place)
 }
 
+// Writes just enough to look the entity up: its identifier, and its tag if that's known.
 fn Builder.identifier(edit self, ref: Ref) -> Tree {
-  wanted = @schema.type_named(ref.type_name).id_fields.map(name => Wanted { name, pick: :as_is })
+  entity_type = @schema.type_named(ref.type_name)
+  fields = @rows.get(ref) else no_fields
+  var names = identifying_fields(entity_type)
+  names.retain(name => fields.has(name) or entity_type.id_fields.has(name))
   var place = Place { owner: ref }
-  @object(@rows.get(ref) else no_fields, wanted, edit place)
+  @object(fields, names.map(name => Wanted { name, pick: :as_is }), edit place)
 }
 
 fn Builder.object(edit self, fields: Fields, wanted: [Wanted], edit place: Place) -> Tree {

@@ -3,14 +3,23 @@
 // Says where the entities are in a value. Lists need no mention: a shape applies to each item of a
 // list, at any depth. A null is allowed anywhere.
 pub type Shape =
-  | entity(Text)       // An entity of the named type, or just its identifier.
-  | object(Nests)      // A plain object, with entities under some of its fields.
-  | each_field(Shape)  // An object used as a dictionary, whose fields all have one shape.
+  | entity(Text)        // An entity of the named type, or just its identifier.
+  | one_of(List<Text>)  // An entity of whichever of the named types has its tag.
+  | object(Nests)       // A plain object, with entities under some of its fields.
+  | each_field(Shape)   // An object used as a dictionary, whose fields all have one shape.
 
 // The fields that hold entities. Any other field is plain data.
 pub type Nests = List<(Text, Shape)>
 
-pub data EntityType { name: Text, id_fields: List<Text> = ["id"], nests: Nests = [] }
+// The field that tells a type from others, such as "__typename", and the texts that mean this one.
+pub data Tag { field: Text, values: List<Text> }
+
+pub data EntityType {
+  name: Text,
+  id_fields: List<Text> = ["id"],
+  nests: Nests = [],
+  tag: Tag? = none,
+}
 
 pub type SchemaError =
   | repeated_type(Text)
@@ -18,6 +27,7 @@ pub type SchemaError =
   | no_id_fields(Text)
   | repeated_field(Text)
   | nested_id_field(Text)
+  | unclear_tag(Text)
 
 pub SchemaError is Shown {
   fn text(self) -> Text {
@@ -27,6 +37,7 @@ pub SchemaError is Shown {
       :no_id_fields(name) => "the type {name} has no identifier field"
       :repeated_field(name) => "the field {name} is described twice"
       :nested_id_field(name) => "the field {name} can't both be an identifier and hold entities"
+      :unclear_tag(name) => "the type {name} has no tag that tells it from the others in a one_of"
     }
   }
 }
@@ -45,7 +56,7 @@ pub fn Schema.new(types: List<EntityType>) -> Schema fails SchemaError {
   for each in types {
     if each.id_fields.is_empty() { fail SchemaError.no_id_fields(each.name) }
     check_distinct(each.id_fields)
-    for name in each.id_fields {
+    for name in identifying_fields(each) {
       if shape_of(each.nests, name) is not none { fail SchemaError.nested_id_field(name) }
     }
 
@@ -61,12 +72,28 @@ pub fn Schema.type_named(self, name: Str) -> read EntityType fails SchemaError {
   @types.get(name) else fail SchemaError.unknown_type(name)
 }
 
-// Fails if the shape names a type that isn't described, or describes a field twice.
+// Fails if the shape names a type that isn't described, or could be read in two ways.
 pub fn Schema.check(self, shape: Shape) fails SchemaError {
   match shape {
     :entity(name) => _ = @type_named(name)
+    :one_of(names) => @check_tags(names)
     :object(nests) => @check_nests(nests)
     :each_field(inner) => @check(inner)
+  }
+}
+
+// No object may match two of the types, so their tags need the same field and different values.
+fn Schema.check_tags(self, names: [Text]) {
+  var earlier = List<Tag>()
+  for name in names {
+    tag = @type_named(name).tag else fail SchemaError.unclear_tag(name)
+    if earlier.any(
+      other => other.field != tag.field or other.values.any(value => tag.values.has(value))
+    ) {
+      fail SchemaError.unclear_tag(name)
+    }
+
+    earlier.push(tag)
   }
 }
 
@@ -80,6 +107,13 @@ fn check_distinct(fields: [Text]) {
   for name in fields {
     if not seen.add(name) { fail SchemaError.repeated_field(name) }
   }
+}
+
+// The identifier's fields, and then the tag's.
+pub fn identifying_fields(entity_type: EntityType) -> List<Text> {
+  var fields = entity_type.id_fields
+  if entity_type.tag is some(tag) { fields.push_unique(tag.field) }
+  fields
 }
 
 // Returns none if the field is plain data.

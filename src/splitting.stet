@@ -11,7 +11,7 @@ pub data EntityCopy { ref: Ref, fields: Fields }
 // The copies are in the order in which they end, so each comes after those that it holds.
 pub data Split { root: Value, copies: List<EntityCopy> }
 
-pub type ReplyProblem = absent | not_an_entity | no_id | bad_id | too_deep
+pub type ReplyProblem = absent | not_an_entity | wrong_type | no_id | bad_id | too_deep
 
 // The path is like posts[2].author.id, and is empty for the whole reply.
 pub data ReplyError { path: Text, problem: ReplyProblem }
@@ -22,6 +22,7 @@ pub ReplyError is Shown {
     match @problem {
       :absent => "{place} isn't there"
       :not_an_entity => "{place} should be an entity"
+      :wrong_type => "{place} doesn't have the tag of a type that belongs there"
       :no_id => "{place} is needed to identify the entity"
       :bad_id => "{place} should be a whole number, or a text that isn't empty"
       :too_deep => "{place} is over {max_nesting} levels deep, or deeper than it was parsed"
@@ -55,32 +56,59 @@ fn lift(
     :list(_) | :object(_) if depth >= max_nesting => fail refusal(node, :too_deep)
     :list(items) => :list(items.map(item => lift(schema, shape, item, depth + 1, edit copies)))
     :object(members) => {
+      entity_type = type_of(schema, shape, node)
       var fields = Fields()
       for member in members {
-        inner = field_shape(schema, shape, member.name)
+        inner = field_shape(entity_type, shape, member.name)
         fields[member.name] = lift(schema, inner, member.value, depth + 1, edit copies)
       }
 
-      :entity(type_name) = shape else return :object(fields)
-      ref = identify(schema.type_named(type_name), node)
+      ref = identify(entity_type else return :object(fields), node)
       copies.push(EntityCopy { ref, fields })
       :ref(ref)
     }
     :bool(_) | :number(_) | :text(_) => {
-      :entity(type_name) = shape else return scalar(node)
-      lift_bare_id(schema.type_named(type_name), node, edit copies)
+      match shape {
+        :entity(type_name) => lift_bare_id(schema.type_named(type_name), node, edit copies)
+        :one_of(_) => fail refusal(node, :not_an_entity)
+        :object(_) | :each_field(_) => scalar(node)
+      }
     }
   }
 }
 
-fn field_shape(schema: Schema, shape: Shape, field: Str) -> read Shape {
-  from schema, shape
+// Returns none if the object is plain data.
+fn type_of(schema: Schema, shape: Shape, object: json.Node) -> read EntityType? {
+  from schema
 
   match shape {
-    :entity(type_name) => shape_of(schema.type_named(type_name).nests, field) else plain
-    :object(nests) => shape_of(nests, field) else plain
-    :each_field(inner) => inner
+    :object(_) | :each_field(_) => none
+    :one_of(names) => {
+      name = names.first_where(name => has_tag(object, schema.type_named(name)))
+      schema.type_named(name else fail refusal(object, :wrong_type))
+    }
+    :entity(name) => {
+      // A copy may omit its tag here. With another type's, it would overwrite an unrelated entity.
+      entity_type = schema.type_named(name)
+      is_tagged = entity_type.tag is some(tag) and object.at(tag.field).has_value()
+      if is_tagged and not has_tag(object, entity_type) { fail refusal(object, :wrong_type) }
+      entity_type
+    }
   }
+}
+
+fn has_tag(object: json.Node, entity_type: EntityType) -> Bool {
+  tag = entity_type.tag else return false
+  sent = object.at(tag.field).as_text() else return false
+  tag.values.any(value => value == sent)
+}
+
+fn field_shape(entity_type: read EntityType?, shape: Shape, field: Str) -> read Shape {
+  from entity_type, shape
+
+  if entity_type is some(found) { return shape_of(found.nests, field) else plain }
+  if shape is :object(nests) { return shape_of(nests, field) else plain }
+  if shape is :each_field(inner) { inner } else { plain }
 }
 
 // An identifier that stands in for its entity is the smallest possible copy of it. So every
