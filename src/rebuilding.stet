@@ -38,6 +38,7 @@ const bytes_per_value = 64
 
 pub fn rebuild(schema: Schema, rows: Rows, root: Value, view: View, max_bytes: Size) -> Rebuilt
     fails RebuildError | SchemaError {
+  for name in views.type_names(view) { _ = schema.type_named(name) }
   var builder = Builder { schema, rows, view, max_bytes, bytes_left: max_bytes }
   var place = Place { owner: none }
   value = builder.value(root, :block(views.top(view)), edit place) catch TooDeep {} {
@@ -75,7 +76,7 @@ fn Builder.value(edit self, value: Value, pick: Pick, edit place: Place) -> Tree
     :number(number) => @scalar(:number(number), number.source.size, pick, place)
     :text(text) => @scalar(:text(text), text.size, pick, place)
     :list(items) => :list(items.map(item => @value(item, pick, edit place)))
-    :object(fields) => @object(fields, views.wanted(@view, pick, fields), edit place)
+    :object(fields) => @object(fields, views.wanted(@view, pick, none, fields), edit place)
     :ref(ref) => @entity(ref, pick)
   }
 }
@@ -83,7 +84,7 @@ fn Builder.value(edit self, value: Value, pick: Pick, edit place: Place) -> Tree
 // A scalar has no fields, so any that the view names in it are missing.
 fn Builder.scalar(edit self, take tree: Tree, size: Size, pick: Pick, place: Place) -> Tree {
   @spend(size)
-  for each in views.wanted(@view, pick, no_fields) { @note_missing(place, each.name) }
+  for each in views.wanted(@view, pick, none, no_fields) { @note_missing(place, each.name) }
   tree
 }
 
@@ -119,7 +120,7 @@ fn Builder.in_full(edit self, ref: Ref, id: BlockId) -> Tree {
     for name in id_fields { @note_missing(place, name) }
   }
 
-  @object(fields, views.wanted(@view, :block(id), fields), edit place)
+  @object(fields, views.wanted(@view, :block(id), ref.type_name, fields), edit place)
 }
 
 // Writes just enough to look the entity up: its identifier, and its tag if that's known.

@@ -7,7 +7,7 @@
 
 import ./storing { Rows }
 import ./values { Fields, Ref, Value, max_nesting }
-import ./views { BlockId, View }
+import ./views { BlockId, View, Wanted }
 
 // An entity, and the block that it's to be written with.
 data Visit { ref: Ref, block: BlockId }
@@ -27,7 +27,8 @@ pub fn Plan.new(rows: Rows, view: View, cycle: BlockId, start: Ref, block: Block
       if unwritten.has(visit) { continue }
       unwritten[visit] = distance
       fields = rows.get(visit.ref) else continue
-      find_in_fields(view, cycle, fields, visit.block, edit reached)
+      wanted = views.wanted(view, :block(visit.block), visit.ref.type_name, fields)
+      find_in_fields(view, cycle, fields, wanted, edit reached)
     }
   }
 
@@ -50,10 +51,10 @@ fn find_in_fields(
   view: View,
   cycle: BlockId,
   fields: Fields,
-  block: BlockId,
+  wanted: [Wanted],
   edit found: List<Visit>,
 ) {
-  for each in views.wanted(view, :block(block), fields) {
+  for each in wanted {
     :block(inner) = each.pick else continue
     if views.cycle_of(view, inner) == cycle and fields.get(each.name) is some(value) {
       find_in_value(view, cycle, value, inner, edit found)
@@ -71,7 +72,10 @@ fn find_in_value(
   match value {
     :null | :bool(_) | :number(_) | :text(_) => {}
     :list(items) => for item in items { find_in_value(view, cycle, item, block, edit found) }
-    :object(fields) => find_in_fields(view, cycle, fields, block, edit found)
+    :object(fields) => {
+      wanted = views.wanted(view, :block(block), none, fields)
+      find_in_fields(view, cycle, fields, wanted, edit found)
+    }
     :ref(ref) => found.push(Visit { ref, block })
   }
 }

@@ -11,7 +11,8 @@ pub type Pick =
   | as_is  // Keep it whole, with just an identifier for each entity in it.
   | block(BlockId)
 
-pub data Wanted { name: Text, pick: Pick }
+// With a `type_name`, as in `photo:url`, the field is only asked of entities of that type.
+pub data Wanted { name: Text, pick: Pick, type_name: Text? = none }
 
 // What stands between two braces. `others` is for a `*`, and covers the fields that aren't named.
 // A `^` picks a block that's around it, which makes a cycle of blocks. Each block on a cycle has
@@ -42,14 +43,19 @@ pub fn cycle_of(view: View, id: BlockId) -> BlockId? { view.blocks[id].cycle }
 
 pub fn has_star(view: View, id: BlockId) -> Bool { view.blocks[id].others is not none }
 
-// Lists what a pick asks of an object that has these fields: first what it names, whether or not
-// the object has it, and then the others.
-pub fn wanted(view: View, pick: Pick, fields: Fields) -> List<Wanted> {
+pub fn type_names(view: View) -> List<Text> {
+  view.blocks.flat_map(block => block.named.filter_map(each => each.type_name))
+}
+
+// Lists what a pick asks of an entity or a plain object that has these fields: first what it names,
+// whether or not that's there, and then the others.
+pub fn wanted(view: View, pick: Pick, type_name: Str?, fields: Fields) -> List<Wanted> {
   :block(id) = pick else return fields.map((name, _) => Wanted { name, pick: :as_is })
   block = view.blocks[id]
-  others = block.others else return block.named
-  block.named + fields.filter_map((name, _) => {
-    if block.named.any(each => each.name == name) { none } else { Wanted { name, pick: others } }
+  named = block.named.filter(each => each.type_name is none or each.type_name == type_name)
+  others = block.others else return named
+  named + fields.filter_map((name, _) => {
+    if named.any(each => each.name == name) { none } else { Wanted { name, pick: others } }
   })
 }
 
@@ -84,13 +90,18 @@ fn Parser.entry(edit self, id: BlockId) {
     return
   }
 
-  name = read_name(edit @input)
-  if @view.blocks[id].named.any(each => each.name == name) {
+  var name = read_name(edit @input), type_name: Text? = none
+  if @input.eat(":") { type_name = replace(edit name, read_name(edit @input)) }
+  if @view.blocks[id].named.any(each => each.overlaps(name, type_name)) {
     fail @input.error_at(start, "{name} is asked for twice")
   }
 
   pick = @pick()
-  @view.blocks[id].named.push(Wanted { name, pick })
+  @view.blocks[id].named.push(Wanted { name, pick, type_name })
+}
+
+fn Wanted.overlaps(self, name: Str, type_name: Text?) -> Bool {
+  @name == name and (@type_name is none or type_name is none or @type_name == type_name)
 }
 
 fn Parser.pick(edit self) -> Pick {

@@ -57,3 +57,10 @@ test "a ^ puts the blocks from its target down to itself on a cycle" {
   expect cycles(`a { b { c ^^ } d ^^ }`) == [0, 0, 0]
   expect View.parse(`a { b ^^^ }`) fails scan.ParseError { offset: 6, .. }
 }
+
+test "a field may be asked once of each type" {
+  expect type_names(View.parse(`post:by photo:by { "a user":name }`)) == ["post", "photo", "a user"]
+  twice = each("post:by post:by", "by post:by", "post:by by")
+  expect View.parse(twice) fails scan.ParseError { message: "by is asked for twice", .. }
+  expect View.parse("post:") fails scan.ParseError { offset: 5, .. }
+}

@@ -53,3 +53,19 @@ test "an entity that's left as its identifier keeps its tag, if that's known" {
   root = tables.add(shape, `{"items":[{"kind":"Photo","id":1,"url":"x"}],"pinned":1}`).root
   expect rebuilt(tables, root, "*") == [`{"items":[{"id":1,"kind":"Photo"}],"pinned":{"id":1}}`]
 }
+
+test "a field that's asked of one type isn't missing from another" {
+  var tables = feed()
+  reply = `[{"kind":"Post","id":1,"by":7,"url":"a"},{"kind":"Photo","id":1,"by":8,"url":"b"}]`
+  root = tables.add(item, reply).root
+  expect rebuilt(tables, root, `id post:title photo:url`)
+    == [`[{"id":1},{"id":1,"url":"b"}]`, "post 1: title"]
+
+  expect rebuilt(tables, root, `post:by ^ user:id`) == [`[{"by":{"id":7}},{}]`]
+  expect rebuilt(tables, root, `photo:by { name } *`) == [
+    `[{"kind":"Post","id":1,"by":{"id":7},"url":"a"},{"by":{},"kind":"Photo","id":1,"url":"b"}]`,
+    "user 8: name",
+  ]
+
+  expect rebuilt(tables, root, "foto:url") fails SchemaError.unknown_type("foto")
+}
