@@ -34,7 +34,7 @@ pub RebuildError is Shown {
 // An entity is written once for each reference to it, so a short view of small tables can ask for
 // more than any memory holds. A rebuild therefore adds up roughly what its result takes.
 pub const default_max_bytes = 1 << 30
-const bytes_per_value = 64
+const bytes_per_value = 128
 
 pub fn rebuild(schema: Schema, rows: Rows, root: Value, view: View, max_bytes: Size) -> Rebuilt
     fails RebuildError | SchemaError {

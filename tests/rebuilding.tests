@@ -84,9 +84,11 @@ test "a view that asks for 2^60 values stops at the limit" {
 
 test "long texts count toward the limit" {
   var tables = blog()
-  root = tables.add(:entity("user"), `[{"id":1,"bio":"` + "x".repeat(1000) + `"},1,1]`).root
-  expect tables.rebuild(root, View.parse("bio"), max_bytes: 3000) fails RebuildError.too_large(3000)
-  expect tables.rebuild(root, View.parse("bio"), max_bytes: 4000).missing == []
+  root = tables.add(:entity("user"), `[{"id":1,"bio":"` + "x".repeat(10_000) + `"},1,1]`).root
+  expect tables.rebuild(root, View.parse("bio"), max_bytes: 30_000) fails RebuildError.too_large(
+    30_000
+  )
+  expect tables.rebuild(root, View.parse("bio"), max_bytes: 33_000).missing == []
 }
 
 test "the deepest reply can be merged and rebuilt, but not nested any deeper" {
