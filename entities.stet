@@ -37,6 +37,14 @@ pub type View = views.View
 pub data Added { root: Value, disagreements: List<Disagreement> }
 
 pub type Tables { schema: Schema, winner: Winner, rows: storing.Rows }
+  // Nothing ever removes an entity or one of its fields.
+  claim every method {
+    every ref: Ref, name: Text {
+      if (old self).get(ref) is some(was) and was.has(name) {
+        @get(ref) is some(now) and now.has(name)
+      }
+    }
+  }
 
 // `winner` says which value stays when two copies of an entity disagree.
 pub fn Tables.new(take schema: Schema, winner: Winner = :newer) -> Tables {
@@ -47,6 +55,8 @@ pub fn Tables.new(take schema: Schema, winner: Winner = :newer) -> Tables {
 // refused changes nothing.
 pub fn Tables.add(edit self, shape: Shape, reply: [u8]) -> Added
     fails json.Error | ReplyError | SchemaError {
+  claim if fails { identical(self, old self) }
+
   doc = json.parse_with(reply, json.Options { max_depth: values.max_nesting })
   @add_node(shape, doc.root())
 }
@@ -54,10 +64,10 @@ pub fn Tables.add(edit self, shape: Shape, reply: [u8]) -> Added
 // Does what `add` does, for JSON that's already parsed, such as `doc.at("data")` or `tree.root()`.
 pub fn Tables.add_node(edit self, shape: Shape, reply: json.Node) -> Added
     fails ReplyError | SchemaError {
+  claim if fails { identical(self, old self) }
+
   splitting.Split { root, copies } = splitting.split(@schema, shape, reply)
-  var disagreements = List<Disagreement>()
-  for entity in take copies { disagreements.append(@rows.add(entity, @winner)) }
-  Added { root, disagreements }
+  Added { root, disagreements: @rows.add_all(copies, @winner) }
 }
 
 // Returns all that's known about an entity, or none if no reply has mentioned it.
@@ -82,5 +92,7 @@ pub fn Tables.rebuild(
   view: View,
   max_bytes: Size = rebuilding.default_max_bytes,
 ) -> Rebuilt fails RebuildError | SchemaError {
+  claim terminates
+
   rebuilding.rebuild(@schema, @rows, root, view, max_bytes)
 }

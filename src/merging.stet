@@ -8,6 +8,18 @@ pub type Winner = newer | older
 pub data Conflict { path: Path, older: Value, newer: Value }
 
 pub fn merge_fields(edit stored: Fields, incoming: Fields, winner: Winner) -> List<Conflict> {
+  claim every name: Text {
+    stored.has(name) == ((old stored).has(name) or incoming.has(name))
+  }
+
+  claim every name: Text {
+    incoming.has(name) or identical(stored.get(name), (old stored).get(name))
+  }
+
+  claim every name: Text {
+    (old stored).has(name) or identical(stored.get(name), incoming.get(name))
+  }
+
   var conflicts = List<Conflict>()
   for name, value in incoming {
     if edit stored.get(name) is some(known) {

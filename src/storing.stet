@@ -1,4 +1,4 @@
-// One table for each entity type. `Rows.add` is the only way to change them.
+// One table for each entity type. `Rows.add_all` is the only way to change them.
 
 import ./merging { Winner, merge_fields }
 import ./splitting { EntityCopy }
@@ -24,11 +24,64 @@ pub fn Rows.get(self, ref: Ref) -> read Fields? {
 
 // Lists a table's entities, in the order in which they were first stored.
 pub fn Rows.refs(self, type_name: Str) -> List<Ref> {
+  claim every ref: Ref {
+    result.has(ref) == (ref.type_name == type_name and @get(ref) is not none)
+  }
+
+  claim every i in 0..result.size {
+    every j in 0..i { result[i] != result[j] }
+  }
+
   table = @tables.get(type_name) else return []
   table.map((id, _) => Ref(type_name, id))
 }
 
-pub fn Rows.add(edit self, take entity: EntityCopy, winner: Winner) -> List<Disagreement> {
+pub spec fn Rows.field(self, ref: Ref, name: Text) -> Value? { (try @get(ref)).get(name) }
+
+pub spec fn gives(entity: EntityCopy, ref: Ref, name: Text) -> Bool {
+  entity.ref == ref and entity.fields.has(name)
+}
+
+pub fn Rows.add_all(
+  edit self,
+  take copies: List<EntityCopy>,
+  winner: Winner,
+) -> List<Disagreement> {
+  // There's a row for an entity exactly if there was one, or a copy of it has come.
+  claim every ref: Ref {
+    (@get(ref) is not none)
+      == ((old self).get(ref) is not none or (old copies).any(each => each.ref == ref))
+  }
+
+  // A field that some copy gives is stored, and one that they all omit stays as it was.
+  claim every ref: Ref, name: Text {
+    if (old copies).any(each => gives(each, ref, name)) {
+      @field(ref, name) is not none
+    } else {
+      identical(@field(ref, name), (old self).field(ref, name))
+    }
+  }
+
+  var disagreements = List<Disagreement>()
+  for entity in take copies { disagreements.append(@add(entity, winner)) }
+  disagreements
+}
+
+fn Rows.add(edit self, take entity: EntityCopy, winner: Winner) -> List<Disagreement> {
+  claim @get((old entity).ref) is not none
+  claim every other: Ref {
+    other == (old entity).ref or identical(@get(other), (old self).get(other))
+  }
+
+  claim every name: Text {
+    spec ref = (old entity).ref
+    if (old entity).fields.has(name) {
+      @field(ref, name) is not none
+    } else {
+      identical(@field(ref, name), (old self).field(ref, name))
+    }
+  }
+
   EntityCopy { ref, fields } = take entity
   edit table = @tables.get_or_insert(ref.type_name, Map())
   edit stored = table.get(ref.id) else {
