@@ -7,6 +7,35 @@ pub type Winner = newer | older
 
 pub data Conflict { path: Path, older: Value, newer: Value }
 
+// Follows a path through plain objects.
+spec fn value_at(value: Value, path: [Text]) -> Value? {
+  if path.size == 0 { return value }
+  :object(fields) = value else return none
+  value_at(try fields.get(path[0]), path[1..])
+}
+
+// The path leads through plain objects to one that lacks the next field.
+spec fn omits(value: Value, path: [Text]) -> Bool {
+  if path.size == 0 { return false }
+  :object(fields) = value else return false
+  inner = fields.get(path[0]) else return true
+  omits(inner, path[1..])
+}
+
+spec fn keeps_omitted(before: Value, incoming: Value, after: Value) -> Bool {
+  every path: [Text] {
+    if omits(incoming, path) and value_at(before, path) is not none {
+      identical(value_at(after, path), value_at(before, path))
+    }
+  }
+}
+
+// A text, a Bool, a null or a reference, against any other value. Numbers, lists and objects can
+// differ and still agree.
+pub spec fn plainly_differs(older: Value, newer: Value) -> Bool {
+  older is :null | :bool(_) | :text(_) | :ref(_) and older != newer
+}
+
 pub fn merge_fields(edit stored: Fields, incoming: Fields, winner: Winner) -> List<Conflict> {
   claim every name: Text {
     stored.has(name) == ((old stored).has(name) or incoming.has(name))
@@ -18,6 +47,23 @@ pub fn merge_fields(edit stored: Fields, incoming: Fields, winner: Winner) -> Li
 
   claim every name: Text {
     (old stored).has(name) or identical(stored.get(name), incoming.get(name))
+  }
+
+  // The same goes for the fields of plain objects, at any depth.
+  claim every name: Text {
+    if (old stored).has(name) and incoming.has(name) {
+      keeps_omitted((old stored)[name], incoming[name], stored[name])
+    }
+  }
+
+  claim every name: Text {
+    if (old stored).get(name) is some(older)
+        and incoming.get(name) is some(newer)
+        and plainly_differs(older, newer) {
+      identical(stored[name], if winner is :newer { newer } else { older }) and any each in result {
+        each.path == [name] and identical(each.older, older) and identical(each.newer, newer)
+      }
+    }
   }
 
   var conflicts = List<Conflict>()
@@ -37,6 +83,15 @@ pub fn merge_fields(edit stored: Fields, incoming: Fields, winner: Winner) -> Li
 // Objects are merged a field at a time. Any other value stands or falls as a whole, since a list's
 // items have no identifiers to pair them by once the lists differ.
 fn merge(edit stored: Value, incoming: Value, winner: Winner) -> List<Conflict> {
+  claim keeps_omitted(old stored, incoming, stored)
+  claim if plainly_differs(old stored, incoming) {
+    identical(stored, if winner is :newer { incoming } else { old stored })
+      and result.size == 1
+      and result[0].path.is_empty()
+      and identical(result[0].older, old stored)
+      and identical(result[0].newer, incoming)
+  }
+
   if incoming is :object(new_fields) and edit stored is :object(fields) {
     return merge_fields(edit fields, new_fields, winner)
   }
@@ -53,6 +108,8 @@ fn merge(edit stored: Value, incoming: Value, winner: Winner) -> List<Conflict> 
 
 // Returns true if the values differ only in which fields they omit.
 fn agree(a: Value, b: Value) -> Bool {
+  claim if plainly_differs(a, b) { not result }
+
   match (a, b) {
     (:object(left), :object(right)) => {
       right.all((name, value) => left.get(name) is none or agree(left[name], value))

@@ -75,6 +75,7 @@ fn Builder.value(edit self, value: Value, pick: Pick, edit place: Place) -> Tree
     :bool(flag) => @scalar(:bool(flag), 0, pick, place)
     :number(number) => @scalar(:number(number), number.source.size, pick, place)
     :text(text) => @scalar(:text(text), text.size, pick, place)
+    // allow(deep-input): the deepest reply has to be rebuilt, and a test shows that it fits.
     :list(items) => :list(items.map(item => @value(item, pick, edit place)))
     :object(fields) => @object(fields, views.wanted(@view, pick, none, fields), edit place)
     :ref(ref) => @entity(ref, pick)

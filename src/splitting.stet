@@ -41,19 +41,25 @@ pub fn split(schema: Schema, shape: Shape, reply: json.Node) -> Split
 // The shape of a field that the schema doesn't mention.
 const plain: Shape = :object([])
 
-// `depth` counts the lists and objects around the node.
+// How many lists and objects are around a node.
+type Depth = Int where 0 <= it <= max_nesting
+
 fn lift(
   schema: Schema,
   shape: Shape,
   node: json.Node,
-  depth: Int,
+  depth: Depth,
   edit copies: List<EntityCopy>,
 ) -> Value {
+  decreases max_nesting - depth
+  claim terminates
+
   match node.value() {
     :null => :null
     :missing => fail refusal(node, :absent)
     :raw => fail refusal(node, :too_deep)
     :list(_) | :object(_) if depth >= max_nesting => fail refusal(node, :too_deep)
+    // allow(deep-input): the arm above stops at max_nesting.
     :list(items) => :list(items.map(item => lift(schema, shape, item, depth + 1, edit copies)))
     :object(members) => {
       entity_type = type_of(schema, shape, node)

@@ -24,7 +24,10 @@ pub type View { blocks: List<Block> }
 
 pub fn View.parse(text: Str) -> View fails scan.ParseError {
   var parser = Parser { input: scan.new(text), view: View { blocks: [] }, open: [] }
-  _ = parser.block()
+  _ = parser.block() catch TooDeep {} {
+    fail parser.input.error("a view can't be over {max_nesting} levels deep")
+  }
+
   parser.input.expect_end()
   parser.view.join_cycles()
   parser.view
@@ -64,9 +67,7 @@ type Parser { input: scan.Scanner, view: View, open: List<BlockId> }
 
 // Reads up to a closing brace, or to the end of the text.
 fn Parser.block(edit self) -> BlockId {
-  if @open.size >= max_nesting {
-    fail @input.error("a view can't be over {max_nesting} levels deep")
-  }
+  max_depth max_nesting
 
   @view.blocks.push(Block {})
   id = BlockId.at(@view.blocks, @view.blocks.size - 1)
