@@ -1,13 +1,15 @@
-fn pick_text(view: View, pick: Pick) -> Text {
+// A repeated block is shown by its number, as in ^0.
+fn pick_text(view: View, pick: Pick, inside: BlockId) -> Text {
   match pick {
     :as_is => ""
+    :block(id) if id <= inside => "^{Int(id)}"
     :block(id) => "({block_text(view, id)})"
   }
 }
 
 fn block_text(view: View, id: BlockId) -> Text {
-  var parts = view.blocks[id].named.map(each => each.name + pick_text(view, each.pick))
-  if view.blocks[id].others is some(pick) { parts.push("*" + pick_text(view, pick)) }
+  var parts = view.blocks[id].named.map(each => each.name + pick_text(view, each.pick, id))
+  if view.blocks[id].others is some(pick) { parts.push("*" + pick_text(view, pick, id)) }
   parts.join("|")
 }
 
@@ -20,6 +22,7 @@ expect outline(`title author { name home { city } } id`) == "title|author(name|h
 expect outline("a,b ,\n  c\{d},") == "a|b|c(d)"
 expect outline(`* { name } id`) == "id|*(name)"
 expect outline(`"first name" "*" $ref @id`) == "first name|*|$ref|@id"
+expect outline(`a ^ b { c ^ * ^^ }`) == "a^0|b(c^1|*^0)"
 expect outline(" ") == ""
 
 test "any name can be quoted" (name: Text) {
