@@ -23,6 +23,8 @@ pub data Block { named: List<Wanted> = [], others: Pick? = none, cycle: BlockId?
 pub type View { blocks: List<Block> }
 
 pub fn View.parse(text: Str) -> View fails scan.ParseError {
+  claim terminates
+
   var parser = Parser { input: scan.new(text), view: View { blocks: [] }, open: [] }
   _ = parser.block() catch TooDeep {} {
     fail parser.input.error("a view can't be over {max_nesting} levels deep")
@@ -68,11 +70,14 @@ type Parser { input: scan.Scanner, view: View, open: List<BlockId> }
 // Reads up to a closing brace, or to the end of the text.
 fn Parser.block(edit self) -> BlockId {
   max_depth max_nesting
+  claim @input.remaining() <= (old @input).remaining()
 
   @view.blocks.push(Block {})
   id = BlockId.at(@view.blocks, @view.blocks.size - 1)
   @open.push(id)
   while @input.skip_to_token() is some(next) and next != '}' {
+    decreases @input.remaining()
+
     @entry(id)
     _ = @input.eat_token(",")
   }
@@ -83,6 +88,9 @@ fn Parser.block(edit self) -> BlockId {
 
 // A field that's asked for twice is refused, since one of its picks would be ignored.
 fn Parser.entry(edit self, id: BlockId) {
+  claim @input.remaining() <= (old @input).remaining()
+  claim if succeeds { @input.remaining() < (old @input).remaining() }
+
   start = @input.offset()
   if @input.eat("*") {
     if @view.blocks[id].others is not none { fail @input.error_at(start, "* is asked for twice") }
@@ -106,6 +114,8 @@ fn Wanted.overlaps(self, name: Str, type_name: Text?) -> Bool {
 }
 
 fn Parser.pick(edit self) -> Pick {
+  claim @input.remaining() <= (old @input).remaining()
+
   if @input.skip_to_token() == '^' { return :block(@repeated_block()) }
   if not @input.eat_token("\{") { return :as_is }
   inner = @block()
