@@ -18,3 +18,21 @@
 5. Rebuilding always ends, even when entities refer to each other.
 6. A rebuilt view holds only what some reply said. Nothing is invented.
 7. Whatever I asked for and didn't get is listed as missing, and nothing else is.
+
+## Other rules
+- A null is a value. It disagrees with any other value, and can replace it.
+- Numbers are never rounded, and agree if their values are equal. The first spelling stays.
+- An identifier is a whole number or a text that isn't empty. `7.0` is `7`, but `"07"` isn't. A number
+  of over 21 digits has to be written as plain digits.
+- A bare identifier counts as a copy with no other field, so it makes a row.
+- Within one reply, a copy is newer than those that end before it does, including those inside it.
+- Disagreements are returned by the call that found them, and aren't kept.
+- Entities inside a value that loses a disagreement are still stored.
+- One entity with no identifier, or with a tag that doesn't belong there, refuses the whole reply. So
+  does an object that repeats a name.
+- Half a surrogate pair in a reply is read as U+FFFD.
+- A view gives its named fields in its own order, and then those of `*` in the order first stored.
+- A view can't name a field twice between the same braces, unless that's for different types.
+- Nothing is missing from a null or an empty list. A field that's asked of any other scalar is.
+- An entity that no reply has mentioned is rebuilt as `{}`. Under `*`, its identifier is missing.
+- An entity that's left as its identifier also has its tag, if that's known.
