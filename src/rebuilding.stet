@@ -35,6 +35,7 @@ pub RebuildError is Shown {
 // more than any memory holds. A rebuild therefore adds up roughly what its result takes.
 pub const default_max_bytes = 1 << 30
 const bytes_per_value = 128
+const bytes_per_name = 48
 
 pub fn rebuild(schema: Schema, rows: Rows, root: Value, view: View, max_bytes: Size) -> Rebuilt
     fails RebuildError | SchemaError {
@@ -45,10 +46,12 @@ pub fn rebuild(schema: Schema, rows: Rows, root: Value, view: View, max_bytes: S
     fail RebuildError.too_deep
   }
 
-  Rebuilt {
-    value,
-    missing: builder.missing.map((ref, paths) => Missing { ref, paths: paths.keys() }),
+  var missing = List<Missing>()
+  for (ref, paths) in take builder.missing.into_list() {
+    missing.push(Missing { ref, paths: paths.into_list() })
   }
+
+  Rebuilt { value, missing }
 }
 
 const no_fields = Fields()
@@ -150,8 +153,16 @@ fn Builder.object(edit self, fields: Fields, wanted: [Wanted], edit place: Place
   json.from_members(members)
 }
 
+// The list is part of the result, so it counts toward the limit.
 fn Builder.note_missing(edit self, place: Place, name: Text) {
-  _ = @missing.get_or_insert(place.owner, Set()).add(place.path + [name])
+  if not @missing.has(place.owner) {
+    @spend(2 * bytes_per_value + (place.owner.map(ref => ref.type_name.size + ref.id.size) else 0))
+  }
+
+  path = place.path + [name]
+  if @missing.get_or_insert(place.owner, Set()).add(path) {
+    @spend(bytes_per_value + path.sum(step => bytes_per_name + step.size))
+  }
 }
 
 fn Builder.spend(edit self, bytes: Int) {

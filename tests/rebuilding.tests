@@ -75,22 +75,6 @@ test "entities that refer to each other are nested just as deep as the view" {
     == [`{"id":1,"friends":[{"id":2,"friends":[{"id":1,"friends":[{"id":2}]}]}]}`]
 }
 
-test "a view that asks for 2^60 values stops at the limit" {
-  var tables = blog()
-  root = tables.add(:entity("user"), `{"id":1,"friends":[1,1]}`).root
-  view = View.parse("friends\{".repeat(60) + "}".repeat(60))
-  expect tables.rebuild(root, view, max_bytes: 100_000) fails RebuildError.too_large(100_000)
-}
-
-test "long texts count toward the limit" {
-  var tables = blog()
-  root = tables.add(:entity("user"), `[{"id":1,"bio":"` + "x".repeat(10_000) + `"},1,1]`).root
-  expect tables.rebuild(root, View.parse("bio"), max_bytes: 30_000) fails RebuildError.too_large(
-    30_000
-  )
-  expect tables.rebuild(root, View.parse("bio"), max_bytes: 33_000).missing == []
-}
-
 test "the deepest reply can be merged and rebuilt, but not nested any deeper" {
   var tables = blog()
   reply = `{"id":1,"friends":1,"deep":` + `{"a":`.repeat(999) + "0" + "}".repeat(1000)

@@ -1,0 +1,50 @@
+import entities { RebuildError, Ref, View }
+import json
+import ./helpers { blog }
+
+test "a view that asks for 2^60 values stops at the limit" {
+  var tables = blog()
+  root = tables.add(:entity("user"), `{"id":1,"friends":[1,1]}`).root
+  view = View.parse("friends\{".repeat(60) + "}".repeat(60))
+  expect tables.rebuild(root, view, max_bytes: 100_000) fails RebuildError.too_large(100_000)
+}
+
+test "long texts count toward the limit" {
+  var tables = blog()
+  root = tables.add(:entity("user"), `[{"id":1,"bio":"` + "x".repeat(10_000) + `"},1,1]`).root
+  expect tables.rebuild(root, View.parse("bio"), max_bytes: 30_000) fails RebuildError.too_large(
+    30_000
+  )
+  expect tables.rebuild(root, View.parse("bio"), max_bytes: 33_000).missing == []
+}
+
+// Returns a view of the fields f0, f1 and so on, which no reply has.
+fn absent_fields(count: Size) -> Text { List.filled_by(count, n => "f{n}").join(" ") }
+
+test "missing fields count toward the limit" {
+  var tables = blog()
+  root = tables.add(:entity("user"), json.encode(List.filled_by(2_000, id => id))).root
+  expect tables.rebuild(root, View.parse("id"), 1_000_000).missing == []
+  expect tables.rebuild(root, View.parse(absent_fields(2_000)), 1_000_000) fails :too_large(_)
+}
+
+test "a missing field's whole path counts, and so does its entity's identifier" {
+  var tables = blog()
+  long = "x".repeat(10_000)
+  (reply, view) = each(
+    ("[1,2,3]", long),
+    (`{"id":1,"` + long + `":{}}`, long + `{ a b }`),
+    (`["a` + long + `","b` + long + `","c` + long + `"]`, "a"),
+  )
+
+  root = tables.add(:entity("user"), reply).root
+  expect tables.rebuild(root, View.parse(view), 30_000) fails RebuildError.too_large(30_000)
+  expect tables.rebuild(root, View.parse(view), 45_000).missing != []
+}
+
+test "a field that's missing in many places counts once" {
+  var tables = blog()
+  root = tables.add(:entity("user"), json.encode(List.filled(100, 7))).root
+  missing = tables.rebuild(root, View.parse(absent_fields(100)), 50_000).missing
+  expect missing.map(each => (each.ref, each.paths.size)) == [(Ref("user", "7"), 100)]
+}
