@@ -4,6 +4,7 @@
 pub module
 
 import json
+import ./src/budgeting
 import ./src/merging
 import ./src/rebuilding
 import ./src/schemas
@@ -29,7 +30,7 @@ pub type ReplyProblem = splitting.ReplyProblem
 pub type Winner = merging.Winner
 
 pub type Missing = rebuilding.Missing
-pub type RebuildError = rebuilding.RebuildError
+pub type RebuildError = budgeting.RebuildError
 pub type Rebuilt = rebuilding.Rebuilt
 pub type View = views.View
 
@@ -84,13 +85,14 @@ pub fn Tables.refs(self, type_name: Str) -> List<Ref> fails SchemaError {
 }
 
 // Rebuilds the nesting that `view` asks for, and lists the fields that would have to be fetched to
-// complete it. `root` is an `Added.root`, a `:ref(…)` or a list of those. It fails if the result
-// would take more than about `max_bytes` of memory.
+// complete it. `root` is an `Added.root`, a `:ref(…)` or a list of those. It fails if the result,
+// with its list of missing fields and the work of building it, would take more than about
+// `max_bytes` of memory.
 pub fn Tables.rebuild(
   self,
   root: Value,
   view: View,
-  max_bytes: Size = rebuilding.default_max_bytes,
+  max_bytes: Size = budgeting.default_max_bytes,
 ) -> Rebuilt fails RebuildError | SchemaError {
   claim terminates
 

@@ -1,6 +1,7 @@
 // Puts entities back in place of their references, as a view asks, and lists what isn't known.
 
 import json { Tree }
+import ./budgeting { Budget, RebuildError, bytes_per_value, member_bytes, path_bytes, ref_bytes }
 import ./repeating { Plan }
 import ./schemas { Schema, SchemaError, identifying_fields }
 import ./storing { Rows }
@@ -20,27 +21,10 @@ pub Missing is Shown {
 // A field that's missing is left out of `value`, so a null there is one that a reply sent.
 pub data Rebuilt { value: Tree, missing: List<Missing> }
 
-pub type RebuildError = too_deep | too_large(Int)
-
-pub RebuildError is Shown {
-  fn text(self) -> Text {
-    match self {
-      :too_deep => "the rebuilt value would be over {max_nesting} levels deep"
-      :too_large(limit) => "the rebuilt value would take more than max_bytes, which is {limit}"
-    }
-  }
-}
-
-// An entity is written once for each reference to it, so a short view of small tables can ask for
-// more than any memory holds. A rebuild therefore adds up roughly what its result takes.
-pub const default_max_bytes = 1 << 30
-const bytes_per_value = 128
-const bytes_per_name = 48
-
 pub fn rebuild(schema: Schema, rows: Rows, root: Value, view: View, max_bytes: Size) -> Rebuilt
     fails RebuildError | SchemaError {
   for name in views.type_names(view) { _ = schema.type_named(name) }
-  var builder = Builder { schema, rows, view, max_bytes, bytes_left: max_bytes }
+  var builder = Builder { schema, rows, view, budget: Budget(max_bytes) }
   var place = Place { owner: none }
   value = builder.value(root, :block(views.top(view)), edit place) catch TooDeep {} {
     fail RebuildError.too_deep
@@ -60,8 +44,7 @@ type Builder {
   schema: read Schema,
   rows: read Rows,
   view: read View,
-  max_bytes: Size,
-  bytes_left: Size,
+  budget: Budget,
   missing: Map<Ref?, Set<Path>> = Map(),
   plan: Plan? = none,  // For the repeating part of the view that was entered last.
 }
@@ -72,7 +55,7 @@ type Place { owner: Ref?, path: Path = [] }
 fn Builder.value(edit self, value: Value, pick: Pick, edit place: Place) -> Tree {
   max_depth max_nesting + 1
 
-  @spend(bytes_per_value)
+  @budget.spend(bytes_per_value)
   match value {
     :null => :null
     :bool(flag) => @scalar(:bool(flag), 0, pick, place)
@@ -87,7 +70,7 @@ fn Builder.value(edit self, value: Value, pick: Pick, edit place: Place) -> Tree
 
 // A scalar has no fields, so any that the view names in it are missing.
 fn Builder.scalar(edit self, take tree: Tree, size: Size, pick: Pick, place: Place) -> Tree {
-  @spend(size)
+  @budget.spend(size)
   for each in views.wanted(@view, pick, none, no_fields) { @note_missing(place, each.name) }
   tree
 }
@@ -97,8 +80,11 @@ fn Builder.entity(edit self, ref: Ref, pick: Pick) -> Tree {
   cycle = views.cycle_of(@view, id) else return @in_full(ref, id)
   if @plan?.cycle == cycle { return @repeated(ref, id) }
 
-  outer = replace(edit @plan, Plan(@rows, @view, cycle, ref, id))
+  spent_before = @budget.spent
+  outer = replace(edit @plan, Plan(@rows, @view, cycle, ref, id, edit @budget))
+  plan_bytes = @budget.spent - spent_before
   tree = @repeated(ref, id)
+  @budget.refund(plan_bytes)
   @plan = outer
   tree
 }
@@ -138,14 +124,16 @@ fn Builder.identifier(edit self, ref: Ref) -> Tree {
 }
 
 fn Builder.object(edit self, fields: Fields, wanted: [Wanted], edit place: Place) -> Tree {
+  // Each level holds its list of wanted fields while those below it are built, so it pays first.
+  @budget.spend(wanted.sum(each => member_bytes(each.name)))
   var members = List<(Str, Tree)>()
   for each in wanted {
     if fields.get(each.name) is some(field) {
-      @spend(bytes_per_value + each.name.size)
       place.path.push(each.name)
       members.push((each.name, @value(field, each.pick, edit place)))
       _ = place.path.pop()
     } else {
+      @budget.refund(member_bytes(each.name))
       @note_missing(place, each.name)
     }
   }
@@ -156,15 +144,9 @@ fn Builder.object(edit self, fields: Fields, wanted: [Wanted], edit place: Place
 // The list is part of the result, so it counts toward the limit.
 fn Builder.note_missing(edit self, place: Place, name: Text) {
   if not @missing.has(place.owner) {
-    @spend(2 * bytes_per_value + (place.owner.map(ref => ref.type_name.size + ref.id.size) else 0))
+    @budget.spend(bytes_per_value + (place.owner.map(ref => ref_bytes(ref)) else 0))
   }
 
   path = place.path + [name]
-  if @missing.get_or_insert(place.owner, Set()).add(path) {
-    @spend(bytes_per_value + path.sum(step => bytes_per_name + step.size))
-  }
-}
-
-fn Builder.spend(edit self, bytes: Int) {
-  @bytes_left = Size.of(@bytes_left - bytes) else fail RebuildError.too_large(@max_bytes)
+  if @missing.get_or_insert(place.owner, Set()).add(path) { @budget.spend(path_bytes(path)) }
 }

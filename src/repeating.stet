@@ -5,6 +5,7 @@
 // near to the start as any. That takes a breadth-first search, made here before the rebuild's own
 // depth-first walk.
 
+import ./budgeting { Budget, member_bytes, ref_bytes }
 import ./storing { Rows }
 import ./values { Fields, Ref, Value, max_nesting }
 import ./views { BlockId, View, Wanted }
@@ -16,7 +17,15 @@ data Visit { ref: Ref, block: BlockId }
 // rebuild comes to.
 pub type Plan { pub readonly cycle: BlockId, unwritten: Map<Visit, Int>, distance: Int = 0 }
 
-pub fn Plan.new(rows: Rows, view: View, cycle: BlockId, start: Ref, block: BlockId) -> Plan {
+// The search can reach each entity once for each block, so it's paid for from the budget.
+pub fn Plan.new(
+  rows: Rows,
+  view: View,
+  cycle: BlockId,
+  start: Ref,
+  block: BlockId,
+  edit budget: Budget,
+) -> Plan {
   var unwritten = Map<Visit, Int>()
   var reached: List<Visit> = [Visit { ref: start, block }]
 
@@ -24,11 +33,15 @@ pub fn Plan.new(rows: Rows, view: View, cycle: BlockId, start: Ref, block: Block
   for distance in 0..=max_nesting {
     if reached.is_empty() { break }
     for visit in replace(edit reached, []) {
-      if unwritten.has(visit) { continue }
+      if unwritten.has(visit) {
+        budget.refund(ref_bytes(visit.ref))
+        continue
+      }
+
       unwritten[visit] = distance
       fields = rows.get(visit.ref) else continue
       wanted = views.wanted(view, :block(visit.block), visit.ref.type_name, fields)
-      find_in_fields(view, cycle, fields, wanted, edit reached)
+      find_in_fields(view, cycle, fields, wanted, edit reached, edit budget)
     }
   }
 
@@ -53,13 +66,18 @@ fn find_in_fields(
   fields: Fields,
   wanted: [Wanted],
   edit found: List<Visit>,
+  edit budget: Budget,
 ) {
+  wanted_bytes = wanted.sum(each => member_bytes(each.name))
+  budget.spend(wanted_bytes)
   for each in wanted {
     :block(inner) = each.pick else continue
     if views.cycle_of(view, inner) == cycle and fields.get(each.name) is some(value) {
-      find_in_value(view, cycle, value, inner, edit found)
+      find_in_value(view, cycle, value, inner, edit found, edit budget)
     }
   }
+
+  budget.refund(wanted_bytes)
 }
 
 fn find_in_value(
@@ -68,14 +86,20 @@ fn find_in_value(
   value: Value,
   block: BlockId,
   edit found: List<Visit>,
+  edit budget: Budget,
 ) {
   match value {
     :null | :bool(_) | :number(_) | :text(_) => {}
-    :list(items) => for item in items { find_in_value(view, cycle, item, block, edit found) }
+    :list(items) => for item in items {
+      find_in_value(view, cycle, item, block, edit found, edit budget)
+    }
     :object(fields) => {
       wanted = views.wanted(view, :block(block), none, fields)
-      find_in_fields(view, cycle, fields, wanted, edit found)
+      find_in_fields(view, cycle, fields, wanted, edit found, edit budget)
     }
-    :ref(ref) => found.push(Visit { ref, block })
+    :ref(ref) => {
+      budget.spend(ref_bytes(ref))
+      found.push(Visit { ref, block })
+    }
   }
 }

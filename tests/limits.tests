@@ -1,4 +1,4 @@
-import entities { RebuildError, Ref, View }
+import entities { RebuildError, Ref, Tables, Value, View }
 import json
 import ./helpers { blog }
 
@@ -47,4 +47,40 @@ test "a field that's missing in many places counts once" {
   root = tables.add(:entity("user"), json.encode(List.filled(100, 7))).root
   missing = tables.rebuild(root, View.parse(absent_fields(100)), 50_000).missing
   expect missing.map(each => (each.ref, each.paths.size)) == [(Ref("user", "7"), 100)]
+}
+
+// Makes users who each have the next one as their friend.
+fn chain(length: Size) -> Tables {
+  var tables = blog()
+  for id in 0..length {
+    _ = tables.add(:entity("user"), "\{\"id\":{id},\"friends\":{id + 1}}")
+  }
+
+  tables
+}
+
+const first_user: Value = :ref(Ref("user", "0"))
+
+// In the next two tests, a rebuild that didn't count its work would go on until it was too deep.
+test "the fields that each level has yet to look up count toward the limit" {
+  view = View.parse("friends ^ " + absent_fields(100))
+  expect chain(1_001).rebuild(first_user, view, 1_000_000) fails :too_large(_)
+}
+
+test "the search for where to write each entity counts toward the limit" {
+  var tables = chain(1_001)
+  _ = tables.add(
+    :entity("user"),
+    `{"id":0,"posts":` + json.encode(List.filled_by(10_000, id => id)) + "}",
+  )
+  expect tables.rebuild(first_user, View.parse("friends ^ posts ^"), 1_000_000) fails :too_large(_)
+  expect tables.rebuild(first_user, View.parse("friends ^"), 1_000_000) fails :too_deep
+}
+
+test "a search's memory stops counting once its part of the view is written" {
+  var tables = blog()
+  long = "x".repeat(10_000)
+  _ = tables.add(:entity("user"), `{"id":1,"friends":{"id":"` + long + `","friends":[]}}`)
+  root = tables.add(:entity("user"), json.encode(List.filled(20, 1))).root
+  expect tables.rebuild(root, View.parse("friends ^"), 40_000).missing == []
 }

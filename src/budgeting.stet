@@ -1,0 +1,39 @@
+// An entity is written once for each reference to it, so a short view of small tables can ask for
+// more than any memory holds. A rebuild therefore adds up roughly what it takes.
+
+import ./values { Path, Ref, max_nesting }
+
+pub type RebuildError = too_deep | too_large(Int)
+
+pub RebuildError is Shown {
+  fn text(self) -> Text {
+    match self {
+      :too_deep => "the rebuilt value would be over {max_nesting} levels deep"
+      :too_large(limit) => "the rebuilt value would take more than max_bytes, which is {limit}"
+    }
+  }
+}
+
+pub const default_max_bytes = 1 << 30
+pub const bytes_per_value = 128
+const bytes_per_name = 48
+
+pub fn ref_bytes(ref: Ref) -> Int { bytes_per_value + ref.type_name.size + ref.id.size }
+
+pub fn member_bytes(name: Str) -> Int { bytes_per_value + name.size }
+
+pub fn path_bytes(path: Path) -> Int {
+  bytes_per_value + path.sum(name => bytes_per_name + name.size)
+}
+
+pub type Budget { pub readonly max_bytes: Size, pub readonly spent: Int }
+
+pub fn Budget.new(max_bytes: Size) -> Budget { Budget { max_bytes, spent: 0 } }
+
+pub fn Budget.spend(edit self, bytes: Int) {
+  if bytes > @max_bytes - @spent { fail RebuildError.too_large(@max_bytes) }
+  @spent += bytes
+}
+
+// Gives back what was spent on something that has been freed.
+pub fn Budget.refund(edit self, bytes: Int) { @spent -= bytes }
