@@ -1,8 +1,10 @@
 // Compares the package with a plain model. The model has no nested tables: it keeps a list of
 // facts, each saying that one place in one entity holds one thing.
 
-import entities { EntityType, Ref, Schema, Tables, Value, View, Winner }
+import entities { Disagreement, EntityType, Ref, Schema, Tables, Value, View, Winner }
 import json { Tree }
+import random
+import ./samples { draw_reply, envelope, sample_tables }
 
 // There are few identifiers, names and values, so that copies overlap and refer to each other.
 type Id = one | two | three
@@ -35,7 +37,7 @@ fn sent_tree(sent: Sent, is_flat: Bool) -> Tree {
   tree
 }
 
-// A place is like "one.a[0].b.", and it holds a scalar's JSON, "object" or "list of 2".
+// A place is like "node one.a[0].b.", and it holds a scalar's JSON, "object" or "list of 2".
 type Facts = Map<Text, Text>
 
 fn add_facts(edit facts: Facts, place: Str, tree: Tree) {
@@ -66,15 +68,13 @@ fn value_facts(place: Str, value: Value) -> Facts {
 
 type Dispute { place: Text, older: Facts, newer: Facts }
 
-// Where two facts clash, the outermost list around them is in dispute, or else just their place.
-fn record(edit known: Facts, sent: Sent, winner: Winner, edit disputes: List<Dispute>) {
-  if sent.links is some(links) {
-    for link in links { record(edit known, link, winner, edit disputes) }
-  }
+// Only whole numbers are drawn, and each in two spellings.
+fn clash(a: Str, b: Str) -> Bool { a.trim_suffix(".0") != b.trim_suffix(".0") }
 
-  var said = facts_of("{sent.id.name}.", sent_tree(sent, true))
-  clashes = said.keys().filter(place => known.has(place) and known[place] != said[place])
-  for place in Set.of(clashes.map(clash => copy clash.cut('[').0)) {
+// Where two facts clash, the outermost list around them is in dispute, or else just their place.
+fn record_copy(edit known: Facts, take said: Facts, winner: Winner, edit disputes: List<Dispute>) {
+  clashes = said.keys().filter(place => known.has(place) and clash(known[place], said[place]))
+  for place in Set.of(clashes.map(each => copy each.cut('[').0)) {
     older = known.filter((each, _) => each.starts_with(place))
     newer = said.filter((each, _) => each.starts_with(place))
     disputes.push(Dispute { place, older, newer })
@@ -85,7 +85,35 @@ fn record(edit known: Facts, sent: Sent, winner: Winner, edit disputes: List<Dis
     }
   }
 
-  for place, held in said { known[place] = held }
+  for place, held in said {
+    if not known.has(place) { known[place] = held }
+  }
+}
+
+fn record(edit known: Facts, sent: Sent, winner: Winner, edit disputes: List<Dispute>) {
+  if sent.links is some(links) {
+    for link in links { record(edit known, link, winner, edit disputes) }
+  }
+
+  said = facts_of("node {sent.id.name}.", sent_tree(sent, true))
+  record_copy(edit known, said, winner, edit disputes)
+}
+
+fn dispute_of(each: Disagreement) -> Dispute {
+  place = "{each.ref}.{each.path.join(".")}."
+  Dispute { place, older: value_facts(place, each.older), newer: value_facts(place, each.newer) }
+}
+
+fn stored_facts(tables: Tables, type_names: List<Text>) -> Facts {
+  var stored = Facts()
+  for ref in type_names.flat_map(name => tables.refs(name)) {
+    fields = tables.get(ref) else panic("a listed entity has a row")
+    for place, held in value_facts("{ref}.", :object(fields)) {
+      expect stored.put(place, held) is none
+    }
+  }
+
+  stored
 }
 
 test "the tables and the disagreements are the model's" (replies: List<Sent>, winner: Winner) {
@@ -94,24 +122,26 @@ test "the tables and the disagreements are the model's" (replies: List<Sent>, wi
     var disputes = List<Dispute>()
     record(edit known, sent, winner, edit disputes)
     added = tables.add(:entity("node"), sent_tree(sent, false).json())
-    expect disputes == added.disagreements.map(each => {
-      place = "{each.ref.id}.{each.path.join(".")}."
-      Dispute {
-        place,
-        older: value_facts(place, each.older),
-        newer: value_facts(place, each.newer),
-      }
-    })
+    expect disputes == added.disagreements.map(dispute_of)
   }
 
-  var stored = Facts()
-  for ref in tables.refs("node") {
-    for place, held in value_facts("{ref.id}.", :object(try tables.get(ref))) {
-      expect stored.put(place, held) is none
+  expect stored_facts(tables, ["node"]) == known
+}
+
+test "replies of every shape are split and merged as in the model" (seed: Int, winner: Winner) {
+  var rng = random.new(seed), tables = sample_tables(winner), known = Facts()
+  for _ in 0..6 {
+    sample = draw_reply(edit rng)
+    var disputes = List<Dispute>()
+    for (ref, fields) in sample.copies {
+      record_copy(edit known, facts_of("{ref}.", fields), winner, edit disputes)
     }
-  }
 
-  expect stored == known
+    added = tables.add(envelope, sample.reply.sent.json())
+    expect value_facts("", added.root) == facts_of("", sample.reply.flat)
+    expect added.disagreements.map(dispute_of) == disputes
+    expect stored_facts(tables, ["user", "page"]) == known
+  }
 }
 
 // A view, with at most one of each field.
@@ -133,7 +163,7 @@ fn view_text(ask: Ask) -> Text {
 fn answer(known: Facts, place: Str, ask: Ask, edit missing: Set<Text>) -> Tree {
   held = known.get(place) else "object"
   if held.strip_prefix(`"<node `) is some(id) {
-    return answer(known, "{id.trim_suffix(`>"`)}.", ask, edit missing)
+    return answer(known, "node {id.trim_suffix(`>"`)}.", ask, edit missing)
   }
 
   if held.strip_prefix("list of ") is some(size) {
@@ -165,13 +195,13 @@ test "a view and its missing fields are the model's" (replies: List<Sent>, id: I
   }
 
   var missing = Set<Text>()
-  expected = answer(known, "{id.name}.", ask, edit missing)
+  expected = answer(known, "node {id.name}.", ask, edit missing)
   result = tables.rebuild(:ref(Ref("node", id.name)), View.parse(view_text(ask)))
   expect result.value == expected
 
   var listed = List<Text>()
   for each in result.missing {
-    for path in each.paths { listed.push("{(try each.ref).id}.{path.join(".")}.") }
+    for path in each.paths { listed.push("{try each.ref}.{path.join(".")}.") }
   }
 
   expect listed.sorted() == missing.keys().sorted()
