@@ -56,6 +56,20 @@ Lists need no mention, since a shape applies to each of their items. A null is a
 | `get(ref)` | Returns an entity's fields. Name it by `Ref("user", "7")`, or `Ref.of_parts("repo", ["acme", "site"])` if it has several identifier fields. |
 | `rebuild(root, view)` | Returns a `json.Tree` as `value`, and the `missing` fields by entity. `root` comes from `add`, or is one entity, as in `:ref(Ref("user", "7"))`. |
 
+## Where "never erases" stops
+A field that a copy omits stays, in an entity and in its plain objects at any depth. A field can
+only go along with a value around it that loses a disagreement, and that's reported with both whole
+values. It happens in two ways:
+- **A plain object meets something that isn't one,** such as a null.
+- **Two lists differ.** Their items have no identifiers, so they're combined by position only if the
+  lists are equally long, and no two values at the same place in them differ. Otherwise the winner
+  replaces the other list whole, even in the items that agreed.
+
+So after `"labels":[{"name":"bug","color":"red"},{"name":"ui","n":1}]`, a copy with
+`"labels":[{"name":"bug"},{"name":"ui","n":2}]` drops the color, because `n` differs. With `:older`
+the first list stays, and gains nothing from the second. To keep such fields, describe the items as
+entities, here with `id_fields: ["name"]`.
+
 ## Views
 | View | What it asks for |
 |-|-|

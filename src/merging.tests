@@ -45,6 +45,9 @@ test "numbers are compared by their exact values" {
 test "lists that differ only by omissions are combined" {
   expect merged(`{"a":[{"x":1,"y":2},[{}]]}`, `{"a":[{"x":1,"z":3},[{"w":4}]]}`)
     == [`{"a":[{"x":1,"y":2,"z":3},[{"w":4}]]}`]
+
+  expect merged(`{"a":[{"b":{"x":1},"n":1.0}]}`, `{"a":[{"b":{"y":2},"n":1}]}`)
+    == [`{"a":[{"b":{"x":1,"y":2},"n":1.0}]}`]
 }
 
 test "items of lists that disagree are never mixed" {

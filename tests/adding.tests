@@ -37,6 +37,18 @@ test "a disagreement names the entity, the field and both values" {
   expect row(tables, "user", "7") == `{"id":7,"home":{"city":"` + city + `","zip":1}}`
 }
 
+// This is where "never erases" stops. README.md gives the same example.
+test "a list that loses a disagreement takes its items' fields with it, and is reported whole" {
+  var tables = blog()
+  older = `[{"name":"bug","color":"red"},{"name":"ui","n":1}]`
+  newer = `[{"name":"bug"},{"name":"ui","n":2}]`
+  _ = tables.add(:entity("post"), `{"id":1,"labels":` + older + "}")
+  added = tables.add(:entity("post"), `{"id":1,"labels":` + newer + "}")
+  expect row(tables, "post", "1") == `{"id":1,"labels":` + newer + "}"
+  expect added.disagreements.map(each => "{each}")
+    == ["post 1: labels was {older}, and then {newer}"]
+}
+
 test "a copy is newer than the copies inside it, wherever its fields are written" {
   var tables = blog()
   added = tables.add(:entity("user"), `{"name":"outer","id":7,"friends":[{"id":7,"name":"inner"}]}`)

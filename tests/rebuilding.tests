@@ -1,4 +1,4 @@
-import entities { RebuildError, Ref, SchemaError, View }
+import entities { EntityType, Fields, RebuildError, Ref, Schema, SchemaError, Tables, View }
 import ./helpers { blog, rebuilt }
 
 test "a view gets fields from every copy, in the order that it asks for them" {
@@ -46,8 +46,9 @@ test "a null and an empty list are answers, so nothing in them is missing" {
 
 test "a scalar stays as it is, and fields that were asked of it are missing" {
   var tables = blog()
-  root = tables.add(:entity("post"), `{"id":1,"editor":7}`).root
-  expect rebuilt(tables, root, `editor { name }`) == [`{"editor":7}`, "post 1: editor.name"]
+  editor = `"editor":` + each("7", `"Ann"`, "false")
+  root = tables.add(:entity("post"), "\{\"id\":1,{editor}}").root
+  expect rebuilt(tables, root, `editor { name }`) == ["\{{editor}}", "post 1: editor.name"]
 }
 
 test "an entity that no reply has mentioned is never complete" {
@@ -55,6 +56,15 @@ test "an entity that no reply has mentioned is never complete" {
   expect rebuilt(tables, :ref(Ref("user", "9")), "id name") == ["\{}", "user 9: id, name"]
   expect rebuilt(tables, :ref(Ref("user", "9")), "*") == ["\{}", "user 9: id"]
   expect rebuilt(tables, :ref(Ref("usr", "9")), "*") fails SchemaError.unknown_type("usr")
+}
+
+test "an identifier is written from what replies said, and never from a reference" {
+  var tables = Tables(Schema([EntityType { name: "repo", id_fields: ["owner", "name"] }]))
+  var root = Fields()
+  root["known"] = tables.add(:entity("repo"), `{"name":"site","stars":3,"owner":4}`).root
+  root["unknown"] = :ref(Ref.of_parts("repo", ["4", "app"]))
+  expect rebuilt(tables, :object(root), "known unknown")
+    == [`{"known":{"owner":4,"name":"site"},"unknown":{}}`, `repo ["4","app"]: owner, name`]
 }
 
 test "the reply around the entities is rebuilt too" {

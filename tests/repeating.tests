@@ -1,4 +1,4 @@
-import entities { EntityType, RebuildError, Ref, Schema, Tables, View }
+import entities { EntityType, RebuildError, Ref, Schema, Shape, Tables, View }
 import json { Tree }
 import ./helpers { blog, rebuilt }
 
@@ -51,6 +51,24 @@ test "a cycle ends when the ^ is on a plain object" {
   root =
     tables.add(:object([("to", :entity("page"))]), `{"to":{"id":1,"n":1,"link":{"to":1}}}`).root
   expect rebuilt(tables, root, `to { n link ^^ }`) == [`{"to":{"n":1,"link":{"to":{"id":1}}}}`]
+}
+
+test "a repeating part goes through plain objects and lists" {
+  connection: Shape = :object([("edges", :object([("node", :entity("user"))]))])
+  var tables = Tables(Schema([EntityType { name: "user", nests: [("friends", connection)] }]))
+  root = tables.add(:entity("user"), `{"id":1,"n":1,"friends":{"edges":[{"node":2}]}}`).root
+  _ = tables.add(:entity("user"), `{"id":2,"friends":{"edges":[{"node":1}]}}`)
+  expect rebuilt(tables, root, `n friends { edges { node ^^^ } }`) == [
+    `{"n":1,"friends":{"edges":[{"node":{"friends":{"edges":[{"node":{"id":1}}]}}}]}}`,
+    "user 2: n",
+  ]
+}
+
+test "a repeating part follows a field that's asked of one type" {
+  var tables = blog()
+  root = tables.add(:entity("user"), `{"id":1,"friends":[{"id":2,"n":2,"friends":[1]}]}`).root
+  expect rebuilt(tables, root, "n user:friends ^")
+    == [`{"friends":[{"n":2,"friends":[{"id":1}]}]}`, "user 1: n"]
 }
 
 // Makes a user for each list, whose friends are the users at the positions in it.
