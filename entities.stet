@@ -7,6 +7,7 @@ import json
 import ./src/budgeting
 import ./src/merging
 import ./src/rebuilding
+import ./src/rebuilding_rules
 import ./src/schemas
 import ./src/splitting
 import ./src/storing
@@ -95,6 +96,7 @@ pub fn Tables.rebuild(
   max_bytes: Size = budgeting.default_max_bytes,
 ) -> Rebuilt fails RebuildError | SchemaError {
   claim terminates
+  claim if succeeds { rebuilding_rules.invents_nothing(@rows, root, result.value) }
 
   rebuilding.rebuild(@schema, @rows, root, view, max_bytes)
 }

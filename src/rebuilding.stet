@@ -2,6 +2,7 @@
 
 import json { Tree }
 import ./budgeting { Budget, RebuildError, bytes_per_value, member_bytes, path_bytes, ref_bytes }
+import ./rebuilding_rules { invents_no_field, invents_nothing }
 import ./repeating { Plan }
 import ./schemas { Schema, SchemaError, identifying_fields }
 import ./storing { Rows }
@@ -23,6 +24,8 @@ pub data Rebuilt { value: Tree, missing: List<Missing> }
 
 pub fn rebuild(schema: Schema, rows: Rows, root: Value, view: View, max_bytes: Size) -> Rebuilt
     fails RebuildError | SchemaError {
+  claim if succeeds { invents_nothing(rows, root, result.value) }
+
   for name in views.type_names(view) { _ = schema.type_named(name) }
   var builder = Builder { schema, rows, view, budget: Budget(max_bytes) }
   var place = Place { owner: none }
@@ -54,6 +57,7 @@ type Place { owner: Ref?, path: Path = [] }
 
 fn Builder.value(edit self, value: Value, pick: Pick, edit place: Place) -> Tree {
   max_depth max_nesting + 1
+  claim if succeeds { invents_nothing(@rows, value, result) }
 
   @budget.spend(bytes_per_value)
   match value {
@@ -62,10 +66,25 @@ fn Builder.value(edit self, value: Value, pick: Pick, edit place: Place) -> Tree
     :number(number) => @scalar(:number(number), number.source.size, pick, place)
     :text(text) => @scalar(:text(text), text.size, pick, place)
     // allow(deep-input): the deepest reply has to be rebuilt, and a test shows that it fits.
-    :list(items) => :list(items.map(item => @value(item, pick, edit place)))
+    :list(items) => @list(items, pick, edit place)
     :object(fields) => @object(fields, views.wanted(@view, pick, none, fields), edit place)
     :ref(ref) => @entity(ref, pick)
   }
+}
+
+fn Builder.list(edit self, items: List<Value>, pick: Pick, edit place: Place) -> Tree {
+  claim if succeeds { invents_nothing(@rows, :list(items), result) }
+
+  var trees = List<Tree>()
+  trees.reserve(items.size)
+  for index, item in items {
+    invariant trees.size == index
+    invariant every i in 0..index { invents_nothing(@rows, items[i], trees[i]) }
+
+    trees.push(@value(item, pick, edit place))
+  }
+
+  :list(trees)
 }
 
 // A scalar has no fields, so any that the view names in it are missing.
@@ -76,6 +95,8 @@ fn Builder.scalar(edit self, take tree: Tree, size: Size, pick: Pick, place: Pla
 }
 
 fn Builder.entity(edit self, ref: Ref, pick: Pick) -> Tree {
+  claim if succeeds { invents_nothing(@rows, :ref(ref), result) }
+
   :block(id) = pick else return @identifier(ref)
   cycle = views.cycle_of(@view, id) else return @in_full(ref, id)
   if @plan?.cycle == cycle { return @repeated(ref, id) }
@@ -90,6 +111,8 @@ fn Builder.entity(edit self, ref: Ref, pick: Pick) -> Tree {
 }
 
 fn Builder.repeated(edit self, ref: Ref, id: BlockId) -> Tree {
+  claim if succeeds { invents_nothing(@rows, :ref(ref), result) }
+
   if not @current_plan().enter(ref, id) { return @identifier(ref) }
   tree = @in_full(ref, id)
   @current_plan().leave()
@@ -101,6 +124,8 @@ fn Builder.current_plan(self) -> edit Plan {
 }
 
 fn Builder.in_full(edit self, ref: Ref, id: BlockId) -> Tree {
+  claim if succeeds { invents_nothing(@rows, :ref(ref), result) }
+
   id_fields = @schema.type_named(ref.type_name).id_fields
   var place = Place { owner: ref }
   fields = @rows.get(ref) else no_fields
@@ -115,6 +140,8 @@ fn Builder.in_full(edit self, ref: Ref, id: BlockId) -> Tree {
 
 // Writes just enough to look the entity up: its identifier, and its tag if that's known.
 fn Builder.identifier(edit self, ref: Ref) -> Tree {
+  claim if succeeds { invents_nothing(@rows, :ref(ref), result) }
+
   entity_type = @schema.type_named(ref.type_name)
   fields = @rows.get(ref) else no_fields
   var names = identifying_fields(entity_type)
@@ -124,6 +151,8 @@ fn Builder.identifier(edit self, ref: Ref) -> Tree {
 }
 
 fn Builder.object(edit self, fields: Fields, wanted: [Wanted], edit place: Place) -> Tree {
+  claim if succeeds { invents_no_field(@rows, fields, result) }
+
   // Each level holds its list of wanted fields while those below it are built, so it pays first.
   @budget.spend(wanted.sum(each => member_bytes(each.name)))
   var members = List<(Str, Tree)>()
