@@ -105,6 +105,7 @@ fn Builder.entity(edit self, ref: Ref, pick: Pick) -> Tree {
   outer = replace(edit @plan, Plan(@rows, @view, cycle, ref, id, edit @budget))
   plan_bytes = @budget.spent - spent_before
   tree = @repeated(ref, id)
+  @current_plan().finish()
   @budget.refund(plan_bytes)
   @plan = outer
   tree

@@ -11,11 +11,16 @@ import ./values { Fields, Ref, Value, max_nesting }
 import ./views { BlockId, View, Wanted }
 
 // An entity, and the block that it's to be written with.
-data Visit { ref: Ref, block: BlockId }
+pub data Visit { ref: Ref, block: BlockId }
 
 // A distance counts references from the start. `distance` is that of the next entity that the
 // rebuild comes to.
-pub type Plan { pub readonly cycle: BlockId, unwritten: Map<Visit, Int>, distance: Int = 0 }
+pub type Plan {
+  pub readonly cycle: BlockId,
+  pub readonly distances: Map<Visit, Int>,
+  pub readonly written: Set<Visit> = Set(),
+  distance: Int = 0,
+}
 
 // The search can reach each entity once for each block, so it's paid for from the budget.
 pub fn Plan.new(
@@ -26,38 +31,46 @@ pub fn Plan.new(
   block: BlockId,
   edit budget: Budget,
 ) -> Plan {
-  var unwritten = Map<Visit, Int>()
+  var distances = Map<Visit, Int>()
   var reached: List<Visit> = [Visit { ref: start, block }]
 
   // The rebuild fails before it gets any further from the start than this.
   for distance in 0..=max_nesting {
     if reached.is_empty() { break }
     for visit in replace(edit reached, []) {
-      if unwritten.has(visit) {
+      if distances.has(visit) {
         budget.refund(ref_bytes(visit.ref))
         continue
       }
 
-      unwritten[visit] = distance
+      distances[visit] = distance
       fields = rows.get(visit.ref) else continue
       wanted = views.wanted(view, :block(visit.block), visit.ref.type_name, fields)
       find_in_fields(view, cycle, fields, wanted, edit reached, edit budget)
     }
   }
 
-  Plan { cycle, unwritten }
+  Plan { cycle, distances }
 }
 
 // Returns true if the entity is to be written in full here. If so, call `leave` once it has been.
 pub fn Plan.enter(edit self, ref: Ref, block: BlockId) -> Bool {
   visit = Visit { ref, block }
-  if @unwritten.get(visit) != @distance { return false }
-  @unwritten.swap_remove(visit)
+  distance = @distances.get(visit) else panic("the search finds all that the rebuild comes to")
+  if distance != @distance or not @written.add(visit) { return false }
   @distance += 1
   true
 }
 
 pub fn Plan.leave(edit self) { @distance -= 1 }
+
+// Together with the test in `enter`, this stops a fault in the search from silently leaving an
+// entity as its identifier everywhere, with none of its missing fields listed.
+pub fn Plan.finish(self) {
+  if @distances.any((visit, _) => not @written.has(visit)) {
+    panic("the rebuild writes all that the search found")
+  }
+}
 
 // Finds the references that the view follows from these fields without leaving the cycle.
 fn find_in_fields(

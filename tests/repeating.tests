@@ -132,3 +132,13 @@ test "a chain is never cut short: it's whole, or too deep" {
     == ["user 1001: friends"]
   expect tables.rebuild(:ref(Ref("user", "0")), view) fails RebuildError.too_deep
 }
+
+test "a chain that's far too deep fails cleanly, however many levels each link takes" {
+  var tables = blog()
+  (before, after) = each(("", ""), ("[", "]"))
+  for id in 0..1_100 {
+    _ = tables.add(:entity("user"), "\{\"id\":{id},\"friends\":{before}{id + 1}{after}}")
+  }
+
+  expect tables.rebuild(:ref(Ref("user", "0")), View.parse("friends ^")) fails RebuildError.too_deep
+}
