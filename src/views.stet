@@ -17,7 +17,11 @@ pub data Wanted { name: Text, pick: Pick, type_name: Text? = none }
 // What stands between two braces. `others` is for a `*`, and covers the fields that aren't named.
 // A `^` picks a block that's around it, which makes a cycle of blocks. Each block on a cycle has
 // the outermost of them as its `cycle`.
-pub data Block { named: List<Wanted> = [], others: Pick? = none, cycle: BlockId? = none }
+pub type Block { named: List<Wanted> = [], others: Pick? = none, cycle: BlockId? = none }
+  // No entity is asked for the same field twice.
+  claim every i in 0..@named.size {
+    every j in 0..i { not @named[j].overlaps(@named[i].name, @named[i].type_name) }
+  }
 
 // The first block is the whole view.
 pub type View { blocks: List<Block> }
@@ -52,9 +56,29 @@ pub fn type_names(view: View) -> List<Text> {
   view.blocks.flat_map(block => block.named.filter_map(each => each.type_name))
 }
 
+// Says how a pick asks for one field of an entity or a plain object, or none if it doesn't.
+pub spec fn pick_for(view: View, pick: Pick, type_name: Str?, name: Text, is_known: Bool) -> Pick? {
+  :block(id) = pick else return if is_known { Pick.as_is } else { none }
+  block = try view.blocks.get(Int(id))
+  named = block.named.first_where(each => {
+    each.name == name and (each.type_name is none or each.type_name == type_name)
+  })
+
+  if named is some(each) { each.pick } else if is_known { block.others } else { none }
+}
+
 // Lists what a pick asks of an entity or a plain object that has these fields: first what it names,
 // whether or not that's there, and then the others.
 pub fn wanted(view: View, pick: Pick, type_name: Str?, fields: Fields) -> List<Wanted> {
+  claim every each in result {
+    pick_for(view, pick, type_name, each.name, fields.has(each.name)) == each.pick
+  }
+
+  claim every name: Text {
+    pick_for(view, pick, type_name, name, fields.has(name)) is none
+      or result.any(each => each.name == name)
+  }
+
   :block(id) = pick else return fields.map((name, _) => Wanted { name, pick: :as_is })
   block = view.blocks[id]
   named = block.named.filter(each => each.type_name is none or each.type_name == type_name)
@@ -75,38 +99,39 @@ fn Parser.block(edit self) -> BlockId {
   @view.blocks.push(Block {})
   id = BlockId.at(@view.blocks, @view.blocks.size - 1)
   @open.push(id)
+  var block = Block {}
   while @input.skip_to_token() is some(next) and next != '}' {
     decreases @input.remaining()
 
-    @entry(id)
+    @entry(edit block)
     _ = @input.eat_token(",")
   }
 
+  @view.blocks[id] = Block { ..block, cycle: @view.blocks[id].cycle }
   _ = @open.pop()
   id
 }
 
 // A field that's asked for twice is refused, since one of its picks would be ignored.
-fn Parser.entry(edit self, id: BlockId) {
+fn Parser.entry(edit self, edit block: Block) {
   claim @input.remaining() <= (old @input).remaining()
   claim if succeeds { @input.remaining() < (old @input).remaining() }
 
   start = @input.offset()
   if @input.eat("*") {
-    if @view.blocks[id].others is not none { fail @input.error_at(start, "* is asked for twice") }
-    pick = @pick()
-    @view.blocks[id].others = pick
+    if block.others is not none { fail @input.error_at(start, "* is asked for twice") }
+    block.others = @pick()
     return
   }
 
   var name = read_name(edit @input), type_name: Text? = none
   if @input.eat(":") { type_name = replace(edit name, read_name(edit @input)) }
-  if @view.blocks[id].named.any(each => each.overlaps(name, type_name)) {
+  if block.named.any(each => each.overlaps(name, type_name)) {
     fail @input.error_at(start, "{name} is asked for twice")
   }
 
   pick = @pick()
-  @view.blocks[id].named.push(Wanted { name, pick, type_name })
+  block.named.push(Wanted { name, pick, type_name })
 }
 
 fn Wanted.overlaps(self, name: Str, type_name: Text?) -> Bool {
