@@ -98,5 +98,10 @@ pub fn Tables.rebuild(
   claim terminates
   claim if succeeds { rebuilding_rules.invents_nothing(@rows, root, result.value) }
 
+  spec request = rebuilding_rules.Request { schema: @schema, rows: @rows, view }
+  claim if succeeds {
+    rebuilding_rules.lists_only_gaps(request, root, result.missing)
+  }
+
   rebuilding.rebuild(@schema, @rows, root, view, max_bytes)
 }

@@ -1,12 +1,15 @@
 // Puts entities back in place of their references, as a view asks, and lists what isn't known.
 
+part proofs/rebuilding
+
 import json { Tree }
 import ./budgeting { Budget, RebuildError, bytes_per_value, member_bytes, path_bytes, ref_bytes }
-import ./rebuilding_rules { invents_no_field, invents_nothing }
+import ./rebuilding_rules as rules { Request, Task, invents_no_field, invents_nothing }
 import ./repeating { Plan }
 import ./schemas { Schema, SchemaError, identifying_fields }
+import ./spots { Spot }
 import ./storing { Rows }
-import ./values { Fields, Path, Ref, Value, max_nesting }
+import ./values { Fields, Path, Place, Ref, Value, max_nesting }
 import ./views { BlockId, Pick, View, Wanted }
 
 // The fields to fetch for one entity. With no `ref`, they belong to the reply around the entities.
@@ -25,6 +28,9 @@ pub data Rebuilt { value: Tree, missing: List<Missing> }
 pub fn rebuild(schema: Schema, rows: Rows, root: Value, view: View, max_bytes: Size) -> Rebuilt
     fails RebuildError | SchemaError {
   claim if succeeds { invents_nothing(rows, root, result.value) }
+  claim if succeeds {
+    rules.lists_only_gaps(Request { schema, rows, view }, root, result.missing)
+  }
 
   for name in views.type_names(view) { _ = schema.type_named(name) }
   var builder = Builder { schema, rows, view, budget: Budget(max_bytes) }
@@ -33,12 +39,18 @@ pub fn rebuild(schema: Schema, rows: Rows, root: Value, view: View, max_bytes: S
     fail RebuildError.too_deep
   }
 
-  var missing = List<Missing>()
-  for (ref, paths) in take builder.missing.into_list() {
-    missing.push(Missing { ref, paths: paths.into_list() })
+  Rebuilt { value, missing: missing_list(take builder.missing) }
+}
+
+fn missing_list(take missing: Map<Ref?, Set<Path>>) -> List<Missing> {
+  claim every gap: Place { rules.is_listed(result, gap) == is_noted(old missing, gap) }
+
+  var list = List<Missing>()
+  for (ref, paths) in take missing.into_list() {
+    list.push(Missing { ref, paths: paths.into_list() })
   }
 
-  Rebuilt { value, missing }
+  list
 }
 
 const no_fields = Fields()
@@ -52,35 +64,42 @@ type Builder {
   plan: Plan? = none,  // For the repeating part of the view that was entered last.
 }
 
-// Where a value is stored: the nearest entity around it, and the path from there.
-type Place { owner: Ref?, path: Path = [] }
-
 fn Builder.value(edit self, value: Value, pick: Pick, edit place: Place) -> Tree {
   max_depth max_nesting + 1
   claim if succeeds { invents_nothing(@rows, value, result) }
+  claim if succeeds { place == old place }
+  claim if succeeds { @lists_only(old self, task_at(value, pick, place)) }
 
   @budget.spend(bytes_per_value)
+  task: ProofOnly<Task> = proof_only(task_at(value, pick, place))
   match value {
     :null => :null
-    :bool(flag) => @scalar(:bool(flag), 0, pick, place)
-    :number(number) => @scalar(:number(number), number.source.size, pick, place)
-    :text(text) => @scalar(:text(text), text.size, pick, place)
+    :bool(flag) => @scalar(:bool(flag), 0, pick, place, task)
+    :number(number) => @scalar(:number(number), number.source.size, pick, place, task)
+    :text(text) => @scalar(:text(text), text.size, pick, place, task)
     // allow(deep-input): the deepest reply has to be rebuilt, and a test shows that it fits.
     :list(items) => @list(items, pick, edit place)
-    :object(fields) => @object(fields, views.wanted(@view, pick, none, fields), edit place)
-    :ref(ref) => @entity(ref, pick)
+    :object(fields) => @object(fields, views.wanted(@view, pick, none, fields), edit place, task)
+    :ref(ref) => {
+      proof entity_is_the_same_anywhere(@request(), ref, pick, place)
+      @entity(ref, pick)
+    }
   }
 }
 
 fn Builder.list(edit self, items: List<Value>, pick: Pick, edit place: Place) -> Tree {
   claim if succeeds { invents_nothing(@rows, :list(items), result) }
+  claim if succeeds { place == old place }
+  claim if succeeds { @lists_only(old self, task_at(:list(items), pick, place)) }
 
   var trees = List<Tree>()
   trees.reserve(items.size)
   for index, item in items {
     invariant trees.size == index
     invariant every i in 0..index { invents_nothing(@rows, items[i], trees[i]) }
+    invariant place == old place and @lists_only(old self, task_at(:list(items), pick, place))
 
+    proof gaps_in_item(@request(), items, index, pick, place)
     trees.push(@value(item, pick, edit place))
   }
 
@@ -88,14 +107,33 @@ fn Builder.list(edit self, items: List<Value>, pick: Pick, edit place: Place) ->
 }
 
 // A scalar has no fields, so any that the view names in it are missing.
-fn Builder.scalar(edit self, take tree: Tree, size: Size, pick: Pick, place: Place) -> Tree {
+fn Builder.scalar(
+  edit self,
+  take tree: Tree,
+  size: Size,
+  pick: Pick,
+  place: Place,
+  task: ProofOnly<Task>,
+) -> Tree {
+  proved require task.value is :bool(_) | :number(_) | :text(_)
+  proved require identical(task, task_at(task.value, pick, place))
+  claim if succeeds { identical(result, old tree) }
+  claim if succeeds { @lists_only(old self, task) }
+
   @budget.spend(size)
-  for each in views.wanted(@view, pick, none, no_fields) { @note_missing(place, each.name) }
+  for each in views.wanted(@view, pick, none, no_fields) {
+    invariant @lists_only(old self, task)
+
+    proof gaps_in_field(@request(), task, each.name)
+    @note_missing(place, each.name)
+  }
+
   tree
 }
 
 fn Builder.entity(edit self, ref: Ref, pick: Pick) -> Tree {
   claim if succeeds { invents_nothing(@rows, :ref(ref), result) }
+  claim if succeeds { @lists_only(old self, entity_task(ref, pick)) }
 
   :block(id) = pick else return @identifier(ref)
   cycle = views.cycle_of(@view, id) else return @in_full(ref, id)
@@ -113,7 +151,9 @@ fn Builder.entity(edit self, ref: Ref, pick: Pick) -> Tree {
 
 fn Builder.repeated(edit self, ref: Ref, id: BlockId) -> Tree {
   claim if succeeds { invents_nothing(@rows, :ref(ref), result) }
+  claim if succeeds { @lists_only(old self, entity_task(ref, :block(id))) }
 
+  proof only_ids_without_braces(@request(), entity_task(ref, :as_is))
   if not @current_plan().enter(ref, id) { return @identifier(ref) }
   tree = @in_full(ref, id)
   @current_plan().leave()
@@ -126,38 +166,54 @@ fn Builder.current_plan(self) -> edit Plan {
 
 fn Builder.in_full(edit self, ref: Ref, id: BlockId) -> Tree {
   claim if succeeds { invents_nothing(@rows, :ref(ref), result) }
+  claim if succeeds { @lists_only(old self, entity_task(ref, :block(id))) }
 
   id_fields = @schema.type_named(ref.type_name).id_fields
   var place = Place { owner: ref }
   fields = @rows.get(ref) else no_fields
+  var wanted = views.wanted(@view, :block(id), ref.type_name, fields)
 
   // Otherwise `*` would pass for complete on an entity that no reply has mentioned.
   if fields.is_empty() and views.has_star(@view, id) {
-    for name in id_fields { @note_missing(place, name) }
+    wanted = id_fields.map(name => Wanted { name, pick: :as_is }) + wanted
   }
 
-  @object(fields, views.wanted(@view, :block(id), ref.type_name, fields), edit place)
+  @object(fields, wanted, edit place, proof_only(entity_task(ref, :block(id))))
 }
 
 // Writes just enough to look the entity up: its identifier, and its tag if that's known.
 fn Builder.identifier(edit self, ref: Ref) -> Tree {
   claim if succeeds { invents_nothing(@rows, :ref(ref), result) }
+  claim if succeeds { @lists_only(old self, entity_task(ref, :as_is)) }
 
   entity_type = @schema.type_named(ref.type_name)
   fields = @rows.get(ref) else no_fields
   var names = identifying_fields(entity_type)
   names.retain(name => fields.has(name) or entity_type.id_fields.has(name))
   var place = Place { owner: ref }
-  @object(fields, names.map(name => Wanted { name, pick: :as_is }), edit place)
+  wanted = names.map(name => Wanted { name, pick: :as_is })
+  @object(fields, wanted, edit place, proof_only(entity_task(ref, :as_is)))
 }
 
-fn Builder.object(edit self, fields: Fields, wanted: [Wanted], edit place: Place) -> Tree {
+fn Builder.object(
+  edit self,
+  fields: Fields,
+  wanted: [Wanted],
+  edit place: Place,
+  task: ProofOnly<Task>,
+) -> Tree {
+  proved require is_object_task(@request(), task, fields, wanted, place)
   claim if succeeds { invents_no_field(@rows, fields, result) }
+  claim if succeeds { place == old place }
+  claim if succeeds { @lists_only(old self, task) }
 
   // Each level holds its list of wanted fields while those below it are built, so it pays first.
   @budget.spend(wanted.sum(each => member_bytes(each.name)))
   var members = List<(Str, Tree)>()
   for each in wanted {
+    invariant place == old place and @lists_only(old self, task)
+
+    proof gaps_in_field(@request(), task, each.name)
     if fields.get(each.name) is some(field) {
       place.path.push(each.name)
       members.push((each.name, @value(field, each.pick, edit place)))
@@ -173,6 +229,13 @@ fn Builder.object(edit self, fields: Fields, wanted: [Wanted], edit place: Place
 
 // The list is part of the result, so it counts toward the limit.
 fn Builder.note_missing(edit self, place: Place, name: Text) {
+  claim if succeeds {
+    every gap: Place {
+      @lists(gap)
+        == ((old self).lists(gap) or (gap.owner == place.owner and gap.path == place.path + [name]))
+    }
+  }
+
   if not @missing.has(place.owner) {
     @budget.spend(bytes_per_value + (place.owner.map(ref => ref_bytes(ref)) else 0))
   }

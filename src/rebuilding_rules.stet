@@ -1,9 +1,12 @@
 // What a rebuild has to give, for its claims. None of this is built.
 
 import json { Tree }
+import ./rebuilding { Missing }
+import ./schemas { Schema }
 import ./spots { Atom, Spot, atom_in_tree, atom_of }
 import ./storing { Rows }
-import ./values { Value }
+import ./values { Fields, Place, Ref, Value }
+import ./views { Pick, View }
 
 // A field of a plain object, or of the entity that a reference names.
 pub spec fn field_of(rows: Rows, value: Value, name: Text) -> Value? {
@@ -33,10 +36,105 @@ pub spec fn invents_nothing(rows: Rows, value: Value, tree: Tree) -> Bool {
   }
 }
 
-pub spec fn invents_no_field(rows: Rows, fields: values.Fields, tree: Tree) -> Bool {
+pub spec fn invents_no_field(rows: Rows, fields: Fields, tree: Tree) -> Bool {
   tree is :object(_) and every name: Text {
     if tree.member_named(name) is some(member) {
       fields.get(name) is some(field) and invents_nothing(rows, field, member)
+    }
+  }
+}
+
+// What stays the same throughout a rebuild.
+pub spec data Request { schema: Schema, rows: Rows, view: View }
+
+// A value to rebuild, how it's asked for, and where it's stored.
+pub spec data Task { value: Value, pick: Pick, owner: Ref?, path: [Text] }
+
+// The task for one of a value's fields. An entity's fields are stored in its own row.
+pub spec fn Task.inside(self, name: Text, value: Value, pick: Pick) -> Task {
+  if @value is :ref(ref) {
+    Task { value, pick, owner: ref, path: [name] }
+  } else {
+    Task { value, pick, owner: @owner, path: @path + [name] }
+  }
+}
+
+pub spec fn Task.has_field_at(self, name: Text, place: Place) -> Bool {
+  inside = @inside(name, :null, :as_is)
+  place.owner == inside.owner and place.path == inside.path
+}
+
+pub spec fn is_id_field(request: Request, ref: Ref, name: Text) -> Bool {
+  request.schema.described(ref.type_name) is some(found) and found.id_fields.has(name)
+}
+
+// Says how a field is asked of a value, or none if it isn't.
+pub spec fn asked(request: Request, task: Task, name: Text) -> Pick? {
+  Task { value, pick, .. } = task
+  if value is :null | :list(_) { return none }
+  is_known = field_of(request.rows, value, name) is not none
+  :ref(ref) = value else return views.pick_for(request.view, pick, none, name, is_known)
+
+  // An entity without braces is asked for its identifier, and for its tag if that's known.
+  :block(id) = pick else {
+    tag = (try request.schema.described(ref.type_name)).tag
+    is_tag = tag is some(found) and found.field == name
+    return if is_id_field(request, ref, name) or (is_tag and is_known) { Pick.as_is } else { none }
+  }
+
+  // A `*` asks an entity that no reply has mentioned for its identifier.
+  is_unknown = every other: Text { request.rows.field(ref, other) is none }
+  if is_unknown
+      and views.star_of(request.view, id) is not none
+      and is_id_field(request, ref, name) {
+    return Pick.as_is
+  }
+
+  views.pick_for(request.view, pick, ref.type_name, name, is_known)
+}
+
+// The view asks for each field on the way to the spot, and the first that isn't known belongs at
+// `gap`. This follows a `^` without end, and knows nothing of where an entity is written in full.
+pub spec fn leads_to_gap(request: Request, task: Task, spot: Spot, gap: Place) -> Bool {
+  match spot {
+    :here => false
+    :item(index, rest) => {
+      :list(items) = task.value else return false
+      value = items.get(index) else return false
+      leads_to_gap(request, Task { ..task, value }, rest, gap)
+    }
+    :field(name, rest) => {
+      pick = asked(request, task, name) else return false
+      value = field_of(request.rows, task.value, name) else return task.has_field_at(name, gap)
+      leads_to_gap(request, task.inside(name, value, pick), rest, gap)
+    }
+  }
+}
+
+pub spec fn is_gap(request: Request, task: Task, gap: Place) -> Bool {
+  any spot: Spot { leads_to_gap(request, task, spot, gap) }
+}
+
+// Where a repeating part leaves an entity as its identifier, that's asked for too.
+pub spec fn is_absent_id(request: Request, gap: Place) -> Bool {
+  gap.owner is some(ref)
+    and gap.path.size == 1
+    and is_id_field(request, ref, gap.path[0])
+    and request.rows.field(ref, gap.path[0]) is none
+}
+
+pub spec fn root_task(request: Request, root: Value) -> Task {
+  Task { value: root, pick: :block(views.top(request.view)), owner: none, path: [] }
+}
+
+pub spec fn is_listed(missing: [Missing], gap: Place) -> Bool {
+  any each in missing { each.ref == gap.owner and each.paths.has(gap.path) }
+}
+
+pub spec fn lists_only_gaps(request: Request, root: Value, missing: [Missing]) -> Bool {
+  every gap: Place {
+    if is_listed(missing, gap) {
+      is_gap(request, root_task(request, root), gap) or is_absent_id(request, gap)
     }
   }
 }

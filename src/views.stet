@@ -52,6 +52,8 @@ pub fn cycle_of(view: View, id: BlockId) -> BlockId? { view.blocks[id].cycle }
 
 pub fn has_star(view: View, id: BlockId) -> Bool { view.blocks[id].others is not none }
 
+pub spec fn star_of(view: View, id: BlockId) -> Pick? { (try view.blocks.get(Int(id))).others }
+
 pub fn type_names(view: View) -> List<Text> {
   view.blocks.flat_map(block => block.named.filter_map(each => each.type_name))
 }
