@@ -7,7 +7,7 @@ import json
 import ./src/budgeting
 import ./src/merging
 import ./src/rebuilding
-import ./src/rebuilding_rules
+import ./src/rebuilding_rules { Request, invents_nothing, lists_every_gap, lists_only_gaps }
 import ./src/schemas
 import ./src/splitting
 import ./src/storing
@@ -96,12 +96,11 @@ pub fn Tables.rebuild(
   max_bytes: Size = budgeting.default_max_bytes,
 ) -> Rebuilt fails RebuildError | SchemaError {
   claim terminates
-  claim if succeeds { rebuilding_rules.invents_nothing(@rows, root, result.value) }
+  claim if succeeds { invents_nothing(@rows, root, result.value) }
 
-  spec request = rebuilding_rules.Request { schema: @schema, rows: @rows, view }
-  claim if succeeds {
-    rebuilding_rules.lists_only_gaps(request, root, result.missing)
-  }
+  spec request = Request { schema: @schema, rows: @rows, view }
+  claim if succeeds { lists_only_gaps(request, root, result.missing) }
+  claim if succeeds { lists_every_gap(request, root, result.missing) }
 
   rebuilding.rebuild(@schema, @rows, root, view, max_bytes)
 }

@@ -5,7 +5,7 @@ part proofs/rebuilding
 import json { Tree }
 import ./budgeting { Budget, RebuildError, bytes_per_value, member_bytes, path_bytes, ref_bytes }
 import ./rebuilding_rules as rules { Request, Task, invents_no_field, invents_nothing }
-import ./repeating { Plan }
+import ./repeating { Plan, Visit }
 import ./schemas { Schema, SchemaError, identifying_fields }
 import ./spots { Spot }
 import ./storing { Rows }
@@ -28,9 +28,10 @@ pub data Rebuilt { value: Tree, missing: List<Missing> }
 pub fn rebuild(schema: Schema, rows: Rows, root: Value, view: View, max_bytes: Size) -> Rebuilt
     fails RebuildError | SchemaError {
   claim if succeeds { invents_nothing(rows, root, result.value) }
-  claim if succeeds {
-    rules.lists_only_gaps(Request { schema, rows, view }, root, result.missing)
-  }
+
+  spec request = Request { schema, rows, view }
+  claim if succeeds { rules.lists_only_gaps(request, root, result.missing) }
+  claim if succeeds { rules.lists_every_gap(request, root, result.missing) }
 
   for name in views.type_names(view) { _ = schema.type_named(name) }
   var builder = Builder { schema, rows, view, budget: Budget(max_bytes) }
@@ -39,6 +40,7 @@ pub fn rebuild(schema: Schema, rows: Rows, root: Value, view: View, max_bytes: S
     fail RebuildError.too_deep
   }
 
+  proof covers_everything(builder, rules.root_task(request, root))
   Rebuilt { value, missing: missing_list(take builder.missing) }
 }
 
@@ -68,7 +70,8 @@ fn Builder.value(edit self, value: Value, pick: Pick, edit place: Place) -> Tree
   max_depth max_nesting + 1
   claim if succeeds { invents_nothing(@rows, value, result) }
   claim if succeeds { place == old place }
-  claim if succeeds { @lists_only(old self, task_at(value, pick, place)) }
+  claim if succeeds { @is_after(old self, task_at(value, pick, place)) }
+  claim if succeeds { @handles(task_at(value, pick, place)) }
 
   @budget.spend(bytes_per_value)
   task: ProofOnly<Task> = proof_only(task_at(value, pick, place))
@@ -81,7 +84,7 @@ fn Builder.value(edit self, value: Value, pick: Pick, edit place: Place) -> Tree
     :list(items) => @list(items, pick, edit place)
     :object(fields) => @object(fields, views.wanted(@view, pick, none, fields), edit place, task)
     :ref(ref) => {
-      proof entity_is_the_same_anywhere(@request(), ref, pick, place)
+      proof entity_is_the_same_anywhere(@request(), @planned(), task)
       @entity(ref, pick)
     }
   }
@@ -90,14 +93,16 @@ fn Builder.value(edit self, value: Value, pick: Pick, edit place: Place) -> Tree
 fn Builder.list(edit self, items: List<Value>, pick: Pick, edit place: Place) -> Tree {
   claim if succeeds { invents_nothing(@rows, :list(items), result) }
   claim if succeeds { place == old place }
-  claim if succeeds { @lists_only(old self, task_at(:list(items), pick, place)) }
+  claim if succeeds { @is_after(old self, task_at(:list(items), pick, place)) }
+  claim if succeeds { @covers(task_at(:list(items), pick, place)) }
 
   var trees = List<Tree>()
   trees.reserve(items.size)
   for index, item in items {
     invariant trees.size == index
     invariant every i in 0..index { invents_nothing(@rows, items[i], trees[i]) }
-    invariant place == old place and @lists_only(old self, task_at(:list(items), pick, place))
+    invariant place == old place and @is_after(old self, task_at(:list(items), pick, place))
+    invariant every i in 0..index { @handles(task_at(items[i], pick, place)) }
 
     proof gaps_in_item(@request(), items, index, pick, place)
     trees.push(@value(item, pick, edit place))
@@ -118,11 +123,14 @@ fn Builder.scalar(
   proved require task.value is :bool(_) | :number(_) | :text(_)
   proved require identical(task, task_at(task.value, pick, place))
   claim if succeeds { identical(result, old tree) }
-  claim if succeeds { @lists_only(old self, task) }
+  claim if succeeds { @is_after(old self, task) }
+  claim if succeeds { @covers(task) }
 
   @budget.spend(size)
-  for each in views.wanted(@view, pick, none, no_fields) {
-    invariant @lists_only(old self, task)
+  wanted = views.wanted(@view, pick, none, no_fields)
+  for index, each in wanted {
+    invariant @is_after(old self, task)
+    invariant every i in 0..index { @covers_field(task, wanted[i].name) }
 
     proof gaps_in_field(@request(), task, each.name)
     @note_missing(place, each.name)
@@ -133,7 +141,8 @@ fn Builder.scalar(
 
 fn Builder.entity(edit self, ref: Ref, pick: Pick) -> Tree {
   claim if succeeds { invents_nothing(@rows, :ref(ref), result) }
-  claim if succeeds { @lists_only(old self, entity_task(ref, pick)) }
+  claim if succeeds { @is_after(old self, entity_task(ref, pick)) }
+  claim if succeeds { @handles(entity_task(ref, pick)) }
 
   :block(id) = pick else return @identifier(ref)
   cycle = views.cycle_of(@view, id) else return @in_full(ref, id)
@@ -144,6 +153,7 @@ fn Builder.entity(edit self, ref: Ref, pick: Pick) -> Tree {
   plan_bytes = @budget.spent - spent_before
   tree = @repeated(ref, id)
   @current_plan().finish()
+  proof covers_everything(self, entity_task(ref, pick))
   @budget.refund(plan_bytes)
   @plan = outer
   tree
@@ -151,7 +161,8 @@ fn Builder.entity(edit self, ref: Ref, pick: Pick) -> Tree {
 
 fn Builder.repeated(edit self, ref: Ref, id: BlockId) -> Tree {
   claim if succeeds { invents_nothing(@rows, :ref(ref), result) }
-  claim if succeeds { @lists_only(old self, entity_task(ref, :block(id))) }
+  claim if succeeds { @is_after(old self, entity_task(ref, :block(id))) }
+  claim if succeeds { @handles(entity_task(ref, :block(id))) }
 
   proof only_ids_without_braces(@request(), entity_task(ref, :as_is))
   if not @current_plan().enter(ref, id) { return @identifier(ref) }
@@ -166,7 +177,8 @@ fn Builder.current_plan(self) -> edit Plan {
 
 fn Builder.in_full(edit self, ref: Ref, id: BlockId) -> Tree {
   claim if succeeds { invents_nothing(@rows, :ref(ref), result) }
-  claim if succeeds { @lists_only(old self, entity_task(ref, :block(id))) }
+  claim if succeeds { @is_after(old self, entity_task(ref, :block(id))) }
+  claim if succeeds { @covers(entity_task(ref, :block(id))) }
 
   id_fields = @schema.type_named(ref.type_name).id_fields
   var place = Place { owner: ref }
@@ -184,7 +196,8 @@ fn Builder.in_full(edit self, ref: Ref, id: BlockId) -> Tree {
 // Writes just enough to look the entity up: its identifier, and its tag if that's known.
 fn Builder.identifier(edit self, ref: Ref) -> Tree {
   claim if succeeds { invents_nothing(@rows, :ref(ref), result) }
-  claim if succeeds { @lists_only(old self, entity_task(ref, :as_is)) }
+  claim if succeeds { @is_after(old self, entity_task(ref, :as_is)) }
+  claim if succeeds { @covers(entity_task(ref, :as_is)) }
 
   entity_type = @schema.type_named(ref.type_name)
   fields = @rows.get(ref) else no_fields
@@ -205,13 +218,15 @@ fn Builder.object(
   proved require is_object_task(@request(), task, fields, wanted, place)
   claim if succeeds { invents_no_field(@rows, fields, result) }
   claim if succeeds { place == old place }
-  claim if succeeds { @lists_only(old self, task) }
+  claim if succeeds { @is_after(old self, task) }
+  claim if succeeds { @covers(task) }
 
   // Each level holds its list of wanted fields while those below it are built, so it pays first.
   @budget.spend(wanted.sum(each => member_bytes(each.name)))
   var members = List<(Str, Tree)>()
-  for each in wanted {
-    invariant place == old place and @lists_only(old self, task)
+  for index, each in wanted {
+    invariant place == old place and @is_after(old self, task)
+    invariant every i in 0..index { @covers_field(task, wanted[i].name) }
 
     proof gaps_in_field(@request(), task, each.name)
     if fields.get(each.name) is some(field) {

@@ -138,3 +138,9 @@ pub spec fn lists_only_gaps(request: Request, root: Value, missing: [Missing]) -
     }
   }
 }
+
+pub spec fn lists_every_gap(request: Request, root: Value, missing: [Missing]) -> Bool {
+  every gap: Place {
+    if is_gap(request, root_task(request, root), gap) { is_listed(missing, gap) }
+  }
+}

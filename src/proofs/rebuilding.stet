@@ -18,13 +18,85 @@ spec fn entity_task(ref: Ref, pick: Pick) -> Task {
   Task { value: :ref(ref), pick, owner: ref, path: [] }
 }
 
-// All that has been listed since `before` is missing from the task's value.
-spec fn Builder.lists_only(self, before: Builder, task: Task) -> Bool {
-  every gap: Place {
-    if @lists(gap) and not before.lists(gap) {
-      rules.is_gap(@request(), task, gap) or rules.is_absent_id(@request(), gap)
+// The entities that the current repeating part writes in full, each in just one place.
+spec data Planned { distances: Map<Visit, Int>? }
+
+spec fn Builder.planned(self) -> Planned {
+  Planned { distances: @plan.map(plan => plan.distances) }
+}
+
+spec fn Planned.has(self, visit: Visit) -> Bool {
+  @distances is some(distances) and distances.has(visit)
+}
+
+spec fn Planned.has_task(self, task: Task) -> Bool {
+  task.value is :ref(ref) and task.pick is :block(block) and @has(Visit { ref, block })
+}
+
+spec fn visit_task(visit: Visit) -> Task { entity_task(visit.ref, :block(visit.block)) }
+
+spec fn Builder.has_written(self, visit: Visit) -> Bool {
+  @plan is some(plan) and plan.written.has(visit)
+}
+
+// The same as `leads_to_gap`, if the way doesn't go into a planned entity.
+spec fn leads_directly(
+  request: Request,
+  planned: Planned,
+  task: Task,
+  spot: Spot,
+  gap: Place,
+) -> Bool {
+  claim if result { rules.leads_to_gap(request, task, spot, gap) }
+
+  match spot {
+    :here => false
+    :item(index, rest) => {
+      :list(items) = task.value else return false
+      value = items.get(index) else return false
+      inner = Task { ..task, value }
+      not planned.has_task(inner) and leads_directly(request, planned, inner, rest, gap)
+    }
+    :field(name, rest) => {
+      pick = rules.asked(request, task, name) else return false
+      value =
+        rules.field_of(request.rows, task.value, name) else return task.has_field_at(name, gap)
+      inner = task.inside(name, value, pick)
+      not planned.has_task(inner) and leads_directly(request, planned, inner, rest, gap)
     }
   }
+}
+
+// The task's gaps are listed, apart from those inside planned entities.
+spec fn Builder.covers(self, task: Task) -> Bool {
+  every spot: Spot, gap: Place {
+    if leads_directly(@request(), @planned(), task, spot, gap) { @lists(gap) }
+  }
+}
+
+spec fn Builder.covers_field(self, task: Task, name: Text) -> Bool {
+  every spot: Spot, gap: Place {
+    if leads_directly(@request(), @planned(), task, :field(name, spot), gap) { @lists(gap) }
+  }
+}
+
+// A planned entity's gaps are listed wherever it's written in full, which may be later.
+spec fn Builder.handles(self, task: Task) -> Bool { @planned().has_task(task) or @covers(task) }
+
+// The list has only gained gaps of this task, and has those of each entity that's been written.
+spec fn Builder.is_after(self, before: Builder, task: Task) -> Bool {
+  identical(@planned(), before.planned())
+    and every gap: Place {
+      if before.lists(gap) { @lists(gap) }
+    }
+    and every gap: Place {
+      if @lists(gap) and not before.lists(gap) {
+        rules.is_gap(@request(), task, gap) or rules.is_absent_id(@request(), gap)
+      }
+    }
+    and every visit: Visit {
+      if @has_written(visit) and not before.has_written(visit) { @covers(visit_task(visit)) }
+    }
 }
 
 // The task's value has these fields, stored at `place`, and `wanted` has just those asked of it.
@@ -54,10 +126,14 @@ spec fn is_object_task(
     }
 }
 
-proof fn entity_is_the_same_anywhere(request: Request, ref: Ref, pick: Pick, place: Place) {
-  claim every spot: Spot, gap: Place {
-    rules.leads_to_gap(request, task_at(:ref(ref), pick, place), spot, gap)
-      == rules.leads_to_gap(request, entity_task(ref, pick), spot, gap)
+proof fn entity_is_the_same_anywhere(request: Request, planned: Planned, task: Task) {
+  claim if task.value is :ref(ref) {
+    every spot: Spot, gap: Place {
+      spec same = entity_task(ref, task.pick)
+      rules.leads_to_gap(request, task, spot, gap) == rules.leads_to_gap(request, same, spot, gap)
+        and leads_directly(request, planned, task, spot, gap)
+          == leads_directly(request, planned, same, spot, gap)
+    }
   }
 }
 
@@ -119,5 +195,45 @@ proof fn only_ids_without_braces(request: Request, task: Task) {
 proof fn leads_to_id(request: Request, task: Task, spot: Spot, gap: Place) {
   claim if task.pick is :as_is and rules.leads_to_gap(request, task, spot, gap) {
     rules.is_absent_id(request, gap)
+  }
+}
+
+// Once every planned entity has been written, nothing is left to list.
+proof fn covers_everything(builder: Builder, task: Task) {
+  require builder.handles(task)
+  require every visit: Visit {
+    if builder.planned().has(visit) { builder.covers(visit_task(visit)) }
+  }
+
+  claim every spot: Spot, gap: Place {
+    if rules.leads_to_gap(builder.request(), task, spot, gap) { builder.lists(gap) }
+  } by {
+    covers_spot(builder, task, spot, gap)
+  }
+}
+
+proof fn covers_spot(builder: Builder, task: Task, spot: Spot, gap: Place) {
+  require every visit: Visit {
+    if builder.planned().has(visit) { builder.covers(visit_task(visit)) }
+  }
+
+  spec request = builder.request()
+  spec planned = builder.planned()
+  claim if rules.leads_to_gap(request, task, spot, gap) {
+    builder.lists(gap)
+      or (not planned.has_task(task) and leads_directly(request, planned, task, spot, gap))
+  }
+
+  entity_is_the_same_anywhere(request, planned, task)
+  match spot {
+    :here => {}
+    :item(index, rest) => if task.value is :list(items) and items.get(index) is some(value) {
+      covers_spot(builder, Task { ..task, value }, rest, gap)
+    }
+    :field(name, rest) => {
+      pick = rules.asked(request, task, name) else return
+      value = rules.field_of(request.rows, task.value, name) else return
+      covers_spot(builder, task.inside(name, value, pick), rest, gap)
+    }
   }
 }
