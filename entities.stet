@@ -7,7 +7,9 @@ import json
 import ./src/budgeting
 import ./src/merging
 import ./src/rebuilding
-import ./src/rebuilding_rules { Request, invents_nothing, lists_every_gap, lists_only_gaps }
+import ./src/rebuilding_rules {
+  Request, follows_view, invents_nothing, lists_every_gap, lists_only_gaps, root_task,
+}
 import ./src/schemas
 import ./src/splitting
 import ./src/storing
@@ -99,6 +101,10 @@ pub fn Tables.rebuild(
   claim if succeeds { invents_nothing(@rows, root, result.value) }
 
   spec request = Request { schema: @schema, rows: @rows, view }
+  claim if succeeds {
+    follows_view(request, root_task(request, root), result.value)
+  }
+
   claim if succeeds { lists_only_gaps(request, root, result.missing) }
   claim if succeeds { lists_every_gap(request, root, result.missing) }
 

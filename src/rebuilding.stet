@@ -30,6 +30,10 @@ pub fn rebuild(schema: Schema, rows: Rows, root: Value, view: View, max_bytes: S
   claim if succeeds { invents_nothing(rows, root, result.value) }
 
   spec request = Request { schema, rows, view }
+  claim if succeeds {
+    rules.follows_view(request, rules.root_task(request, root), result.value)
+  }
+
   claim if succeeds { rules.lists_only_gaps(request, root, result.missing) }
   claim if succeeds { rules.lists_every_gap(request, root, result.missing) }
 
@@ -72,6 +76,9 @@ fn Builder.value(edit self, value: Value, pick: Pick, edit place: Place) -> Tree
   claim if succeeds { place == old place }
   claim if succeeds { @is_after(old self, task_at(value, pick, place)) }
   claim if succeeds { @handles(task_at(value, pick, place)) }
+  claim if succeeds {
+    rules.follows_view(@request(), task_at(value, pick, place), result)
+  }
 
   @budget.spend(bytes_per_value)
   task: ProofOnly<Task> = proof_only(task_at(value, pick, place))
@@ -85,6 +92,7 @@ fn Builder.value(edit self, value: Value, pick: Pick, edit place: Place) -> Tree
     :object(fields) => @object(fields, views.wanted(@view, pick, none, fields), edit place, task)
     :ref(ref) => {
       proof entity_is_the_same_anywhere(@request(), @planned(), task)
+      proof entity_follows_anywhere(@request(), task)
       @entity(ref, pick)
     }
   }
@@ -95,6 +103,9 @@ fn Builder.list(edit self, items: List<Value>, pick: Pick, edit place: Place) ->
   claim if succeeds { place == old place }
   claim if succeeds { @is_after(old self, task_at(:list(items), pick, place)) }
   claim if succeeds { @covers(task_at(:list(items), pick, place)) }
+  claim if succeeds {
+    rules.follows_view(@request(), task_at(:list(items), pick, place), result)
+  }
 
   var trees = List<Tree>()
   trees.reserve(items.size)
@@ -103,6 +114,9 @@ fn Builder.list(edit self, items: List<Value>, pick: Pick, edit place: Place) ->
     invariant every i in 0..index { invents_nothing(@rows, items[i], trees[i]) }
     invariant place == old place and @is_after(old self, task_at(:list(items), pick, place))
     invariant every i in 0..index { @handles(task_at(items[i], pick, place)) }
+    invariant every i in 0..index {
+      rules.follows_view(@request(), task_at(items[i], pick, place), trees[i])
+    }
 
     proof gaps_in_item(@request(), items, index, pick, place)
     trees.push(@value(item, pick, edit place))
@@ -143,6 +157,9 @@ fn Builder.entity(edit self, ref: Ref, pick: Pick) -> Tree {
   claim if succeeds { invents_nothing(@rows, :ref(ref), result) }
   claim if succeeds { @is_after(old self, entity_task(ref, pick)) }
   claim if succeeds { @handles(entity_task(ref, pick)) }
+  claim if succeeds {
+    rules.follows_view(@request(), entity_task(ref, pick), result)
+  }
 
   :block(id) = pick else return @identifier(ref)
   cycle = views.cycle_of(@view, id) else return @in_full(ref, id)
@@ -160,12 +177,26 @@ fn Builder.entity(edit self, ref: Ref, pick: Pick) -> Tree {
 }
 
 fn Builder.repeated(edit self, ref: Ref, id: BlockId) -> Tree {
+  proved require views.repeats(@view, id)
   claim if succeeds { invents_nothing(@rows, :ref(ref), result) }
   claim if succeeds { @is_after(old self, entity_task(ref, :block(id))) }
   claim if succeeds { @handles(entity_task(ref, :block(id))) }
+  claim if succeeds {
+    rules.follows_view(@request(), entity_task(ref, :block(id)), result)
+  }
 
   proof only_ids_without_braces(@request(), entity_task(ref, :as_is))
-  if not @current_plan().enter(ref, id) { return @identifier(ref) }
+  if not @current_plan().enter(ref, id) {
+    identifier = @identifier(ref)
+    prove every name: Text {
+      rules.follows_view_to(@request(), entity_task(ref, :as_is), identifier, :field(name, :here))
+        and (identifier.member_named(name) is none
+          or rules.asked(@request(), entity_task(ref, :as_is), name) is not none)
+    }
+
+    return identifier
+  }
+
   tree = @in_full(ref, id)
   @current_plan().leave()
   tree
@@ -179,6 +210,9 @@ fn Builder.in_full(edit self, ref: Ref, id: BlockId) -> Tree {
   claim if succeeds { invents_nothing(@rows, :ref(ref), result) }
   claim if succeeds { @is_after(old self, entity_task(ref, :block(id))) }
   claim if succeeds { @covers(entity_task(ref, :block(id))) }
+  claim if succeeds {
+    rules.follows_view(@request(), entity_task(ref, :block(id)), result)
+  }
 
   id_fields = @schema.type_named(ref.type_name).id_fields
   var place = Place { owner: ref }
@@ -198,6 +232,9 @@ fn Builder.identifier(edit self, ref: Ref) -> Tree {
   claim if succeeds { invents_nothing(@rows, :ref(ref), result) }
   claim if succeeds { @is_after(old self, entity_task(ref, :as_is)) }
   claim if succeeds { @covers(entity_task(ref, :as_is)) }
+  claim if succeeds {
+    rules.follows_view(@request(), entity_task(ref, :as_is), result)
+  }
 
   entity_type = @schema.type_named(ref.type_name)
   fields = @rows.get(ref) else no_fields
@@ -220,6 +257,7 @@ fn Builder.object(
   claim if succeeds { place == old place }
   claim if succeeds { @is_after(old self, task) }
   claim if succeeds { @covers(task) }
+  claim if succeeds { rules.follows_view(@request(), task, result) }
 
   // Each level holds its list of wanted fields while those below it are built, so it pays first.
   @budget.spend(wanted.sum(each => member_bytes(each.name)))
@@ -227,6 +265,15 @@ fn Builder.object(
   for index, each in wanted {
     invariant place == old place and @is_after(old self, task)
     invariant every i in 0..index { @covers_field(task, wanted[i].name) }
+    invariant every i in 0..index {
+      not fields.has(wanted[i].name) or members.any(member => member.0 == wanted[i].name)
+    }
+
+    invariant every member in members {
+      rules.asked(@request(), task, member.0) is some(pick)
+        and fields.get(member.0) is some(field)
+        and rules.follows_view(@request(), task.inside(member.0, field, pick), member.1)
+    }
 
     proof gaps_in_field(@request(), task, each.name)
     if fields.get(each.name) is some(field) {

@@ -93,6 +93,43 @@ pub spec fn asked(request: Request, task: Task, name: Text) -> Pick? {
   views.pick_for(request.view, pick, ref.type_name, name, is_known)
 }
 
+// The tree has nothing but the identifier and the tag of an entity in a repeating part of the view.
+pub spec fn is_cut_short(request: Request, task: Task, tree: Tree) -> Bool {
+  task.value is :ref(_)
+    and task.pick is :block(id)
+    and views.repeats(request.view, id)
+    and every name: Text {
+      tree.member_named(name) is none
+        or asked(request, Task { ..task, pick: :as_is }, name) is not none
+    }
+}
+
+// On the way to the spot, the tree has a field just if it's asked for and known.
+pub spec fn follows_view_to(request: Request, task: Task, tree: Tree, spot: Spot) -> Bool {
+  match spot {
+    :here => true
+    :item(index, rest) => {
+      :list(items) = task.value else return true
+      value = items.get(index) else return true
+      :list(trees) = tree else return false
+      trees.get(index) is some(item)
+        and follows_view_to(request, Task { ..task, value }, item, rest)
+    }
+    :field(name, rest) => {
+      if is_cut_short(request, task, tree) { return true }
+      member = tree.member_named(name)
+      pick = asked(request, task, name) else return member is none
+      value = field_of(request.rows, task.value, name) else return member is none
+      member is some(inner)
+        and follows_view_to(request, task.inside(name, value, pick), inner, rest)
+    }
+  }
+}
+
+pub spec fn follows_view(request: Request, task: Task, tree: Tree) -> Bool {
+  every spot: Spot { follows_view_to(request, task, tree, spot) }
+}
+
 // The view asks for each field on the way to the spot, and the first that isn't known belongs at
 // `gap`. This follows a `^` without end, and knows nothing of where an entity is written in full.
 pub spec fn leads_to_gap(request: Request, task: Task, spot: Spot, gap: Place) -> Bool {

@@ -54,6 +54,10 @@ pub fn has_star(view: View, id: BlockId) -> Bool { view.blocks[id].others is not
 
 pub spec fn star_of(view: View, id: BlockId) -> Pick? { (try view.blocks.get(Int(id))).others }
 
+pub spec fn repeats(view: View, id: BlockId) -> Bool {
+  view.blocks.get(Int(id)) is some(block) and block.cycle is not none
+}
+
 pub fn type_names(view: View) -> List<Text> {
   view.blocks.flat_map(block => block.named.filter_map(each => each.type_name))
 }

@@ -178,6 +178,15 @@ proof fn gaps_in_field(request: Request, task: Task, name: Text) {
   }
 }
 
+proof fn entity_follows_anywhere(request: Request, task: Task) {
+  claim if task.value is :ref(ref) {
+    every tree: Tree, spot: Spot {
+      rules.follows_view_to(request, task, tree, spot)
+        == rules.follows_view_to(request, entity_task(ref, task.pick), tree, spot)
+    }
+  }
+}
+
 // Without braces, only an identifier can be missing.
 proof fn only_ids_without_braces(request: Request, task: Task) {
   require task.pick is :as_is
