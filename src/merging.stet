@@ -1,5 +1,8 @@
 // Combines a new copy of an entity with what's stored.
 
+part proofs/merging
+
+import ./spots { Spot, atom_at, clash, clash_at, means }
 import ./values { Fields, Path, Value }
 
 // Which value stays when two copies disagree.
@@ -109,14 +112,26 @@ fn merge(edit stored: Value, incoming: Value, winner: Winner) -> List<Conflict> 
 // Returns true if the values differ only in which fields they omit.
 fn agree(a: Value, b: Value) -> Bool {
   claim if plainly_differs(a, b) { not result }
+  claim result == not clash(a, b)
 
+  proof clash_by_parts(a, b)
   match (a, b) {
     (:object(left), :object(right)) => {
-      right.all((name, value) => left.get(name) is none or agree(left[name], value))
+      for name, value in right {
+        invariant every other, each in right {
+          _rest.has(other) or not left.has(other) or not clash(left[other], each)
+        }
+
+        if left.get(name) is some(known) and not agree(known, value) { return false }
+      }
+
+      true
     }
     (:list(left), :list(right)) => {
       if left.size != right.size { return false }
       for index, item in right {
+        invariant every i in 0..index { not clash(left[i], right[i]) }
+
         if not agree(left[index], item) { return false }
       }
 
@@ -129,8 +144,23 @@ fn agree(a: Value, b: Value) -> Bool {
 
 // Adds the fields that only `incoming` has. The two values have to agree.
 fn fill_gaps(edit stored: Value, incoming: Value) {
+  proved require not clash(stored, incoming)
+  claim is_filled(old stored, incoming, stored)
+
+  proof clash_by_parts(stored, incoming)
   if incoming is :object(new_fields) and edit stored is :object(fields) {
+    spec before = fields
     for name, value in new_fields {
+      invariant every other: Text {
+        if _rest.has(other) or not new_fields.has(other) {
+          identical(fields.get(other), before.get(other))
+        } else if before.has(other) {
+          fields.has(other) and is_filled(before[other], new_fields[other], fields[other])
+        } else {
+          identical(fields.get(other), new_fields.get(other))
+        }
+      }
+
       if edit fields.get(name) is some(known) {
         fill_gaps(edit known, value)
       } else {
@@ -138,6 +168,13 @@ fn fill_gaps(edit stored: Value, incoming: Value) {
       }
     }
   } else if incoming is :list(new_items) and edit stored is :list(items) {
-    for index, item in new_items { fill_gaps(edit items[index], item) }
+    spec before = items
+    for index, item in new_items {
+      invariant items.size == before.size
+      invariant every i in 0..index { is_filled(before[i], new_items[i], items[i]) }
+      invariant every i in index..items.size { identical(items[i], before[i]) }
+
+      fill_gaps(edit items[index], item)
+    }
   }
 }

@@ -28,6 +28,36 @@ pub spec fn atom_of(value: Value) -> Atom {
   }
 }
 
+pub spec fn atom_at(value: Value, spot: Spot) -> Atom? {
+  match spot {
+    :here => atom_of(value)
+    :field(name, rest) => {
+      :object(fields) = value else return none
+      atom_at(try fields.get(name), rest)
+    }
+    :item(index, rest) => {
+      :list(items) = value else return none
+      atom_at(try items.get(index), rest)
+    }
+  }
+}
+
+// Two spellings of one number mean the same.
+pub spec fn means(found: Atom?, atom: Atom) -> Bool {
+  found == atom or (found is some(:number(a)) and atom is :number(b) and a.compare(b) == 0)
+}
+
+pub spec fn clash_at(a: Value, b: Value, spot: Spot) -> Bool {
+  atom_at(a, spot) is not none
+    and atom_at(b, spot) is some(atom)
+    and not means(atom_at(a, spot), atom)
+}
+
+// Two values both have something at some spot, and it's not the same.
+pub spec fn clash(a: Value, b: Value) -> Bool {
+  any spot: Spot { clash_at(a, b, spot) }
+}
+
 pub spec fn atom_in_tree(tree: Tree, spot: Spot) -> Atom? {
   match spot {
     :field(name, rest) => atom_in_tree(try tree.member_named(name), rest)
