@@ -2,28 +2,13 @@
 
 part proofs/merging
 
-import ./spots { Spot, atom_at, clash, clash_at, means }
+import ./spots { Spot, atom_at, clash, clash_at, omits, value_at }
 import ./values { Fields, Path, Value }
 
 // Which value stays when two copies disagree.
 pub type Winner = newer | older
 
 pub data Conflict { path: Path, older: Value, newer: Value }
-
-// Follows a path through plain objects.
-spec fn value_at(value: Value, path: [Text]) -> Value? {
-  if path.size == 0 { return value }
-  :object(fields) = value else return none
-  value_at(try fields.get(path[0]), path[1..])
-}
-
-// The path leads through plain objects to one that lacks the next field.
-spec fn omits(value: Value, path: [Text]) -> Bool {
-  if path.size == 0 { return false }
-  :object(fields) = value else return false
-  inner = fields.get(path[0]) else return true
-  omits(inner, path[1..])
-}
 
 spec fn keeps_omitted(before: Value, incoming: Value, after: Value) -> Bool {
   every path: [Text] {
@@ -37,6 +22,55 @@ spec fn keeps_omitted(before: Value, incoming: Value, after: Value) -> Bool {
 // differ and still agree.
 pub spec fn plainly_differs(older: Value, newer: Value) -> Bool {
   older is :null | :bool(_) | :text(_) | :ref(_) and older != newer
+}
+
+// Two plain objects are never in dispute as a whole, though their fields may be.
+pub spec fn in_dispute(older: Value, newer: Value) -> Bool {
+  not (older is :object(_) and newer is :object(_)) and clash(older, newer)
+}
+
+pub spec fn Winner.choose(self, older: Value, newer: Value) -> Value {
+  if self is :newer { newer } else { older }
+}
+
+// Each spot has what it had, or else what has come in.
+pub spec fn is_filled(before: Value, incoming: Value, after: Value) -> Bool {
+  every spot: Spot {
+    atom_at(after, spot) == (atom_at(before, spot) else atom_at(incoming, spot))
+  }
+}
+
+// Says what a merge leaves, apart from the order of fields.
+pub spec fn is_merged(before: Value, incoming: Value, winner: Winner, after: Value) -> Bool {
+  if in_dispute(before, incoming) { return identical(after, winner.choose(before, incoming)) }
+  (:object(older), :object(newer)) =
+    (before, incoming) else return is_filled(before, incoming, after)
+  after is :object(kept) and every name: Text {
+    if older.get(name) is some(was) and newer.get(name) is some(given) {
+      kept.get(name) is some(now) and is_merged(was, given, winner, now)
+    } else {
+      identical(kept.get(name), older.get(name) else newer.get(name))
+    }
+  }
+}
+
+pub spec fn is_conflict(before: Value, incoming: Value, conflict: Conflict) -> Bool {
+  identical(value_at(before, conflict.path), some(conflict.older))
+    and identical(value_at(incoming, conflict.path), some(conflict.newer))
+    and in_dispute(conflict.older, conflict.newer)
+}
+
+pub spec fn is_disputed_at(before: Value, incoming: Value, path: [Text]) -> Bool {
+  value_at(before, path) is some(older)
+    and value_at(incoming, path) is some(newer)
+    and in_dispute(older, newer)
+}
+
+// There's a conflict for each path at which the values are in dispute, and for no other.
+pub spec fn are_conflicts(before: Value, incoming: Value, conflicts: [Conflict]) -> Bool {
+  every each in conflicts { is_conflict(before, incoming, each) } and every path: [Text] {
+    if is_disputed_at(before, incoming, path) { conflicts.any(each => each.path == path) }
+  }
 }
 
 pub fn merge_fields(edit stored: Fields, incoming: Fields, winner: Winner) -> List<Conflict> {
@@ -69,23 +103,70 @@ pub fn merge_fields(edit stored: Fields, incoming: Fields, winner: Winner) -> Li
     }
   }
 
+  claim is_merged(:object(old stored), :object(incoming), winner, :object(stored))
+  claim are_conflicts(:object(old stored), :object(incoming), result)
+
   var conflicts = List<Conflict>()
   for name, value in incoming {
-    if edit stored.get(name) is some(known) {
-      for conflict in take merge(edit known, value, winner) {
-        conflicts.push(Conflict { ..conflict, path: [name] + conflict.path })
+    invariant every other: Text {
+      if _rest.has(other) or not incoming.has(other) {
+        identical(stored.get(other), (old stored).get(other))
+      } else if (old stored).has(other) {
+        stored.has(other) and is_merged((old stored)[other], incoming[other], winner, stored[other])
+      } else {
+        identical(stored.get(other), incoming.get(other))
       }
+    }
+
+    invariant every each in conflicts { is_conflict(:object(old stored), :object(incoming), each) }
+    invariant every path: [Text] {
+      if is_disputed_at(:object(old stored), :object(incoming), path) and not _rest.has(path[0]) {
+        conflicts.any(each => each.path == path)
+      }
+    }
+
+    if edit stored.get(name) is some(known) {
+      conflicts.append(inside_field(name, merge(edit known, value, winner)))
     } else {
       stored[name] = value
+    }
+  }
+
+  prove every name: Text {
+    if (old stored).get(name) is some(older)
+        and incoming.get(name) is some(newer)
+        and plainly_differs(older, newer) {
+      clash_at(older, newer, :here)
+        and is_disputed_at(:object(old stored), :object(incoming), [name])
     }
   }
 
   conflicts
 }
 
+fn inside_field(name: Text, take conflicts: List<Conflict>) -> List<Conflict> {
+  claim result.size == (old conflicts).size
+  claim every index, each in old conflicts {
+    result[index].path == [name] + each.path
+      and identical(result[index].older, each.older)
+      and identical(result[index].newer, each.newer)
+  }
+
+  claim every path: [Text] {
+    if path.size > 0 and path[0] == name and (old conflicts).any(each => each.path == path[1..]) {
+      result.any(each => each.path == path)
+    }
+  }
+
+  for edit conflict in conflicts { conflict.path.insert(0, name) }
+  conflicts
+}
+
 // Objects are merged a field at a time. Any other value stands or falls as a whole, since a list's
 // items have no identifiers to pair them by once the lists differ.
 fn merge(edit stored: Value, incoming: Value, winner: Winner) -> List<Conflict> {
+  claim is_merged(old stored, incoming, winner, stored)
+  claim are_conflicts(old stored, incoming, result)
   claim keeps_omitted(old stored, incoming, stored)
   claim if plainly_differs(old stored, incoming) {
     identical(stored, if winner is :newer { incoming } else { old stored })

@@ -75,3 +75,18 @@ pub spec fn atom_in_tree(tree: Tree, spot: Spot) -> Atom? {
     }
   }
 }
+
+// Follows a path through plain objects.
+pub spec fn value_at(value: Value, path: [Text]) -> Value? {
+  if path.size == 0 { return value }
+  :object(fields) = value else return none
+  value_at(try fields.get(path[0]), path[1..])
+}
+
+// The path leads through plain objects to one that lacks the next field.
+pub spec fn omits(value: Value, path: [Text]) -> Bool {
+  if path.size == 0 { return false }
+  :object(fields) = value else return false
+  inner = fields.get(path[0]) else return true
+  omits(inner, path[1..])
+}

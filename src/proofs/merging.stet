@@ -2,13 +2,6 @@
 
 part of merging
 
-// Each spot has what it had, or else what has come in.
-spec fn is_filled(before: Value, incoming: Value, after: Value) -> Bool {
-  every spot: Spot {
-    atom_at(after, spot) == (atom_at(before, spot) else atom_at(incoming, spot))
-  }
-}
-
 // Two values clash at the top, or else in a field or an item that both have.
 proof fn clash_by_parts(a: Value, b: Value) {
   claim clash(a, b)
