@@ -4,6 +4,7 @@
 pub module
 
 import json
+import ./src/adding_rules { Addition }
 import ./src/budgeting
 import ./src/merging
 import ./src/rebuilding
@@ -55,13 +56,35 @@ pub fn Tables.new(take schema: Schema, winner: Winner = :newer) -> Tables {
   Tables { schema, winner, rows: storing.Rows.new() }
 }
 
+// If the reply can be split, its copies have been added to `before` as the rules say.
+spec fn Tables.has_added(self, before: Tables, split: splitting.Split, added: Added) -> Bool {
+  identical(@schema, before.schema)
+    and @winner == before.winner
+    and identical(added.root, split.root)
+    and Addition {
+      before: before.rows,
+      copies: split.copies,
+      winner: @winner,
+      after: @rows,
+      disagreements: added.disagreements,
+    }.keeps_the_rules()
+}
+
+const reply_options = json.Options { max_depth: values.max_nesting }
+
 // Stores every entity in a JSON reply. `shape` says where the outermost ones are. A reply that's
 // refused changes nothing.
 pub fn Tables.add(edit self, shape: Shape, reply: [u8]) -> Added
     fails json.Error | ReplyError | SchemaError {
   claim if fails { identical(self, old self) }
+  claim if json.parse_with(reply, reply_options) returns doc
+      and splitting.split(old @schema, shape, doc.root()) returns split {
+    succeeds and @has_added(old self, split, result)
+  } else {
+    fails
+  }
 
-  doc = json.parse_with(reply, json.Options { max_depth: values.max_nesting })
+  doc = json.parse_with(reply, reply_options)
   @add_node(shape, doc.root())
 }
 
@@ -69,6 +92,11 @@ pub fn Tables.add(edit self, shape: Shape, reply: [u8]) -> Added
 pub fn Tables.add_node(edit self, shape: Shape, reply: json.Node) -> Added
     fails ReplyError | SchemaError {
   claim if fails { identical(self, old self) }
+  claim if splitting.split(old @schema, shape, reply) returns split {
+    succeeds and @has_added(old self, split, result)
+  } else {
+    fails
+  }
 
   splitting.Split { root, copies } = splitting.split(@schema, shape, reply)
   Added { root, disagreements: @rows.add_all(copies, @winner) }

@@ -2,7 +2,7 @@
 
 part proofs/merging
 
-import ./spots { Spot, atom_at, clash, clash_at, omits, value_at }
+import ./spots { AnyPath, Atom, Spot, atom_at, atom_under, clash, clash_at, means, omits, value_at }
 import ./values { Fields, Path, Value }
 
 // Which value stays when two copies disagree.
@@ -31,6 +31,10 @@ pub spec fn in_dispute(older: Value, newer: Value) -> Bool {
 
 pub spec fn Winner.choose(self, older: Value, newer: Value) -> Value {
   if self is :newer { newer } else { older }
+}
+
+pub spec fn Winner.reject(self, older: Value, newer: Value) -> Value {
+  if self is :newer { older } else { newer }
 }
 
 // Each spot has what it had, or else what has come in.
@@ -68,7 +72,8 @@ pub spec fn is_disputed_at(before: Value, incoming: Value, path: [Text]) -> Bool
 
 // There's a conflict for each path at which the values are in dispute, and for no other.
 pub spec fn are_conflicts(before: Value, incoming: Value, conflicts: [Conflict]) -> Bool {
-  every each in conflicts { is_conflict(before, incoming, each) } and every path: [Text] {
+  every each in conflicts { is_conflict(before, incoming, each) } and every any_path: AnyPath {
+    spec path = any_path.path
     if is_disputed_at(before, incoming, path) { conflicts.any(each => each.path == path) }
   }
 }
@@ -119,7 +124,8 @@ pub fn merge_fields(edit stored: Fields, incoming: Fields, winner: Winner) -> Li
     }
 
     invariant every each in conflicts { is_conflict(:object(old stored), :object(incoming), each) }
-    invariant every path: [Text] {
+    invariant every any_path: AnyPath {
+      spec path = any_path.path
       if is_disputed_at(:object(old stored), :object(incoming), path) and not _rest.has(path[0]) {
         conflicts.any(each => each.path == path)
       }
@@ -152,7 +158,8 @@ fn inside_field(name: Text, take conflicts: List<Conflict>) -> List<Conflict> {
       and identical(result[index].newer, each.newer)
   }
 
-  claim every path: [Text] {
+  claim every any_path: AnyPath {
+    spec path = any_path.path
     if path.size > 0 and path[0] == name and (old conflicts).any(each => each.path == path[1..]) {
       result.any(each => each.path == path)
     }

@@ -76,6 +76,9 @@ pub spec fn atom_in_tree(tree: Tree, spot: Spot) -> Atom? {
   }
 }
 
+// For `every`, which would otherwise only cover the paths that are short enough to store.
+pub spec data AnyPath { path: [Text] }
+
 // Follows a path through plain objects.
 pub spec fn value_at(value: Value, path: [Text]) -> Value? {
   if path.size == 0 { return value }
@@ -89,4 +92,11 @@ pub spec fn omits(value: Value, path: [Text]) -> Bool {
   :object(fields) = value else return false
   inner = fields.get(path[0]) else return true
   omits(inner, path[1..])
+}
+
+// What's at a spot, given that `value` is at `path`. It's none if the spot is somewhere else.
+pub spec fn atom_under(path: [Text], value: Value, spot: Spot) -> Atom? {
+  if path.size == 0 { return atom_at(value, spot) }
+  :field(name, rest) = spot else return none
+  if name == path[0] { atom_under(path[1..], value, rest) } else { none }
 }

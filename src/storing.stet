@@ -1,7 +1,11 @@
 // One table for each entity type. `Rows.add_all` is the only way to change them.
 
-import ./merging { Winner, merge_fields }
+part proofs/storing
+
+import ./adding_rules { Addition, stored_atom }
+import ./merging { Conflict, Winner, merge_fields }
 import ./splitting { EntityCopy }
+import ./spots { AnyPath, Atom, Spot, atom_at, atom_under, means }
 import ./values { Fields, Path, Ref, Value }
 
 // Two copies of an entity gave different values for a field.
@@ -62,8 +66,47 @@ pub fn Rows.add_all(
     }
   }
 
+  claim Addition {
+    before: old self,
+    copies: old copies,
+    winner,
+    after: self,
+    disagreements: result,
+  }.keeps_the_rules()
+
+  spec all_copies = copies
   var disagreements = List<Disagreement>()
-  for entity in take copies { disagreements.append(@add(entity, winner)) }
+  for index, entity in take copies {
+    invariant Addition {
+      before: old self,
+      copies: all_copies[..index],
+      winner,
+      after: self,
+      disagreements,
+    }.keeps_the_rules()
+
+    spec done = Addition {
+      before: old self,
+      copies: all_copies[..index],
+      winner,
+      after: self,
+      disagreements,
+    }
+
+    found = @add(entity, winner)
+    spec step = Addition {
+      before: done.after,
+      copies: [all_copies[index]],
+      winner,
+      after: self,
+      disagreements: found,
+    }
+
+    proof still_right_at_spots(done, step, all_copies[index])
+    prove all_copies[..index] + [all_copies[index]] == all_copies[..index + 1]
+    disagreements.append(found)
+  }
+
   disagreements
 }
 
@@ -81,6 +124,11 @@ fn Rows.add(edit self, take entity: EntityCopy, winner: Winner) -> List<Disagree
       identical(@field(ref, name), (old self).field(ref, name))
     }
   }
+
+  claim is_stored(
+    Addition { before: old self, copies: [old entity], winner, after: self, disagreements: result },
+    old entity,
+  )
 
   EntityCopy { ref, fields } = take entity
   edit table = @tables.get_or_insert(ref.type_name, Map())

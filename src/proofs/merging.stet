@@ -29,3 +29,50 @@ proof fn clash_by_parts(a: Value, b: Value) {
     }
   }
 }
+
+// Goes toward a spot for as long as both values are plain objects that have the next field.
+pub spec fn shared_path(a: Value, b: Value, spot: Spot) -> [Text] {
+  (:object(left), :object(right), :field(name, rest)) = (a, b, spot) else return []
+  if left.has(name) and right.has(name) {
+    [name] + shared_path(left[name], right[name], rest)
+  } else {
+    []
+  }
+}
+
+// What's at a spot in the value that loses a dispute around it, if there's such a dispute.
+pub spec fn lost_atom(before: Value, incoming: Value, winner: Winner, spot: Spot) -> Atom? {
+  path = shared_path(before, incoming, spot)
+  older = try value_at(before, path)
+  newer = try value_at(incoming, path)
+  if in_dispute(older, newer) { atom_under(path, winner.reject(older, newer), spot) } else { none }
+}
+
+pub proof fn merged_at_spot(
+  before: Value,
+  incoming: Value,
+  winner: Winner,
+  after: Value,
+  spot: Spot,
+) {
+  require is_merged(before, incoming, winner, after)
+
+  spec older = atom_at(before, spot)
+  spec newer = atom_at(incoming, spot)
+  spec kept = atom_at(after, spot)
+  spec lost = lost_atom(before, incoming, winner, spot)
+  claim kept is none or kept == older or kept == newer
+  claim older is none or kept == older or lost == older
+  claim if newer is some(atom) { means(kept, atom) or lost == newer }
+
+  (:object(left), :object(right), :object(merged)) = (before, incoming, after) else {
+    prove in_dispute(before, incoming) or not clash_at(before, incoming, spot)
+    return
+  }
+
+  if spot is :field(name, rest) and left.has(name) and right.has(name) {
+    merged_at_spot(left[name], right[name], winner, merged[name], rest)
+    prove shared_path(before, incoming, spot)[1..] == shared_path(left[name], right[name], rest)
+    prove lost == lost_atom(left[name], right[name], winner, rest)
+  }
+}
