@@ -2,9 +2,9 @@
 
 import ./merging { Winner, in_dispute }
 import ./splitting { EntityCopy }
-import ./spots { Atom, Spot, atom_at, atom_under, means }
+import ./spots { Atom, Spot, atom_at, atom_under, means, omits, value_at }
 import ./storing { Disagreement, Rows }
-import ./values { Ref, Value }
+import ./values { Fields, Ref, Value }
 
 // The tables before and after a reply's copies were added, and what the caller was told.
 pub spec data Addition {
@@ -57,6 +57,76 @@ pub spec fn Addition.loses_nothing_silently(self) -> Bool {
   }
 }
 
+// Each disagreement sets a copy's value against something that was said, and that really differs.
+pub spec fn Addition.is_real(self, disagreement: Disagreement) -> Bool {
+  Disagreement { ref, path, older, newer } = disagreement
+  in_dispute(older, newer)
+    and any each in @copies {
+      each.ref == ref and identical(value_at(:object(each.fields), path), some(newer))
+    }
+    and every spot: Spot {
+      if atom_under(path, older, spot) is some(atom) { @was_said(ref, spot, atom) }
+    }
+}
+
+pub spec fn Addition.reports_only_real_ones(self) -> Bool {
+  every each in @disagreements { @is_real(each) }
+}
+
+// A field of an entity, or of a plain object in it.
+pub spec data Field { ref: Ref, path: [Text] }
+
+pub spec fn Field.stored_in(self, rows: Rows) -> Value? {
+  value_at(:object(try rows.get(@ref)), @path)
+}
+
+// The fields give this one or omit it, and don't have a null or a list on the way to it.
+pub spec fn Field.fits(self, fields: Fields) -> Bool {
+  omits(:object(fields), @path) or value_at(:object(fields), @path) is not none
+}
+
+// The values that the tables and then each copy have for the field. It's none if one doesn't fit.
+pub spec fn Field.values_in(self, rows: Rows, copies: [EntityCopy]) -> [Value]? {
+  last = copies.last() else {
+    if rows.get(@ref) is some(row) and not @fits(row) { return none }
+    return if @stored_in(rows) is some(value) { [value] } else { [] }
+  }
+
+  earlier = try @values_in(rows, copies[..copies.size - 1])
+  if last.ref != @ref { return earlier }
+  if not @fits(last.fields) { return none }
+  if value_at(:object(last.fields), @path) is some(value) { earlier + [value] } else { earlier }
+}
+
+pub spec fn Addition.is_right_for(self, field: Field) -> Bool {
+  given = field.values_in(@before, @copies) else return true
+  kept = field.stored_in(@after)
+  if given.size == 0 {
+    return if @after.get(field.ref) is some(row) { omits(:object(row), field.path) } else { true }
+  }
+
+  // Copies that omit a field leave it just as it was, whether they come before or after.
+  if given.size == 1 { return identical(kept, some(given[0])) }
+
+  // The first two that disagree are both reported. If there's no third, the winner's value stays.
+  if not in_dispute(given[0], given[1]) { return true }
+  (given.size > 2 or identical(kept, some(@winner.choose(given[0], given[1]))))
+    and any each in @disagreements {
+      each.ref == field.ref
+        and each.path == field.path
+        and identical(each.older, given[0])
+        and identical(each.newer, given[1])
+    }
+}
+
+pub spec fn Addition.is_right_for_each_field(self) -> Bool {
+  every field: Field { @is_right_for(field) }
+}
+
 pub spec fn Addition.keeps_the_rules(self) -> Bool {
-  @has_the_right_rows() and @invents_nothing() and @loses_nothing_silently()
+  @has_the_right_rows()
+    and @invents_nothing()
+    and @loses_nothing_silently()
+    and @reports_only_real_ones()
+    and @is_right_for_each_field()
 }

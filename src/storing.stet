@@ -2,10 +2,10 @@
 
 part proofs/storing
 
-import ./adding_rules { Addition, stored_atom }
+import ./adding_rules { Addition, Field, stored_atom }
 import ./merging { Conflict, Winner, merge_fields }
 import ./splitting { EntityCopy }
-import ./spots { AnyPath, Atom, Spot, atom_at, atom_under, means }
+import ./spots { AnyPath, Atom, Spot, atom_at, atom_under, means, value_at }
 import ./values { Fields, Path, Ref, Value }
 
 // Two copies of an entity gave different values for a field.
@@ -103,6 +103,8 @@ pub fn Rows.add_all(
     }
 
     proof still_right_at_spots(done, step, all_copies[index])
+    proof still_real(done, step, all_copies[index])
+    proof still_right_for_fields(done, step, all_copies[index])
     prove all_copies[..index] + [all_copies[index]] == all_copies[..index + 1]
     disagreements.append(found)
   }

@@ -76,3 +76,28 @@ pub proof fn merged_at_spot(
     prove lost == lost_atom(left[name], right[name], winner, rest)
   }
 }
+
+pub proof fn merged_at_path(
+  before: Value,
+  incoming: Value,
+  winner: Winner,
+  after: Value,
+  path: [Text],
+) {
+  require is_merged(before, incoming, winner, after)
+
+  spec older = value_at(before, path)
+  spec newer = value_at(incoming, path)
+  spec kept = value_at(after, path)
+  claim if omits(before, path) and omits(incoming, path) { omits(after, path) }
+  claim if older is not none and omits(incoming, path) { identical(kept, older) }
+  claim if newer is not none and omits(before, path) { identical(kept, newer) }
+  claim if older is some(was) and newer is some(given) and in_dispute(was, given) {
+    identical(kept, some(winner.choose(was, given)))
+  }
+
+  (:object(left), :object(right), :object(merged)) = (before, incoming, after) else return
+  if path.first() is some(name) and left.has(name) and right.has(name) {
+    merged_at_path(left[name], right[name], winner, merged[name], path[1..])
+  }
+}

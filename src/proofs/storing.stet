@@ -95,3 +95,78 @@ proof fn still_right_at_spots(done: Addition, step: Addition, entity: EntityCopy
     }
   }
 }
+
+proof fn under_is_inside(value: Value, path: [Text], inner: Value, spot: Spot) {
+  claim if identical(value_at(value, path), some(inner))
+      and atom_under(path, inner, spot) is some(atom) {
+    atom_at(value, spot) == atom
+  }
+
+  if value is :object(fields)
+      and spot is :field(name, rest)
+      and fields.has(name)
+      and path.size > 0 {
+    under_is_inside(fields[name], path[1..], inner, rest)
+  }
+}
+
+proof fn still_real(done: Addition, step: Addition, entity: EntityCopy) {
+  require is_next(done, step, entity)
+  require done.invents_nothing(), done.reports_only_real_ones()
+
+  spec all = joined(done, step)
+  claim all.reports_only_real_ones()
+
+  prove every ref: Ref, spot: Spot, atom: Atom {
+    if done.was_said(ref, spot, atom) { all.was_said(ref, spot, atom) }
+  }
+
+  prove every each in done.disagreements { all.is_real(each) }
+  was = step.before.get(entity.ref) else return
+  prove every each in step.disagreements { all.is_real(each) } by {
+    prove identical(all.copies[done.copies.size], entity)
+    prove every spot: Spot {
+      if atom_under(each.path, each.older, spot) is some(atom) {
+        stored_atom(done.after, entity.ref, spot) == atom
+      }
+    } by {
+      under_is_inside(:object(was), each.path, each.older, spot)
+    }
+  }
+}
+
+proof fn still_right_for_fields(done: Addition, step: Addition, entity: EntityCopy) {
+  require is_next(done, step, entity), done.is_right_for_each_field()
+  claim joined(done, step).is_right_for_each_field()
+
+  prove every field: Field { joined(done, step).is_right_for(field) } by {
+    still_right_for(done, step, entity, field)
+  }
+}
+
+proof fn still_right_for(done: Addition, step: Addition, entity: EntityCopy, field: Field) {
+  require is_next(done, step, entity), done.is_right_for(field)
+
+  spec all = joined(done, step)
+  claim all.is_right_for(field)
+
+  prove identical(all.copies[..all.copies.size - 1], done.copies)
+  if field.ref == entity.ref
+      and step.before.get(field.ref) is some(was)
+      and step.after.get(field.ref) is some(now) {
+    merging.merged_at_path(
+      :object(was),
+      :object(entity.fields),
+      step.winner,
+      :object(now),
+      field.path,
+    )
+    if merging.is_disputed_at(
+      :object(was),
+      :object(entity.fields),
+      AnyPath { path: field.path }.path,
+    ) {
+      prove step.disagreements.any(each => each.path == field.path)
+    }
+  }
+}
