@@ -53,6 +53,9 @@ pub type Tables { schema: Schema, winner: Winner, rows: storing.Rows }
 
 // `winner` says which value stays when two copies of an entity disagree.
 pub fn Tables.new(take schema: Schema, winner: Winner = :newer) -> Tables {
+  claim identical(result.schema, old schema) and result.winner == winner
+  claim every ref: Ref { result.get(ref) is none }
+
   Tables { schema, winner, rows: storing.Rows.new() }
 }
 
@@ -105,12 +108,26 @@ pub fn Tables.add_node(edit self, shape: Shape, reply: json.Node) -> Added
 // Returns all that's known about an entity, or none if no reply has mentioned it.
 pub fn Tables.get(self, ref: Ref) -> read Fields? {
   from self
+  claim identical(result, @rows.get(ref))
 
   @rows.get(ref)
 }
 
 // Lists the entities in a type's table, in the order in which they were first stored.
 pub fn Tables.refs(self, type_name: Str) -> List<Ref> fails SchemaError {
+  claim succeeds == (@schema.described(type_name) is not none)
+  claim if succeeds {
+    every ref: Ref {
+      result.has(ref) == (ref.type_name == type_name and @get(ref) is not none)
+    }
+  }
+
+  claim if succeeds {
+    every i in 0..result.size {
+      every j in 0..i { result[i] != result[j] }
+    }
+  }
+
   _ = @schema.type_named(type_name)
   @rows.refs(type_name)
 }

@@ -66,7 +66,7 @@ pub fn Schema.new(types: List<EntityType>) -> Schema fails SchemaError {
   schema
 }
 
-pub spec fn Schema.described(self, name: Text) -> EntityType? { @types.get(name) }
+pub spec fn Schema.described(self, name: Str) -> EntityType? { @types.get(name) }
 
 pub fn Schema.type_named(self, name: Str) -> read EntityType fails SchemaError {
   from self
