@@ -4,7 +4,7 @@
 pub module
 
 import json
-import ./src/adding_rules { Addition }
+import ./src/adding_rules { addition }
 import ./src/budgeting
 import ./src/merging
 import ./src/rebuilding
@@ -59,18 +59,12 @@ pub fn Tables.new(take schema: Schema, winner: Winner = :newer) -> Tables {
   Tables { schema, winner, rows: storing.Rows.new() }
 }
 
-// If the reply can be split, its copies have been added to `before` as the rules say.
+// The copies that were found in a reply have been added to `before`, as src/adding_rules.stet says.
 spec fn Tables.has_added(self, before: Tables, split: splitting.Split, added: Added) -> Bool {
   identical(@schema, before.schema)
     and @winner == before.winner
     and identical(added.root, split.root)
-    and Addition {
-      before: before.rows,
-      copies: split.copies,
-      winner: @winner,
-      after: @rows,
-      disagreements: added.disagreements,
-    }.keeps_the_rules()
+    and addition(before.rows, split.copies, @winner, @rows, added.disagreements).keeps_the_rules()
 }
 
 const reply_options = json.Options { max_depth: values.max_nesting }

@@ -1,6 +1,7 @@
 // What adding a reply has to do, for its claims. None of this is built.
 
-import ./merging { Winner, in_dispute }
+import ./merging { Winner }
+import ./merging_rules { in_dispute, kept_value, lost_value }
 import ./splitting { EntityCopy }
 import ./spots { Atom, Spot, atom_at, atom_under, means, omits, value_at }
 import ./storing { Disagreement, Rows }
@@ -13,6 +14,16 @@ pub spec data Addition {
   winner: Winner,
   after: Rows,
   disagreements: [Disagreement],
+}
+
+pub spec fn addition(
+  before: Rows,
+  copies: [EntityCopy],
+  winner: Winner,
+  after: Rows,
+  disagreements: [Disagreement],
+) -> Addition {
+  Addition { before, copies, winner, after, disagreements }
 }
 
 pub spec fn stored_atom(rows: Rows, ref: Ref, spot: Spot) -> Atom? {
@@ -44,7 +55,7 @@ pub spec fn Addition.invents_nothing(self) -> Bool {
 pub spec fn Addition.reports_loss(self, ref: Ref, spot: Spot, atom: Atom) -> Bool {
   any each in @disagreements {
     each.ref == ref
-      and means(atom_under(each.path, @winner.reject(each.older, each.newer), spot), atom)
+      and means(atom_under(each.path, lost_value(@winner, each.older, each.newer), spot), atom)
   }
 }
 
@@ -110,7 +121,7 @@ pub spec fn Addition.is_right_for(self, field: Field) -> Bool {
 
   // The first two that disagree are both reported. If there's no third, the winner's value stays.
   if not in_dispute(given[0], given[1]) { return true }
-  (given.size > 2 or identical(kept, some(@winner.choose(given[0], given[1]))))
+  (given.size > 2 or identical(kept, some(kept_value(@winner, given[0], given[1]))))
     and any each in @disagreements {
       each.ref == field.ref
         and each.path == field.path

@@ -2,6 +2,10 @@
 
 part proofs/merging
 
+import ./merging_rules {
+  are_conflicts, in_dispute, is_conflict, is_disputed_at, is_filled, is_merged, keeps_omitted,
+  kept_value, lost_value, plainly_differs,
+}
 import ./spots { AnyPath, Atom, Spot, atom_at, atom_under, clash, clash_at, means, omits, value_at }
 import ./values { Fields, Path, Value }
 
@@ -9,74 +13,6 @@ import ./values { Fields, Path, Value }
 pub type Winner = newer | older
 
 pub data Conflict { path: Path, older: Value, newer: Value }
-
-spec fn keeps_omitted(before: Value, incoming: Value, after: Value) -> Bool {
-  every path: [Text] {
-    if omits(incoming, path) and value_at(before, path) is not none {
-      identical(value_at(after, path), value_at(before, path))
-    }
-  }
-}
-
-// A text, a Bool, a null or a reference, against any other value. Numbers, lists and objects can
-// differ and still agree.
-pub spec fn plainly_differs(older: Value, newer: Value) -> Bool {
-  older is :null | :bool(_) | :text(_) | :ref(_) and older != newer
-}
-
-// Two plain objects are never in dispute as a whole, though their fields may be.
-pub spec fn in_dispute(older: Value, newer: Value) -> Bool {
-  not (older is :object(_) and newer is :object(_)) and clash(older, newer)
-}
-
-pub spec fn Winner.choose(self, older: Value, newer: Value) -> Value {
-  if self is :newer { newer } else { older }
-}
-
-pub spec fn Winner.reject(self, older: Value, newer: Value) -> Value {
-  if self is :newer { older } else { newer }
-}
-
-// Each spot has what it had, or else what has come in.
-pub spec fn is_filled(before: Value, incoming: Value, after: Value) -> Bool {
-  every spot: Spot {
-    atom_at(after, spot) == (atom_at(before, spot) else atom_at(incoming, spot))
-  }
-}
-
-// Says what a merge leaves, apart from the order of fields.
-pub spec fn is_merged(before: Value, incoming: Value, winner: Winner, after: Value) -> Bool {
-  if in_dispute(before, incoming) { return identical(after, winner.choose(before, incoming)) }
-  (:object(older), :object(newer)) =
-    (before, incoming) else return is_filled(before, incoming, after)
-  after is :object(kept) and every name: Text {
-    if older.get(name) is some(was) and newer.get(name) is some(given) {
-      kept.get(name) is some(now) and is_merged(was, given, winner, now)
-    } else {
-      identical(kept.get(name), older.get(name) else newer.get(name))
-    }
-  }
-}
-
-pub spec fn is_conflict(before: Value, incoming: Value, conflict: Conflict) -> Bool {
-  identical(value_at(before, conflict.path), some(conflict.older))
-    and identical(value_at(incoming, conflict.path), some(conflict.newer))
-    and in_dispute(conflict.older, conflict.newer)
-}
-
-pub spec fn is_disputed_at(before: Value, incoming: Value, path: [Text]) -> Bool {
-  value_at(before, path) is some(older)
-    and value_at(incoming, path) is some(newer)
-    and in_dispute(older, newer)
-}
-
-// There's a conflict for each path at which the values are in dispute, and for no other.
-pub spec fn are_conflicts(before: Value, incoming: Value, conflicts: [Conflict]) -> Bool {
-  every each in conflicts { is_conflict(before, incoming, each) } and every any_path: AnyPath {
-    spec path = any_path.path
-    if is_disputed_at(before, incoming, path) { conflicts.any(each => each.path == path) }
-  }
-}
 
 pub fn merge_fields(edit stored: Fields, incoming: Fields, winner: Winner) -> List<Conflict> {
   claim every name: Text {

@@ -2,8 +2,9 @@
 
 part proofs/storing
 
-import ./adding_rules { Addition, Field, stored_atom }
+import ./adding_rules { Addition, Field, addition, stored_atom }
 import ./merging { Conflict, Winner, merge_fields }
+import ./merging_rules { is_conflict, is_disputed_at, is_merged, lost_value }
 import ./splitting { EntityCopy }
 import ./spots { AnyPath, Atom, Spot, atom_at, atom_under, means, value_at }
 import ./values { Fields, Path, Ref, Value }
@@ -66,46 +67,18 @@ pub fn Rows.add_all(
     }
   }
 
-  claim Addition {
-    before: old self,
-    copies: old copies,
-    winner,
-    after: self,
-    disagreements: result,
-  }.keeps_the_rules()
+  claim addition(old self, old copies, winner, self, result).keeps_the_rules()
 
-  spec all_copies = copies
+  spec all = copies
   var disagreements = List<Disagreement>()
   for index, entity in take copies {
-    invariant Addition {
-      before: old self,
-      copies: all_copies[..index],
-      winner,
-      after: self,
-      disagreements,
-    }.keeps_the_rules()
+    invariant addition(old self, all[..index], winner, self, disagreements).keeps_the_rules()
 
-    spec done = Addition {
-      before: old self,
-      copies: all_copies[..index],
-      winner,
-      after: self,
-      disagreements,
-    }
-
+    spec done = addition(old self, all[..index], winner, self, disagreements)
     found = @add(entity, winner)
-    spec step = Addition {
-      before: done.after,
-      copies: [all_copies[index]],
-      winner,
-      after: self,
-      disagreements: found,
-    }
-
-    proof still_right_at_spots(done, step, all_copies[index])
-    proof still_real(done, step, all_copies[index])
-    proof still_right_for_fields(done, step, all_copies[index])
-    prove all_copies[..index] + [all_copies[index]] == all_copies[..index + 1]
+    spec step = addition(done.after, [all[index]], winner, self, found)
+    proof still_keeps_the_rules(done, step, all[index])
+    prove all[..index] + [all[index]] == all[..index + 1]
     disagreements.append(found)
   }
 
@@ -127,10 +100,7 @@ fn Rows.add(edit self, take entity: EntityCopy, winner: Winner) -> List<Disagree
     }
   }
 
-  claim is_stored(
-    Addition { before: old self, copies: [old entity], winner, after: self, disagreements: result },
-    old entity,
-  )
+  claim is_stored(addition(old self, [old entity], winner, self, result), old entity)
 
   EntityCopy { ref, fields } = take entity
   edit table = @tables.get_or_insert(ref.type_name, Map())

@@ -45,7 +45,11 @@ pub spec fn lost_atom(before: Value, incoming: Value, winner: Winner, spot: Spot
   path = shared_path(before, incoming, spot)
   older = try value_at(before, path)
   newer = try value_at(incoming, path)
-  if in_dispute(older, newer) { atom_under(path, winner.reject(older, newer), spot) } else { none }
+  if in_dispute(older, newer) {
+    atom_under(path, lost_value(winner, older, newer), spot)
+  } else {
+    none
+  }
 }
 
 pub proof fn merged_at_spot(
@@ -93,7 +97,7 @@ pub proof fn merged_at_path(
   claim if older is not none and omits(incoming, path) { identical(kept, older) }
   claim if newer is not none and omits(before, path) { identical(kept, newer) }
   claim if older is some(was) and newer is some(given) and in_dispute(was, given) {
-    identical(kept, some(winner.choose(was, given)))
+    identical(kept, some(kept_value(winner, was, given)))
   }
 
   (:object(left), :object(right), :object(merged)) = (before, incoming, after) else return

@@ -11,9 +11,9 @@ spec fn is_stored(step: Addition, entity: EntityCopy) -> Bool {
     }
     and step.after.get(entity.ref) is some(now)
     and if step.before.get(entity.ref) is some(was) {
-      merging.is_merged(:object(was), given, step.winner, :object(now))
+      is_merged(:object(was), given, step.winner, :object(now))
         and every each in step.disagreements {
-          each.ref == entity.ref and merging.is_conflict(:object(was), given, Conflict {
+          each.ref == entity.ref and is_conflict(:object(was), given, Conflict {
             path: each.path,
             older: each.older,
             newer: each.newer,
@@ -21,7 +21,7 @@ spec fn is_stored(step: Addition, entity: EntityCopy) -> Bool {
         }
         and every any_path: AnyPath {
           spec path = any_path.path
-          if merging.is_disputed_at(:object(was), given, path) {
+          if is_disputed_at(:object(was), given, path) {
             step.disagreements.any(each => each.path == path)
           }
         }
@@ -43,6 +43,15 @@ spec fn is_next(done: Addition, step: Addition, entity: EntityCopy) -> Bool {
   identical(step.before, done.after) and step.winner == done.winner and is_stored(step, entity)
 }
 
+proof fn still_keeps_the_rules(done: Addition, step: Addition, entity: EntityCopy) {
+  require is_next(done, step, entity), done.keeps_the_rules()
+  claim joined(done, step).keeps_the_rules()
+
+  still_right_at_spots(done, step, entity)
+  still_real(done, step, entity)
+  still_right_for_fields(done, step, entity)
+}
+
 proof fn step_at_spot(step: Addition, entity: EntityCopy, ref: Ref, spot: Spot) {
   require is_stored(step, entity)
 
@@ -59,11 +68,11 @@ proof fn step_at_spot(step: Addition, entity: EntityCopy, ref: Ref, spot: Spot) 
     merging.merged_at_spot(:object(was), :object(entity.fields), step.winner, :object(now), spot)
     if merging.lost_atom(:object(was), :object(entity.fields), step.winner, spot) is some(lost) {
       path = merging.shared_path(:object(was), :object(entity.fields), spot)
-      prove merging.is_disputed_at(:object(was), :object(entity.fields), AnyPath { path }.path)
+      prove is_disputed_at(:object(was), :object(entity.fields), AnyPath { path }.path)
       report = step.disagreements.first_where(each => each.path == path)
       prove report is some(each)
         and each.ref == ref
-        and atom_under(each.path, step.winner.reject(each.older, each.newer), spot) == lost
+        and atom_under(each.path, lost_value(step.winner, each.older, each.newer), spot) == lost
     }
   }
 }
@@ -161,11 +170,7 @@ proof fn still_right_for(done: Addition, step: Addition, entity: EntityCopy, fie
       :object(now),
       field.path,
     )
-    if merging.is_disputed_at(
-      :object(was),
-      :object(entity.fields),
-      AnyPath { path: field.path }.path,
-    ) {
+    if is_disputed_at(:object(was), :object(entity.fields), AnyPath { path: field.path }.path) {
       prove step.disagreements.any(each => each.path == field.path)
     }
   }
