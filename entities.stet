@@ -9,7 +9,7 @@ import ./src/budgeting
 import ./src/merging
 import ./src/rebuilding
 import ./src/rebuilding_rules {
-  Request, follows_view, invents_nothing, lists_every_gap, lists_only_gaps, root_task,
+  Request, fits, follows_view, invents_nothing, lists_every_gap, lists_only_gaps, root_task,
 }
 import ./src/schemas
 import ./src/splitting
@@ -146,6 +146,7 @@ pub fn Tables.rebuild(
 
   claim if succeeds { lists_only_gaps(request, root, result.missing) }
   claim if succeeds { lists_every_gap(request, root, result.missing) }
+  claim if succeeds { fits(result.missing, max_bytes) }
 
   rebuilding.rebuild(@schema, @rows, root, view, max_bytes)
 }

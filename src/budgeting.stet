@@ -27,6 +27,7 @@ pub fn path_bytes(path: Path) -> Int {
 }
 
 pub type Budget { pub readonly max_bytes: Size, pub readonly spent: Int }
+  claim @spent <= @max_bytes
 
 pub fn Budget.new(max_bytes: Size) -> Budget { Budget { max_bytes, spent: 0 } }
 
@@ -36,4 +37,8 @@ pub fn Budget.spend(edit self, bytes: Int) {
 }
 
 // Gives back what was spent on something that has been freed.
-pub fn Budget.refund(edit self, bytes: Int) { @spent -= bytes }
+pub fn Budget.refund(edit self, bytes: Int) {
+  require bytes >= 0
+
+  @spent -= bytes
+}

@@ -4,7 +4,7 @@ part proofs/rebuilding
 
 import json { Tree }
 import ./budgeting { Budget, RebuildError, bytes_per_value, member_bytes, path_bytes, ref_bytes }
-import ./rebuilding_rules as rules { Request, Task, invents_no_field, invents_nothing }
+import ./rebuilding_rules as rules { Request, Task, invents_nothing }
 import ./repeating { Plan, Visit }
 import ./schemas { Schema, SchemaError, identifying_fields }
 import ./spots { Spot }
@@ -36,6 +36,7 @@ pub fn rebuild(schema: Schema, rows: Rows, root: Value, view: View, max_bytes: S
 
   claim if succeeds { rules.lists_only_gaps(request, root, result.missing) }
   claim if succeeds { rules.lists_every_gap(request, root, result.missing) }
+  claim if succeeds { rules.fits(result.missing, max_bytes) }
 
   for name in views.type_names(view) { _ = schema.type_named(name) }
   var builder = Builder { schema, rows, view, budget: Budget(max_bytes) }
@@ -50,6 +51,7 @@ pub fn rebuild(schema: Schema, rows: Rows, root: Value, view: View, max_bytes: S
 
 fn missing_list(take missing: Map<Ref?, Set<Path>>) -> List<Missing> {
   claim every gap: Place { rules.is_listed(result, gap) == is_noted(old missing, gap) }
+  claim result.sum(each => rules.least_bytes(each.paths)) == noted_bytes(old missing)
 
   var list = List<Missing>()
   for (ref, paths) in take missing.into_list() {
@@ -72,12 +74,8 @@ type Builder {
 
 fn Builder.value(edit self, value: Value, pick: Pick, edit place: Place) -> Tree {
   max_depth max_nesting + 1
-  claim if succeeds { invents_nothing(@rows, value, result) }
-  claim if succeeds { place == old place }
-  claim if succeeds { @is_after(old self, task_at(value, pick, place)) }
-  claim if succeeds { @handles(task_at(value, pick, place)) }
   claim if succeeds {
-    rules.follows_view(@request(), task_at(value, pick, place), result)
+    place == old place and @has_rebuilt(old self, task_at(value, pick, place), result)
   }
 
   @budget.spend(bytes_per_value)
@@ -92,31 +90,20 @@ fn Builder.value(edit self, value: Value, pick: Pick, edit place: Place) -> Tree
     :object(fields) => @object(fields, views.wanted(@view, pick, none, fields), edit place, task)
     :ref(ref) => {
       proof entity_is_the_same_anywhere(@request(), @planned(), task)
-      proof entity_follows_anywhere(@request(), task)
       @entity(ref, pick)
     }
   }
 }
 
 fn Builder.list(edit self, items: List<Value>, pick: Pick, edit place: Place) -> Tree {
-  claim if succeeds { invents_nothing(@rows, :list(items), result) }
-  claim if succeeds { place == old place }
-  claim if succeeds { @is_after(old self, task_at(:list(items), pick, place)) }
-  claim if succeeds { @covers(task_at(:list(items), pick, place)) }
-  claim if succeeds {
-    rules.follows_view(@request(), task_at(:list(items), pick, place), result)
-  }
+  spec task = task_at(:list(items), pick, old place)
+  claim if succeeds { place == old place and @has_rebuilt(old self, task, result) }
 
   var trees = List<Tree>()
   trees.reserve(items.size)
   for index, item in items {
-    invariant trees.size == index
-    invariant every i in 0..index { invents_nothing(@rows, items[i], trees[i]) }
-    invariant place == old place and @is_after(old self, task_at(:list(items), pick, place))
-    invariant every i in 0..index { @handles(task_at(items[i], pick, place)) }
-    invariant every i in 0..index {
-      rules.follows_view(@request(), task_at(items[i], pick, place), trees[i])
-    }
+    invariant place == old place and trees.size == index and @is_after(old self, task)
+    invariant every i in 0..index { @is_built(task_at(items[i], pick, place), trees[i]) }
 
     proof gaps_in_item(@request(), items, index, pick, place)
     trees.push(@value(item, pick, edit place))
@@ -136,9 +123,9 @@ fn Builder.scalar(
 ) -> Tree {
   proved require task.value is :bool(_) | :number(_) | :text(_)
   proved require identical(task, task_at(task.value, pick, place))
-  claim if succeeds { identical(result, old tree) }
-  claim if succeeds { @is_after(old self, task) }
-  claim if succeeds { @covers(task) }
+  claim if succeeds {
+    identical(result, old tree) and @is_after(old self, task) and @covers(task)
+  }
 
   @budget.spend(size)
   wanted = views.wanted(@view, pick, none, no_fields)
@@ -154,12 +141,7 @@ fn Builder.scalar(
 }
 
 fn Builder.entity(edit self, ref: Ref, pick: Pick) -> Tree {
-  claim if succeeds { invents_nothing(@rows, :ref(ref), result) }
-  claim if succeeds { @is_after(old self, entity_task(ref, pick)) }
-  claim if succeeds { @handles(entity_task(ref, pick)) }
-  claim if succeeds {
-    rules.follows_view(@request(), entity_task(ref, pick), result)
-  }
+  claim if succeeds { @has_rebuilt(old self, entity_task(ref, pick), result) }
 
   :block(id) = pick else return @identifier(ref)
   cycle = views.cycle_of(@view, id) else return @in_full(ref, id)
@@ -178,25 +160,10 @@ fn Builder.entity(edit self, ref: Ref, pick: Pick) -> Tree {
 
 fn Builder.repeated(edit self, ref: Ref, id: BlockId) -> Tree {
   proved require views.repeats(@view, id)
-  claim if succeeds { invents_nothing(@rows, :ref(ref), result) }
-  claim if succeeds { @is_after(old self, entity_task(ref, :block(id))) }
-  claim if succeeds { @handles(entity_task(ref, :block(id))) }
-  claim if succeeds {
-    rules.follows_view(@request(), entity_task(ref, :block(id)), result)
-  }
+  claim if succeeds { @has_rebuilt(old self, entity_task(ref, :block(id)), result) }
 
-  proof only_ids_without_braces(@request(), entity_task(ref, :as_is))
-  if not @current_plan().enter(ref, id) {
-    identifier = @identifier(ref)
-    prove every name: Text {
-      rules.follows_view_to(@request(), entity_task(ref, :as_is), identifier, :field(name, :here))
-        and (identifier.member_named(name) is none
-          or rules.asked(@request(), entity_task(ref, :as_is), name) is not none)
-    }
-
-    return identifier
-  }
-
+  proof identifier_can_stand_in(@request(), ref, id)
+  if not @current_plan().enter(ref, id) { return @identifier(ref) }
   tree = @in_full(ref, id)
   @current_plan().leave()
   tree
@@ -207,12 +174,8 @@ fn Builder.current_plan(self) -> edit Plan {
 }
 
 fn Builder.in_full(edit self, ref: Ref, id: BlockId) -> Tree {
-  claim if succeeds { invents_nothing(@rows, :ref(ref), result) }
-  claim if succeeds { @is_after(old self, entity_task(ref, :block(id))) }
-  claim if succeeds { @covers(entity_task(ref, :block(id))) }
-  claim if succeeds {
-    rules.follows_view(@request(), entity_task(ref, :block(id)), result)
-  }
+  spec task = entity_task(ref, :block(id))
+  claim if succeeds { @has_rebuilt(old self, task, result) and @covers(task) }
 
   id_fields = @schema.type_named(ref.type_name).id_fields
   var place = Place { owner: ref }
@@ -224,17 +187,13 @@ fn Builder.in_full(edit self, ref: Ref, id: BlockId) -> Tree {
     wanted = id_fields.map(name => Wanted { name, pick: :as_is }) + wanted
   }
 
-  @object(fields, wanted, edit place, proof_only(entity_task(ref, :block(id))))
+  @object(fields, wanted, edit place, proof_only(task))
 }
 
 // Writes just enough to look the entity up: its identifier, and its tag if that's known.
 fn Builder.identifier(edit self, ref: Ref) -> Tree {
-  claim if succeeds { invents_nothing(@rows, :ref(ref), result) }
-  claim if succeeds { @is_after(old self, entity_task(ref, :as_is)) }
-  claim if succeeds { @covers(entity_task(ref, :as_is)) }
-  claim if succeeds {
-    rules.follows_view(@request(), entity_task(ref, :as_is), result)
-  }
+  spec task = entity_task(ref, :as_is)
+  claim if succeeds { @has_rebuilt(old self, task, result) }
 
   entity_type = @schema.type_named(ref.type_name)
   fields = @rows.get(ref) else no_fields
@@ -242,7 +201,7 @@ fn Builder.identifier(edit self, ref: Ref) -> Tree {
   names.retain(name => fields.has(name) or entity_type.id_fields.has(name))
   var place = Place { owner: ref }
   wanted = names.map(name => Wanted { name, pick: :as_is })
-  @object(fields, wanted, edit place, proof_only(entity_task(ref, :as_is)))
+  @object(fields, wanted, edit place, proof_only(task))
 }
 
 fn Builder.object(
@@ -253,27 +212,24 @@ fn Builder.object(
   task: ProofOnly<Task>,
 ) -> Tree {
   proved require is_object_task(@request(), task, fields, wanted, place)
-  claim if succeeds { invents_no_field(@rows, fields, result) }
-  claim if succeeds { place == old place }
-  claim if succeeds { @is_after(old self, task) }
-  claim if succeeds { @covers(task) }
-  claim if succeeds { rules.follows_view(@request(), task, result) }
+  claim if succeeds {
+    place == old place and @has_rebuilt(old self, task, result) and @covers(task)
+  }
 
   // Each level holds its list of wanted fields while those below it are built, so it pays first.
   @budget.spend(wanted.sum(each => member_bytes(each.name)))
   var members = List<(Str, Tree)>()
   for index, each in wanted {
+    spec paid_ahead = wanted[index..].sum(later => member_bytes(later.name))
+
+    invariant @other_bytes() >= (old self).other_bytes() + paid_ahead
     invariant place == old place and @is_after(old self, task)
     invariant every i in 0..index { @covers_field(task, wanted[i].name) }
     invariant every i in 0..index {
       not fields.has(wanted[i].name) or members.any(member => member.0 == wanted[i].name)
     }
 
-    invariant every member in members {
-      rules.asked(@request(), task, member.0) is some(pick)
-        and fields.get(member.0) is some(field)
-        and rules.follows_view(@request(), task.inside(member.0, field, pick), member.1)
-    }
+    invariant every member in members { is_member(@request(), task, member.0, member.1) }
 
     proof gaps_in_field(@request(), task, each.name)
     if fields.get(each.name) is some(field) {
@@ -286,11 +242,13 @@ fn Builder.object(
     }
   }
 
+  proof object_is_built(self, task)
   json.from_members(members)
 }
 
 // The list is part of the result, so it counts toward the limit.
 fn Builder.note_missing(edit self, place: Place, name: Text) {
+  claim if succeeds { @has_paid(old self) }
   claim if succeeds {
     every gap: Place {
       @lists(gap)

@@ -5,7 +5,7 @@ import ./rebuilding { Missing }
 import ./schemas { Schema }
 import ./spots { Atom, Spot, atom_in_tree, atom_of }
 import ./storing { Rows }
-import ./values { Fields, Place, Ref, Value }
+import ./values { Path, Place, Ref, Value }
 import ./views { Pick, View }
 
 // A field of a plain object, or of the entity that a reference names.
@@ -33,14 +33,6 @@ pub spec fn known_atom(rows: Rows, value: Value, spot: Spot) -> Atom? {
 pub spec fn invents_nothing(rows: Rows, value: Value, tree: Tree) -> Bool {
   every spot: Spot {
     if atom_in_tree(tree, spot) is some(atom) { known_atom(rows, value, spot) == atom }
-  }
-}
-
-pub spec fn invents_no_field(rows: Rows, fields: Fields, tree: Tree) -> Bool {
-  tree is :object(_) and every name: Text {
-    if tree.member_named(name) is some(member) {
-      fields.get(name) is some(field) and invents_nothing(rows, field, member)
-    }
   }
 }
 
@@ -180,4 +172,13 @@ pub spec fn lists_every_gap(request: Request, root: Value, missing: [Missing]) -
   every gap: Place {
     if is_gap(request, root_task(request, root), gap) { is_listed(missing, gap) }
   }
+}
+
+// A path counts as its names, and 128 bytes more.
+pub spec fn least_bytes(paths: [Path]) -> Int {
+  paths.sum(path => 128 + path.sum(name => name.size))
+}
+
+pub spec fn fits(missing: [Missing], max_bytes: Int) -> Bool {
+  missing.sum(each => least_bytes(each.paths)) <= max_bytes
 }

@@ -31,6 +31,8 @@ pub fn Plan.new(
   block: BlockId,
   edit budget: Budget,
 ) -> Plan {
+  claim budget.max_bytes == (old budget).max_bytes
+
   var distances = Map<Visit, Int>()
   var reached: List<Visit> = [Visit { ref: start, block }]
 
@@ -81,6 +83,8 @@ fn find_in_fields(
   edit found: List<Visit>,
   edit budget: Budget,
 ) {
+  claim budget.max_bytes == (old budget).max_bytes
+
   wanted_bytes = wanted.sum(each => member_bytes(each.name))
   budget.spend(wanted_bytes)
   for each in wanted {
@@ -101,6 +105,8 @@ fn find_in_value(
   edit found: List<Visit>,
   edit budget: Budget,
 ) {
+  claim budget.max_bytes == (old budget).max_bytes
+
   match value {
     :null | :bool(_) | :number(_) | :text(_) => {}
     :list(items) => for item in items {

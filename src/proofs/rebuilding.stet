@@ -1,4 +1,4 @@
-// What each of the Builder's methods promises about the missing list, and the lemmas for that.
+// What each of the Builder's methods promises, and the lemmas for that.
 
 part of rebuilding
 
@@ -9,6 +9,18 @@ spec fn is_noted(missing: Map<Ref?, Set<Path>>, gap: Place) -> Bool {
 }
 
 spec fn Builder.lists(self, gap: Place) -> Bool { is_noted(@missing, gap) }
+
+spec fn noted_bytes(missing: Map<Ref?, Set<Path>>) -> Int {
+  missing.values().sum(paths => rules.least_bytes(paths.keys()))
+}
+
+// What's been spent on anything but the missing list.
+spec fn Builder.other_bytes(self) -> Int { @budget.spent - noted_bytes(@missing) }
+
+// What the list has gained since `before` is paid for.
+spec fn Builder.has_paid(self, before: Builder) -> Bool {
+  @budget.max_bytes == before.budget.max_bytes and @other_bytes() >= before.other_bytes()
+}
 
 spec fn task_at(value: Value, pick: Pick, place: Place) -> Task {
   Task { value, pick, owner: place.owner, path: place.path }
@@ -85,7 +97,8 @@ spec fn Builder.handles(self, task: Task) -> Bool { @planned().has_task(task) or
 
 // The list has only gained gaps of this task, and has those of each entity that's been written.
 spec fn Builder.is_after(self, before: Builder, task: Task) -> Bool {
-  identical(@planned(), before.planned())
+  @has_paid(before)
+    and identical(@planned(), before.planned())
     and every gap: Place {
       if before.lists(gap) { @lists(gap) }
     }
@@ -97,6 +110,25 @@ spec fn Builder.is_after(self, before: Builder, task: Task) -> Bool {
     and every visit: Visit {
       if @has_written(visit) and not before.has_written(visit) { @covers(visit_task(visit)) }
     }
+}
+
+// The tree is right for the task, and its gaps are listed or left to the plan.
+spec fn Builder.is_built(self, task: Task, tree: Tree) -> Bool {
+  invents_nothing(@rows, task.value, tree)
+    and rules.follows_view(@request(), task, tree)
+    and @handles(task)
+}
+
+spec fn Builder.has_rebuilt(self, before: Builder, task: Task, tree: Tree) -> Bool {
+  @is_after(before, task) and @is_built(task, tree)
+}
+
+// The field is asked for and known, and the tree is right for it.
+spec fn is_member(request: Request, task: Task, name: Text, tree: Tree) -> Bool {
+  rules.asked(request, task, name) is some(pick)
+    and rules.field_of(request.rows, task.value, name) is some(field)
+    and invents_nothing(request.rows, field, tree)
+    and rules.follows_view(request, task.inside(name, field, pick), tree)
 }
 
 // The task's value has these fields, stored at `place`, and `wanted` has just those asked of it.
@@ -128,12 +160,16 @@ spec fn is_object_task(
 
 proof fn entity_is_the_same_anywhere(request: Request, planned: Planned, task: Task) {
   claim if task.value is :ref(ref) {
+    spec same = entity_task(ref, task.pick)
     every spot: Spot, gap: Place {
-      spec same = entity_task(ref, task.pick)
       rules.leads_to_gap(request, task, spot, gap) == rules.leads_to_gap(request, same, spot, gap)
         and leads_directly(request, planned, task, spot, gap)
           == leads_directly(request, planned, same, spot, gap)
     }
+      and every tree: Tree, spot: Spot {
+        rules.follows_view_to(request, task, tree, spot)
+          == rules.follows_view_to(request, same, tree, spot)
+      }
   }
 }
 
@@ -178,29 +214,62 @@ proof fn gaps_in_field(request: Request, task: Task, name: Text) {
   }
 }
 
-proof fn entity_follows_anywhere(request: Request, task: Task) {
-  claim if task.value is :ref(ref) {
-    every tree: Tree, spot: Spot {
-      rules.follows_view_to(request, task, tree, spot)
-        == rules.follows_view_to(request, entity_task(ref, task.pick), tree, spot)
+// An object is right if each of its members is, and none is left out.
+proof fn object_is_built(builder: Builder, task: Task) {
+  require task.value is :object(_) | :ref(_)
+
+  spec request = builder.request()
+  claim every tree: Tree {
+    if tree is :object(_) and every name: Text {
+      if tree.member_named(name) is some(member) {
+        is_member(request, task, name, member)
+      } else {
+        rules.asked(request, task, name) is none
+          or rules.field_of(request.rows, task.value, name) is none
+      }
+    } {
+      invents_nothing(request.rows, task.value, tree) and rules.follows_view(request, task, tree)
     }
+  }
+
+  claim if every name: Text {
+    rules.asked(request, task, name) is none or builder.covers_field(task, name)
+  } {
+    builder.covers(task)
+  }
+}
+
+// In a repeating part, an entity's identifier is allowed in its place.
+proof fn identifier_can_stand_in(request: Request, ref: Ref, id: BlockId) {
+  require views.repeats(request.view, id)
+
+  spec bare = entity_task(ref, :as_is)
+  claim every gap: Place {
+    if rules.is_gap(request, bare, gap) { rules.is_absent_id(request, gap) }
+  }
+
+  claim every tree: Tree {
+    if rules.follows_view(request, bare, tree) {
+      rules.follows_view(request, entity_task(ref, :block(id)), tree)
+    }
+  }
+
+  prove every spot: Spot, gap: Place {
+    if rules.leads_to_gap(request, bare, spot, gap) { rules.is_absent_id(request, gap) }
+  } by {
+    leads_to_id(request, bare, spot, gap)
+  }
+
+  prove every tree: Tree, name: Text {
+    if rules.follows_view(request, bare, tree) {
+      tree.member_named(name) is none or rules.asked(request, bare, name) is not none
+    }
+  } by {
+    prove rules.follows_view_to(request, bare, tree, :field(name, :here))
   }
 }
 
 // Without braces, only an identifier can be missing.
-proof fn only_ids_without_braces(request: Request, task: Task) {
-  require task.pick is :as_is
-  claim every gap: Place {
-    if rules.is_gap(request, task, gap) { rules.is_absent_id(request, gap) }
-  }
-
-  prove every spot: Spot, gap: Place {
-    if rules.leads_to_gap(request, task, spot, gap) { rules.is_absent_id(request, gap) }
-  } by {
-    leads_to_id(request, task, spot, gap)
-  }
-}
-
 proof fn leads_to_id(request: Request, task: Task, spot: Spot, gap: Place) {
   claim if task.pick is :as_is and rules.leads_to_gap(request, task, spot, gap) {
     rules.is_absent_id(request, gap)
