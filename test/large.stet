@@ -1,6 +1,6 @@
 // Runs large replies and views through the built package, and prints how long each took.
 
-import entities { EntityType, RebuildError, Ref, Schema, Tables, View }
+import entities { EntityType, RebuildError, Ref, Schema, Tables, Value, View }
 import json
 
 const user_count = 20_000
@@ -16,6 +16,7 @@ fn main() {
   timed("a network of 20,000", () => large_network(edit tables))
   timed("an entity with 200,000 fields", () => wide_entity(edit tables))
   timed("a view too large to build", () => endless_view(tables))
+  timed("a missing list too large to build", () => absent_fields(tables))
 }
 
 fn timed<E>(title: Str, work: fn() fails E) {
@@ -69,4 +70,11 @@ fn endless_view(tables: Tables) {
   view = View.parse("id friends\{".repeat(30) + "}".repeat(30))
   _ = tables.rebuild(:ref(Ref("user", "0")), view) catch RebuildError(:too_large(_)) { return }
   panic("20^30 users can't fit")
+}
+
+fn absent_fields(tables: Tables) {
+  users = tables.refs("user").map(ref => Value.ref(ref))
+  view = View.parse(List.filled_by(2_000, index => "absent{index}").join(" "))
+  _ = tables.rebuild(:list(users), view, 100_000_000) catch RebuildError(:too_large(_)) { return }
+  panic("40,000,000 paths can't fit")
 }

@@ -18,6 +18,19 @@ test "long texts count toward the limit" {
   expect tables.rebuild(root, View.parse("bio"), max_bytes: 33_000).missing == []
 }
 
+test "long numbers, long names and many small values count toward the limit" {
+  var tables = blog()
+  field = each(
+    `"n":` + "1".repeat(10_000),
+    json.quote("x".repeat(10_000)) + ":1",
+    `"n":` + json.encode(List.filled(100, true)),
+  )
+
+  root = tables.add(:entity("user"), `[{"id":1,` + field + "},1,1]").root
+  expect tables.rebuild(root, View.parse("*"), 30_000) fails RebuildError.too_large(30_000)
+  expect tables.rebuild(root, View.parse("*"), 45_000).missing == []
+}
+
 // Returns a view of the fields f0, f1 and so on, which no reply has.
 fn absent_fields(count: Size) -> Text { List.filled_by(count, n => "f{n}").join(" ") }
 
