@@ -154,8 +154,6 @@ fn agree(a: Value, b: Value) -> Bool {
     (:list(left), :list(right)) => {
       if left.size != right.size { return false }
       for index, item in right {
-        invariant every i in 0..index { not clash(left[i], right[i]) }
-
         if not agree(left[index], item) { return false }
       }
 
@@ -195,8 +193,6 @@ fn fill_gaps(edit stored: Value, incoming: Value) {
     spec before = items
     for index, item in new_items {
       invariant items.size == before.size
-      invariant every i in 0..index { is_filled(before[i], new_items[i], items[i]) }
-      invariant every i in index..items.size { identical(items[i], before[i]) }
 
       fill_gaps(edit items[index], item)
     }

@@ -130,7 +130,6 @@ fn Builder.scalar(
   @budget.spend(size)
   wanted = views.wanted(@view, pick, none, no_fields)
   for index, each in wanted {
-    invariant @is_after(old self, task)
     invariant every i in 0..index { @covers_field(task, wanted[i].name) }
 
     proof gaps_in_field(@request(), task, each.name)

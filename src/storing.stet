@@ -72,13 +72,13 @@ pub fn Rows.add_all(
   spec all = copies
   var disagreements = List<Disagreement>()
   for index, entity in take copies {
+    // The rules hold for the copies so far, as if the reply had ended there.
     invariant addition(old self, all[..index], winner, self, disagreements).keeps_the_rules()
 
     spec done = addition(old self, all[..index], winner, self, disagreements)
     found = @add(entity, winner)
     spec step = addition(done.after, [all[index]], winner, self, found)
     proof still_keeps_the_rules(done, step, all[index])
-    prove all[..index] + [all[index]] == all[..index + 1]
     disagreements.append(found)
   }
 

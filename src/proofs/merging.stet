@@ -76,8 +76,6 @@ pub proof fn merged_at_spot(
 
   if spot is :field(name, rest) and left.has(name) and right.has(name) {
     merged_at_spot(left[name], right[name], winner, merged[name], rest)
-    prove shared_path(before, incoming, spot)[1..] == shared_path(left[name], right[name], rest)
-    prove lost == lost_atom(left[name], right[name], winner, rest)
   }
 }
 

@@ -66,14 +66,6 @@ proof fn step_at_spot(step: Addition, entity: EntityCopy, ref: Ref, spot: Spot) 
 
   if ref == entity.ref and step.before.get(ref) is some(was) and step.after.get(ref) is some(now) {
     merging.merged_at_spot(:object(was), :object(entity.fields), step.winner, :object(now), spot)
-    if merging.lost_atom(:object(was), :object(entity.fields), step.winner, spot) is some(lost) {
-      path = merging.shared_path(:object(was), :object(entity.fields), spot)
-      prove is_disputed_at(:object(was), :object(entity.fields), AnyPath { path }.path)
-      report = step.disagreements.first_where(each => each.path == path)
-      prove report is some(each)
-        and each.ref == ref
-        and atom_under(each.path, lost_value(step.winner, each.older, each.newer), spot) == lost
-    }
   }
 }
 
@@ -97,11 +89,6 @@ proof fn still_right_at_spots(done: Addition, step: Addition, entity: EntityCopy
     }
   } by {
     step_at_spot(step, entity, ref, spot)
-    prove done.was_said(ref, spot, atom)
-      or (ref == entity.ref and atom_at(:object(entity.fields), spot) == atom)
-    prove if done.reports_loss(ref, spot, atom) or step.reports_loss(ref, spot, atom) {
-      all.reports_loss(ref, spot, atom)
-    }
   }
 }
 
@@ -126,14 +113,8 @@ proof fn still_real(done: Addition, step: Addition, entity: EntityCopy) {
   spec all = joined(done, step)
   claim all.reports_only_real_ones()
 
-  prove every ref: Ref, spot: Spot, atom: Atom {
-    if done.was_said(ref, spot, atom) { all.was_said(ref, spot, atom) }
-  }
-
-  prove every each in done.disagreements { all.is_real(each) }
   was = step.before.get(entity.ref) else return
   prove every each in step.disagreements { all.is_real(each) } by {
-    prove identical(all.copies[done.copies.size], entity)
     prove every spot: Spot {
       if atom_under(each.path, each.older, spot) is some(atom) {
         stored_atom(done.after, entity.ref, spot) == atom
@@ -159,7 +140,6 @@ proof fn still_right_for(done: Addition, step: Addition, entity: EntityCopy, fie
   spec all = joined(done, step)
   claim all.is_right_for(field)
 
-  prove identical(all.copies[..all.copies.size - 1], done.copies)
   if field.ref == entity.ref
       and step.before.get(field.ref) is some(was)
       and step.after.get(field.ref) is some(now) {
