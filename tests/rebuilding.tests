@@ -93,3 +93,11 @@ test "the deepest reply can be merged and rebuilt, but not nested any deeper" {
   expect rebuilt(tables, root, "*") == [reply.replace(`"friends":1`, `"friends":{"id":1}`)]
   expect rebuilt(tables, root, `friends { * }`) fails RebuildError.too_deep
 }
+
+test "the deepest lists can be merged and rebuilt too" {
+  var tables = blog()
+  reply = `{"id":1,"deep":` + "[".repeat(999) + "0" + "]".repeat(999) + "}"
+  root = tables.add(:entity("user"), reply).root
+  expect tables.add(:entity("user"), reply).disagreements == []
+  expect rebuilt(tables, root, each("*", "* ^")) == [reply]
+}
