@@ -6,18 +6,21 @@
 - **Does "never erases" reach into lists of plain objects?** Their items have no identifiers. Two
   lists that are equally long, and contradict each other nowhere, are taken for the same items and
   combined by position. Any other two lists disagree, and one replaces the other whole, since
-  pairing their items could give one item another's fields.
+  pairing their items could give one item another's fields. So an item can lose a field that the
+  winning list omits. README.md has an example.
 - **Are `7` and `"7"` one identifier?** They're taken to be, since servers often send both. The two
   spellings are reported as a disagreement, so the guess is never silent.
 
 ## Rules that must always hold
 1. Each entity is stored once, under its type and identifier.
-2. A copy that omits a field never erases it.
+2. A copy that omits a field never erases it. The field can only go along with a list or a plain
+   object around it that loses a disagreement, which is reported whole.
 3. When two copies disagree, I'm told, and given both values.
 4. A reply that's refused changes nothing.
 5. Rebuilding always ends, even when entities refer to each other.
 6. A rebuilt view holds only what some reply said. Nothing is invented.
 7. Whatever I asked for and didn't get is listed as missing, and nothing else is.
+8. A rebuild fails before it takes much more memory than `max_bytes`, whatever the view.
 
 ## Other rules
 - A null is a value. It disagrees with any other value, and can replace it.

@@ -81,8 +81,9 @@ entities, here with `id_fields: ["name"]`.
 | `photo:url` | A field of one type only |
 | `"first name"` | A name with unusual characters, as a JSON string |
 
-A part of a view that repeats writes each entity in full once, as near to its start as it can, and
-as an identifier everywhere else. That's how cycles end. Any other braces write it in full each time.
+A part of a view that repeats writes each entity in full once for each of its pairs of braces, as
+near to its start as it can, and as an identifier everywhere else. That's how cycles end. It starts
+afresh each time that it's entered. Any other braces write an entity in full each time.
 
 A missing field is left out of the value, and is never filled with a null. If `author` itself is
 missing, only `author` is listed, since nobody knows yet whose `name` is needed. So fetch what's
@@ -90,25 +91,54 @@ listed, add it, and rebuild. Stop once the list no longer changes, since a serve
 field.
 
 **Limits.** Replies, views and rebuilt values may be about 1,000 levels deep. Small tables can unfold
-into a huge value, so `rebuild` fails once its result would take about 1 GiB. Pass `max_bytes` to
-change that, and lower it if strangers write the views.
+into a huge value or a huge missing list, so `rebuild` fails once those, and the work of building
+them, would take about 1 GiB. Pass `max_bytes` to change that, and lower it if strangers write the
+views. It's an estimate of memory and doesn't limit time, so limit the length of their views too.
 
 ## What's proved
-- The tables get a row for each entity that's found in a reply, and for no other. A table lists each
-  of its rows once.
-- No call removes an entity or one of its fields. A field that every copy in a reply omits keeps its
-  value. When a copy is merged, that also goes for fields of nested plain objects, at any depth.
-- When a merge meets a different value for one of an entity's own texts, Bools, nulls or references,
-  it reports both values and keeps the one that you chose.
-- A reply that's refused changes nothing.
-- Reading a view always ends, and so does rebuilding, with a value or a failure.
+**Adding.** These are claims on `add` and `add_node` (src/adding_rules.stet). They start from the
+copies that were found in the reply. Finding those and working out their identifiers is only tested.
+- Any reply that can be parsed and split into copies is accepted. One that's refused changes nothing.
+- The tables get a row for each entity that's found, and for no other. `refs` lists each row once.
+  No call removes an entity or one of its own fields.
+- Nothing is lost silently. Each value that was stored, or is in a copy, ends up at the same place in
+  the tables, or else on the losing side of a disagreement that the call returns. That covers any
+  depth, in lists too. Two spellings of a number count as one value.
+- Nothing gets into the tables unless a copy gave it, for that entity and at that place.
+- Take a field of an entity, or of a plain object in it, that the stored row and all the copies either
+  give or omit. If just one of them gives it, the tables have exactly that value. If the first two
+  that give it disagree, you get both values, and unless a third gives it, the one you chose stays.
+  This stops at a list or a scalar on the way to the field (see "Where 'never erases' stops").
+- Each disagreement is real. Its newer value is a copy's, its older value is made of what was said
+  at that place, and the two differ somewhere.
+
+**Rebuilding.** These are claims on `rebuild` (src/rebuilding_rules.stet). They start from the parsed
+view, and apart from the first, they're about calls that succeed.
+- Reading a view always ends, and so does rebuilding.
+- Nothing is invented. All that's in the value is at the same place in the root or the tables, and
+  each list has its full length. An entity with no row counts as `{}`.
+- The value has a field just if it's asked for and known. The exception is an entity in a repeating
+  part, which may have only its identifier and tag.
+- Each field that the view asks for and that isn't known is listed as missing, however many times a
+  `^` has to be followed to reach it. For a `^`, this relies on the check below.
+- Nothing else is listed, except perhaps an entity's identifier field that isn't known.
+- The missing list fits in `max_bytes`, counting each path as its names and 128 bytes.
+
+## What's checked on every call
+A repeating part writes each entity that it comes to in full somewhere. If a bug broke that,
+`rebuild` would panic, and not return a value or a list with something left out.
 
 ## What's only tested
-- Finding the entities in a reply, working out their identifiers, and passing them to the tables.
-- Disagreements about numbers, lists and nested fields, omissions inside lists, and that every
-  disagreement reaches the caller.
-- That a rebuilt value holds only what replies said, and that just the absent fields are listed.
-- That a cycle ends with a value, and not at a limit.
+- Finding the entities in a reply, working out their identifiers, and which replies are refused.
+- That a view's text is read as it's meant.
+- Which two values a disagreement pairs, and which stays, once a field has three or more in one call.
+- That a number keeps its first spelling.
+- That a rebuild succeeds when it's within the limits, and so that a cycle ends with a value.
+- That a repeating part writes an entity in full just once, at its nearest place.
+- The order of fields, and that nothing is listed twice as a disagreement or as missing.
+- That the value and the work of building it count toward `max_bytes`. How near the estimate is to
+  real memory was measured by hand.
 
-tests/model.tests compares merging and rebuilding with a plain model, on generated replies and
-views. test/large.stet adds and rebuilds 200,000 comments, which takes about a second.
+tests/model.tests compares splitting and merging with a plain model, on generated replies of every
+shape. tests/view_model.tests does that for rebuilding, on views with `*`, `^` and `type:field`.
+test/large.stet adds and rebuilds 200,000 comments, which takes about a second.

@@ -72,6 +72,7 @@ type Builder {
   plan: Plan? = none,  // For the repeating part of the view that was entered last.
 }
 
+// A `task` is only for proofs. It names the value that's being rebuilt, and how it's asked for.
 fn Builder.value(edit self, value: Value, pick: Pick, edit place: Place) -> Tree {
   max_depth max_nesting + 1
   claim if succeeds {
