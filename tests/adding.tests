@@ -93,3 +93,9 @@ test "part of a parsed document or a tree can be added" {
   tree = doc.tree()
   expect tables.add_node(:entity("user"), tree.at("bad")) fails ReplyError { path: "bad[0].id", .. }
 }
+
+test "identifiers that end in different halves of an emoji aren't taken for one entity" {
+  var tables = blog()
+  reply = `[{"id":"a\ud83d","name":"Ann"},{"id":"a\ud83e","email":"bo@example.com"}]`
+  expect tables.add(:entity("user"), reply) fails ReplyError { path: "[0].id", problem: :bad_id }
+}
