@@ -33,7 +33,8 @@
 - Entities inside a value that loses a disagreement are still stored.
 - One entity with no identifier, or with a tag that doesn't belong there, refuses the whole reply. So
   does an object that repeats a name.
-- Half a surrogate pair in a reply is read as U+FFFD.
+- Half a surrogate pair in an identifier refuses the reply. Anywhere else it's read as U+FFFD, so two
+  texts that differ only in such halves agree. A `json.Tree` has already lost its halves that way.
 - A view gives its named fields in its own order, and then those of `*` in the order first stored.
 - A view can't name a field twice between the same braces, unless that's for different types.
 - Nothing is missing from a null or an empty list. A field that's asked of any other scalar is.

@@ -24,7 +24,7 @@ pub ReplyError is Shown {
       :not_an_entity => "{place} should be an entity"
       :wrong_type => "{place} doesn't have the tag of a type that belongs there"
       :no_id => "{place} is needed to identify the entity"
-      :bad_id => "{place} should be a whole number, or a text that isn't empty"
+      :bad_id => "{place} should be a whole number, or valid text that isn't empty"
       :too_deep => "{place} is over {max_nesting} levels deep, or deeper than it was parsed"
     }
   }
@@ -139,10 +139,15 @@ fn identify(entity_type: EntityType, object: json.Node) -> Ref {
 fn id_text(node: json.Node) -> Text {
   match node.value() {
     :missing | :null => fail refusal(node, :no_id)
-    :text(text) if not text.is_empty() => text
+    :text(text) if not text.is_empty() and not has_half_a_pair(text, node) => text
     :number(source) => whole_digits(source) else fail refusal(node, :bad_id)
     else => fail refusal(node, :bad_id)
   }
+}
+
+// The parser reads every half of a surrogate pair as U+FFFD, which would combine entities too.
+fn has_half_a_pair(text: Str, node: json.Node) -> Bool {
+  text.contains("\u{FFFD}") and json.has_lone_surrogate(node.json())
 }
 
 // Returns one spelling for a whole number, so that 7, 7.0 and 0.7e1 name the same entity.
