@@ -99,3 +99,10 @@ test "identifiers that end in different halves of an emoji aren't taken for one 
   reply = `[{"id":"a\ud83d","name":"Ann"},{"id":"a\ud83e","email":"bo@example.com"}]`
   expect tables.add(:entity("user"), reply) fails ReplyError { path: "[0].id", problem: :bad_id }
 }
+
+test "an object that repeats a name is refused, even if the parser allowed it" {
+  var tables = blog()
+  reply = `{"id":1,"home":{"city":"Oslo"},"home":{"zip":1}}`
+  doc = json.parse_with(reply, json.Options { allow_duplicates: true })
+  expect tables.add_node(:entity("user"), doc.root()) fails ReplyError { path: "home", .. }
+}
