@@ -11,7 +11,14 @@ pub data EntityCopy { ref: Ref, fields: Fields }
 // The copies are in the order in which they end, so each comes after those that it holds.
 pub data Split { root: Value, copies: List<EntityCopy> }
 
-pub type ReplyProblem = absent | not_an_entity | wrong_type | no_id | bad_id | too_deep
+pub type ReplyProblem =
+  | absent
+  | not_an_entity
+  | wrong_type
+  | no_id
+  | bad_id
+  | too_deep
+  | repeated_name
 
 // The path is like posts[2].author.id, and is empty for the whole reply.
 pub data ReplyError { path: Text, problem: ReplyProblem }
@@ -26,6 +33,7 @@ pub ReplyError is Shown {
       :no_id => "{place} is needed to identify the entity"
       :bad_id => "{place} should be a whole number, or valid text that isn't empty"
       :too_deep => "{place} is over {max_nesting} levels deep, or deeper than it was parsed"
+      :repeated_name => "{place} is given twice"
     }
   }
 }
@@ -66,7 +74,8 @@ fn lift(
       var fields = Fields()
       for member in members {
         inner = field_shape(entity_type, shape, member.name)
-        fields[member.name] = lift(schema, inner, member.value, depth + 1, edit copies)
+        value = lift(schema, inner, member.value, depth + 1, edit copies)
+        if fields.put(member.name, value) is not none { fail refusal(member.value, :repeated_name) }
       }
 
       ref = identify(entity_type else return :object(fields), node)

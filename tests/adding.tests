@@ -104,5 +104,8 @@ test "an object that repeats a name is refused, even if the parser allowed it" {
   var tables = blog()
   reply = `{"id":1,"home":{"city":"Oslo"},"home":{"zip":1}}`
   doc = json.parse_with(reply, json.Options { allow_duplicates: true })
-  expect tables.add_node(:entity("user"), doc.root()) fails ReplyError { path: "home", .. }
+  expect tables.add_node(:entity("user"), doc.root()) fails ReplyError {
+    path: "home",
+    problem: :repeated_name,
+  }
 }
