@@ -27,3 +27,6 @@ pub fn rebuilt(tables: Tables, root: Value, view: Str) -> List<Text> {
   lines: List<Text> = [result.value.json()]
   lines + result.missing.map(each => "{each}")
 }
+
+// Returns a view of the fields f0, f1 and so on, which no reply has.
+pub fn absent_fields(count: Size) -> Text { List.filled_by(count, n => "f{n}").join(" ") }

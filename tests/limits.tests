@@ -1,6 +1,6 @@
 import entities { RebuildError, Ref, Tables, Value, View }
 import json
-import ./helpers { blog }
+import ./helpers { absent_fields, blog }
 
 test "a view that asks for 2^60 values stops at the limit" {
   var tables = blog()
@@ -30,9 +30,6 @@ test "long numbers, long names and many small values count toward the limit" {
   expect tables.rebuild(root, View.parse("*"), 30_000) fails RebuildError.too_large(30_000)
   expect tables.rebuild(root, View.parse("*"), 45_000).missing == []
 }
-
-// Returns a view of the fields f0, f1 and so on, which no reply has.
-fn absent_fields(count: Size) -> Text { List.filled_by(count, n => "f{n}").join(" ") }
 
 test "missing fields count toward the limit" {
   var tables = blog()
