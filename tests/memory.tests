@@ -1,7 +1,7 @@
 // Holds rebuilds to the memory that they really take, as the runtime counts it. limits.tests only
 // sees what the budget was told about.
 
-import entities { RebuildError, Ref, Tables, Value, View }
+import entities { EntityType, RebuildError, Ref, Schema, Shape, Tables, Value, View }
 import json
 import tasks
 import ./helpers { absent_fields, blog }
@@ -39,4 +39,82 @@ test "absent fields count for as long as their level holds them" {
   block = "{absent_fields(150)} friends "
   view = "{block}\{".repeat(31) + block + "^".repeat(32) + "}".repeat(31)
   expect_to_keep_within(1_200_000, tables, :ref(Ref("user", "0")), view)
+}
+
+// Users stand in a ring, and each links to the next. Any of these parts can be made large.
+type Part =
+  | identifier
+  | link_name
+  | text
+  | row
+  | list_of_links
+  | absent_before
+  | absent_after
+  | fields_of_another_type
+
+table Layout   | users: Size | blocks: Size {
+  one_user     | 1           | 200
+  one_block    | 200         | 1
+  some_of_both | 15          | 16
+}
+
+type Ring { large: Set<Part>, layout: Layout, has_wrappers: Bool, has_star: Bool }
+
+fn Ring.size_of(self, part: Part, size: Size) -> Size {
+  if @large.has(part) { size } else { 0 }
+}
+
+fn Ring.link(self) -> Text { "next" + "x".repeat(@size_of(:link_name, 5_000)) }
+
+fn Ring.id(self, user: Int) -> Text {
+  "{user % @layout.users}" + "x".repeat(@size_of(:identifier, 5_000))
+}
+
+fn Ring.tables(self) -> Tables {
+  shape: Shape = if @has_wrappers { :each_field(:entity("user")) } else { :entity("user") }
+  var tables = Tables(Schema([
+    EntityType { name: "user", nests: [(@link(), shape)] },
+    EntityType { name: "post" },
+  ]))
+
+  for user in 0..@layout.users {
+    links = "[{json.quote(@id(user + 1))}{",null".repeat(@size_of(:list_of_links, 200))}]"
+    row = json.object()
+      .put("id", @id(user))
+      .raw(@link(), if @has_wrappers { "\{\"to\":{links}}" } else { links })
+      .put("text", "x".repeat(@size_of(:text, 5_000)))
+      .finish()
+    fields = List.filled_by(@size_of(:row, 60), n => ",\"known{n}\":null").join("")
+    _ = tables.add(:entity("user"), row.trim_suffix("}") + fields + "}")
+  }
+
+  tables
+}
+
+// Returns the names for a part, each beginning with `prefix`.
+fn Ring.names(self, part: Part, prefix: Str) -> Text {
+  List.filled_by(@size_of(part, 60), n => " {prefix}{n} ").join("")
+}
+
+// The blocks are inside each other, and the last repeats the first.
+fn Ring.view(self) -> Text {
+  block = @names(:absent_before, "before")
+    + @names(:fields_of_another_type, "post:other")
+    + (if @has_star { "* " } else { "text " })
+    + @link()
+    + (if @has_wrappers { " \{ to " } else { " " })
+  ending = (if @has_wrappers { " }" } else { "" }) + @names(:absent_after, "after")
+  levels = @layout.blocks * (if @has_wrappers { 2 } else { 1 })
+  "{block}\{".repeat(@layout.blocks - 1)
+    + "{block}{"^".repeat(levels)}{ending}"
+    + "}{ending}".repeat(@layout.blocks - 1)
+}
+
+type Limit = Size where 100_000 <= it <= 1_000_000
+
+test "whatever is large in the tables or the view, a rebuild keeps near max_bytes" (
+  ring: Ring,
+  max_bytes: Limit,
+) {
+  expect_to_keep_within(max_bytes, ring.tables(), :ref(Ref("user", ring.id(0))), ring.view())
 }
