@@ -20,7 +20,8 @@
 5. Rebuilding always ends, even when entities refer to each other.
 6. A rebuilt view holds only what some reply said. Nothing is invented.
 7. Whatever I asked for and didn't get is listed as missing, and nothing else is.
-8. A rebuild fails before it takes much more memory than `max_bytes`, whatever the view.
+8. A rebuild fails before it takes much more memory than `max_bytes`, whatever the view. It may go over
+   by a copy of one text, one row's names or one pair of braces, which is made before it's counted.
 
 ## Other rules
 - A null is a value. It disagrees with any other value, and can replace it.

@@ -4,12 +4,12 @@ part proofs/rebuilding
 
 import json { Tree }
 import ./budgeting { Budget, RebuildError, bytes_per_value, member_bytes, path_bytes, ref_bytes }
-import ./rebuilding_rules as rules { Request, Task, invents_nothing }
+import ./rebuilding_rules as rules { Place, Request, Task, invents_nothing }
 import ./repeating { Plan, Visit }
 import ./schemas { Schema, SchemaError, identifying_fields }
 import ./spots { Spot }
 import ./storing { Rows }
-import ./values { Fields, Path, Place, Ref, Value, max_nesting }
+import ./values { Fields, Path, Ref, Value, max_nesting }
 import ./views { BlockId, Pick, View, Wanted }
 
 // The fields to fetch for one entity. With no `ref`, they belong to the reply around the entities.
@@ -40,7 +40,7 @@ pub fn rebuild(schema: Schema, rows: Rows, root: Value, view: View, max_bytes: S
 
   for name in views.type_names(view) { _ = schema.type_named(name) }
   var builder = Builder { schema, rows, view, budget: Budget(max_bytes) }
-  var place = Place { owner: none }
+  var place = Cursor { owner: none }
   value = builder.value(root, :block(views.top(view)), edit place) catch TooDeep {} {
     fail RebuildError.too_deep
   }
@@ -63,6 +63,10 @@ fn missing_list(take missing: Map<Ref?, Set<Path>>) -> List<Missing> {
 
 const no_fields = Fields()
 
+// Where the value that's being rebuilt is stored: the nearest entity around it, and the path from
+// there. The entity is borrowed, since each level has a cursor and an identifier can be long.
+type Cursor { owner: read Ref?, path: Path = [] }
+
 type Builder {
   schema: read Schema,
   rows: read Rows,
@@ -73,7 +77,8 @@ type Builder {
 }
 
 // A `task` is only for proofs. It names the value that's being rebuilt, and how it's asked for.
-fn Builder.value(edit self, value: Value, pick: Pick, edit place: Place) -> Tree {
+fn Builder.value(edit self, value: Value, pick: Pick, edit place: Cursor) -> Tree {
+  from constants
   max_depth max_nesting + 1
   claim if succeeds {
     place == old place and @has_rebuilt(old self, task_at(value, pick, place), result)
@@ -96,12 +101,12 @@ fn Builder.value(edit self, value: Value, pick: Pick, edit place: Place) -> Tree
   }
 }
 
-fn Builder.list(edit self, items: List<Value>, pick: Pick, edit place: Place) -> Tree {
+fn Builder.list(edit self, items: List<Value>, pick: Pick, edit place: Cursor) -> Tree {
+  from constants
   spec task = task_at(:list(items), pick, old place)
   claim if succeeds { place == old place and @has_rebuilt(old self, task, result) }
 
   var trees = List<Tree>()
-  trees.reserve(items.size)
   for index, item in items {
     invariant place == old place and trees.size == index and @is_after(old self, task)
     invariant every i in 0..index { @is_built(task_at(items[i], pick, place), trees[i]) }
@@ -119,7 +124,7 @@ fn Builder.scalar(
   take tree: Tree,
   size: Size,
   pick: Pick,
-  place: Place,
+  place: Cursor,
   task: ProofOnly<Task>,
 ) -> Tree {
   proved require task.value is :bool(_) | :number(_) | :text(_)
@@ -178,7 +183,7 @@ fn Builder.in_full(edit self, ref: Ref, id: BlockId) -> Tree {
   claim if succeeds { @has_rebuilt(old self, task, result) and @covers(task) }
 
   id_fields = @schema.type_named(ref.type_name).id_fields
-  var place = Place { owner: ref }
+  var place = Cursor { owner: ref }
   fields = @rows.get(ref) else no_fields
   var wanted = views.wanted(@view, :block(id), ref.type_name, fields)
 
@@ -199,7 +204,7 @@ fn Builder.identifier(edit self, ref: Ref) -> Tree {
   fields = @rows.get(ref) else no_fields
   var names = identifying_fields(entity_type)
   names.retain(name => fields.has(name) or entity_type.id_fields.has(name))
-  var place = Place { owner: ref }
+  var place = Cursor { owner: ref }
   wanted = names.map(name => Wanted { name, pick: :as_is })
   @object(fields, wanted, edit place, proof_only(task))
 }
@@ -208,21 +213,24 @@ fn Builder.object(
   edit self,
   fields: Fields,
   wanted: [Wanted],
-  edit place: Place,
+  edit place: Cursor,
   task: ProofOnly<Task>,
 ) -> Tree {
+  from constants
   proved require is_object_task(@request(), task, fields, wanted, place)
   claim if succeeds {
     place == old place and @has_rebuilt(old self, task, result) and @covers(task)
   }
 
-  // Each level holds its list of wanted fields while those below it are built, so it pays first.
+  // Each level holds its list of wanted fields while those below it are built. So it pays first,
+  // and gets nothing back for the absent ones until the end.
   @budget.spend(wanted.sum(each => member_bytes(each.name)))
-  var members = List<(Str, Tree)>()
+  var members = List<(Str, Tree)>(), absent_bytes = 0
   for index, each in wanted {
     spec paid_ahead = wanted[index..].sum(later => member_bytes(later.name))
 
-    invariant @other_bytes() >= (old self).other_bytes() + paid_ahead
+    invariant @other_bytes() >= (old self).other_bytes() + paid_ahead + absent_bytes
+    invariant absent_bytes >= 0
     invariant place == old place and @is_after(old self, task)
     invariant every i in 0..index { @covers_field(task, wanted[i].name) }
     invariant every i in 0..index {
@@ -237,17 +245,18 @@ fn Builder.object(
       members.push((each.name, @value(field, each.pick, edit place)))
       _ = place.path.pop()
     } else {
-      @budget.refund(member_bytes(each.name))
+      absent_bytes += member_bytes(each.name)
       @note_missing(place, each.name)
     }
   }
 
+  @budget.refund(absent_bytes)
   proof object_is_built(self, task)
   json.from_members(members)
 }
 
 // The list is part of the result, so it counts toward the limit.
-fn Builder.note_missing(edit self, place: Place, name: Text) {
+fn Builder.note_missing(edit self, place: Cursor, name: Text) {
   claim if succeeds { @has_paid(old self) }
   claim if succeeds {
     every gap: Place {
@@ -256,10 +265,11 @@ fn Builder.note_missing(edit self, place: Place, name: Text) {
     }
   }
 
-  if not @missing.has(place.owner) {
-    @budget.spend(bytes_per_value + (place.owner.map(ref => ref_bytes(ref)) else 0))
+  owner: Ref? = place.owner
+  if not @missing.has(owner) {
+    @budget.spend(bytes_per_value + (owner.map(ref => ref_bytes(ref)) else 0))
   }
 
   path = place.path + [name]
-  if @missing.get_or_insert(place.owner, Set()).add(path) { @budget.spend(path_bytes(path)) }
+  if @missing.get_or_insert(owner, Set()).add(path) { @budget.spend(path_bytes(path)) }
 }

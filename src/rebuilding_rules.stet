@@ -5,7 +5,7 @@ import ./rebuilding { Missing }
 import ./schemas { Schema }
 import ./spots { Atom, Spot, atom_in_tree, atom_of }
 import ./storing { Rows }
-import ./values { Path, Place, Ref, Value }
+import ./values { Path, Ref, Value }
 import ./views { Pick, View }
 
 // A field of a plain object, or of the entity that a reference names.
@@ -35,6 +35,9 @@ pub spec fn invents_nothing(rows: Rows, value: Value, tree: Tree) -> Bool {
     if atom_in_tree(tree, spot) is some(atom) { known_atom(rows, value, spot) == atom }
   }
 }
+
+// Where a value is stored: the nearest entity around it, and the path from there.
+pub data Place { owner: Ref?, path: Path }
 
 // What stays the same throughout a rebuild.
 pub spec data Request { schema: Schema, rows: Rows, view: View }

@@ -23,9 +23,6 @@ pub Ref is Shown {
 // A field's name, after the names of any plain objects around it. Lists add nothing to a path.
 pub type Path = List<Text>
 
-// Where a value is stored: the nearest entity around it, and the path from there.
-pub data Place { owner: Ref?, path: Path = [] }
-
 pub type Fields = Map<Text, Value>
 
 pub type Value =

@@ -23,8 +23,8 @@ pub type Block { named: List<Wanted> = [], others: Pick? = none, cycle: BlockId?
     every j in 0..i { not @named[j].overlaps(@named[i].name, @named[i].type_name) }
   }
 
-// The first block is the whole view.
-pub type View { blocks: List<Block> }
+// The first block is the whole view. `type_names` has each type that a `type:field` names.
+pub type View { blocks: List<Block>, type_names: Set<Text> = Set() }
 
 pub fn View.parse(text: Str) -> View fails scan.ParseError {
   claim terminates
@@ -58,9 +58,7 @@ pub spec fn repeats(view: View, id: BlockId) -> Bool {
   view.blocks.get(Int(id)) is some(block) and block.cycle is not none
 }
 
-pub fn type_names(view: View) -> List<Text> {
-  view.blocks.flat_map(block => block.named.filter_map(each => each.type_name))
-}
+pub fn type_names(view: View) -> read Set<Text> { view.type_names }
 
 // Says how a pick asks for one field of an entity or a plain object, or none if it doesn't.
 pub spec fn pick_for(view: View, pick: Pick, type_name: Str?, name: Text, is_known: Bool) -> Pick? {
@@ -136,6 +134,7 @@ fn Parser.entry(edit self, edit block: Block) {
     fail @input.error_at(start, "{name} is asked for twice")
   }
 
+  if type_name is some(only) { @view.type_names.add(only) }
   pick = @pick()
   block.named.push(Wanted { name, pick, type_name })
 }

@@ -62,7 +62,8 @@ test "a ^ puts the blocks from its target down to itself on a cycle" {
 }
 
 test "a field may be asked once of each type" {
-  expect type_names(View.parse(`post:by photo:by { "a user":name }`)) == ["post", "photo", "a user"]
+  view = View.parse(`post:by photo:by { "a user":name }`)
+  expect type_names(view).keys() == ["post", "photo", "a user"]
   twice = each("post:by post:by", "by post:by", "post:by by")
   expect View.parse(twice) fails scan.ParseError { message: "by is asked for twice", .. }
   expect View.parse("post:") fails scan.ParseError { offset: 5, .. }

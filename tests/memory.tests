@@ -6,11 +6,13 @@ import json
 import tasks
 import ./helpers { absent_fields, blog }
 
-// The test fails if the rebuild takes several times `max_bytes`. It may be refused as too large.
-fn expect_to_keep_within(max_bytes: Size, tables: Tables, root: Value, view_text: Str) {
+// Returns false if the rebuild is refused as too large. Either way, the test fails if it takes
+// three times `max_bytes`.
+fn fits_in(max_bytes: Size, tables: Tables, root: Value, view_text: Str) -> Bool {
   view = View.parse(view_text)
   tasks.isolated(limits: tasks.Limits { memory: 3 * max_bytes }, () => {
-    _ = tables.rebuild(root, view, max_bytes) catch RebuildError(:too_large(_)) { return }
+    _ = tables.rebuild(root, view, max_bytes) catch RebuildError(:too_large(_)) { return false }
+    true
   })
 }
 
@@ -20,14 +22,14 @@ test "a long identifier isn't held once for each level" {
   var tables = blog()
   id = json.quote("x".repeat(100_000))
   root = tables.add(:entity("user"), "\{\"id\":{id},\"friends\":{id}}").root
-  expect_to_keep_within(1_000_000, tables, root, nested("friends", 400))
+  expect fits_in(1_000_000, tables, root, nested("friends", 400))
 }
 
 test "room for a long list isn't taken at each level" {
   var tables = blog()
   friends = json.encode(List.filled(5_000, 1))
   root = tables.add(:entity("user"), "\{\"id\":1,\"friends\":{friends}}").root
-  expect_to_keep_within(1_000_000, tables, root, nested("friends", 400))
+  expect not fits_in(1_000_000, tables, root, nested("friends", 400))
 }
 
 test "absent fields count for as long as their level holds them" {
@@ -38,7 +40,7 @@ test "absent fields count for as long as their level holds them" {
 
   block = "{absent_fields(150)} friends "
   view = "{block}\{".repeat(31) + block + "^".repeat(32) + "}".repeat(31)
-  expect_to_keep_within(1_200_000, tables, :ref(Ref("user", "0")), view)
+  expect not fits_in(1_200_000, tables, :ref(Ref("user", "0")), view)
 }
 
 // Users stand in a ring, and each links to the next. Any of these parts can be made large.
@@ -58,7 +60,7 @@ table Layout   | users: Size | blocks: Size {
   some_of_both | 15          | 16
 }
 
-type Ring { large: Set<Part>, layout: Layout, has_wrappers: Bool, has_star: Bool }
+type Ring { large: Set<Part>, layout: Layout, has_wrappers: Bool, has_star: Bool, repeats: Bool }
 
 fn Ring.size_of(self, part: Part, size: Size) -> Size {
   if @large.has(part) { size } else { 0 }
@@ -67,7 +69,7 @@ fn Ring.size_of(self, part: Part, size: Size) -> Size {
 fn Ring.link(self) -> Text { "next" + "x".repeat(@size_of(:link_name, 5_000)) }
 
 fn Ring.id(self, user: Int) -> Text {
-  "{user % @layout.users}" + "x".repeat(@size_of(:identifier, 5_000))
+  "{user % @layout.users}" + "x".repeat(@size_of(:identifier, 50_000))
 }
 
 fn Ring.tables(self) -> Tables {
@@ -96,7 +98,7 @@ fn Ring.names(self, part: Part, prefix: Str) -> Text {
   List.filled_by(@size_of(part, 60), n => " {prefix}{n} ").join("")
 }
 
-// The blocks are inside each other, and the last repeats the first.
+// The blocks are inside each other, and the last may repeat the first.
 fn Ring.view(self) -> Text {
   block = @names(:absent_before, "before")
     + @names(:fields_of_another_type, "post:other")
@@ -106,7 +108,7 @@ fn Ring.view(self) -> Text {
   ending = (if @has_wrappers { " }" } else { "" }) + @names(:absent_after, "after")
   levels = @layout.blocks * (if @has_wrappers { 2 } else { 1 })
   "{block}\{".repeat(@layout.blocks - 1)
-    + "{block}{"^".repeat(levels)}{ending}"
+    + "{block}{"^".repeat(if @repeats { levels } else { 0 })}{ending}"
     + "}{ending}".repeat(@layout.blocks - 1)
 }
 
@@ -116,5 +118,5 @@ test "whatever is large in the tables or the view, a rebuild keeps near max_byte
   ring: Ring,
   max_bytes: Limit,
 ) {
-  expect_to_keep_within(max_bytes, ring.tables(), :ref(Ref("user", ring.id(0))), ring.view())
+  _ = fits_in(max_bytes, ring.tables(), :ref(Ref("user", ring.id(0))), ring.view())
 }

@@ -22,7 +22,7 @@ spec fn Builder.has_paid(self, before: Builder) -> Bool {
   @budget.max_bytes == before.budget.max_bytes and @other_bytes() >= before.other_bytes()
 }
 
-spec fn task_at(value: Value, pick: Pick, place: Place) -> Task {
+spec fn task_at(value: Value, pick: Pick, place: Cursor) -> Task {
   Task { value, pick, owner: place.owner, path: place.path }
 }
 
@@ -137,7 +137,7 @@ spec fn is_object_task(
   task: Task,
   fields: Fields,
   wanted: [Wanted],
-  place: Place,
+  place: Cursor,
 ) -> Bool {
   task.owner == place.owner
     and task.path == place.path
@@ -173,7 +173,7 @@ proof fn entity_is_the_same_anywhere(request: Request, planned: Planned, task: T
   }
 }
 
-proof fn gaps_in_item(request: Request, items: List<Value>, index: Int, pick: Pick, place: Place) {
+proof fn gaps_in_item(request: Request, items: List<Value>, index: Int, pick: Pick, place: Cursor) {
   require 0 <= index < items.size
 
   spec item = task_at(items[index], pick, place)
