@@ -8,18 +8,34 @@ const size = 100_000
 // Each case takes about a tenth of a second. One that compares all pairs takes ten seconds or more.
 const limits = tasks.Limits { cpu: :total(3s) }
 
-fn main() -> u8 {
-  var tables = Tables(Schema([EntityType { name: "user" }]))
-  fields = List.filled_by(size, n => ",\"known{n}\":1").join("")
-  _ = tables.add(:entity("user"), "\{\"id\":1{fields}}")
+// Each piece of a view's syntax, repeated between one pair of braces. The # becomes a number.
+table Piece             | text: Str {
+  absent_name           | "absent#"
+  known_name            | "known#"
+  quoted_name           | `"absent #",`
+  names_of_one_type     | "type0:absent#"
+  one_name_of_each_type | "type#:absent"
+  braces                | `known# { a }`
+  repeat                | "known# ^"
+}
 
-  names = List.filled_by(size, n => "absent{n}").join(" ")
-  if is_quick("many names and a *", tables, "{names} *") { 0 } else { 1 }
+fn main() -> u8 {
+  var tables = Tables(Schema(List.filled_by(size, n => EntityType { name: "type{n}" })))
+  fields = List.filled_by(size, n => ",\"known{n}\":1").join("")
+  _ = tables.add(:entity("type0"), "\{\"id\":1{fields}}")
+
+  var slow_count = 0
+  for piece in Piece.all {
+    view = List.filled_by(size, n => piece.text.replace("#", "{n}")).join(" ")
+    if not is_quick("{piece.name} and a *", tables, "{view} *") { slow_count += 1 }
+  }
+
+  if slow_count == 0 { 0 } else { 1 }
 }
 
 fn is_quick(title: Str, tables: Tables, view: Str) -> Bool {
   tasks.isolated(limits: limits, () => {
-    _ = tables.rebuild(:ref(Ref("user", "1")), View.parse(view))
+    _ = tables.rebuild(:ref(Ref("type0", "1")), View.parse(view))
   }) catch tasks.StopReport(report) {
     Console.print("{title}: {report}")
     return false
