@@ -87,13 +87,20 @@ pub fn wanted(view: View, pick: Pick, type_name: Str?, fields: Fields) -> List<W
   block = view.blocks[id]
   named = block.named.filter(each => each.type_name is none or each.type_name == type_name)
   others = block.others else return named
+  names = Set<Str>.of(named.map(each => each.name[..]))
   named + fields.filter_map((name, _) => {
-    if named.any(each => each.name == name) { none } else { Wanted { name, pick: others } }
+    if names.has(name) { none } else { Wanted { name, pick: others } }
   })
 }
 
 // `open` has the blocks that have begun and not yet ended, outermost first.
 type Parser { input: scan.Scanner, view: View, open: List<BlockId> }
+
+// A block that's being read. `asked` finds the types that a name has been asked of so far.
+type Draft { block: Block = Block {}, asked: Map<Text, Set<Text?>> = Map() }
+  claim every each in @block.named {
+    @asked.get(each.name) is some(types) and types.has(each.type_name)
+  }
 
 // Reads up to a closing brace, or to the end of the text.
 fn Parser.block(edit self) -> BlockId {
@@ -103,43 +110,45 @@ fn Parser.block(edit self) -> BlockId {
   @view.blocks.push(Block {})
   id = BlockId.at(@view.blocks, @view.blocks.size - 1)
   @open.push(id)
-  var block = Block {}
+  var draft = Draft {}
   while @input.skip_to_token() is some(next) and next != '}' {
     decreases @input.remaining()
 
-    @entry(edit block)
+    @entry(edit draft)
     _ = @input.eat_token(",")
   }
 
-  @view.blocks[id] = Block { ..block, cycle: @view.blocks[id].cycle }
+  @view.blocks[id] = Block { ..draft.block, cycle: @view.blocks[id].cycle }
   _ = @open.pop()
   id
 }
 
 // A field that's asked for twice is refused, since one of its picks would be ignored.
-fn Parser.entry(edit self, edit block: Block) {
+fn Parser.entry(edit self, edit draft: Draft) {
   claim @input.remaining() <= (old @input).remaining()
   claim if succeeds { @input.remaining() < (old @input).remaining() }
 
   start = @input.offset()
   if @input.eat("*") {
-    if block.others is not none { fail @input.error_at(start, "* is asked for twice") }
-    block.others = @pick()
+    if draft.block.others is not none { fail @input.error_at(start, "* is asked for twice") }
+    draft.block.others = @pick()
     return
   }
 
   var name = read_name(edit @input), type_name: Text? = none
   if @input.eat(":") { type_name = replace(edit name, read_name(edit @input)) }
-  if block.named.any(each => each.overlaps(name, type_name)) {
+  if draft.asked.get(name) is some(types)
+      and (type_name is none or types.has(none) or types.has(type_name)) {
     fail @input.error_at(start, "{name} is asked for twice")
   }
 
   if type_name is some(only) { @view.type_names.add(only) }
   pick = @pick()
-  block.named.push(Wanted { name, pick, type_name })
+  draft.asked.get_or_insert(name, Set()).add(type_name)
+  draft.block.named.push(Wanted { name, pick, type_name })
 }
 
-fn Wanted.overlaps(self, name: Str, type_name: Text?) -> Bool {
+spec fn Wanted.overlaps(self, name: Str, type_name: Text?) -> Bool {
   @name == name and (@type_name is none or type_name is none or @type_name == type_name)
 }
 

@@ -16,7 +16,7 @@ table Piece             | text: Str {
   names_of_one_type     | "type0:absent#"
   one_name_of_each_type | "type#:absent"
   braces                | `known# { a }`
-  repeat                | "known# ^"
+  repeat                | "absent# ^"
 }
 
 fn main() -> u8 {
