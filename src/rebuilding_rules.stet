@@ -88,14 +88,15 @@ pub spec fn asked(request: Request, task: Task, name: Text) -> Pick? {
   views.pick_for(request.view, pick, ref.type_name, name, is_known)
 }
 
-// The tree has nothing but the identifier and the tag of an entity in a repeating part of the view.
+// The tree has just the known identifier and tag of an entity in a repeating part of the view.
 pub spec fn is_cut_short(request: Request, task: Task, tree: Tree) -> Bool {
   task.value is :ref(_)
     and task.pick is :block(id)
     and views.repeats(request.view, id)
     and every name: Text {
-      tree.member_named(name) is none
-        or asked(request, Task { ..task, pick: :as_is }, name) is not none
+      (tree.member_named(name) is not none)
+        == (asked(request, Task { ..task, pick: :as_is }, name) is not none
+          and field_of(request.rows, task.value, name) is not none)
     }
 }
 

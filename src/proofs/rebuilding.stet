@@ -262,7 +262,9 @@ proof fn identifier_can_stand_in(request: Request, ref: Ref, id: BlockId) {
 
   prove every tree: Tree, name: Text {
     if rules.follows_view(request, bare, tree) {
-      tree.member_named(name) is none or rules.asked(request, bare, name) is not none
+      (tree.member_named(name) is not none)
+        == (rules.asked(request, bare, name) is not none
+          and request.rows.field(ref, name) is not none)
     }
   } by {
     prove rules.follows_view_to(request, bare, tree, :field(name, :here))
