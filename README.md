@@ -109,6 +109,8 @@ copies that were found in the reply. Finding those and working out their identif
   give or omit. If just one of them gives it, the tables have exactly that value. If the first two
   that give it disagree, you get both values, and unless a third gives it, the one you chose stays.
   This stops at a list or a scalar on the way to the field (see "Where 'never erases' stops").
+- However many copies there are, all that the newest one says is in the tables. With `:older`, that's
+  so of the stored row, or else of the first copy.
 - Each disagreement is real. Its newer value is a copy's, its older value is made of what was said
   at that place, and the two differ somewhere.
 
@@ -131,7 +133,8 @@ A repeating part writes each entity that it comes to in full somewhere. If a bug
 ## What's only tested
 - Finding the entities in a reply, working out their identifiers, and which replies are refused.
 - That a view's text is read as it's meant.
-- Which two values a disagreement pairs, and which stays, once a field has three or more in one call.
+- Once a field has three or more values in one call, which two a disagreement pairs, and which stays
+  if the winning copy omits the field.
 - That a number keeps its first spelling.
 - That a rebuild succeeds when it's within the limits, and so that a cycle ends with a value.
 - That a repeating part writes an entity in full just once, at its nearest place.

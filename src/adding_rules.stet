@@ -134,10 +134,36 @@ pub spec fn Addition.is_right_for_each_field(self) -> Bool {
   every field: Field { @is_right_for(field) }
 }
 
+// The newest or the oldest of an entity's stored row and its copies.
+pub spec fn winning_copy(rows: Rows, copies: [EntityCopy], winner: Winner, ref: Ref) -> Value? {
+  last = copies.last() else return Value.object(try rows.get(ref))
+  earlier = winning_copy(rows, copies[..copies.size - 1], winner, ref)
+  if last.ref == ref and (winner is :newer or earlier is none) {
+    Value.object(last.fields)
+  } else {
+    earlier
+  }
+}
+
+pub spec fn Addition.keeps_winner_at(self, ref: Ref, spot: Spot) -> Bool {
+  fields = winning_copy(@before, @copies, @winner, ref) else return @after.get(ref) is none
+  if atom_at(fields, spot) is some(atom) {
+    means(stored_atom(@after, ref, spot), atom)
+  } else {
+    true
+  }
+}
+
+// However many copies disagree, all that the winning one says is in the tables.
+pub spec fn Addition.keeps_each_winner(self) -> Bool {
+  every ref: Ref, spot: Spot { @keeps_winner_at(ref, spot) }
+}
+
 pub spec fn Addition.keeps_the_rules(self) -> Bool {
   @has_the_right_rows()
     and @invents_nothing()
     and @loses_nothing_silently()
     and @reports_only_real_ones()
     and @is_right_for_each_field()
+    and @keeps_each_winner()
 }

@@ -68,6 +68,8 @@ pub proof fn merged_at_spot(
   claim kept is none or kept == older or kept == newer
   claim older is none or kept == older or lost == older
   claim if newer is some(atom) { means(kept, atom) or lost == newer }
+  claim if winner is :older and older is not none { kept == older }
+  claim if winner is :newer and newer is some(atom) { means(kept, atom) }
 
   (:object(left), :object(right), :object(merged)) = (before, incoming, after) else {
     prove in_dispute(before, incoming) or not clash_at(before, incoming, spot)

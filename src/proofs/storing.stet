@@ -50,6 +50,9 @@ proof fn still_keeps_the_rules(done: Addition, step: Addition, entity: EntityCop
   still_right_at_spots(done, step, entity)
   still_real(done, step, entity)
   still_right_for_fields(done, step, entity)
+  prove every ref: Ref, spot: Spot { joined(done, step).keeps_winner_at(ref, spot) } by {
+    still_keeps_winner(done, step, entity, ref, spot)
+  }
 }
 
 proof fn step_at_spot(step: Addition, entity: EntityCopy, ref: Ref, spot: Spot) {
@@ -153,5 +156,20 @@ proof fn still_right_for(done: Addition, step: Addition, entity: EntityCopy, fie
     if is_disputed_at(:object(was), :object(entity.fields), AnyPath { path: field.path }.path) {
       prove step.disagreements.any(each => each.path == field.path)
     }
+  }
+}
+
+proof fn still_keeps_winner(
+  done: Addition,
+  step: Addition,
+  entity: EntityCopy,
+  ref: Ref,
+  spot: Spot,
+) {
+  require is_next(done, step, entity), done.keeps_winner_at(ref, spot)
+  claim joined(done, step).keeps_winner_at(ref, spot)
+
+  if ref == entity.ref and step.before.get(ref) is some(was) and step.after.get(ref) is some(now) {
+    merging.merged_at_spot(:object(was), :object(entity.fields), step.winner, :object(now), spot)
   }
 }
