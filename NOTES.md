@@ -1,13 +1,26 @@
 # Notes
 
 ## Open questions about the spec
+- **Should `add` limit the size of its disagreements?** It doesn't, and they can exhaust memory. With
+  `:older`, 10,000 copies (160 KB) that contradict a stored list of 2,000 numbers take 1.6 GB. With
+  either winner, 10,000 disagreements take 2 GB under a name of 100 KB, or 900 MB and 14 s at 990
+  levels down. A limit would have to give something up. It could shorten the list, against rule 3,
+  or refuse the reply, which under rule 4 means trying each merge on a copy first.
+- **Should `max_bytes` limit a rebuild's time too?** A field that's missing in many places counts
+  once, but is looked up each time. A view of 5 KB takes 1.4 s for each 10 MB of the limit. Counting
+  every lookup would bound that, and refuse some large results that fit now.
+- **Should the items of a root list share one repeating part?** Each starts afresh, so that it's
+  whole by itself. But `* ^` on 2,000 users who all reach each other is then too large. Sharing would
+  write each user once, and leave most items with identifiers to look up in the others.
 - **Which copy wins a disagreement?** The spec only asks that it's noted. The newer copy wins, unless
   the user chooses the older one. Both values are reported either way.
 - **Does "never erases" reach into lists of plain objects?** Their items have no identifiers. Two
   lists that are equally long, and contradict each other nowhere, are taken for the same items and
   combined by position. Any other two lists disagree, and one replaces the other whole, since
   pairing their items could give one item another's fields. So an item can lose a field that the
-  winning list omits. README.md has an example.
+  winning list omits. And if a server reorders items that share no field, they're paired wrongly
+  with no disagreement. README.md has examples. Never combining lists would stop the second, at the
+  cost of more of the first.
 - **Are `7` and `"7"` one identifier?** They're taken to be, since servers often send both. The two
   spellings are reported as a disagreement, so the guess is never silent.
 
@@ -25,12 +38,14 @@
 
 ## Other rules
 - A null is a value. It disagrees with any other value, and can replace it.
-- Numbers are never rounded, and agree if their values are equal. The first spelling stays.
+- Numbers are never rounded, and agree if their values are equal. The first spelling stays. With an
+  exponent of over 15 digits, only the same spelling agrees.
 - An identifier is a whole number or a text that isn't empty. `7.0` is `7`, but `"07"` isn't. A number
   of over 21 digits has to be written as plain digits.
 - A bare identifier counts as a copy with no other field, so it makes a row.
 - Within one reply, a copy is newer than those that end before it does, including those inside it.
-- Disagreements are returned by the call that found them, and aren't kept.
+- Disagreements are returned by the call that found them, and aren't kept. Each copy that disagrees
+  is reported, even if an earlier copy said the same.
 - Entities inside a value that loses a disagreement are still stored.
 - One entity with no identifier, or with a tag that doesn't belong there, refuses the whole reply. So
   does an object that repeats a name.

@@ -68,7 +68,9 @@ values. It happens in two ways:
 So after `"labels":[{"name":"bug","color":"red"},{"name":"ui","n":1}]`, a copy with
 `"labels":[{"name":"bug"},{"name":"ui","n":2}]` drops the color, because `n` differs. With `:older`
 the first list stays, and gains nothing from the second. To keep such fields, describe the items as
-entities, here with `id_fields: ["name"]`.
+entities, here with `id_fields: ["name"]`. Do that too if a server may reorder the items, since
+`[{"name":"bug"},{"name":"ui"}]` and `[{"color":"blue"},{"color":"red"}]` don't differ anywhere, and
+are paired by position with no disagreement.
 
 ## Views
 | View | What it asks for |
@@ -83,7 +85,9 @@ entities, here with `id_fields: ["name"]`.
 
 A part of a view that repeats writes each entity in full once for each of its pairs of braces, as
 near to its start as it can, and as an identifier everywhere else. That's how cycles end. It starts
-afresh each time that it's entered. Any other braces write an entity in full each time.
+afresh at each entity that it comes to first, such as each one in a root list or an envelope. So
+`* ^` on a list of entities that all reach each other writes all of them under each item. Any other
+braces write an entity in full each time.
 
 A missing field is left out of the value, and is never filled with a null. If `author` itself is
 missing, only `author` is listed, since nobody knows yet whose `name` is needed. So fetch what's
@@ -94,6 +98,12 @@ field.
 into a huge value or a huge missing list, so `rebuild` fails once those, and the work of building
 them, would take about 1 GiB. Pass `max_bytes` to change that, and lower it if strangers write the
 views. It's an estimate of memory and doesn't limit time, so limit the length of their views too.
+At worst, the time grows as `max_bytes` times the view's length.
+
+`add` has no such limit. Each copy that disagrees is reported, with its entity's identifier, the
+whole path and both whole values. So the disagreements can be far larger than the reply: with
+`:older`, if many copies contradict one large value, and with either winner, if a reply has very long
+names or identifiers, or is very deep. A hostile server could use up your memory that way.
 
 ## What's proved
 **Adding.** These are claims on `add` and `add_node` (src/adding_rules.stet). They start from the
@@ -120,15 +130,15 @@ view, and apart from the first, they're about calls that succeed.
 - Nothing is invented. All that's in the value is at the same place in the root or the tables, and
   each list has its full length. An entity with no row counts as `{}`.
 - The value has a field just if it's asked for and known. The exception is an entity in a repeating
-  part, which may have only its identifier and tag.
+  part, which may have just its identifier and tag in place of those fields.
 - Each field that the view asks for and that isn't known is listed as missing, however many times a
   `^` has to be followed to reach it. For a `^`, this relies on the check below.
 - Nothing else is listed, except perhaps an entity's identifier field that isn't known.
 - The missing list fits in `max_bytes`, counting each path as its names and 128 bytes.
 
 ## What's checked on every call
-A repeating part writes each entity that it comes to in full somewhere. If a bug broke that,
-`rebuild` would panic, and not return a value or a list with something left out.
+A repeating part goes through the fields of each entity that it comes to. If a bug broke that,
+`rebuild` would panic, and not return a missing list with something left out.
 
 ## What's only tested
 - Finding the entities in a reply, working out their identifiers, and which replies are refused.
@@ -137,11 +147,13 @@ A repeating part writes each entity that it comes to in full somewhere. If a bug
   if the winning copy omits the field.
 - That a number keeps its first spelling.
 - That a rebuild succeeds when it's within the limits, and so that a cycle ends with a value.
-- That a repeating part writes an entity in full just once, at its nearest place.
-- The order of fields, and that nothing is listed twice as a disagreement or as missing.
-- That the value and the work of building it count toward `max_bytes`. How near the estimate is to
-  real memory was measured by hand.
+- That the value has each entity of a repeating part in full, just once, and at its nearest place.
+- The order of fields, that a copy gets at most one disagreement for a field, and that nothing is
+  listed twice as missing.
+- That the value and the work of building it count toward `max_bytes`. tests/memory.tests holds
+  real memory to three times that, on generated tables and views.
 
 tests/model.tests compares splitting and merging with a plain model, on generated replies of every
 shape. tests/view_model.tests does that for rebuilding, on views with `*`, `^` and `type:field`.
 test/large.stet adds and rebuilds 200,000 comments, which takes about a second.
+test/long_views.stet times views of 100,000 names.

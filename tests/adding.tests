@@ -49,6 +49,12 @@ test "a list that loses a disagreement takes its items' fields with it, and is r
     == ["post 1: labels was {older}, and then {newer}"]
 }
 
+test "each copy that disagrees is reported, even if an earlier one said the same" {
+  var tables = blog(:older)
+  added = tables.add(:entity("user"), `[{"id":7,"n":1},{"id":7,"n":2},{"id":7,"n":2}]`)
+  expect added.disagreements.map(each => "{each}") == List.filled(2, "user 7: n was 1, and then 2")
+}
+
 test "a copy is newer than the copies inside it, wherever its fields are written" {
   var tables = blog()
   added = tables.add(:entity("user"), `{"name":"outer","id":7,"friends":[{"id":7,"name":"inner"}]}`)

@@ -44,6 +44,13 @@ test "a repeating part starts afresh each time that it's entered" {
     == [author + `,"replies":` + author + `,"replies":{"id":1}}}`]
 }
 
+test "each entity in an envelope starts the repeating part afresh" {
+  var tables = blog()
+  root = tables.add(:each_field(:entity("user")), `{"a":{"id":1,"friends":1},"b":1}`).root
+  user = `{"id":1,"friends":{"id":1}}`
+  expect rebuilt(tables, root, "* ^") == ["\{\"a\":{user},\"b\":{user}}"]
+}
+
 test "a cycle ends when the ^ is on a plain object" {
   var tables = Tables(Schema([
     EntityType { name: "page", nests: [("link", :object([("to", :entity("page"))]))] },
