@@ -1,6 +1,6 @@
-import entities { Ref, ReplyError, SchemaError, Winner }
+import entities { EntityType, Ref, ReplyError, Schema, SchemaError, Tables, Winner }
 import json
-import ./helpers { blog, row }
+import ./helpers { blog, rebuilt, row }
 
 test "an author in twenty comments is stored once, with every field" {
   var tables = blog()
@@ -69,11 +69,22 @@ test "a reference that changes is a disagreement, and both entities stay" {
   expect tables.refs("user").size == 2
 }
 
-test "an identifier that's sent as a number and as a text is one entity, and that's noted" {
-  var tables = blog()
-  added = tables.add(:entity("user"), `[{"id":7,"a":1},{"id":"7","b":2}]`)
+test "the spellings of an identifier agree, and the first stays" {
+  var tables = blog(each(Winner.all))
+  (reply, first) =
+    each((`[{"id":7},"7",{"id":7.0},{"id":"7"}]`, `{"id":7}`), (`["7",{"id":7}]`, `{"id":"7"}`))
+
+  expect tables.add(:entity("user"), reply).disagreements == []
   expect tables.refs("user") == [Ref("user", "7")]
-  expect added.disagreements.map(each => "{each}") == [`user 7: id was 7, and then "7"`]
+  expect rebuilt(tables, :ref(Ref("user", "7")), "id") == [first]
+}
+
+test "a number and a text still disagree outside an entity's own identifier fields" {
+  var tables = Tables(Schema([EntityType { name: "seat", id_fields: ["row", "n"] }]))
+  _ = tables.add(:entity("seat"), `{"row":1,"n":"2","gate":7,"by":{"n":2}}`)
+  added = tables.add(:entity("seat"), `{"row":"1","n":2,"gate":"7","by":{"n":"2"}}`)
+  expect added.disagreements.map(each => each.path.join(".")) == ["gate", "by.n"]
+  expect row(tables, "seat", `["1","2"]`) == `{"row":1,"n":"2","gate":"7","by":{"n":"2"}}`
 }
 
 test "a refused reply changes nothing" {
