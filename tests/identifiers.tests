@@ -1,6 +1,7 @@
-// Two entities must never share a row, however their identifiers are spelled.
+// However identifiers are spelled, two entities must never share a row, and one must never disagree
+// with itself about who it is.
 
-import entities { EntityType, ReplyError, Schema, Tables }
+import entities { EntityType, ReplyError, Schema, Tables, Winner }
 
 // `unit` is the UTF-16 unit that a piece of a JSON string stands for.
 table Piece           | written: Str | unit: Int {
@@ -53,4 +54,38 @@ test "whole texts name one entity just if they're equal, and others are refused"
   } else {
     expect tables.add(:entity("user"), reply) fails ReplyError { problem: :bad_id, .. }
   }
+}
+
+table Seven    | written: Str | is_text: Bool {
+  digit        | "7"          | false
+  fraction     | "7.0"        | false
+  exponent     | "0.7e1"      | false
+  text         | `"7"`        | true
+  escaped_text | `"\u0037"`   | true
+}
+
+// A seat is identified by `row` and `n`. Its `id` is an identifier field only in another type.
+type Seat { row: Seven, n: Seven, id: Seven }
+
+fn Seat.written(self) -> Text {
+  "\{\"row\":{@row.written},\"n\":{@n.written},\"id\":{@id.written}}"
+}
+
+test "spellings agree in an entity's own identifier fields, and nowhere else" (
+  first: Seat,
+  second: Seat,
+  winner: Winner,
+  is_one_reply: Bool,
+) {
+  seat = EntityType { name: "seat", id_fields: ["row", "n"] }
+  var tables = Tables(Schema([EntityType { name: "user" }, seat]), winner)
+  if not is_one_reply { _ = tables.add(:entity("seat"), first.written()) }
+  reply = if is_one_reply { "[{first.written()},{second.written()}]" } else { second.written() }
+
+  disputed = tables.add(:entity("seat"), reply).disagreements.map(each => each.path.join("."))
+  expect disputed.join(" ") == if first.id.is_text == second.id.is_text { "" } else { "id" }
+  [ref] = tables.refs("seat") else panic("there's one seat")
+  stored = try tables.get(ref)
+  expect "{stored["row"]}" == if first.row.is_text { `"7"` } else { first.row.written }
+  expect "{stored["n"]}" == if first.n.is_text { `"7"` } else { first.n.written }
 }

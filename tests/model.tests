@@ -4,7 +4,7 @@
 import entities { Disagreement, EntityType, Ref, Schema, Tables, Value, View, Winner }
 import json { Tree }
 import random
-import ./samples { draw_reply, envelope, sample_tables }
+import ./samples { draw_reply, envelope, id_field, sample_tables }
 
 // There are few identifiers, names and values, so that copies overlap and refer to each other.
 type Id = one | two | three
@@ -134,7 +134,11 @@ test "replies of every shape are split and merged as in the model" (seed: Int, w
     sample = draw_reply(edit rng)
     var disputes = List<Dispute>()
     for (ref, fields) in sample.copies {
-      record_copy(edit known, facts_of("{ref}.", fields), winner, edit disputes)
+      // However a copy spells its identifier, it means the one that was first recorded.
+      var said = facts_of("{ref}.", fields)
+      id_place = "{ref}.{id_field(ref.type_name)}."
+      if known.get(id_place) is some(first) { said[id_place] = first }
+      record_copy(edit known, said, winner, edit disputes)
     }
 
     added = tables.add(envelope, sample.reply.sent.json())
