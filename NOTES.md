@@ -21,8 +21,6 @@
   winning list omits. And if a server reorders items that share no field, they're paired wrongly
   with no disagreement. README.md has examples. Never combining lists would stop the second, at the
   cost of more of the first.
-- **Are `7` and `"7"` one identifier?** They're taken to be, since servers often send both. The two
-  spellings are reported as a disagreement, so the guess is never silent.
 
 ## Rules that must always hold
 1. Each entity is stored once, under its type and identifier.
@@ -35,6 +33,7 @@
 7. Whatever I asked for and didn't get is listed as missing, and nothing else is.
 8. A rebuild fails before it takes much more memory than `max_bytes`, whatever the view. It may go over
    by a copy of one text, one row's names or one pair of braces, which is made before it's counted.
+9. How an identifier is spelled never causes a disagreement about that entity's identifier fields.
 
 ## Other rules
 - A null is a value. It disagrees with any other value, and can replace it.

@@ -46,6 +46,9 @@ which pair each field that holds entities with a `Shape`. All other fields are p
 
 Lists need no mention, since a shape applies to each of their items. A null is allowed anywhere.
 
+`7`, `7.0` and `"7"` are one identifier. In an entity's own identifier fields they agree, and the
+first spelling stays, with either winner. In any other field, `7` and `"7"` disagree.
+
 ## The calls
 | Call | What it does |
 |-|-|
@@ -108,6 +111,8 @@ names or identifiers, or is very deep. A hostile server could use up your memory
 ## What's proved
 **Adding.** These are claims on `add` and `add_node` (src/adding_rules.stet). They start from the
 copies that were found in the reply. Finding those and working out their identifiers is only tested.
+Once an entity has a row, its later copies count as omitting their identifier fields. So those keep
+their first spelling, and no disagreement is about one.
 - Any reply that can be parsed and split into copies is accepted. One that's refused changes nothing.
 - The tables get a row for each entity that's found, and for no other. `refs` lists each row once.
   No call removes an entity or one of its own fields.

@@ -4,7 +4,7 @@
 pub module
 
 import json
-import ./src/adding_rules { addition }
+import ./src/adding_rules { addition, disputes_no_id, with_ids_once }
 import ./src/budgeting
 import ./src/merging
 import ./src/rebuilding
@@ -61,10 +61,12 @@ pub fn Tables.new(take schema: Schema, winner: Winner = :newer) -> Tables {
 
 // The copies that were found in a reply have been added to `before`, as src/adding_rules.stet says.
 spec fn Tables.has_added(self, before: Tables, split: splitting.Split, added: Added) -> Bool {
+  copies = with_ids_once(@schema, before.rows, split.copies)
   identical(@schema, before.schema)
     and @winner == before.winner
     and identical(added.root, split.root)
-    and addition(before.rows, split.copies, @winner, @rows, added.disagreements).keeps_the_rules()
+    and addition(before.rows, copies, @winner, @rows, added.disagreements).keeps_the_rules()
+    and disputes_no_id(@schema, added.disagreements)
 }
 
 const reply_options = json.Options { max_depth: values.max_nesting }
@@ -96,7 +98,7 @@ pub fn Tables.add_node(edit self, shape: Shape, reply: json.Node) -> Added
   }
 
   splitting.Split { root, copies } = splitting.split(@schema, shape, reply)
-  Added { root, disagreements: @rows.add_all(copies, @winner) }
+  Added { root, disagreements: @rows.add_all(@schema, copies, @winner) }
 }
 
 // Returns all that's known about an entity, or none if no reply has mentioned it.

@@ -2,10 +2,29 @@
 
 import ./merging { Winner }
 import ./merging_rules { in_dispute, kept_value, lost_value }
+import ./schemas { Schema }
 import ./splitting { EntityCopy }
 import ./spots { Atom, Spot, atom_at, atom_under, means, omits, value_at }
 import ./storing { Disagreement, Rows }
 import ./values { Fields, Ref, Value }
+
+// The copies as the rules below take them. Only the one that makes an entity's row gives its
+// identifier fields, since the others can only spell the same identifier again.
+pub spec fn with_ids_once(schema: Schema, rows: Rows, copies: [EntityCopy]) -> [EntityCopy] {
+  claim result.size == copies.size
+  claim every index, each in copies { result[index].ref == each.ref }
+
+  last = copies.last() else return []
+  earlier = with_ids_once(schema, rows, copies[..copies.size - 1])
+  has_row = rows.get(last.ref) is not none or earlier.any(each => each.ref == last.ref)
+  earlier + [if has_row { last.without_id(schema) } else { last }]
+}
+
+pub spec fn disputes_no_id(schema: Schema, disagreements: [Disagreement]) -> Bool {
+  every each in disagreements {
+    each.path.size > 0 and not schema.id_fields(each.ref.type_name).has(each.path[0])
+  }
+}
 
 // The tables before and after a reply's copies were added, and what the caller was told.
 pub spec data Addition {

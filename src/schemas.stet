@@ -74,6 +74,14 @@ pub fn Schema.type_named(self, name: Str) -> read EntityType fails SchemaError {
   @types.get(name) else fail SchemaError.unknown_type(name)
 }
 
+// A type that isn't described has none.
+pub fn Schema.id_fields(self, type_name: Str) -> [Text] {
+  from self
+
+  entity_type = @types.get(type_name) else return []
+  entity_type.id_fields
+}
+
 // Fails if the shape names a type that isn't described, or could be read in two ways.
 pub fn Schema.check(self, shape: Shape) fails SchemaError {
   match shape {

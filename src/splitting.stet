@@ -8,6 +8,22 @@ import ./values { Fields, Ref, Value, max_nesting }
 // What one place in a reply says about an entity.
 pub data EntityCopy { ref: Ref, fields: Fields }
 
+// For a copy of an entity that already has a row. Its identifier is what leads to that row, so it
+// could differ from the stored one only in its spelling.
+pub fn EntityCopy.without_id(take self, schema: Schema) -> EntityCopy {
+  claim never panics
+  claim terminates
+  claim result.ref == old @ref
+  claim every name: Text {
+    spec is_id = schema.id_fields(result.ref.type_name).has(name)
+    identical(result.fields.get(name), if is_id { none } else { (old @fields).get(name) })
+  }
+
+  id_fields = schema.id_fields(@ref.type_name)
+  @fields.retain((name, _) => not id_fields.has(name))
+  self
+}
+
 // The copies are in the order in which they end, so each comes after those that it holds.
 pub data Split { root: Value, copies: List<EntityCopy> }
 

@@ -2,9 +2,10 @@
 
 part proofs/storing
 
-import ./adding_rules { Addition, Field, addition, stored_atom }
+import ./adding_rules { Addition, Field, addition, disputes_no_id, stored_atom, with_ids_once }
 import ./merging { Conflict, Winner, merge_fields }
 import ./merging_rules { is_conflict, is_disputed_at, is_merged, lost_value }
+import ./schemas { Schema }
 import ./splitting { EntityCopy }
 import ./spots { AnyPath, Atom, Spot, atom_at, atom_under, means, value_at }
 import ./values { Fields, Path, Ref, Value }
@@ -49,9 +50,12 @@ pub spec fn gives(entity: EntityCopy, ref: Ref, name: Text) -> Bool {
 
 pub fn Rows.add_all(
   edit self,
+  schema: Schema,
   take copies: List<EntityCopy>,
   winner: Winner,
 ) -> List<Disagreement> {
+  spec given = with_ids_once(schema, old self, old copies)
+
   // There's a row for an entity exactly if there was one, or a copy of it has come.
   claim every ref: Ref {
     (@get(ref) is not none)
@@ -60,32 +64,53 @@ pub fn Rows.add_all(
 
   // A field that some copy gives is stored, and one that they all omit stays as it was.
   claim every ref: Ref, name: Text {
-    if (old copies).any(each => gives(each, ref, name)) {
+    if given.any(each => gives(each, ref, name)) {
       @field(ref, name) is not none
     } else {
       identical(@field(ref, name), (old self).field(ref, name))
     }
   }
 
-  claim addition(old self, old copies, winner, self, result).keeps_the_rules()
+  claim addition(old self, given, winner, self, result).keeps_the_rules()
+  claim disputes_no_id(schema, result)
 
   spec all = copies
   var disagreements = List<Disagreement>()
   for index, entity in take copies {
     // The rules hold for the copies so far, as if the reply had ended there.
-    invariant addition(old self, all[..index], winner, self, disagreements).keeps_the_rules()
+    invariant addition(
+      old self,
+      with_ids_once(schema, old self, all[..index]),
+      winner,
+      self,
+      disagreements,
+    ).keeps_the_rules()
+    invariant disputes_no_id(schema, disagreements)
 
-    spec done = addition(old self, all[..index], winner, self, disagreements)
-    found = @add(entity, winner)
-    spec step = addition(done.after, [all[index]], winner, self, found)
-    proof still_keeps_the_rules(done, step, all[index])
+    spec earlier = with_ids_once(schema, old self, all[..index])
+    spec done = addition(old self, earlier, winner, self, disagreements)
+    spec next = @as_given(schema, all[index])
+    prove identical(with_ids_once(schema, old self, all[..index + 1]), earlier + [next])
+    found = @add(schema, entity, winner)
+    spec step = addition(done.after, [next], winner, self, found)
+    proof still_keeps_the_rules(done, step, next)
     disagreements.append(found)
   }
 
   disagreements
 }
 
-fn Rows.add(edit self, take entity: EntityCopy, winner: Winner) -> List<Disagreement> {
+spec fn Rows.as_given(self, schema: Schema, entity: EntityCopy) -> EntityCopy {
+  if @get(entity.ref) is none { entity } else { entity.without_id(schema) }
+}
+
+fn Rows.add(
+  edit self,
+  schema: Schema,
+  take entity: EntityCopy,
+  winner: Winner,
+) -> List<Disagreement> {
+  spec given = (old self).as_given(schema, old entity)
   claim @get((old entity).ref) is not none
   claim every other: Ref {
     other == (old entity).ref or identical(@get(other), (old self).get(other))
@@ -93,22 +118,23 @@ fn Rows.add(edit self, take entity: EntityCopy, winner: Winner) -> List<Disagree
 
   claim every name: Text {
     spec ref = (old entity).ref
-    if (old entity).fields.has(name) {
+    if given.fields.has(name) {
       @field(ref, name) is not none
     } else {
       identical(@field(ref, name), (old self).field(ref, name))
     }
   }
 
-  claim is_stored(addition(old self, [old entity], winner, self, result), old entity)
+  claim is_stored(addition(old self, [given], winner, self, result), given)
+  claim disputes_no_id(schema, result)
 
-  EntityCopy { ref, fields } = take entity
-  edit table = @tables.get_or_insert(ref.type_name, Map())
-  edit stored = table.get(ref.id) else {
-    table[ref.id] = fields
+  edit table = @tables.get_or_insert(entity.ref.type_name, Map())
+  edit stored = table.get(entity.ref.id) else {
+    table[entity.ref.id] = entity.fields
     return []
   }
 
+  EntityCopy { ref, fields } = entity.without_id(schema)
   merge_fields(edit stored, fields, winner).map(conflict => {
     Disagreement { ref, path: conflict.path, older: conflict.older, newer: conflict.newer }
   })
