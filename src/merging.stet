@@ -3,16 +3,20 @@
 part proofs/merging
 
 import ./merging_rules {
-  are_conflicts, in_dispute, is_conflict, is_disputed_at, is_filled, is_merged, keeps_omitted,
-  kept_value, lost_value, plainly_differs,
+  are_conflicts, backward, in_dispute, is_conflict, is_disputed_at, is_filled, is_merged,
+  keeps_omitted, kept_value, lost_value, plainly_differs,
 }
 import ./spots { AnyPath, Atom, Spot, atom_at, atom_under, clash, clash_at, means, omits, value_at }
-import ./values { Fields, Path, Value }
+import ./values { Fields, Value }
 
 // Which value stays when two copies disagree.
 pub type Winner = newer | older
 
-pub data Conflict { path: Path, older: Value, newer: Value }
+// `way_out` is the path with its innermost name first, so that a level can add its own name without
+// moving the others.
+pub data Conflict { way_out: List<Text>, older: Value, newer: Value }
+
+pub spec fn Conflict.path(self) -> [Text] { backward(@way_out) }
 
 pub fn merge_fields(edit stored: Fields, incoming: Fields, winner: Winner) -> List<Conflict> {
   claim every name: Text {
@@ -39,7 +43,7 @@ pub fn merge_fields(edit stored: Fields, incoming: Fields, winner: Winner) -> Li
         and incoming.get(name) is some(newer)
         and plainly_differs(older, newer) {
       identical(stored[name], if winner is :newer { newer } else { older }) and any each in result {
-        each.path == [name] and identical(each.older, older) and identical(each.newer, newer)
+        each.path() == [name] and identical(each.older, older) and identical(each.newer, newer)
       }
     }
   }
@@ -63,7 +67,7 @@ pub fn merge_fields(edit stored: Fields, incoming: Fields, winner: Winner) -> Li
     invariant every any_path: AnyPath {
       spec path = any_path.path
       if is_disputed_at(:object(old stored), :object(incoming), path) and not _rest.has(path[0]) {
-        conflicts.any(each => each.path == path)
+        conflicts.any(each => each.path() == path)
       }
     }
 
@@ -89,19 +93,19 @@ pub fn merge_fields(edit stored: Fields, incoming: Fields, winner: Winner) -> Li
 fn inside_field(name: Text, take conflicts: List<Conflict>) -> List<Conflict> {
   claim result.size == (old conflicts).size
   claim every index, each in old conflicts {
-    result[index].path == [name] + each.path
+    result[index].path() == [name] + each.path()
       and identical(result[index].older, each.older)
       and identical(result[index].newer, each.newer)
   }
 
   claim every any_path: AnyPath {
     spec path = any_path.path
-    if path.size > 0 and path[0] == name and (old conflicts).any(each => each.path == path[1..]) {
-      result.any(each => each.path == path)
+    if path.size > 0 and path[0] == name and (old conflicts).any(each => each.path() == path[1..]) {
+      result.any(each => each.path() == path)
     }
   }
 
-  for edit conflict in conflicts { conflict.path.insert(0, name) }
+  for edit conflict in conflicts { conflict.way_out.push(name) }
   conflicts
 }
 
@@ -114,7 +118,7 @@ fn merge(edit stored: Value, incoming: Value, winner: Winner) -> List<Conflict> 
   claim if plainly_differs(old stored, incoming) {
     identical(stored, if winner is :newer { incoming } else { old stored })
       and result.size == 1
-      and result[0].path.is_empty()
+      and result[0].path().size == 0
       and identical(result[0].older, old stored)
       and identical(result[0].newer, incoming)
   }
@@ -128,7 +132,7 @@ fn merge(edit stored: Value, incoming: Value, winner: Winner) -> List<Conflict> 
     return []
   }
 
-  conflict = Conflict { path: [], older: stored, newer: incoming }
+  conflict = Conflict { way_out: [], older: stored, newer: incoming }
   if winner is :newer { stored = incoming }
   [conflict]
 }

@@ -13,7 +13,8 @@ fn merged(older: Str, newer: Str, winner: Winner = :newer) -> List<Text> {
   var stored = fields(older)
   conflicts = merge_fields(edit stored, fields(newer), winner)
   lines: List<Text> = ["{Value.object(stored)}"]
-  lines + conflicts.map(each => "{each.path.join(".")}: {each.older} then {each.newer}")
+  lines
+    + conflicts.map(each => "{each.way_out.reversed().join(".")}: {each.older} then {each.newer}")
 }
 
 test "an omitted field stays, at any depth" {

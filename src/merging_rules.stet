@@ -55,10 +55,28 @@ pub spec fn is_merged(before: Value, incoming: Value, winner: Winner, after: Val
   }
 }
 
+pub spec fn backward(names: [Text]) -> [Text] {
+  claim result.size == names.size
+  claim every index, name in result { name == names[names.size - 1 - index] }
+
+  last = names.last() else return []
+  [last] + backward(names[..names.size - 1])
+}
+
 pub spec fn is_conflict(before: Value, incoming: Value, conflict: Conflict) -> Bool {
-  identical(value_at(before, conflict.path), some(conflict.older))
-    and identical(value_at(incoming, conflict.path), some(conflict.newer))
-    and in_dispute(conflict.older, conflict.newer)
+  is_dispute(before, incoming, conflict.path(), conflict.older, conflict.newer)
+}
+
+pub spec fn is_dispute(
+  before: Value,
+  incoming: Value,
+  path: [Text],
+  older: Value,
+  newer: Value,
+) -> Bool {
+  identical(value_at(before, path), some(older))
+    and identical(value_at(incoming, path), some(newer))
+    and in_dispute(older, newer)
 }
 
 pub spec fn is_disputed_at(before: Value, incoming: Value, path: [Text]) -> Bool {
@@ -71,6 +89,6 @@ pub spec fn is_disputed_at(before: Value, incoming: Value, path: [Text]) -> Bool
 pub spec fn are_conflicts(before: Value, incoming: Value, conflicts: [Conflict]) -> Bool {
   every each in conflicts { is_conflict(before, incoming, each) } and every any_path: AnyPath {
     spec path = any_path.path
-    if is_disputed_at(before, incoming, path) { conflicts.any(each => each.path == path) }
+    if is_disputed_at(before, incoming, path) { conflicts.any(each => each.path() == path) }
   }
 }

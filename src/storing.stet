@@ -4,7 +4,7 @@ part proofs/storing
 
 import ./adding_rules { Addition, Field, addition, disputes_no_id, stored_atom, with_ids_once }
 import ./merging { Conflict, Winner, merge_fields }
-import ./merging_rules { is_conflict, is_disputed_at, is_merged, lost_value }
+import ./merging_rules { is_dispute, is_disputed_at, is_merged, lost_value }
 import ./schemas { Schema }
 import ./splitting { EntityCopy }
 import ./spots { AnyPath, Atom, Spot, atom_at, atom_under, means, value_at }
@@ -135,7 +135,31 @@ fn Rows.add(
   }
 
   EntityCopy { ref, fields } = entity.without_id(schema)
-  merge_fields(edit stored, fields, winner).map(conflict => {
-    Disagreement { ref, path: conflict.path, older: conflict.older, newer: conflict.newer }
-  })
+  disagreements_of(ref, merge_fields(edit stored, fields, winner))
+}
+
+// The paths and values are moved, since they can be large.
+fn disagreements_of(ref: Ref, take conflicts: List<Conflict>) -> List<Disagreement> {
+  claim result.size == (old conflicts).size
+  claim every index, each in old conflicts { result[index].tells(ref, each) }
+
+  var disagreements = List<Disagreement>()
+  for index, conflict in take conflicts {
+    invariant disagreements.size == index
+    invariant every at in 0..index { disagreements[at].tells(ref, (old conflicts)[at]) }
+
+    Conflict { way_out, older, newer } = take conflict
+    var path = way_out
+    path.reverse()
+    disagreements.push(Disagreement { ref, path, older, newer })
+  }
+
+  disagreements
+}
+
+spec fn Disagreement.tells(self, ref: Ref, conflict: Conflict) -> Bool {
+  @ref == ref
+    and @path == conflict.path()
+    and identical(@older, conflict.older)
+    and identical(@newer, conflict.newer)
 }

@@ -3,7 +3,7 @@
 import entities { EntityType, Schema, Tables }
 import tasks
 
-// A case takes under a second. If a path's time grows as its length squared, it takes over ten.
+// A case takes under a second. If a path's time grows as its length squared, some take over ten.
 const limits = tasks.Limits { cpu: :total(5s) }
 
 // Each user has objects nested to a `depth`, with fields that disagree in the `innermost` one and

@@ -13,11 +13,8 @@ spec fn is_stored(step: Addition, entity: EntityCopy) -> Bool {
     and if step.before.get(entity.ref) is some(was) {
       is_merged(:object(was), given, step.winner, :object(now))
         and every each in step.disagreements {
-          each.ref == entity.ref and is_conflict(:object(was), given, Conflict {
-            path: each.path,
-            older: each.older,
-            newer: each.newer,
-          })
+          each.ref == entity.ref
+            and is_dispute(:object(was), given, each.path, each.older, each.newer)
         }
         and every any_path: AnyPath {
           spec path = any_path.path
