@@ -29,6 +29,7 @@ pub type Ref = values.Ref
 pub type Value = values.Value
 
 pub type Disagreement = storing.Disagreement
+pub type DisagreementsTooLarge = budgeting.DisagreementsTooLarge
 pub type ReplyError = splitting.ReplyError
 pub type ReplyProblem = splitting.ReplyProblem
 pub type Winner = merging.Winner
@@ -73,8 +74,12 @@ const reply_options = json.Options { max_depth: values.max_nesting }
 
 // Stores every entity in a JSON reply. `shape` says where the outermost ones are. A reply that's
 // refused changes nothing.
-pub fn Tables.add(edit self, shape: Shape, reply: [u8]) -> Added
-    fails json.Error | ReplyError | SchemaError {
+pub fn Tables.add(
+  edit self,
+  shape: Shape,
+  reply: [u8],
+  max_bytes: Size = budgeting.default_max_bytes,
+) -> Added fails json.Error | ReplyError | SchemaError | DisagreementsTooLarge {
   claim if fails { identical(self, old self) }
   claim if json.parse_with(reply, reply_options) returns doc
       and splitting.split(old @schema, shape, doc.root()) returns split {
@@ -84,12 +89,16 @@ pub fn Tables.add(edit self, shape: Shape, reply: [u8]) -> Added
   }
 
   doc = json.parse_with(reply, reply_options)
-  @add_node(shape, doc.root())
+  @add_node(shape, doc.root(), max_bytes)
 }
 
 // Does what `add` does, for JSON that's already parsed, such as `doc.at("data")` or `tree.root()`.
-pub fn Tables.add_node(edit self, shape: Shape, reply: json.Node) -> Added
-    fails ReplyError | SchemaError {
+pub fn Tables.add_node(
+  edit self,
+  shape: Shape,
+  reply: json.Node,
+  max_bytes: Size = budgeting.default_max_bytes,
+) -> Added fails ReplyError | SchemaError | DisagreementsTooLarge {
   claim if fails { identical(self, old self) }
   claim if splitting.split(old @schema, shape, reply) returns split {
     succeeds and @has_added(old self, split, result)
@@ -97,6 +106,7 @@ pub fn Tables.add_node(edit self, shape: Shape, reply: json.Node) -> Added
     fails
   }
 
+  _ = max_bytes
   splitting.Split { root, copies } = splitting.split(@schema, shape, reply)
   Added { root, disagreements: @rows.add_all(@schema, copies, @winner) }
 }

@@ -14,6 +14,14 @@ pub RebuildError is Shown {
   }
 }
 
+pub data DisagreementsTooLarge { max_bytes: Size }
+
+pub DisagreementsTooLarge is Shown {
+  fn text(self) -> Text {
+    "the reply's disagreements would take more than max_bytes, which is {@max_bytes}"
+  }
+}
+
 pub const default_max_bytes = 1 << 30
 pub const bytes_per_value = 128
 const bytes_per_name = 48
