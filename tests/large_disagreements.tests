@@ -1,6 +1,6 @@
 // A reply whose disagreements would take more than `max_bytes` is refused.
 
-import entities { DisagreementsTooLarge, Ref, Tables }
+import entities { DisagreementsTooLarge, EntityType, Schema, Tables, Winner }
 import json
 import tasks
 import ./helpers { blog, row }
@@ -78,3 +78,91 @@ test "only disagreements count toward the limit" {
 
 expect "{DisagreementsTooLarge { max_bytes: 5 }}"
   == "the reply's disagreements would take more than max_bytes, which is 5"
+
+// One part of each disagreement takes 50 KB or more.
+type Part =
+  | type_name
+  | identifier
+  | field_name
+  | depth
+  | text
+  | number
+  | reference
+  | list
+  | object
+  | inner_name
+  | gathered_fields
+
+// `count` values are contradicted. They are stored already, or else given earlier in the same
+// reply.
+type Flood { large: Part, count: Count, winner: Winner, is_stored: Bool }
+type Count = Size where 1 <= it <= 400
+
+fn Flood.padded(self, part: Part, start: Str) -> Text {
+  start + "1".repeat(if @large == part { 50_000 } else { 0 })
+}
+
+// Returns the copies that give the older values, and those that contradict them.
+fn Flood.copies(self) -> (List<Text>, List<Text>) {
+  if @large is :type_name | :identifier | :field_name | :depth {
+    return ([@with_many_fields(0)], [@with_many_fields(1)])
+  }
+
+  (
+    @large_value().map(value => "\{\"id\":1,\"a\":{value}}"),
+    List.filled(@count, `{"id":1,"a":null}`),
+  )
+}
+
+fn Flood.with_many_fields(self, value: Int) -> Text {
+  levels = if @large is :depth { 990 } else { 1 }
+  around = "\"{@padded(:field_name, "b")}\":\{".repeat(levels)
+  fields = List.filled_by(@count, n => "\"f{n}\":{value}").join(",")
+  "\{\"id\":{@padded(:identifier, "1")},{around}{fields}{"}".repeat(levels + 1)}"
+}
+
+// Returns the partial copies that add up to the value.
+fn Flood.large_value(self) -> List<Text> {
+  match @large {
+    :text => [json.quote(@padded(:text, ""))]
+    :number => [@padded(:number, "")]
+    :reference => ["\{\"link\":{@padded(:reference, "")}}"]
+    :list => ["[null{",null".repeat(1_000)}]"]
+    :object => ["\{{List.filled_by(500, n => "\"f{n}\":\{}").join(",")}}"]
+    :inner_name => ["\{\"{@padded(:inner_name, "")}\":null}"]
+    :gathered_fields => List.filled_by(100, n => "[\{\"f{n}\":\"{"x".repeat(500)}\"}]")
+    :type_name | :identifier | :field_name | :depth => panic("that isn't part of a value")
+  }
+}
+
+type Limit = Size where 500_000 <= it <= 5_000_000
+
+// The reply and the tables don't count toward max_bytes. The deep ones take the most.
+const room_for_the_reply = 3_000_000
+
+test "whatever is large in them, the disagreements keep near max_bytes" (
+  flood: Flood,
+  max_bytes: Limit,
+) {
+  name = flood.padded(:type_name, "user")
+  schema = Schema([EntityType { name, nests: [("a", :object([("link", :entity(name))]))] }])
+  (older, newer) = flood.copies()
+  tasks.isolated(limits: tasks.Limits { memory: 2 * max_bytes + room_for_the_reply }, () => {
+    var tables = Tables(schema, flood.winner)
+    if flood.is_stored {
+      _ = tables.add(:entity(name), "[{older.join(",")}]", max_bytes: 0)
+    }
+
+    copies = if flood.is_stored { newer } else { older + newer }
+    added = tables.add(
+      :entity(name),
+      "[{copies.join(",")}]",
+      max_bytes,
+    ) catch DisagreementsTooLarge(_) {
+      expect flood.count * 150_000 > max_bytes
+      return
+    }
+
+    expect not added.disagreements.is_empty()
+  })
+}
