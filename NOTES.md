@@ -1,11 +1,6 @@
 # Notes
 
 ## Open questions about the spec
-- **Should `add` limit the size of its disagreements?** It doesn't, and they can exhaust memory. With
-  `:older`, 10,000 copies (160 KB) that contradict a stored list of 2,000 numbers take 1.6 GB. With
-  either winner, 10,000 disagreements take 2 GB under a name of 100 KB, or 900 MB and 14 s at 990
-  levels down. A limit would have to give something up. It could shorten the list, against rule 3,
-  or refuse the reply, which under rule 4 means trying each merge on a copy first.
 - **Should `max_bytes` limit a rebuild's time too?** A field that's missing in many places counts
   once, but is looked up each time. A view of 5 KB takes 1.4 s for each 10 MB of the limit. Counting
   every lookup would bound that, and refuse some large results that fit now.
@@ -26,7 +21,8 @@
 1. Each entity is stored once, under its type and identifier.
 2. A copy that omits a field never erases it. The field can only go along with a list or a plain
    object around it that loses a disagreement, which is reported whole.
-3. When two copies disagree, I'm told, and given both values.
+3. When two copies disagree, I'm told, and given both values. Either I'm given every disagreement
+   whole, or the reply is refused.
 4. A reply that's refused changes nothing.
 5. Rebuilding always ends, even when entities refer to each other.
 6. A rebuilt view holds only what some reply said. Nothing is invented.
@@ -34,6 +30,10 @@
 8. A rebuild fails before it takes much more memory than `max_bytes`, whatever the view. It may go over
    by a copy of one text, one row's names or one pair of braces, which is made before it's counted.
 9. How an identifier is spelled never causes a disagreement about that entity's identifier fields.
+10. Whatever the reply, its disagreements never take much more memory than `max_bytes`, even on the
+    way to a refusal. A reply with no disagreement is never refused for their size.
+11. Reporting disagreements takes time in proportion to their size. Apart from that, and from the
+    long numbers below, a small reply doesn't get slower as the tables, or the row that it touches, grow.
 
 ## Other rules
 - A null is a value. It disagrees with any other value, and can replace it.
@@ -45,6 +45,8 @@
 - Within one reply, a copy is newer than those that end before it does, including those inside it.
 - Disagreements are returned by the call that found them, and aren't kept. Each copy that disagrees
   is reported, even if an earlier copy said the same.
+- Toward `max_bytes`, a disagreement counts as 256 bytes, 128 more for each value and each value
+  inside one, and 48 for each name in its path or its values, plus the length of every text in it.
 - Entities inside a value that loses a disagreement are still stored.
 - One entity with no identifier, or with a tag that doesn't belong there, refuses the whole reply. So
   does an object that repeats a name.

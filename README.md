@@ -53,7 +53,7 @@ first spelling stays, with either winner. In any other field, `7` and `"7"` disa
 | Call | What it does |
 |-|-|
 | `Tables(schema)` | Makes empty tables. Where copies disagree the newer value stays, or with `Tables(schema, :older)` the older. |
-| `add(shape, reply)` | Stores a reply's entities. Returns the `disagreements`, and the `root`, which is the reply with references in their place. Fails with the path of an entity that it can't identify. |
+| `add(shape, reply)` | Stores a reply's entities. Returns the `disagreements`, and the `root`, which is the reply with references in their place. Fails with the path of an entity that it can't identify, or if the disagreements are too large. |
 | `add_node(shape, node)` | The same for parsed JSON, such as `doc.at("data")`. |
 | `refs(type_name)` | Lists a table's entities. |
 | `get(ref)` | Returns an entity's fields. Name it by `Ref("user", "7")`, or `Ref.of_parts("repo", ["acme", "site"])` if it has several identifier fields. |
@@ -103,17 +103,20 @@ them, would take about 1 GiB. Pass `max_bytes` to change that, and lower it if s
 views. It's an estimate of memory and doesn't limit time, so limit the length of their views too.
 At worst, the time grows as `max_bytes` times the view's length.
 
-`add` has no such limit. Each copy that disagrees is reported, with its entity's identifier, the
-whole path and both whole values. So the disagreements can be far larger than the reply: with
-`:older`, if many copies contradict one large value, and with either winner, if a reply has very long
-names or identifiers, or is very deep. A hostile server could use up your memory that way.
+Each copy that disagrees is reported, with its entity's type and identifier, the whole path and both
+whole values. So the disagreements can be far larger than the reply. `add` and `add_node` take a
+`max_bytes` too, with the same default. If the disagreements would take more than about that, the call
+fails with `DisagreementsTooLarge { max_bytes }` before it builds any, and nothing has changed. Neither
+the list nor a value in it is ever shortened. The estimate can be about twice what they really take.
+The reply and the tables don't count, so limit a reply's length yourself.
 
 ## What's proved
 **Adding.** These are claims on `add` and `add_node` (src/adding_rules.stet). They start from the
 copies that were found in the reply. Finding those and working out their identifiers is only tested.
 Once an entity has a row, its later copies count as omitting their identifier fields. So those keep
 their first spelling, and no disagreement is about one.
-- Any reply that can be parsed and split into copies is accepted. One that's refused changes nothing.
+- Any reply that can be parsed and split into copies is accepted, or else fails with
+  `DisagreementsTooLarge`. One that's refused, for any reason, changes nothing.
 - The tables get a row for each entity that's found, and for no other. `refs` lists each row once.
   No call removes an entity or one of its own fields.
 - Nothing is lost silently. Each value that was stored, or is in a copy, ends up at the same place in
@@ -157,8 +160,12 @@ A repeating part goes through the fields of each entity that it comes to. If a b
   listed twice as missing.
 - That the value and the work of building it count toward `max_bytes`. tests/memory.tests holds
   real memory to three times that, on generated tables and views.
+- That a reply is refused just if its disagreements are over `max_bytes`. src/rehearsing.tests compares
+  the estimate with the disagreements that are returned, to the byte, and
+  tests/large_disagreements.tests measures real memory.
 
 tests/model.tests compares splitting and merging with a plain model, on generated replies of every
 shape. tests/view_model.tests does that for rebuilding, on views with `*`, `^` and `type:field`.
 test/large.stet adds and rebuilds 200,000 comments, which takes about a second.
-test/long_views.stet times views of 100,000 names.
+test/long_views.stet times views of 100,000 names. test/deep_disagreements.stet times long paths, and
+test/small_replies.stet times small replies to large rows.

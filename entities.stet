@@ -11,6 +11,7 @@ import ./src/rebuilding
 import ./src/rebuilding_rules {
   Request, fits, follows_view, invents_nothing, lists_every_gap, lists_only_gaps, root_task,
 }
+import ./src/rehearsing
 import ./src/schemas
 import ./src/splitting
 import ./src/storing
@@ -72,8 +73,9 @@ spec fn Tables.has_added(self, before: Tables, split: splitting.Split, added: Ad
 
 const reply_options = json.Options { max_depth: values.max_nesting }
 
-// Stores every entity in a JSON reply. `shape` says where the outermost ones are. A reply that's
-// refused changes nothing.
+// Stores every entity in a JSON reply. `shape` says where the outermost ones are. The reply is
+// refused if its disagreements would take more than about `max_bytes` of memory. One that's
+// refused, for any reason, changes nothing.
 pub fn Tables.add(
   edit self,
   shape: Shape,
@@ -83,7 +85,7 @@ pub fn Tables.add(
   claim if fails { identical(self, old self) }
   claim if json.parse_with(reply, reply_options) returns doc
       and splitting.split(old @schema, shape, doc.root()) returns split {
-    succeeds and @has_added(old self, split, result)
+    if succeeds { @has_added(old self, split, result) } else { fails DisagreementsTooLarge }
   } else {
     fails
   }
@@ -101,13 +103,16 @@ pub fn Tables.add_node(
 ) -> Added fails ReplyError | SchemaError | DisagreementsTooLarge {
   claim if fails { identical(self, old self) }
   claim if splitting.split(old @schema, shape, reply) returns split {
-    succeeds and @has_added(old self, split, result)
+    if succeeds { @has_added(old self, split, result) } else { fails DisagreementsTooLarge }
   } else {
     fails
   }
 
-  _ = max_bytes
   splitting.Split { root, copies } = splitting.split(@schema, shape, reply)
+  if not rehearsing.disagreements_fit(@schema, @rows, copies, @winner, max_bytes) {
+    fail DisagreementsTooLarge { max_bytes }
+  }
+
   Added { root, disagreements: @rows.add_all(@schema, copies, @winner) }
 }
 

@@ -1,5 +1,6 @@
 // An entity is written once for each reference to it, so a short view of small tables can ask for
-// more than any memory holds. A rebuild therefore adds up roughly what it takes.
+// more than any memory holds. A rebuild therefore adds up roughly what it takes. So does adding a
+// reply, for its disagreements.
 
 import ./values { Path, Ref, max_nesting }
 
@@ -29,6 +30,8 @@ const bytes_per_name = 48
 pub fn ref_bytes(ref: Ref) -> Int { bytes_per_value + ref.type_name.size + ref.id.size }
 
 pub fn member_bytes(name: Str) -> Int { bytes_per_value + name.size }
+
+pub fn name_bytes(name: Str) -> Int { bytes_per_name + name.size }
 
 pub fn path_bytes(path: Path) -> Int {
   bytes_per_value + path.sum(name => bytes_per_name + name.size)

@@ -138,7 +138,7 @@ fn merge(edit stored: Value, incoming: Value, winner: Winner) -> List<Conflict> 
 }
 
 // Returns true if the values differ only in which fields they omit.
-fn agree(a: Value, b: Value) -> Bool {
+pub fn agree(a: Value, b: Value) -> Bool {
   claim if plainly_differs(a, b) { not result }
   claim result == not clash(a, b)
 

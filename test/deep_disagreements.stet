@@ -1,6 +1,6 @@
 // Checks that reporting disagreements takes time in proportion to their size.
 
-import entities { EntityType, Schema, Tables }
+import entities { Disagreement, DisagreementsTooLarge, EntityType, Schema, Tables }
 import tasks
 
 // A case takes under a second. If a path's time grows as its length squared, some take over ten.
@@ -26,23 +26,40 @@ fn fields(count: Size, value: Int) -> Text {
 }
 
 fn main() -> u8 {
-  if Layout.all.count(layout => not is_quick(layout)) == 0 { 0 } else { 1 }
+  var slow_count = 0
+  for layout in Layout.all {
+    {
+      expect_quick_report(layout)
+      expect_quick_refusal(layout)
+    } catch tasks.StopReport(report) {
+      Console.print("{layout.name}: {report}")
+      slow_count += 1
+    }
+  }
+
+  if slow_count == 0 { 0 } else { 1 }
 }
 
-fn is_quick(layout: Layout) -> Bool {
+fn Layout.disagreements(self, max_bytes: Size) -> List<Disagreement> {
+  var tables = Tables(Schema([EntityType { name: "user" }]))
+  _ = tables.add(:entity("user"), @reply(0))
+  tables.add(:entity("user"), @reply(1), max_bytes).disagreements
+}
+
+fn expect_quick_report(layout: Layout) {
   tasks.isolated(limits: limits, () => {
-    var tables = Tables(Schema([EntityType { name: "user" }]))
-    _ = tables.add(:entity("user"), layout.reply(0))
-    found = tables.add(:entity("user"), layout.reply(1)).disagreements
+    found = layout.disagreements(4_000_000_000)
     if found.size != layout.users * (layout.innermost + layout.depth * layout.outer) {
       panic("each field should be reported")
     }
 
     if found.sum(each => each.path.size) != layout.names { panic("each path should be whole") }
-  }) catch tasks.StopReport(report) {
-    Console.print("{layout.name}: {report}")
-    return false
-  }
+  })
+}
 
-  true
+fn expect_quick_refusal(layout: Layout) {
+  tasks.isolated(limits: tasks.Limits { cpu: :total(1s) }, () => {
+    _ = layout.disagreements(1_000_000) catch DisagreementsTooLarge(_) { return }
+    panic("ten million names can't fit")
+  })
 }

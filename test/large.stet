@@ -17,6 +17,7 @@ fn main() {
   timed("an entity with 200,000 fields", () => wide_entity(edit tables))
   timed("a view too large to build", () => endless_view(tables))
   timed("a missing list too large to build", () => absent_fields(tables))
+  timed("200,000 users who each disagree", () => many_disagreements(edit tables))
 }
 
 fn timed<E>(title: Str, work: fn() fails E) {
@@ -64,6 +65,14 @@ fn wide_entity(edit tables: Tables) {
 
   result = tables.rebuild(:ref(Ref("user", "wide")), View.parse("*"))
   if result.value.at("f199999").as_int() != 1 { panic("the newer copy should win") }
+}
+
+fn many_disagreements(edit tables: Tables) {
+  for value in 0..2 {
+    users = List.filled_by(200_000, id => json.object().put("id", id).put("n", value).finish())
+    added = tables.add(:entity("user"), "[{users.join(",")}]")
+    if added.disagreements.size != value * users.size { panic("each second copy disagrees once") }
+  }
 }
 
 fn endless_view(tables: Tables) {

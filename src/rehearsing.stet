@@ -1,0 +1,195 @@
+// Goes through a reply's merges without making them, to add up what their disagreements would take.
+// So a reply can be refused before any disagreement is built, and with nothing to undo.
+//
+// This has to find the disagreements that merging.stet does, and rehearsing.tests holds it to that.
+
+import ./budgeting { Budget, bytes_per_value, name_bytes, ref_bytes }
+import ./merging { Winner, agree }
+import ./schemas { Schema }
+import ./splitting { EntityCopy }
+import ./storing { Rows }
+import ./values { Fields, Value }
+
+// A value as the copies so far would leave it. It borrows from the tables and the copies, since
+// copying a large row would make a small reply slow.
+type Draft = borrowed(read Value) | object(DraftObject) | list(List<Draft>)
+
+// A field in `changed` hides any of that name in `base`.
+type DraftObject { base: read Fields, changed: Map<Str, Draft> = Map() }
+
+type Rehearsal { winner: Winner, budget: Budget }
+
+pub fn disagreements_fit(
+  schema: Schema,
+  rows: Rows,
+  copies: [EntityCopy],
+  winner: Winner,
+  max_bytes: Size,
+) -> Bool {
+  var rehearsal = Rehearsal { winner, budget: Budget(max_bytes) }
+  rehearsal.add_all(schema, rows, copies) catch _ { return false }
+  true
+}
+
+// This fails as soon as the budget runs out, and in no other way.
+fn Rehearsal.add_all(edit self, schema: Schema, rows: Rows, copies: [EntityCopy]) {
+  // An entity has a draft once it differs from what's stored.
+  var drafts = Map<(Str, Str), DraftObject>()
+  for entity in copies {
+    key: (Str, Str) = (entity.ref.type_name, entity.ref.id)
+    if edit drafts.get(key) is some(draft) {
+      @merge_copy(schema, edit draft, entity)
+    } else if rows.get(entity.ref) is some(stored) {
+      var draft = DraftObject { base: stored }
+      @merge_copy(schema, edit draft, entity)
+      if not draft.changed.is_empty() { drafts[key] = draft }
+    } else {
+      drafts[key] = DraftObject { base: entity.fields }
+    }
+  }
+}
+
+fn Rehearsal.merge_copy(edit self, schema: Schema, edit row: DraftObject, entity: EntityCopy) {
+  from entity
+
+  id_fields = schema.id_fields(entity.ref.type_name)
+  @merge_fields(edit row, entity.fields, id_fields, bytes_per_value + ref_bytes(entity.ref))
+}
+
+// `place_bytes` is what a disagreement takes to name this entity, and the path so far.
+fn Rehearsal.merge_fields(
+  edit self,
+  edit object: DraftObject,
+  incoming: Fields,
+  skipped: [Text],
+  place_bytes: Int,
+) {
+  from incoming
+
+  for name, value in incoming {
+    if not skipped.has(name) and object.prepare(name, value) {
+      @merge(edit object.changed[name], value, place_bytes + name_bytes(name))
+    }
+  }
+}
+
+fn Rehearsal.merge(edit self, edit draft: Draft, incoming: Value, place_bytes: Int) {
+  from incoming
+
+  if incoming is :object(fields) {
+    draft.open_object()
+    if edit draft is :object(object) { return @merge_fields(edit object, fields, [], place_bytes) }
+  }
+
+  if draft.agrees_with(incoming) { return draft.fill_gaps(incoming) }
+  @budget.spend(place_bytes)
+  draft.pay_for_copy(edit @budget)
+  pay_for_value(incoming, edit @budget)
+  if @winner is :newer { draft = :borrowed(incoming) }
+}
+
+// Takes in a field that's new. Returns true if the value has yet to be merged into `changed[name]`.
+fn DraftObject.prepare(edit self, name: Str, value: Value) -> Bool {
+  from name, value
+
+  if @changed.has(name) { return true }
+  known = @base.get(name) else {
+    @changed[name] = :borrowed(value)
+    return false
+  }
+
+  // Most fields just repeat what's known. Objects would be compared again at each of their levels.
+  if known is not :object(_) and known == value { return false }
+  @changed[name] = :borrowed(known)
+  true
+}
+
+fn Draft.open_object(edit self) {
+  if self is :borrowed(:object(base)) { self = :object(DraftObject { base }) }
+}
+
+fn Draft.agrees_with(self, incoming: Value) -> Bool {
+  match self {
+    :borrowed(value) => agree(value, incoming)
+    :object(object) => {
+      :object(fields) = incoming else return false
+      for name, value in fields {
+        if object.changed.get(name) is some(field) {
+          if not field.agrees_with(value) { return false }
+        } else if object.base.get(name) is some(known) and not agree(known, value) {
+          return false
+        }
+      }
+
+      true
+    }
+    :list(drafts) => {
+      :list(items) = incoming else return false
+      if items.size != drafts.size { return false }
+      for index, item in items {
+        if not drafts[index].agrees_with(item) { return false }
+      }
+
+      true
+    }
+  }
+}
+
+// The two have to agree, so a list that's opened is no longer than the one in the reply.
+fn Draft.fill_gaps(edit self, incoming: Value) {
+  from incoming
+
+  @open_object()
+  if self is :borrowed(:list(items)) { self = :list(items.map(item => Draft.borrowed(item))) }
+
+  if incoming is :object(fields) and edit self is :object(object) {
+    for name, value in fields {
+      if object.prepare(name, value) { object.changed[name].fill_gaps(value) }
+    }
+  } else if incoming is :list(items) and edit self is :list(drafts) {
+    for index, item in items { drafts[index].fill_gaps(item) }
+  }
+}
+
+// Each part is paid for as it's reached, so a refusal doesn't wait for the end of a large value.
+fn Draft.pay_for_copy(self, edit budget: Budget) {
+  match self {
+    :borrowed(value) => pay_for_value(value, edit budget)
+    :list(drafts) => {
+      budget.spend(bytes_per_value)
+      for draft in drafts { draft.pay_for_copy(edit budget) }
+    }
+    :object(object) => {
+      budget.spend(bytes_per_value)
+      for name, draft in object.changed {
+        budget.spend(name_bytes(name))
+        draft.pay_for_copy(edit budget)
+      }
+
+      for name, value in object.base {
+        if not object.changed.has(name) { pay_for_field(name, value, edit budget) }
+      }
+    }
+  }
+}
+
+fn pay_for_field(name: Str, value: Value, edit budget: Budget) {
+  budget.spend(name_bytes(name))
+  pay_for_value(value, edit budget)
+}
+
+fn pay_for_value(value: Value, edit budget: Budget) {
+  budget.spend(bytes_per_value)
+  match value {
+    :null | :bool(_) => {}
+    :number(number) => budget.spend(number.source.size)
+    :text(text) => budget.spend(text.size)
+    :ref(ref) => budget.spend(ref.type_name.size + ref.id.size)
+    :list(items) => {
+      for item in items { pay_for_value(item, edit budget) }
+    }
+    :object(fields) => {
+      for name, field in fields { pay_for_field(name, field, edit budget) }
+    }
+  }
+}

@@ -1,0 +1,67 @@
+import json
+import random { Rng }
+import ./schemas { EntityType }
+import ./splitting
+import ./storing { Disagreement }
+
+// Most values have the kind that their depth suggests, so that copies often agree and fill each
+// other's gaps, in lists too, before one of them disagrees.
+fn draw_value(edit rng: Rng, depth: Int) -> Text {
+  if rng.chance(0.05) {
+    return ["null", "1.0", `"1"`, "22", "[]", `{}`][rng.below(6)]
+  }
+
+  match depth {
+    0 => "1"
+    2 | 4 => "[{draw_value(edit rng, depth - 1)},{draw_value(edit rng, depth - 2)}]"
+    else => "\{{draw_fields(edit rng, depth - 1).join(",")}}"
+  }
+}
+
+fn draw_fields(edit rng: Rng, depth: Int) -> List<Text> {
+  names = ["a", "bb", "id"].filter(_ => rng.chance(0.5))
+  names.map(name => "\"{name}\":{draw_value(edit rng, depth)}")
+}
+
+fn draw_user(edit rng: Rng) -> Text {
+  ids = ["1", `"1"`, "20"]
+  json.object()
+    .raw("id", ids[rng.below(3)])
+    .raw("friend", ids[rng.below(3)])
+    .raw(["a", "b"][rng.below(2)], draw_value(edit rng, 5))
+    .finish()
+}
+
+fn value_bytes(value: Value) -> Int {
+  128 + match value {
+    :null | :bool(_) => 0
+    :number(number) => number.source.size
+    :text(text) => text.size
+    :ref(ref) => ref.type_name.size + ref.id.size
+    :list(items) => items.sum(item => value_bytes(item))
+    :object(fields) => fields.map((name, field) => 48 + name.size + value_bytes(field)).sum()
+  }
+}
+
+fn disagreement_bytes(found: Disagreement) -> Int {
+  values: List<Value> = [:ref(found.ref), found.older, found.newer]
+  128 + found.path.sum(name => 48 + name.size) + values.sum(value => value_bytes(value))
+}
+
+test "a rehearsal counts exactly the disagreements that merging then returns" (
+  seed: Int,
+  winner: Winner,
+) {
+  schema = Schema([EntityType { name: "user", nests: [("friend", :entity("user"))] }])
+  var rng = random.new(seed), rows = Rows.new()
+  for _ in 0..3 {
+    reply = "[{List.filled_by(rng.below(12), _ => draw_user(edit rng)).join(",")}]"
+    copies = splitting.split(schema, :entity("user"), json.parse(reply).root()).copies
+    before = copy rows
+    bytes = rows.add_all(schema, copies, winner).sum(each => disagreement_bytes(each))
+    expect disagreements_fit(schema, before, copies, winner, bytes)
+    if bytes > 0 {
+      expect not disagreements_fit(schema, before, copies, winner, bytes - 1)
+    }
+  }
+}
