@@ -117,6 +117,8 @@ Once an entity has a row, its later copies count as omitting their identifier fi
 their first spelling, and no disagreement is about one.
 - Any reply that can be parsed and split into copies is accepted, or else fails with
   `DisagreementsTooLarge`. One that's refused, for any reason, changes nothing.
+- It only fails that way if a copy contradicts the stored row or another copy, outside the
+  identifier fields. That's so for any `max_bytes`. The limit itself is only tested.
 - The tables get a row for each entity that's found, and for no other. `refs` lists each row once.
   No call removes an entity or one of its own fields.
 - Nothing is lost silently. Each value that was stored, or is in a copy, ends up at the same place in

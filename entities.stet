@@ -4,7 +4,7 @@
 pub module
 
 import json
-import ./src/adding_rules { addition, disputes_no_id, with_ids_once }
+import ./src/adding_rules { addition, disputes_no_id, has_contradiction, with_ids_once }
 import ./src/budgeting
 import ./src/merging
 import ./src/rebuilding
@@ -85,7 +85,11 @@ pub fn Tables.add(
   claim if fails { identical(self, old self) }
   claim if json.parse_with(reply, reply_options) returns doc
       and splitting.split(old @schema, shape, doc.root()) returns split {
-    if succeeds { @has_added(old self, split, result) } else { fails DisagreementsTooLarge }
+    if succeeds {
+      @has_added(old self, split, result)
+    } else {
+      fails DisagreementsTooLarge and has_contradiction(old @schema, old @rows, split.copies)
+    }
   } else {
     fails
   }
@@ -103,7 +107,11 @@ pub fn Tables.add_node(
 ) -> Added fails ReplyError | SchemaError | DisagreementsTooLarge {
   claim if fails { identical(self, old self) }
   claim if splitting.split(old @schema, shape, reply) returns split {
-    if succeeds { @has_added(old self, split, result) } else { fails DisagreementsTooLarge }
+    if succeeds {
+      @has_added(old self, split, result)
+    } else {
+      fails DisagreementsTooLarge and has_contradiction(old @schema, old @rows, split.copies)
+    }
   } else {
     fails
   }

@@ -4,7 +4,7 @@ import ./merging { Winner }
 import ./merging_rules { in_dispute, kept_value, lost_value }
 import ./schemas { Schema }
 import ./splitting { EntityCopy }
-import ./spots { Atom, Spot, atom_at, atom_under, means, omits, value_at }
+import ./spots { Atom, Spot, atom_at, atom_under, differ, field_atom, means, omits, value_at }
 import ./storing { Disagreement, Rows }
 import ./values { Fields, Ref, Value }
 
@@ -23,6 +23,31 @@ pub spec fn with_ids_once(schema: Schema, rows: Rows, copies: [EntityCopy]) -> [
 pub spec fn disputes_no_id(schema: Schema, disagreements: [Disagreement]) -> Bool {
   every each in disagreements {
     each.path.size > 0 and not schema.id_fields(each.ref.type_name).has(each.path[0])
+  }
+}
+
+// The entity's row, or one of its copies, has this atom at a spot in the named field.
+pub spec fn is_said(
+  rows: Rows,
+  copies: [EntityCopy],
+  ref: Ref,
+  name: Text,
+  rest: Spot,
+  atom: Atom,
+) -> Bool {
+  (rows.get(ref) is some(row) and field_atom(row, name, rest) == atom) or any each in copies {
+    each.ref == ref and field_atom(each.fields, name, rest) == atom
+  }
+}
+
+// Outside its identifier fields, some copy differs from the stored row or from another copy.
+pub spec fn has_contradiction(schema: Schema, rows: Rows, copies: [EntityCopy]) -> Bool {
+  any each in copies {
+    any name: Text, rest: Spot, atom: Atom {
+      not schema.id_fields(each.ref.type_name).has(name)
+        and is_said(rows, copies, each.ref, name, rest, atom)
+        and differ(atom, field_atom(each.fields, name, rest))
+    }
   }
 }
 

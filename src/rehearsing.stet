@@ -3,12 +3,16 @@
 //
 // This has to find the disagreements that merging.stet does, and rehearsing.tests holds it to that.
 
+part proofs/rehearsing
+
+import ./adding_rules { has_contradiction, is_said }
 import ./budgeting { Budget, bytes_per_value, name_bytes, ref_bytes }
 import ./merging { Winner, agree }
 import ./schemas { Schema }
 import ./splitting { EntityCopy }
+import ./spots { Atom, Spot, atom_at, clash, differ, field_atom }
 import ./storing { Rows }
-import ./values { Fields, Value }
+import ./values { Fields, Ref, Value }
 
 // A value as the copies so far would leave it. It borrows from the tables and the copies, since
 // copying a large row would make a small reply slow.
@@ -26,6 +30,8 @@ pub fn disagreements_fit(
   winner: Winner,
   max_bytes: Size,
 ) -> Bool {
+  claim result or has_contradiction(schema, rows, copies)
+
   var rehearsal = Rehearsal { winner, budget: Budget(max_bytes) }
   rehearsal.add_all(schema, rows, copies) catch _ { return false }
   true
@@ -33,9 +39,15 @@ pub fn disagreements_fit(
 
 // This fails as soon as the budget runs out, and in no other way.
 fn Rehearsal.add_all(edit self, schema: Schema, rows: Rows, copies: [EntityCopy]) {
+  claim if fails { has_contradiction(schema, rows, copies) }
+
   // An entity has a draft once it differs from what's stored.
   var drafts = Map<(Str, Str), DraftObject>()
   for entity in copies {
+    invariant every ref: Ref {
+      if drafts.get((ref.type_name, ref.id)) is some(draft) { draft.was_said(rows, copies, ref) }
+    }
+
     key: (Str, Str) = (entity.ref.type_name, entity.ref.id)
     if edit drafts.get(key) is some(draft) {
       @merge_copy(schema, edit draft, entity)
@@ -51,6 +63,10 @@ fn Rehearsal.add_all(edit self, schema: Schema, rows: Rows, copies: [EntityCopy]
 
 fn Rehearsal.merge_copy(edit self, schema: Schema, edit row: DraftObject, entity: EntityCopy) {
   from entity
+  claim if succeeds { row.comes_from(old row, entity.fields) }
+  claim if fails {
+    (old row).clashes(entity.fields, schema.id_fields(entity.ref.type_name))
+  }
 
   id_fields = schema.id_fields(entity.ref.type_name)
   @merge_fields(edit row, entity.fields, id_fields, bytes_per_value + ref_bytes(entity.ref))
@@ -65,9 +81,14 @@ fn Rehearsal.merge_fields(
   place_bytes: Int,
 ) {
   from incoming
+  claim if succeeds { object.comes_from(old object, incoming) }
+  claim if fails { (old object).clashes(incoming, skipped) }
 
   for name, value in incoming {
+    invariant object.comes_from(old object, incoming)
+
     if not skipped.has(name) and object.prepare(name, value) {
+      proof clash_in_field(object, incoming, name, skipped)
       @merge(edit object.changed[name], value, place_bytes + name_bytes(name))
     }
   }
@@ -75,10 +96,15 @@ fn Rehearsal.merge_fields(
 
 fn Rehearsal.merge(edit self, edit draft: Draft, incoming: Value, place_bytes: Int) {
   from incoming
+  claim if succeeds { draft.comes_from(old draft, incoming) }
+  claim if fails { (old draft).clashes(incoming) }
 
   if incoming is :object(fields) {
     draft.open_object()
-    if edit draft is :object(object) { return @merge_fields(edit object, fields, [], place_bytes) }
+    if edit draft is :object(object) {
+      proof clash_in_object(object, fields)
+      return @merge_fields(edit object, fields, [], place_bytes)
+    }
   }
 
   if draft.agrees_with(incoming) { return draft.fill_gaps(incoming) }
@@ -91,6 +117,11 @@ fn Rehearsal.merge(edit self, edit draft: Draft, incoming: Value, place_bytes: I
 // Takes in a field that's new. Returns true if the value has yet to be merged into `changed[name]`.
 fn DraftObject.prepare(edit self, name: Str, value: Value) -> Bool {
   from name, value
+  claim if result { @changed.has(name) }
+  claim every other: Text, rest: Spot {
+    @atom(other, rest) == (old self).atom(other, rest)
+      or (not result and other == name and @atom(other, rest) == atom_at(value, rest))
+  }
 
   if @changed.has(name) { return true }
   known = @base.get(name) else {
@@ -105,15 +136,22 @@ fn DraftObject.prepare(edit self, name: Str, value: Value) -> Bool {
 }
 
 fn Draft.open_object(edit self) {
+  claim every spot: Spot { @atom(spot) == (old self).atom(spot) }
+
   if self is :borrowed(:object(base)) { self = :object(DraftObject { base }) }
 }
 
 fn Draft.agrees_with(self, incoming: Value) -> Bool {
+  claim result or @clashes(incoming)
+
+  prove if differ(@atom(:here), atom_at(incoming, :here)) { @clashes(incoming) }
   match self {
     :borrowed(value) => agree(value, incoming)
     :object(object) => {
       :object(fields) = incoming else return false
+      proof clash_in_object(object, fields)
       for name, value in fields {
+        proof clash_in_field(object, fields, name, [])
         if object.changed.get(name) is some(field) {
           if not field.agrees_with(value) { return false }
         } else if object.base.get(name) is some(known) and not agree(known, value) {
@@ -127,6 +165,7 @@ fn Draft.agrees_with(self, incoming: Value) -> Bool {
       :list(items) = incoming else return false
       if items.size != drafts.size { return false }
       for index, item in items {
+        proof clash_in_item(drafts, items, index)
         if not drafts[index].agrees_with(item) { return false }
       }
 
@@ -138,16 +177,32 @@ fn Draft.agrees_with(self, incoming: Value) -> Bool {
 // The two have to agree, so a list that's opened is no longer than the one in the reply.
 fn Draft.fill_gaps(edit self, incoming: Value) {
   from incoming
+  claim @comes_from(old self, incoming)
 
   @open_object()
   if self is :borrowed(:list(items)) { self = :list(items.map(item => Draft.borrowed(item))) }
 
   if incoming is :object(fields) and edit self is :object(object) {
+    spec before = object
     for name, value in fields {
+      invariant object.comes_from(before, fields)
+
       if object.prepare(name, value) { object.changed[name].fill_gaps(value) }
     }
   } else if incoming is :list(items) and edit self is :list(drafts) {
-    for index, item in items { drafts[index].fill_gaps(item) }
+    spec before = drafts
+    for index, item in items {
+      invariant drafts.size == before.size
+      invariant every at, each in drafts {
+        if at < index {
+          each.comes_from(before[at], items[at])
+        } else {
+          identical(each, before[at])
+        }
+      }
+
+      drafts[index].fill_gaps(item)
+    }
   }
 }
 

@@ -1,7 +1,7 @@
 // Lets a claim talk about every place inside a value. None of this is built.
 
 import json { Tree }
-import ./values { Ref, Value }
+import ./values { Fields, Ref, Value }
 
 // The way from the top of a value to one place in it.
 pub spec type Spot = here | field(Text, Spot) | item(Int, Spot)
@@ -42,9 +42,17 @@ pub spec fn atom_at(value: Value, spot: Spot) -> Atom? {
   }
 }
 
+pub spec fn field_atom(fields: Fields, name: Str, rest: Spot) -> Atom? {
+  atom_at(try fields.get(name), rest)
+}
+
 // Two spellings of one number mean the same.
 pub spec fn means(found: Atom?, atom: Atom) -> Bool {
   found == atom or (found is some(:number(a)) and atom is :number(b) and a.compare(b) == 0)
+}
+
+pub spec fn differ(older: Atom?, newer: Atom?) -> Bool {
+  older is not none and newer is some(atom) and not means(older, atom)
 }
 
 pub spec fn clash_at(a: Value, b: Value, spot: Spot) -> Bool {
