@@ -1,21 +1,7 @@
 # Notes
 
 ## Open questions about the spec
-- **Should `max_bytes` limit a rebuild's time too?** A field that's missing in many places counts
-  once, but is looked up each time. A view of 5 KB takes 1.4 s for each 10 MB of the limit. Counting
-  every lookup would bound that, and refuse some large results that fit now.
-- **Should the items of a root list share one repeating part?** Each starts afresh, so that it's
-  whole by itself. But `* ^` on 2,000 users who all reach each other is then too large. Sharing would
-  write each user once, and leave most items with identifiers to look up in the others.
-- **Which copy wins a disagreement?** The spec only asks that it's noted. The newer copy wins, unless
-  the user chooses the older one. Both values are reported either way.
-- **Does "never erases" reach into lists of plain objects?** Their items have no identifiers. Two
-  lists that are equally long, and contradict each other nowhere, are taken for the same items and
-  combined by position. Any other two lists disagree, and one replaces the other whole, since
-  pairing their items could give one item another's fields. So an item can lose a field that the
-  winning list omits. And if a server reorders items that share no field, they're paired wrongly
-  with no disagreement. README.md has examples. Never combining lists would stop the second, at the
-  cost of more of the first.
+None.
 
 ## Rules that must always hold
 1. Each entity is stored once, under its type and identifier.
@@ -33,9 +19,16 @@
 10. Whatever the reply, its disagreements never take much more memory than `max_bytes`, even on the
     way to a refusal. A reply with no disagreement is never refused for their size.
 11. Reporting disagreements takes time in proportion to their size. Apart from that, and from the
-    long numbers below, a small reply doesn't get slower as the tables, or the row that it touches, grow.
+    long numbers below, a small reply doesn't get slower as the tables, or the row that it touches,
+    grow.
 
 ## Other rules
+- The newer copy wins a disagreement, unless I choose the older.
+- Two lists of plain objects pair by position if they're equally long and contradict each other
+  nowhere. Otherwise they disagree, and one replaces the other whole.
+- Each item of a root list starts its repeating part afresh.
+- `max_bytes` doesn't limit time, in adding or in rebuilding. A stored number of very many digits may
+  slow each later copy of its field.
 - A null is a value. It disagrees with any other value, and can replace it.
 - Numbers are never rounded, and agree if their values are equal. The first spelling stays. With an
   exponent of over 15 digits, only the same spelling agrees.

@@ -108,7 +108,8 @@ whole values. So the disagreements can be far larger than the reply. `add` and `
 `max_bytes` too, with the same default. If the disagreements would take more than about that, the call
 fails with `DisagreementsTooLarge { max_bytes }` before it builds any, and nothing has changed. Neither
 the list nor a value in it is ever shortened. The estimate can be about twice what they really take.
-The reply and the tables don't count, so limit a reply's length yourself.
+The reply and the tables don't count, so limit a reply's length yourself. Here too, `max_bytes` doesn't
+limit time: a stored number of very many digits may slow each later copy of its field.
 
 ## What's proved
 **Adding.** These are claims on `add` and `add_node` (src/adding_rules.stet). They start from the
