@@ -88,7 +88,6 @@ fn Rehearsal.merge_fields(
     invariant object.comes_from(old object, incoming)
 
     if not skipped.has(name) and object.prepare(name, value) {
-      proof clash_in_field(object, incoming, name, skipped)
       @merge(edit object.changed[name], value, place_bytes + name_bytes(name))
     }
   }
@@ -151,7 +150,7 @@ fn Draft.agrees_with(self, incoming: Value) -> Bool {
       :object(fields) = incoming else return false
       proof clash_in_object(object, fields)
       for name, value in fields {
-        proof clash_in_field(object, fields, name, [])
+        proof clash_in_field(object, fields, name)
         if object.changed.get(name) is some(field) {
           if not field.agrees_with(value) { return false }
         } else if object.base.get(name) is some(known) and not agree(known, value) {

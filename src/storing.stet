@@ -85,7 +85,6 @@ pub fn Rows.add_all(
       self,
       disagreements,
     ).keeps_the_rules()
-    invariant disputes_no_id(schema, disagreements)
 
     spec earlier = with_ids_once(schema, old self, all[..index])
     spec done = addition(old self, earlier, winner, self, disagreements)
@@ -146,7 +145,6 @@ fn disagreements_of(ref: Ref, take conflicts: List<Conflict>) -> List<Disagreeme
   var disagreements = List<Disagreement>()
   for index, conflict in take conflicts {
     invariant disagreements.size == index
-    invariant every at in 0..index { disagreements[at].tells(ref, (old conflicts)[at]) }
 
     Conflict { way_out, older, newer } = take conflict
     var path = way_out

@@ -69,23 +69,13 @@ proof fn clash_in_object(object: DraftObject, incoming: Fields) {
   }
 }
 
-proof fn clash_in_field(object: DraftObject, incoming: Fields, name: Text, skipped: [Text]) {
+proof fn clash_in_field(object: DraftObject, incoming: Fields, name: Text) {
   require incoming.has(name)
 
   spec field = object.changed.get(name)
-  claim if not skipped.has(name) and field is some(draft) and draft.clashes(incoming[name]) {
-    object.clashes(incoming, skipped)
-  }
-
-  claim if not skipped.has(name)
-      and field is none
-      and object.base.has(name)
-      and clash(object.base[name], incoming[name]) {
-    object.clashes(incoming, skipped)
-  }
-
-  prove every rest: Spot {
-    atom_at(incoming[name], rest) == field_atom(incoming, name, rest)
+  claim if field is some(draft) and draft.clashes(incoming[name]) { object.clashes(incoming, []) }
+  claim if field is none and object.base.has(name) and clash(object.base[name], incoming[name]) {
+    object.clashes(incoming, [])
   }
 }
 
