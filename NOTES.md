@@ -6,13 +6,15 @@ None.
 ## Rules that must always hold
 1. Each entity is stored once, under its type and identifier.
 2. A copy that omits a field never erases it. The field can only go along with a list or a plain
-   object around it that loses a disagreement, which is reported whole.
+   object around it that loses a disagreement, which is reported whole. If that's a keyed list, only
+   the items that don't stay go.
 3. When two copies disagree, I'm told, and given both values. Either I'm given every disagreement
    whole, or the reply is refused.
 4. A reply that's refused changes nothing.
 5. Rebuilding always ends, even when entities refer to each other.
 6. A rebuilt view holds only what some reply said. Nothing is invented.
-7. Whatever I asked for and didn't get is listed as missing, and nothing else is.
+7. Whatever I asked for and didn't get is listed as missing, and nothing else is. That includes the
+   rest of a paged list: a rebuilt list that's short of its total is always listed.
 8. A rebuild fails before it takes much more memory than `max_bytes`, whatever the view. It may go over
    by a copy of one text, one row's names or one pair of braces, which is made before it's counted.
 9. How an identifier is spelled never causes a disagreement about that entity's identifier fields.
@@ -20,11 +22,16 @@ None.
     way to a refusal. A reply with no disagreement is never refused for their size.
 11. Reporting disagreements takes time in proportion to their size. Apart from that, and from the
     long numbers below, a small reply doesn't get slower as the tables, or the row that it touches,
-    grow.
+    grow. That's so of a page that puts no new item before a stored one. Any other copy of a keyed
+    list may take time in proportion to the two lists.
+12. A keyed list never holds a key twice, and an item that stays in it never loses a field because a
+    copy omitted it.
+13. Unless I start over, a page never removes or reorders a stored list's items, and all of its own
+    are then in that list.
 
 ## Other rules
 - The newer copy wins a disagreement, unless I choose the older.
-- Two lists of plain objects pair by position if they're equally long and contradict each other
+- Two lists that aren't keyed pair by position if they're equally long and contradict each other
   nowhere. Otherwise they disagree, and one replaces the other whole.
 - Each item of a root list starts its repeating part afresh.
 - `max_bytes` doesn't limit time, in adding or in rebuilding. A stored number of very many digits may
@@ -40,6 +47,7 @@ None.
   is reported, even if an earlier copy said the same.
 - Toward `max_bytes`, a disagreement counts as 256 bytes, 128 more for each value and each value
   inside one, and 48 for each name in its path or its values, plus the length of every text in it.
+  An item's key counts as a third value.
 - Entities inside a value that loses a disagreement are still stored.
 - One entity with no identifier, or with a tag that doesn't belong there, refuses the whole reply. So
   does an object that repeats a name.
@@ -50,3 +58,14 @@ None.
 - Nothing is missing from a null or an empty list. A field that's asked of any other scalar is.
 - An entity that no reply has mentioned is rebuilt as `{}`. Under `*`, its identifier is missing.
 - An entity that's left as its identifier also has its tag, if that's known.
+- A description is refused if the path of a keyed list or of a total is empty or goes through an
+  entity, or if a list's path begins at an identifier field or the tag.
+- Where a reply has a list on the way to a keyed list's path, nothing inside that list is keyed.
+- An item that's an entity has no key in a list that's keyed by a field, so it refuses the reply.
+- A refusal for a key gives the item's path. For a key that comes twice, that's the second item's.
+- A disagreement gives an item's key as it was first spelled. Those inside a list's items come in the
+  newer copy's order.
+- An item that has left a keyed list is forgotten, with its fields and its key's spelling.
+- In a reply that starts over, each copy of a paged list counts as whole, so two pages there disagree.
+- A total is compared by its exact value, so two items are short of `2.5`. `"3"` isn't a number.
+- A total of very many digits may slow each rebuild of its list.
