@@ -6,6 +6,7 @@ pub module
 import json
 import ./src/adding_rules { addition, disputes_no_id, has_contradiction, with_ids_once }
 import ./src/budgeting
+import ./src/keying
 import ./src/merging
 import ./src/rebuilding
 import ./src/rebuilding_rules {
@@ -19,6 +20,9 @@ import ./src/values
 import ./src/views
 
 pub type EntityType = schemas.EntityType
+pub type Extent = keying.Extent
+pub type KeyedBy = keying.KeyedBy
+pub type KeyedList = keying.KeyedList
 pub type Schema = schemas.Schema
 pub type SchemaError = schemas.SchemaError
 pub type Shape = schemas.Shape

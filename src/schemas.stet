@@ -1,5 +1,8 @@
 // The user's description of the entity types, their identifiers and where they nest.
 
+import ./keying { KeyedList }
+import ./values { Path }
+
 // Says where the entities are in a value. Lists need no mention: a shape applies to each item of a
 // list, at any depth. A null is allowed anywhere.
 pub type Shape =
@@ -19,6 +22,7 @@ pub data EntityType {
   id_fields: List<Text> = ["id"],
   nests: Nests = [],
   tag: Tag? = none,
+  keyed_lists: List<KeyedList> = [],
 }
 
 pub type SchemaError =
@@ -28,6 +32,9 @@ pub type SchemaError =
   | repeated_field(Text)
   | nested_id_field(Text)
   | unclear_tag(Text)
+  | repeated_list(Path)
+  | nested_list(Path)
+  | bad_path(Path)
 
 pub SchemaError is Shown {
   fn text(self) -> Text {
@@ -38,6 +45,9 @@ pub SchemaError is Shown {
       :repeated_field(name) => "the field {name} is described twice"
       :nested_id_field(name) => "the field {name} can't both be an identifier and hold entities"
       :unclear_tag(name) => "the type {name} has no tag that tells it from the others in a one_of"
+      :repeated_list(path) => "the list {path.join(".")} is described twice"
+      :nested_list(path) => "the list {path.join(".")} is inside another keyed list"
+      :bad_path(path) => "the path \"{path.join(".")}\" doesn't lead to the entity's own data"
     }
   }
 }
@@ -61,6 +71,7 @@ pub fn Schema.new(types: List<EntityType>) -> Schema fails SchemaError {
     }
 
     schema.check_nests(each.nests)
+    check_keyed_lists(each)
   }
 
   schema
@@ -110,6 +121,37 @@ fn Schema.check_tags(self, names: [Text]) {
 fn Schema.check_nests(self, nests: Nests) {
   check_distinct(nests.map(nest => nest.0))
   for nest in nests { @check(nest.1) }
+}
+
+fn check_keyed_lists(entity_type: EntityType) {
+  EntityType { nests, keyed_lists, .. } = entity_type
+  for index, list in keyed_lists {
+    check_path(nests, list.path)
+    if identifying_fields(entity_type).has(list.path[0]) { fail SchemaError.bad_path(list.path) }
+    if list.extent is :paged_with_total(total) { check_path(nests, total) }
+
+    for other_index, other in keyed_lists {
+      if other_index == index { continue }
+      if list.path == other.path { fail SchemaError.repeated_list(list.path) }
+      if list.path.first_items(other.path.size) == other.path {
+        fail SchemaError.nested_list(list.path)
+      }
+    }
+  }
+}
+
+// A path that went through another entity would silently never match, since that has its own row.
+fn check_path(nests: Nests, path: Path) {
+  if path.is_empty() or enters_entity(:object(nests), path) { fail SchemaError.bad_path(path) }
+}
+
+fn enters_entity(shape: Shape, path: [Text]) -> Bool {
+  name = path.first() else return false
+  match shape {
+    :entity(_) | :one_of(_) => true
+    :object(nests) => shape_of(nests, name) is some(inner) and enters_entity(inner, path[1..])
+    :each_field(inner) => enters_entity(inner, path[1..])
+  }
 }
 
 fn check_distinct(fields: [Text]) {

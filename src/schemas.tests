@@ -1,3 +1,5 @@
+import ./keying
+
 fn user(take nests: Nests) -> EntityType { EntityType { name: "user", nests } }
 
 test "types may nest themselves, and types that are described later" {
@@ -24,4 +26,44 @@ test "a description that could be read in two ways is refused" {
   expect Schema([user([("id", :entity("user"))])]) fails :nested_id_field("id")
   expect Schema([EntityType { name: "user", id_fields: ["a", "a"] }]) fails :repeated_field("a")
   expect Schema([EntityType { name: "user", id_fields: [] }]) fails :no_id_fields("user")
+}
+
+fn with_lists(paths: List<Path>, extent: keying.Extent = :whole) -> Schema {
+  friend: Shape = :entity("user")
+  Schema([
+    EntityType {
+      name: "user",
+      nests: [
+        ("friends", friend),
+        ("page", :object([("top", friend)])),
+        ("roles", :each_field(friend)),
+      ],
+      tag: Tag { field: "kind", values: ["User"] },
+      keyed_lists: paths.map(path => KeyedList { path, key: :item, extent }),
+    },
+  ])
+}
+
+test "keyed lists may share the plain objects around them" {
+  paths: List<Path> = [["friends"], ["page", "top"], ["page", "id"], ["roles", "admin"], ["pages"]]
+  expect with_lists(paths).type_named("user").keyed_lists.map(list => list.path) == paths
+}
+
+test "a list that's named twice, or inside another keyed list, is refused" {
+  expect with_lists([["a", "b"], ["c"], ["a", "b"]]) fails :repeated_list(["a", "b"])
+  expect with_lists([["a"], ["a", "b", "c"]]) fails :nested_list(["a", "b", "c"])
+  expect with_lists([["a", "b"], ["a"]]) fails :nested_list(["a", "b"])
+}
+
+test "the path of a list or a total has to stay in its entity" {
+  paths: List<Path> = [[], ["friends", "a"], ["page", "top", "a"], ["roles", "admin", "a"]]
+  for path in paths {
+    expect with_lists([path]) fails :bad_path(_)
+    expect with_lists([["a"]], :paged_with_total(path)) fails :bad_path(_)
+  }
+}
+
+test "an identifier or a tag can't be a keyed list" {
+  expect with_lists([["id"]]) fails :bad_path(["id"])
+  expect with_lists([["kind", "a"]]) fails :bad_path(["kind", "a"])
 }
