@@ -1,6 +1,6 @@
-// The user's description of the lists whose items are matched by a key.
+// The user's description of the lists whose items are matched by a key, and those keys.
 
-import ./values { Path }
+import ./values { Path, Ref, Value, whole_digits }
 
 pub type KeyedBy =
   | item         // The item itself, which is an entity or could be an identifier.
@@ -13,3 +13,46 @@ pub type Extent =
   | paged_with_total(Path)  // The total's path starts at the entity, as the list's does.
 
 pub data KeyedList { path: Path, key: KeyedBy, extent: Extent }
+
+// All the spellings of a key make the same one of these.
+pub type ItemKey = entity(Ref) | id(Text)
+
+// The part of an item that's its key, as it was sent.
+pub fn key_spelling(by: KeyedBy, item: Value) -> read Value? {
+  from item
+
+  :field(name) = by else return item
+  :object(fields) = item else return none
+  fields.get(name)
+}
+
+pub fn key_of(by: KeyedBy, item: Value) -> ItemKey? {
+  match try key_spelling(by, item) {
+    :ref(ref) => ItemKey.entity(ref)
+    :text(text) => if text.is_empty() { none } else { ItemKey.id(text) }
+    :number(number) => ItemKey.id(try whole_digits(number.source))
+    :null | :bool(_) | :list(_) | :object(_) => none
+  }
+}
+
+// Follows a walk through an entity's plain objects, to tell when it comes to a keyed list.
+pub data Keying { lists: [KeyedList], path: [Text] = [] }
+
+// For a place that no keyed list's path goes through.
+pub const unkeyed = Keying { lists: [] }
+
+pub fn Keying.inside(self, name: Str) -> Keying {
+  from self
+
+  depth = @path.size
+  for list in @lists {
+    if depth < list.path.size and list.path[depth] == name and list.path[..depth] == @path {
+      return Keying { ..self, path: list.path[..depth + 1] }
+    }
+  }
+
+  unkeyed
+}
+
+// The keyed list that belongs at this very place.
+pub fn Keying.list(self) -> read KeyedList? { @lists.first_where(list => list.path == @path) }

@@ -2,8 +2,9 @@
 // a reply can be refused halfway through without harm.
 
 import json
+import ./keying { ItemKey, KeyedBy, Keying, key_of, unkeyed }
 import ./schemas { EntityType, Nests, Schema, SchemaError, Shape, shape_of }
-import ./values { Fields, Ref, Value, max_nesting }
+import ./values { Fields, Ref, Value, max_nesting, whole_digits }
 
 // What one place in a reply says about an entity.
 pub data EntityCopy { ref: Ref, fields: Fields }
@@ -35,6 +36,8 @@ pub type ReplyProblem =
   | bad_id
   | too_deep
   | repeated_name
+  | no_key
+  | repeated_key
 
 // The path is like posts[2].author.id, and is empty for the whole reply.
 pub data ReplyError { path: Text, problem: ReplyProblem }
@@ -50,6 +53,8 @@ pub ReplyError is Shown {
       :bad_id => "{place} should be a whole number, or valid text that isn't empty"
       :too_deep => "{place} is over {max_nesting} levels deep, or deeper than it was parsed"
       :repeated_name => "{place} is given twice"
+      :no_key => "{place} needs a key that's an entity, or that could be an identifier"
+      :repeated_key => "{place} has the key of an earlier item"
     }
   }
 }
@@ -58,7 +63,7 @@ pub fn split(schema: Schema, shape: Shape, reply: json.Node) -> Split
     fails ReplyError | SchemaError {
   schema.check(shape)
   var copies = List<EntityCopy>()
-  root = lift(schema, shape, reply, 0, edit copies)
+  root = lift(schema, shape, unkeyed, reply, 0, edit copies)
   Split { root, copies }
 }
 
@@ -71,6 +76,7 @@ type Depth = Int where 0 <= it <= max_nesting
 fn lift(
   schema: Schema,
   shape: Shape,
+  keyed: Keying,
   node: json.Node,
   depth: Depth,
   edit copies: List<EntityCopy>,
@@ -83,14 +89,26 @@ fn lift(
     :missing => fail refusal(node, :absent)
     :raw => fail refusal(node, :too_deep)
     :list(_) | :object(_) if depth >= max_nesting => fail refusal(node, :too_deep)
-    // allow(deep-input): the arm above stops at max_nesting.
-    :list(items) => :list(items.map(item => lift(schema, shape, item, depth + 1, edit copies)))
+    :list(items) => {
+      var keys = Set<ItemKey>()
+      :list(items.map(item => {
+        // allow(deep-input): the arm above stops at max_nesting.
+        value = lift(schema, shape, unkeyed, item, depth + 1, edit copies)
+        if keyed.list() is some(list) and not keys.add(checked_key(list.key, value, item)) {
+          fail refusal(item, :repeated_key)
+        }
+
+        value
+      }))
+    }
     :object(members) => {
       entity_type = type_of(schema, shape, node)
+      around = if entity_type is some(found) { Keying { lists: found.keyed_lists } } else { keyed }
       var fields = Fields()
       for member in members {
         inner = field_shape(entity_type, shape, member.name)
-        value = lift(schema, inner, member.value, depth + 1, edit copies)
+        value =
+          lift(schema, inner, around.inside(member.name), member.value, depth + 1, edit copies)
         if fields.put(member.name, value) is not none { fail refusal(member.value, :repeated_name) }
       }
 
@@ -170,19 +188,20 @@ fn id_text(node: json.Node) -> Text {
   }
 }
 
+fn checked_key(by: KeyedBy, item: Value, node: json.Node) -> ItemKey {
+  key = key_of(by, item) else fail refusal(node, :no_key)
+  if key is :id(text)
+      and has_half_a_pair(text, if by is :field(name) { node.at(name) } else { node }) {
+    fail refusal(node, :no_key)
+  }
+
+  key
+}
+
 // The parser reads every half of a surrogate pair as U+FFFD, which would combine entities too.
 fn has_half_a_pair(text: Str, node: json.Node) -> Bool {
   text.contains("\u{FFFD}") and json.has_lone_surrogate(node.json())
 }
-
-// Returns one spelling for a whole number, so that 7, 7.0 and 0.7e1 name the same entity.
-fn whole_digits(number: Str) -> Text? {
-  if is_digits(number) and number != "-0" { return number }
-  normal = json.normalize(number) catch _ { panic("a parsed number is valid JSON") }
-  if is_digits(normal) { normal } else { none }
-}
-
-fn is_digits(number: Str) -> Bool { number.trim_prefix("-").bytes.all(byte => byte.is_digit()) }
 
 fn scalar(node: json.Node) -> Value {
   match node.value() {

@@ -20,6 +20,15 @@ pub Ref is Shown {
   fn text(self) -> Text { "{@type_name} {@id}" }
 }
 
+// Returns one spelling for a whole number, so that 7, 7.0 and 0.7e1 name the same entity.
+pub fn whole_digits(number: Str) -> Text? {
+  if is_digits(number) and number != "-0" { return number }
+  normal = json.normalize(number) catch _ { panic("a parsed number is valid JSON") }
+  if is_digits(normal) { normal } else { none }
+}
+
+fn is_digits(number: Str) -> Bool { number.trim_prefix("-").bytes.all(byte => byte.is_digit()) }
+
 // A field's name, after the names of any plain objects around it. Lists add nothing to a path.
 pub type Path = List<Text>
 

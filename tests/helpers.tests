@@ -1,4 +1,4 @@
-import entities { EntityType, Ref, Schema, Tables, Value, View, Winner }
+import entities { EntityType, KeyedList, Ref, Schema, Tables, Value, View, Winner }
 
 pub fn blog(winner: Winner = :newer) -> Tables {
   schema = Schema([
@@ -30,3 +30,33 @@ pub fn rebuilt(tables: Tables, root: Value, view: Str) -> List<Text> {
 
 // Returns a view of the fields f0, f1 and so on, which no reply has.
 pub fn absent_fields(count: Size) -> Text { List.filled_by(count, n => "f{n}").join(" ") }
+
+pub fn keyed_blog(winner: Winner = :newer) -> Tables {
+  post = EntityType {
+    name: "post",
+    nests: [
+      ("comments", :entity("comment")),
+      ("page", :object([("edges", :object([("node", :entity("comment"))]))])),
+    ],
+    keyed_lists: [
+      KeyedList { path: ["labels"], key: :field("name"), extent: :whole },
+      KeyedList { path: ["comments"], key: :item, extent: :paged_with_total(["count"]) },
+      KeyedList {
+        path: ["page", "edges"],
+        key: :field("node"),
+        extent: :paged_with_total(["page", "total"]),
+      },
+      KeyedList { path: ["words"], key: :item, extent: :paged },
+    ],
+  }
+
+  Tables(Schema([post, EntityType { name: "comment", nests: [("post", :entity("post"))] }]), winner)
+}
+
+// Returns a copy of post 1 with these fields.
+pub fn post_with(fields: Str) -> Text { "\{\"id\":1,{fields}}" }
+
+// Adds such a copy, and returns a line for each disagreement.
+pub fn add_post(edit tables: Tables, fields: Str) -> List<Text> {
+  tables.add(:entity("post"), post_with(fields)).disagreements.map(each => "{each}")
+}
