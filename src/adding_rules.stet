@@ -114,7 +114,7 @@ pub spec fn Addition.loses_nothing_silently(self) -> Bool {
 
 // Each disagreement sets a copy's value against something that was said, and that really differs.
 pub spec fn Addition.is_real(self, disagreement: Disagreement) -> Bool {
-  Disagreement { ref, path, older, newer } = disagreement
+  Disagreement { ref, path, older, newer, .. } = disagreement
   in_dispute(older, newer)
     and any each in @copies {
       each.ref == ref and identical(value_at(:object(each.fields), path), some(newer))

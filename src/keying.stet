@@ -35,6 +35,20 @@ pub fn key_of(by: KeyedBy, item: Value) -> ItemKey? {
   }
 }
 
+// For an item of a list that splitting has accepted.
+pub fn item_key(by: KeyedBy, item: Value) -> ItemKey {
+  key_of(by, item) else panic("a reply is refused if an item has no key")
+}
+
+// Where each key's item is in a list.
+pub type Positions = Map<ItemKey, Size>
+
+pub fn positions_of(by: KeyedBy, items: [Value]) -> Positions {
+  var positions = Positions()
+  for at, item in items { positions[item_key(by, item)] = at }
+  positions
+}
+
 // Follows a walk through an entity's plain objects, to tell when it comes to a keyed list.
 pub data Keying { lists: [KeyedList], path: [Text] = [] }
 

@@ -2,6 +2,8 @@
 
 part proofs/merging
 
+import ./keying { Keying }
+import ./matching
 import ./merging_rules {
   are_conflicts, backward, in_dispute, is_conflict, is_disputed_at, is_filled, is_merged,
   keeps_omitted, kept_value, lost_value, plainly_differs,
@@ -14,11 +16,16 @@ pub type Winner = newer | older
 
 // `way_out` is the path with its innermost name first, so that a level can add its own name without
 // moving the others.
-pub data Conflict { way_out: List<Text>, older: Value, newer: Value }
+pub data Conflict { way_out: List<Text>, older: Value, newer: Value, key: Value? = none }
 
 pub spec fn Conflict.path(self) -> [Text] { backward(@way_out) }
 
-pub fn merge_fields(edit stored: Fields, incoming: Fields, winner: Winner) -> List<Conflict> {
+pub fn merge_fields(
+  edit stored: Fields,
+  incoming: Fields,
+  winner: Winner,
+  keyed: Keying,
+) -> List<Conflict> {
   claim every name: Text {
     stored.has(name) == ((old stored).has(name) or incoming.has(name))
   }
@@ -72,7 +79,7 @@ pub fn merge_fields(edit stored: Fields, incoming: Fields, winner: Winner) -> Li
     }
 
     if edit stored.get(name) is some(known) {
-      conflicts.append(inside_field(name, merge(edit known, value, winner)))
+      conflicts.append(inside_field(name, merge(edit known, value, winner, keyed.inside(name))))
     } else {
       stored[name] = value
     }
@@ -109,9 +116,10 @@ fn inside_field(name: Text, take conflicts: List<Conflict>) -> List<Conflict> {
   conflicts
 }
 
-// Objects are merged a field at a time. Any other value stands or falls as a whole, since a list's
-// items have no identifiers to pair them by once the lists differ.
-fn merge(edit stored: Value, incoming: Value, winner: Winner) -> List<Conflict> {
+// Objects are merged a field at a time, and keyed lists an item at a time. Any other value stands
+// or falls as a whole, since another list's items have nothing to pair them by once the lists
+// differ.
+fn merge(edit stored: Value, incoming: Value, winner: Winner, keyed: Keying) -> List<Conflict> {
   claim is_merged(old stored, incoming, winner, stored)
   claim are_conflicts(old stored, incoming, result)
   claim keeps_omitted(old stored, incoming, stored)
@@ -124,7 +132,11 @@ fn merge(edit stored: Value, incoming: Value, winner: Winner) -> List<Conflict> 
   }
 
   if incoming is :object(new_fields) and edit stored is :object(fields) {
-    return merge_fields(edit fields, new_fields, winner)
+    return merge_fields(edit fields, new_fields, winner, keyed)
+  }
+
+  if incoming is :list(new_items) and keyed.list() is some(list) and edit stored is :list(items) {
+    return matching.merge_whole(edit items, new_items, list.key, winner)
   }
 
   if agree(stored, incoming) {

@@ -11,7 +11,7 @@ fn fields(object: Str) -> Fields {
 // Returns the merged fields, and then a line for each conflict.
 fn merged(older: Str, newer: Str, winner: Winner = :newer) -> List<Text> {
   var stored = fields(older)
-  conflicts = merge_fields(edit stored, fields(newer), winner)
+  conflicts = merge_fields(edit stored, fields(newer), winner, keying.unkeyed)
   lines: List<Text> = ["{Value.object(stored)}"]
   lines
     + conflicts.map(each => "{each.way_out.reversed().join(".")}: {each.older} then {each.newer}")

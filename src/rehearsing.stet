@@ -1,12 +1,14 @@
 // Goes through a reply's merges without making them, to add up what their disagreements would take.
 // So a reply can be refused before any disagreement is built, and with nothing to undo.
 //
-// This has to find the disagreements that merging.stet does, and rehearsing.tests holds it to that.
+// This has to find the disagreements that merging.stet and matching.stet do, and rehearsing.tests
+// holds it to that.
 
-part proofs/rehearsing
+part rehearsing_lists, proofs/rehearsing
 
 import ./adding_rules { has_contradiction, is_said }
 import ./budgeting { Budget, bytes_per_value, name_bytes, ref_bytes }
+import ./keying { ItemKey, KeyedBy, Keying, item_key, unkeyed }
 import ./merging { Winner, agree }
 import ./schemas { Schema }
 import ./splitting { EntityCopy }
@@ -16,10 +18,13 @@ import ./values { Fields, Ref, Value }
 
 // A value as the copies so far would leave it. It borrows from the tables and the copies, since
 // copying a large row would make a small reply slow.
-type Draft = borrowed(read Value) | object(DraftObject) | list(List<Draft>)
+type Draft = borrowed(read Value) | object(DraftObject) | list(List<Draft>) | keyed(DraftItems)
 
 // A field in `changed` hides any of that name in `base`.
 type DraftObject { base: read Fields, changed: Map<Str, Draft> = Map() }
+
+// A keyed list's items.
+type DraftItems = Map<ItemKey, Draft>
 
 type Rehearsal { winner: Winner, budget: Budget }
 
@@ -69,7 +74,8 @@ fn Rehearsal.merge_copy(edit self, schema: Schema, edit row: DraftObject, entity
   }
 
   id_fields = schema.id_fields(entity.ref.type_name)
-  @merge_fields(edit row, entity.fields, id_fields, bytes_per_value + ref_bytes(entity.ref))
+  keyed = Keying { lists: schema.keyed_lists(entity.ref.type_name) }
+  @merge_fields(edit row, entity.fields, id_fields, keyed, bytes_per_value + ref_bytes(entity.ref))
 }
 
 // `place_bytes` is what a disagreement takes to name this entity, and the path so far.
@@ -78,6 +84,7 @@ fn Rehearsal.merge_fields(
   edit object: DraftObject,
   incoming: Fields,
   skipped: [Text],
+  keyed: Keying,
   place_bytes: Int,
 ) {
   from incoming
@@ -88,12 +95,12 @@ fn Rehearsal.merge_fields(
     invariant object.comes_from(old object, incoming)
 
     if not skipped.has(name) and object.prepare(name, value) {
-      @merge(edit object.changed[name], value, place_bytes + name_bytes(name))
+      @merge(edit object.changed[name], value, keyed.inside(name), place_bytes + name_bytes(name))
     }
   }
 }
 
-fn Rehearsal.merge(edit self, edit draft: Draft, incoming: Value, place_bytes: Int) {
+fn Rehearsal.merge(edit self, edit draft: Draft, incoming: Value, keyed: Keying, place_bytes: Int) {
   from incoming
   claim if succeeds { draft.comes_from(old draft, incoming) }
   claim if fails { (old draft).clashes(incoming) }
@@ -102,7 +109,14 @@ fn Rehearsal.merge(edit self, edit draft: Draft, incoming: Value, place_bytes: I
     draft.open_object()
     if edit draft is :object(object) {
       proof clash_in_object(object, fields)
-      return @merge_fields(edit object, fields, [], place_bytes)
+      return @merge_fields(edit object, fields, [], keyed, place_bytes)
+    }
+  }
+
+  if incoming is :list(items) and keyed.list() is some(list) {
+    draft.open_keyed(list.key)
+    if edit draft is :keyed(known) {
+      return @merge_whole(edit known, items, list.key, place_bytes)
     }
   }
 
@@ -146,6 +160,7 @@ fn Draft.agrees_with(self, incoming: Value) -> Bool {
   prove if differ(@atom(:here), atom_at(incoming, :here)) { @clashes(incoming) }
   match self {
     :borrowed(value) => agree(value, incoming)
+    :keyed(_) => incoming is :list(_)
     :object(object) => {
       :object(fields) = incoming else return false
       proof clash_in_object(object, fields)
@@ -209,6 +224,7 @@ fn Draft.fill_gaps(edit self, incoming: Value) {
 fn Draft.pay_for_copy(self, edit budget: Budget) {
   match self {
     :borrowed(value) => pay_for_value(value, edit budget)
+    :keyed(items) => pay_for_items(items, edit budget)
     :list(drafts) => {
       budget.spend(bytes_per_value)
       for draft in drafts { draft.pay_for_copy(edit budget) }
@@ -233,17 +249,20 @@ fn pay_for_field(name: Str, value: Value, edit budget: Budget) {
 }
 
 fn pay_for_value(value: Value, edit budget: Budget) {
-  budget.spend(bytes_per_value)
+  budget.spend(bytes_per_value + text_bytes(value))
+  if value is :list(items) {
+    for item in items { pay_for_value(item, edit budget) }
+  } else if value is :object(fields) {
+    for name, field in fields { pay_for_field(name, field, edit budget) }
+  }
+}
+
+// This leaves out the texts of any values inside it.
+fn text_bytes(value: Value) -> Int {
   match value {
-    :null | :bool(_) => {}
-    :number(number) => budget.spend(number.source.size)
-    :text(text) => budget.spend(text.size)
-    :ref(ref) => budget.spend(ref.type_name.size + ref.id.size)
-    :list(items) => {
-      for item in items { pay_for_value(item, edit budget) }
-    }
-    :object(fields) => {
-      for name, field in fields { pay_for_field(name, field, edit budget) }
-    }
+    :null | :bool(_) | :list(_) | :object(_) => 0
+    :number(number) => number.source.size
+    :text(text) => text.size
+    :ref(ref) => ref.type_name.size + ref.id.size
   }
 }

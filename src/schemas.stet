@@ -93,6 +93,13 @@ pub fn Schema.id_fields(self, type_name: Str) -> [Text] {
   entity_type.id_fields
 }
 
+pub fn Schema.keyed_lists(self, type_name: Str) -> [KeyedList] {
+  from self
+
+  entity_type = @types.get(type_name) else return []
+  entity_type.keyed_lists
+}
+
 // Fails if the shape names a type that isn't described, or could be read in two ways.
 pub fn Schema.check(self, shape: Shape) fails SchemaError {
   match shape {

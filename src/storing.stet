@@ -3,6 +3,7 @@
 part proofs/storing
 
 import ./adding_rules { Addition, Field, addition, disputes_no_id, stored_atom, with_ids_once }
+import ./keying { Keying }
 import ./merging { Conflict, Winner, merge_fields }
 import ./merging_rules { is_dispute, is_disputed_at, is_merged, lost_value }
 import ./schemas { Schema }
@@ -10,11 +11,15 @@ import ./splitting { EntityCopy }
 import ./spots { AnyPath, Atom, Spot, atom_at, atom_under, means, value_at }
 import ./values { Fields, Path, Ref, Value }
 
-// Two copies of an entity gave different values for a field.
-pub data Disagreement { ref: Ref, path: Path, older: Value, newer: Value }
+// Two copies of an entity gave different values for a field. If that's inside an item of a keyed
+// list, `key` is the item's key, as it was first spelled.
+pub data Disagreement { ref: Ref, path: Path, older: Value, newer: Value, key: Value? = none }
 
 pub Disagreement is Shown {
-  fn text(self) -> Text { "{@ref}: {@path.join(".")} was {@older}, and then {@newer}" }
+  fn text(self) -> Text {
+    item = if @key is some(key) { " for the key {key}" } else { "" }
+    "{@ref}: {@path.join(".")}{item} was {@older}, and then {@newer}"
+  }
 }
 
 // The keys are a type's name, and then an identifier.
@@ -134,7 +139,8 @@ fn Rows.add(
   }
 
   EntityCopy { ref, fields } = entity.without_id(schema)
-  disagreements_of(ref, merge_fields(edit stored, fields, winner))
+  keyed = Keying { lists: schema.keyed_lists(ref.type_name) }
+  disagreements_of(ref, merge_fields(edit stored, fields, winner, keyed))
 }
 
 // The paths and values are moved, since they can be large.
@@ -146,10 +152,10 @@ fn disagreements_of(ref: Ref, take conflicts: List<Conflict>) -> List<Disagreeme
   for index, conflict in take conflicts {
     invariant disagreements.size == index
 
-    Conflict { way_out, older, newer } = take conflict
+    Conflict { way_out, older, newer, key } = take conflict
     var path = way_out
     path.reverse()
-    disagreements.push(Disagreement { ref, path, older, newer })
+    disagreements.push(Disagreement { ref, path, older, newer, key })
   }
 
   disagreements

@@ -60,3 +60,8 @@ pub fn post_with(fields: Str) -> Text { "\{\"id\":1,{fields}}" }
 pub fn add_post(edit tables: Tables, fields: Str) -> List<Text> {
   tables.add(:entity("post"), post_with(fields)).disagreements.map(each => "{each}")
 }
+
+pub fn post_field(tables: Tables, name: Str) -> Text {
+  fields = tables.get(Ref("post", "1")) else return "no row"
+  "{fields[name]}"
+}

@@ -5,6 +5,7 @@ part of rehearsing
 spec fn Draft.atom(self, spot: Spot) -> Atom? {
   match self {
     :borrowed(value) => atom_at(value, spot)
+    :keyed(_) => none
     :object(object) => {
       if spot is :here { return Atom.object }
       :field(name, rest) = spot else return none

@@ -1,0 +1,63 @@
+// Rehearses what matching.stet does to a keyed list.
+
+part of rehearsing
+
+fn Rehearsal.merge_whole(
+  edit self,
+  edit items: DraftItems,
+  incoming: [Value],
+  by: KeyedBy,
+  place_bytes: Int,
+) {
+  from incoming
+
+  keys = incoming.map(item => item_key(by, item))
+  is_in_step = keys.size == items.size and every index, key in keys { items.position(key) == index }
+  if not is_in_step {
+    @budget.spend(place_bytes + bytes_per_value)
+    pay_for_items(items, edit @budget)
+    for item in incoming { pay_for_value(item, edit @budget) }
+  }
+
+  for index, key in keys {
+    if edit items.get(key) is some(draft) {
+      @merge_item(edit draft, incoming[index], by, place_bytes)
+    }
+  }
+
+  if is_in_step or @winner is :older { return }
+  var older = replace(edit items, Map())
+  for index, key in keys {
+    items[key] = older.swap_remove(key) else :borrowed(incoming[index])
+  }
+}
+
+fn Rehearsal.merge_item(
+  edit self,
+  edit draft: Draft,
+  incoming: Value,
+  by: KeyedBy,
+  place_bytes: Int,
+) {
+  from incoming
+
+  :field(key_field) = by else return
+  draft.open_object()
+  if incoming is :object(fields) and edit draft is :object(object) {
+    key_bytes = bytes_per_value + text_bytes(object.base[key_field])
+    return @merge_fields(edit object, fields, [key_field], unkeyed, place_bytes + key_bytes)
+  }
+
+  panic("an item that's keyed by a field is a plain object")
+}
+
+fn Draft.open_keyed(edit self, by: KeyedBy) {
+  if self is :borrowed(:list(items)) {
+    self = :keyed(Map.of(items, item => (item_key(by, item), Draft.borrowed(item))))
+  }
+}
+
+fn pay_for_items(items: DraftItems, edit budget: Budget) {
+  budget.spend(bytes_per_value)
+  for _, draft in items { draft.pay_for_copy(edit budget) }
+}
