@@ -31,6 +31,19 @@ pub fn merge_whole(
   conflicts
 }
 
+pub fn merge_page(
+  edit items: List<Value>,
+  page: [Value],
+  by: KeyedBy,
+  winner: Winner,
+) -> List<Conflict> {
+  positions = positions_of(by, items)
+  matches = page.map(item => positions.get(item_key(by, item)))
+  conflicts = merge_matches(edit items, page, matches, by, winner)
+  insert_new(edit items, page, matches)
+  conflicts
+}
+
 // For each item of a copy, the position of the stored item that has its key.
 type Matches = List<Size?>
 
@@ -67,4 +80,29 @@ fn merge_item(edit stored: Value, incoming: Value, by: KeyedBy, winner: Winner) 
   }
 
   panic("an item that's keyed by a field is a plain object")
+}
+
+// An item, and the position of the stored item that it goes next to, or is.
+data Anchored { anchor: Size, item: Value }
+
+fn insert_new(edit items: List<Value>, page: [Value], matches: Matches) {
+  var anchor: Size = matches.filter_map(at => at).first() else items.size
+  var leading = List<Anchored>(), following = List<Anchored>(), is_leading = true
+  for index, item in page {
+    if matches[index] is some(at) {
+      anchor = at
+      is_leading = false
+    } else if is_leading {
+      leading.push(Anchored { anchor, item })
+    } else {
+      following.push(Anchored { anchor, item })
+    }
+  }
+
+  // The sort is stable, so this is the order of those that have the same anchor.
+  var all = leading
+  for at, item in take replace(edit items, []) { all.push(Anchored { anchor: at, item }) }
+  all.append(following)
+  all.sort_by_int(each => each.anchor)
+  for each in take all { items.push(each.item) }
 }

@@ -136,7 +136,11 @@ fn merge(edit stored: Value, incoming: Value, winner: Winner, keyed: Keying) -> 
   }
 
   if incoming is :list(new_items) and keyed.list() is some(list) and edit stored is :list(items) {
-    return matching.merge_whole(edit items, new_items, list.key, winner)
+    if list.extent is :whole {
+      return matching.merge_whole(edit items, new_items, list.key, winner)
+    }
+
+    return matching.merge_page(edit items, new_items, list.key, winner)
   }
 
   if agree(stored, incoming) {

@@ -116,7 +116,11 @@ fn Rehearsal.merge(edit self, edit draft: Draft, incoming: Value, keyed: Keying,
   if incoming is :list(items) and keyed.list() is some(list) {
     draft.open_keyed(list.key)
     if edit draft is :keyed(known) {
-      return @merge_whole(edit known, items, list.key, place_bytes)
+      if list.extent is :whole {
+        return @merge_whole(edit known, items, list.key, place_bytes)
+      }
+
+      return @merge_page(edit known, items, list.key, place_bytes)
     }
   }
 

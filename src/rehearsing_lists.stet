@@ -32,6 +32,27 @@ fn Rehearsal.merge_whole(
   }
 }
 
+// The order of a paged list's items can't change what a disagreement takes, so new ones just go
+// last.
+fn Rehearsal.merge_page(
+  edit self,
+  edit items: DraftItems,
+  page: [Value],
+  by: KeyedBy,
+  place_bytes: Int,
+) {
+  from page
+
+  for item in page {
+    key = item_key(by, item)
+    if edit items.get(key) is some(draft) {
+      @merge_item(edit draft, item, by, place_bytes)
+    } else {
+      items[key] = :borrowed(item)
+    }
+  }
+}
+
 fn Rehearsal.merge_item(
   edit self,
   edit draft: Draft,
