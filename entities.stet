@@ -79,12 +79,13 @@ const reply_options = json.Options { max_depth: values.max_nesting }
 
 // Stores every entity in a JSON reply. `shape` says where the outermost ones are. The reply is
 // refused if its disagreements would take more than about `max_bytes` of memory. One that's
-// refused, for any reason, changes nothing.
+// refused, for any reason, changes nothing. With `starts_over`, its paged lists count as whole.
 pub fn Tables.add(
   edit self,
   shape: Shape,
   reply: [u8],
   max_bytes: Size = budgeting.default_max_bytes,
+  starts_over: Bool = false,
 ) -> Added fails json.Error | ReplyError | SchemaError | DisagreementsTooLarge {
   claim if fails { identical(self, old self) }
   claim if json.parse_with(reply, reply_options) returns doc
@@ -99,7 +100,7 @@ pub fn Tables.add(
   }
 
   doc = json.parse_with(reply, reply_options)
-  @add_node(shape, doc.root(), max_bytes)
+  @add_node(shape, doc.root(), max_bytes, starts_over)
 }
 
 // Does what `add` does, for JSON that's already parsed, such as `doc.at("data")` or `tree.root()`.
@@ -108,6 +109,7 @@ pub fn Tables.add_node(
   shape: Shape,
   reply: json.Node,
   max_bytes: Size = budgeting.default_max_bytes,
+  starts_over: Bool = false,
 ) -> Added fails ReplyError | SchemaError | DisagreementsTooLarge {
   claim if fails { identical(self, old self) }
   claim if splitting.split(old @schema, shape, reply) returns split {
@@ -121,11 +123,11 @@ pub fn Tables.add_node(
   }
 
   splitting.Split { root, copies } = splitting.split(@schema, shape, reply)
-  if not rehearsing.disagreements_fit(@schema, @rows, copies, @winner, max_bytes) {
+  if not rehearsing.disagreements_fit(@schema, @rows, copies, @winner, max_bytes, starts_over) {
     fail DisagreementsTooLarge { max_bytes }
   }
 
-  Added { root, disagreements: @rows.add_all(@schema, copies, @winner) }
+  Added { root, disagreements: @rows.add_all(@schema, copies, @winner, starts_over) }
 }
 
 // Returns all that's known about an entity, or none if no reply has mentioned it.

@@ -50,7 +50,7 @@ pub fn positions_of(by: KeyedBy, items: [Value]) -> Positions {
 }
 
 // Follows a walk through an entity's plain objects, to tell when it comes to a keyed list.
-pub data Keying { lists: [KeyedList], path: [Text] = [] }
+pub data Keying { lists: [KeyedList], starts_over: Bool = false, path: [Text] = [] }
 
 // For a place that no keyed list's path goes through.
 pub const unkeyed = Keying { lists: [] }
@@ -70,3 +70,7 @@ pub fn Keying.inside(self, name: Str) -> Keying {
 
 // The keyed list that belongs at this very place.
 pub fn Keying.list(self) -> read KeyedList? { @lists.first_where(list => list.path == @path) }
+
+pub fn Keying.counts_as_whole(self, list: KeyedList) -> Bool {
+  list.extent is :whole or @starts_over
+}

@@ -136,7 +136,7 @@ fn merge(edit stored: Value, incoming: Value, winner: Winner, keyed: Keying) -> 
   }
 
   if incoming is :list(new_items) and keyed.list() is some(list) and edit stored is :list(items) {
-    if list.extent is :whole {
+    if keyed.counts_as_whole(list) {
       return matching.merge_whole(edit items, new_items, list.key, winner)
     }
 

@@ -26,7 +26,7 @@ type DraftObject { base: read Fields, changed: Map<Str, Draft> = Map() }
 // A keyed list's items.
 type DraftItems = Map<ItemKey, Draft>
 
-type Rehearsal { winner: Winner, budget: Budget }
+type Rehearsal { winner: Winner, starts_over: Bool, budget: Budget }
 
 pub fn disagreements_fit(
   schema: Schema,
@@ -34,10 +34,11 @@ pub fn disagreements_fit(
   copies: [EntityCopy],
   winner: Winner,
   max_bytes: Size,
+  starts_over: Bool = false,
 ) -> Bool {
   claim result or has_contradiction(schema, rows, copies)
 
-  var rehearsal = Rehearsal { winner, budget: Budget(max_bytes) }
+  var rehearsal = Rehearsal { winner, starts_over, budget: Budget(max_bytes) }
   rehearsal.add_all(schema, rows, copies) catch _ { return false }
   true
 }
@@ -74,7 +75,7 @@ fn Rehearsal.merge_copy(edit self, schema: Schema, edit row: DraftObject, entity
   }
 
   id_fields = schema.id_fields(entity.ref.type_name)
-  keyed = Keying { lists: schema.keyed_lists(entity.ref.type_name) }
+  keyed = Keying { lists: schema.keyed_lists(entity.ref.type_name), starts_over: @starts_over }
   @merge_fields(edit row, entity.fields, id_fields, keyed, bytes_per_value + ref_bytes(entity.ref))
 }
 
@@ -116,7 +117,7 @@ fn Rehearsal.merge(edit self, edit draft: Draft, incoming: Value, keyed: Keying,
   if incoming is :list(items) and keyed.list() is some(list) {
     draft.open_keyed(list.key)
     if edit draft is :keyed(known) {
-      if list.extent is :whole {
+      if keyed.counts_as_whole(list) {
         return @merge_whole(edit known, items, list.key, place_bytes)
       }
 

@@ -58,6 +58,7 @@ pub fn Rows.add_all(
   schema: Schema,
   take copies: List<EntityCopy>,
   winner: Winner,
+  starts_over: Bool = false,
 ) -> List<Disagreement> {
   spec given = with_ids_once(schema, old self, old copies)
 
@@ -95,7 +96,7 @@ pub fn Rows.add_all(
     spec done = addition(old self, earlier, winner, self, disagreements)
     spec next = @as_given(schema, all[index])
     prove identical(with_ids_once(schema, old self, all[..index + 1]), earlier + [next])
-    found = @add(schema, entity, winner)
+    found = @add(schema, entity, winner, starts_over)
     spec step = addition(done.after, [next], winner, self, found)
     proof still_keeps_the_rules(done, step, next)
     disagreements.append(found)
@@ -113,6 +114,7 @@ fn Rows.add(
   schema: Schema,
   take entity: EntityCopy,
   winner: Winner,
+  starts_over: Bool,
 ) -> List<Disagreement> {
   spec given = (old self).as_given(schema, old entity)
   claim @get((old entity).ref) is not none
@@ -139,7 +141,7 @@ fn Rows.add(
   }
 
   EntityCopy { ref, fields } = entity.without_id(schema)
-  keyed = Keying { lists: schema.keyed_lists(ref.type_name) }
+  keyed = Keying { lists: schema.keyed_lists(ref.type_name), starts_over }
   disagreements_of(ref, merge_fields(edit stored, fields, winner, keyed))
 }
 

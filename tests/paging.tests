@@ -1,4 +1,5 @@
 import entities { DisagreementsTooLarge, Winner }
+import json
 import ./helpers { add_post, keyed_blog, post_field, post_with, row }
 
 fn comments(ids: List<Int>) -> Text { "[{ids.map(id => "<comment {id}>").join(",")}]" }
@@ -65,4 +66,28 @@ test "a null that loses leaves the pages to add up" {
   expect add_post(edit tables, `"comments":null`).size == 1
   expect add_post(edit tables, `"comments":[2,3]`) == []
   expect post_field(tables, "comments") == comments([1, 2, 3])
+}
+
+test "a reply that starts over has whole lists, for that call only" {
+  var tables = keyed_blog()
+  _ = add_post(edit tables, `"count":3,"comments":[1,2]`)
+  _ = add_post(edit tables, `"comments":[3]`)
+  added = tables.add(:entity("post"), post_with(`"count":2,"comments":[1,3]`), starts_over: true)
+  expect added.disagreements.map(each => "{each}") == [
+    "post 1: count was 3, and then 2",
+    "post 1: comments was {comments([1, 2, 3])}, and then {comments([1, 3])}",
+  ]
+
+  expect post_field(tables, "comments") == comments([1, 3])
+  expect row(tables, "comment", "2") == `{"id":2}`
+  expect add_post(edit tables, `"comments":[2]`) == []
+  expect post_field(tables, "comments") == comments([1, 3, 2])
+}
+
+test "if the older wins, starting over only reports the difference" {
+  var tables = keyed_blog(:older)
+  _ = add_post(edit tables, `"comments":[1,2]`)
+  doc = json.parse(post_with(`"comments":[1,3]`))
+  expect tables.add_node(:entity("post"), doc.root(), starts_over: true).disagreements.size == 1
+  expect post_field(tables, "comments") == comments([1, 2])
 }
