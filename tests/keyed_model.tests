@@ -1,0 +1,222 @@
+// Compares keyed lists with a plain model, which searches for every key and inserts one item at a
+// time.
+
+import entities { Disagreement, DisagreementsTooLarge, Path, Ref, Tables, Value, Winner }
+import random { Rng }
+import ./helpers { keyed_blog }
+import ./samples { one_of }
+
+fn draw_data(edit rng: Rng) -> Text {
+  one_of(edit rng, [
+    "1",
+    "1",
+    "1.0",
+    "3",
+    "5",
+    "null",
+    `{"a":1}`,
+    `{"a":2}`,
+    `[{"a":1}]`,
+    `[{"b":1}]`,
+  ])
+}
+
+// Each of the `optional` fields may be left out.
+fn draw_object(edit rng: Rng, needed: List<(Text, Text)>, optional: List<(Text, Text)>) -> Text {
+  var fields = needed + optional.filter(_ => rng.chance(0.6))
+  rng.shuffle(edit fields)
+  "\{{fields.map(((name, value)) => "\"{name}\":{value}").join(",")}}"
+}
+
+fn draw_list(edit rng: Rng, key_field: Text?) -> Text {
+  if rng.chance(0.1) { return one_of(edit rng, ["null", "1"]) }
+  numbers: List<Int> = [1, 2, 3, 4, 5, 6, 77, 888]
+  keys: List<Int> = if rng.chance(0.3) { [1, 2] } else { rng.sample(numbers, rng.below(6)) }
+  items = keys.map(number => {
+    key = one_of(edit rng, ["{number}", "{number}.0", "\"{number}\""])
+    name = key_field else return key
+    draw_object(
+      edit rng,
+      [(name, key)],
+      [("a", draw_data(edit rng)), ("words", draw_data(edit rng))],
+    )
+  })
+
+  "[{items.join(",")}]"
+}
+
+fn draw_post(edit rng: Rng) -> Text {
+  page = draw_object(
+    edit rng,
+    [],
+    [("edges", draw_list(edit rng, "node")), ("total", draw_data(edit rng))],
+  )
+  draw_object(
+    edit rng,
+    [("id", one_of(edit rng, ["1", "1", "2"]))],
+    [
+      ("labels", draw_list(edit rng, "name")),
+      ("comments", draw_list(edit rng, none)),
+      ("count", draw_data(edit rng)),
+      ("words", draw_list(edit rng, none)),
+      ("page", if rng.chance(0.2) { one_of(edit rng, ["null", "[{page}]"]) } else { page }),
+    ],
+  )
+}
+
+// The lists of `keyed_blog`.
+table Keyed | path: Str    | key_field: Str? | is_paged: Bool {
+  labels    | "labels"     | "name"          | false
+  comments  | "comments"   | none            | true
+  edges     | "page.edges" | "node"          | true
+  words     | "words"      | none            | true
+}
+
+fn Keyed.spelling(self, item: Value) -> Value {
+  if @key_field is some(name) and item is :object(fields) { fields[name] } else { item }
+}
+
+fn Keyed.key(self, item: Value) -> Text { "{@spelling(item)}".replace(`"`, "").replace(".0", "") }
+
+fn Keyed.find(self, items: [Value], item: Value) -> Int? {
+  items.find_where(other => @key(other) == @key(item))
+}
+
+type Model { winner: Winner, starts_over: Bool, found: List<Disagreement> = [] }
+data Place { ref: Ref, path: Path = [], key: Value? = none, is_in_list: Bool = false }
+
+fn Model.dispute(edit self, older: Value, newer: Value, at: Place) -> Value {
+  @found.push(Disagreement { ref: at.ref, path: at.path, key: at.key, older, newer })
+  if @winner is :newer { newer } else { older }
+}
+
+fn Model.merge(edit self, older: Value, newer: Value, at: Place) -> Value {
+  match (older, newer) {
+    (:object(known), :object(given)) => {
+      var fields = known
+      for name, value in given {
+        inside = Place { ..at, path: at.path + [name] }
+        fields[name] = if known.has(name) { @merge(known[name], value, inside) } else { value }
+      }
+
+      return :object(fields)
+    }
+    (:list(known), :list(given)) => {
+      if not at.is_in_list
+          and Keyed.all.first_where(list => list.path == at.path.join(".")) is some(list) {
+        return :list(@merge_keyed(list, known, given, at))
+      }
+
+      if known.size == given.size {
+        var trial = Model { ..self, found: [] }
+        inside = Place { ..at, is_in_list: true }
+        items = List.filled_by(known.size, index => trial.merge(known[index], given[index], inside))
+        if trial.found.is_empty() { return :list(items) }
+      }
+    }
+    else => if "{older}".trim_suffix(".0") == "{newer}".trim_suffix(".0") { return older }
+  }
+
+  @dispute(older, newer, at)
+}
+
+fn Model.merge_keyed(
+  edit self,
+  list: Keyed,
+  known: List<Value>,
+  given: List<Value>,
+  at: Place,
+) -> List<Value> {
+  is_whole = @starts_over or not list.is_paged
+  var items = known
+  if is_whole and known.map(item => list.key(item)) != given.map(item => list.key(item)) {
+    _ = @dispute(:list(known), :list(given), at)
+    if @winner is :newer { items = given }
+  }
+
+  for index, item in given {
+    if list.find(known, item) is some(position) {
+      items[list.find(items, item) else panic("a key that both lists have stays")] =
+        @merge_item(list, known[position], item, at)
+    } else if not is_whole {
+      position = if index == 0 {
+        given.filter_map(later => list.find(items, later)).first() else items.size
+      } else {
+        1 + (list.find(items, given[index - 1]) else panic("the one before it has been added"))
+      }
+
+      items.insert(position, item)
+    }
+  }
+
+  items
+}
+
+fn Model.merge_item(edit self, list: Keyed, older: Value, take newer: Value, at: Place) -> Value {
+  name = list.key_field else return older
+  key = list.spelling(older)
+  if edit newer is :object(fields) { fields[name] = key }
+  @merge(older, newer, Place { ..at, key, is_in_list: true })
+}
+
+fn value_bytes(value: Value) -> Int {
+  128 + match value {
+    :null | :bool(_) => 0
+    :number(number) => number.source.size
+    :text(text) => text.size
+    :ref(ref) => ref.type_name.size + ref.id.size
+    :list(items) => items.sum(item => value_bytes(item))
+    :object(fields) => fields.map((name, field) => 48 + name.size + value_bytes(field)).sum()
+  }
+}
+
+fn disagreement_bytes(found: Disagreement) -> Int {
+  var values: List<Value> = [:ref(found.ref), found.older, found.newer]
+  if found.key is some(key) { values.push(key) }
+  128 + found.path.sum(name => 48 + name.size) + values.sum(value => value_bytes(value))
+}
+
+fn posts(tables: Tables) -> Map<Ref, Value> {
+  Map.of(
+    tables.refs("post"),
+    ref => (ref, Value.object(tables.get(ref) else panic("a listed entity has a row"))),
+  )
+}
+
+// As text, the order of fields is compared too.
+fn lines(rows: Map<Ref, Value>) -> List<Text> { rows.map((_, row) => "{row}") }
+
+test "the lists, the disagreements and the bytes that they need are the model's" (
+  seed: Int,
+  winner: Winner,
+) {
+  var rng = random.new(seed), tables = keyed_blog(winner), rows = Map<Ref, Value>()
+  for _ in 0..6 {
+    before = lines(rows)
+    starts_over = rng.chance(0.25)
+    var model = Model { winner, starts_over }
+    copies = List.filled_by(1 + rng.below(5), _ => draw_post(edit rng))
+    for sent in copies {
+      var alone = keyed_blog()
+      _ = alone.add(:entity("post"), sent)
+      for ref, post in posts(alone) {
+        rows[ref] = if rows.has(ref) { model.merge(rows[ref], post, Place { ref }) } else { post }
+      }
+    }
+
+    reply = "[{copies.join(",")}]"
+    bytes = model.found.sum(each => disagreement_bytes(each))
+    if bytes > 0 {
+      expect tables.add(
+        :entity("post"),
+        reply,
+        bytes - 1,
+        starts_over,
+      ) fails DisagreementsTooLarge { .. }
+      expect lines(posts(tables)) == before
+    }
+
+    expect tables.add(:entity("post"), reply, bytes, starts_over).disagreements == model.found
+    expect lines(posts(tables)) == lines(rows)
+  }
+}
