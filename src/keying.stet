@@ -43,6 +43,10 @@ pub fn item_key(by: KeyedBy, item: Value) -> ItemKey {
 // Where each key's item is in a list.
 pub type Positions = Map<ItemKey, Size>
 
+// The positions in each paged list that a row holds, so that a page doesn't have to search its
+// list.
+pub type Indexes = Map<Path, Positions>
+
 pub fn positions_of(by: KeyedBy, items: [Value]) -> Positions {
   var positions = Positions()
   for at, item in items { positions[item_key(by, item)] = at }

@@ -1,6 +1,6 @@
 // Combines two copies of a keyed list.
 
-import ./keying { KeyedBy, Positions, item_key, key_spelling, positions_of, unkeyed }
+import ./keying { Indexes, KeyedBy, Positions, item_key, positions_of, unkeyed }
 import ./merging { Conflict, Winner, merge_fields }
 import ./values { Value }
 
@@ -33,14 +33,15 @@ pub fn merge_whole(
 
 pub fn merge_page(
   edit items: List<Value>,
+  edit positions: Positions,
   page: [Value],
   by: KeyedBy,
   winner: Winner,
 ) -> List<Conflict> {
-  positions = positions_of(by, items)
   matches = page.map(item => positions.get(item_key(by, item)))
   conflicts = merge_matches(edit items, page, matches, by, winner)
-  insert_new(edit items, page, matches)
+  first_new = insert_new(edit items, page, matches)
+  for at in first_new..items.size { positions[item_key(by, items[at])] = at }
   conflicts
 }
 
@@ -74,7 +75,8 @@ fn merge_item(edit stored: Value, incoming: Value, by: KeyedBy, winner: Winner) 
   :field(key_field) = by else return []
   if incoming is :object(new_fields) and edit stored is :object(fields) {
     others = new_fields.filter((name, _) => name != key_field)
-    var conflicts = merge_fields(edit fields, others, winner, unkeyed)
+    var no_indexes = Indexes()
+    var conflicts = merge_fields(edit fields, others, winner, unkeyed, edit no_indexes)
     for edit conflict in conflicts { conflict.key = fields[key_field] }
     return conflicts
   }
@@ -85,8 +87,11 @@ fn merge_item(edit stored: Value, incoming: Value, by: KeyedBy, winner: Winner) 
 // An item, and the position of the stored item that it goes next to, or is.
 data Anchored { anchor: Size, item: Value }
 
-fn insert_new(edit items: List<Value>, page: [Value], matches: Matches) {
+// Returns the position of the first new item, or the list's size if there's none. It takes no time
+// for the items before that.
+fn insert_new(edit items: List<Value>, page: [Value], matches: Matches) -> Size {
   var anchor: Size = matches.filter_map(at => at).first() else items.size
+  var first_new: Size = items.size
   var leading = List<Anchored>(), following = List<Anchored>(), is_leading = true
   for index, item in page {
     if matches[index] is some(at) {
@@ -94,15 +99,21 @@ fn insert_new(edit items: List<Value>, page: [Value], matches: Matches) {
       is_leading = false
     } else if is_leading {
       leading.push(Anchored { anchor, item })
+      first_new = min(first_new, anchor)
     } else {
       following.push(Anchored { anchor, item })
+      first_new = min(first_new, anchor + 1)
     }
   }
 
   // The sort is stable, so this is the order of those that have the same anchor.
-  var all = leading
-  for at, item in take replace(edit items, []) { all.push(Anchored { anchor: at, item }) }
-  all.append(following)
-  all.sort_by_int(each => each.anchor)
-  for each in take all { items.push(each.item) }
+  var tail = leading
+  for index, item in take items.split_off(first_new) {
+    tail.push(Anchored { anchor: first_new + index, item })
+  }
+
+  tail.append(following)
+  tail.sort_by_int(each => each.anchor)
+  for each in take tail { items.push(each.item) }
+  first_new
 }

@@ -2,7 +2,7 @@
 
 part proofs/merging
 
-import ./keying { Keying }
+import ./keying { Indexes, Keying }
 import ./matching
 import ./merging_rules {
   are_conflicts, backward, in_dispute, is_conflict, is_disputed_at, is_filled, is_merged,
@@ -20,11 +20,14 @@ pub data Conflict { way_out: List<Text>, older: Value, newer: Value, key: Value?
 
 pub spec fn Conflict.path(self) -> [Text] { backward(@way_out) }
 
+// Each paged list in `stored` needs an index. One that's left afterward is right, if its list is
+// still there.
 pub fn merge_fields(
   edit stored: Fields,
   incoming: Fields,
   winner: Winner,
   keyed: Keying,
+  edit indexes: Indexes,
 ) -> List<Conflict> {
   claim every name: Text {
     stored.has(name) == ((old stored).has(name) or incoming.has(name))
@@ -79,7 +82,9 @@ pub fn merge_fields(
     }
 
     if edit stored.get(name) is some(known) {
-      conflicts.append(inside_field(name, merge(edit known, value, winner, keyed.inside(name))))
+      conflicts.append(
+        inside_field(name, merge(edit known, value, winner, keyed.inside(name), edit indexes))
+      )
     } else {
       stored[name] = value
     }
@@ -119,7 +124,13 @@ fn inside_field(name: Text, take conflicts: List<Conflict>) -> List<Conflict> {
 // Objects are merged a field at a time, and keyed lists an item at a time. Any other value stands
 // or falls as a whole, since another list's items have nothing to pair them by once the lists
 // differ.
-fn merge(edit stored: Value, incoming: Value, winner: Winner, keyed: Keying) -> List<Conflict> {
+fn merge(
+  edit stored: Value,
+  incoming: Value,
+  winner: Winner,
+  keyed: Keying,
+  edit indexes: Indexes,
+) -> List<Conflict> {
   claim is_merged(old stored, incoming, winner, stored)
   claim are_conflicts(old stored, incoming, result)
   claim keeps_omitted(old stored, incoming, stored)
@@ -132,15 +143,16 @@ fn merge(edit stored: Value, incoming: Value, winner: Winner, keyed: Keying) -> 
   }
 
   if incoming is :object(new_fields) and edit stored is :object(fields) {
-    return merge_fields(edit fields, new_fields, winner, keyed)
+    return merge_fields(edit fields, new_fields, winner, keyed, edit indexes)
   }
 
   if incoming is :list(new_items) and keyed.list() is some(list) and edit stored is :list(items) {
     if keyed.counts_as_whole(list) {
+      indexes.swap_remove(list.path)
       return matching.merge_whole(edit items, new_items, list.key, winner)
     }
 
-    return matching.merge_page(edit items, new_items, list.key, winner)
+    return matching.merge_page(edit items, edit indexes[list.path], new_items, list.key, winner)
   }
 
   if agree(stored, incoming) {

@@ -10,8 +10,8 @@ fn fields(object: Str) -> Fields {
 
 // Returns the merged fields, and then a line for each conflict.
 fn merged(older: Str, newer: Str, winner: Winner = :newer) -> List<Text> {
-  var stored = fields(older)
-  conflicts = merge_fields(edit stored, fields(newer), winner, keying.unkeyed)
+  var stored = fields(older), indexes = keying.Indexes()
+  conflicts = merge_fields(edit stored, fields(newer), winner, keying.unkeyed, edit indexes)
   lines: List<Text> = ["{Value.object(stored)}"]
   lines
     + conflicts.map(each => "{each.way_out.reversed().join(".")}: {each.older} then {each.newer}")

@@ -8,7 +8,7 @@ part rehearsing_lists, proofs/rehearsing
 
 import ./adding_rules { has_contradiction, is_said }
 import ./budgeting { Budget, bytes_per_value, name_bytes, ref_bytes }
-import ./keying { ItemKey, KeyedBy, Keying, item_key, unkeyed }
+import ./keying { ItemKey, KeyedBy, Keying, Positions, item_key, unkeyed }
 import ./merging { Winner, agree }
 import ./schemas { Schema }
 import ./splitting { EntityCopy }
@@ -18,13 +18,22 @@ import ./values { Fields, Ref, Value }
 
 // A value as the copies so far would leave it. It borrows from the tables and the copies, since
 // copying a large row would make a small reply slow.
-type Draft = borrowed(read Value) | object(DraftObject) | list(List<Draft>) | keyed(DraftItems)
+type Draft = borrowed(read Value) | object(DraftObject) | list(List<Draft>) | keyed(DraftList)
 
 // A field in `changed` hides any of that name in `base`.
 type DraftObject { base: read Fields, changed: Map<Str, Draft> = Map() }
 
-// A keyed list's items.
+// A keyed list. An item in `changed` hides any with that key in `base`, which only a stored list
+// that's being paged has.
+type DraftList {
+  base: [Value] = [],
+  positions: read Positions = no_positions,
+  changed: DraftItems = Map(),
+}
+
 type DraftItems = Map<ItemKey, Draft>
+
+const no_positions = Positions()
 
 type Rehearsal { winner: Winner, starts_over: Bool, budget: Budget }
 
@@ -57,8 +66,12 @@ fn Rehearsal.add_all(edit self, schema: Schema, rows: Rows, copies: [EntityCopy]
     key: (Str, Str) = (entity.ref.type_name, entity.ref.id)
     if edit drafts.get(key) is some(draft) {
       @merge_copy(schema, edit draft, entity)
-    } else if rows.get(entity.ref) is some(stored) {
-      var draft = DraftObject { base: stored }
+    } else if rows.row(entity.ref) is some(stored) {
+      var draft = DraftObject { base: stored.fields }
+      if not @starts_over {
+        for path, positions in stored.indexes { draft.open_paged(path, positions) }
+      }
+
       @merge_copy(schema, edit draft, entity)
       if not draft.changed.is_empty() { drafts[key] = draft }
     } else {
@@ -118,7 +131,7 @@ fn Rehearsal.merge(edit self, edit draft: Draft, incoming: Value, keyed: Keying,
     draft.open_keyed(list.key)
     if edit draft is :keyed(known) {
       if keyed.counts_as_whole(list) {
-        return @merge_whole(edit known, items, list.key, place_bytes)
+        return @merge_whole(edit known.changed, items, list.key, place_bytes)
       }
 
       return @merge_page(edit known, items, list.key, place_bytes)
@@ -229,7 +242,12 @@ fn Draft.fill_gaps(edit self, incoming: Value) {
 fn Draft.pay_for_copy(self, edit budget: Budget) {
   match self {
     :borrowed(value) => pay_for_value(value, edit budget)
-    :keyed(items) => pay_for_items(items, edit budget)
+    :keyed(list) => {
+      pay_for_items(list.changed, edit budget)
+      for key, at in list.positions {
+        if not list.changed.has(key) { pay_for_value(list.base[at], edit budget) }
+      }
+    }
     :list(drafts) => {
       budget.spend(bytes_per_value)
       for draft in drafts { draft.pay_for_copy(edit budget) }

@@ -36,7 +36,7 @@ fn Rehearsal.merge_whole(
 // last.
 fn Rehearsal.merge_page(
   edit self,
-  edit items: DraftItems,
+  edit list: DraftList,
   page: [Value],
   by: KeyedBy,
   place_bytes: Int,
@@ -45,10 +45,14 @@ fn Rehearsal.merge_page(
 
   for item in page {
     key = item_key(by, item)
-    if edit items.get(key) is some(draft) {
+    if edit list.changed.get(key) is some(draft) {
       @merge_item(edit draft, item, by, place_bytes)
+    } else if list.positions.get(key) is some(at) {
+      var draft = Draft.borrowed(list.base[at])
+      @merge_item(edit draft, item, by, place_bytes)
+      list.changed[key] = draft
     } else {
-      items[key] = :borrowed(item)
+      list.changed[key] = :borrowed(item)
     }
   }
 }
@@ -74,7 +78,22 @@ fn Rehearsal.merge_item(
 
 fn Draft.open_keyed(edit self, by: KeyedBy) {
   if self is :borrowed(:list(items)) {
-    self = :keyed(Map.of(items, item => (item_key(by, item), Draft.borrowed(item))))
+    self = :keyed(DraftList {
+      changed: Map.of(items, item => (item_key(by, item), Draft.borrowed(item))),
+    })
+  }
+}
+
+// Gives a stored list its index, before any copy can put another list in its place.
+fn DraftObject.open_paged(edit self, path: [Text], positions: Positions) {
+  from path, positions
+
+  edit draft = @changed.get_or_insert(path[0], :borrowed(@base[path[0]]))
+  draft.open_object()
+  if edit draft is :object(object) {
+    object.open_paged(path[1..], positions)
+  } else if draft is :borrowed(:list(base)) {
+    draft = :keyed(DraftList { base, positions })
   }
 }
 

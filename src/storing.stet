@@ -3,13 +3,13 @@
 part proofs/storing
 
 import ./adding_rules { Addition, Field, addition, disputes_no_id, stored_atom, with_ids_once }
-import ./keying { Keying }
+import ./keying { Indexes, KeyedList, Keying, positions_of }
 import ./merging { Conflict, Winner, merge_fields }
 import ./merging_rules { is_dispute, is_disputed_at, is_merged, lost_value }
 import ./schemas { Schema }
 import ./splitting { EntityCopy }
 import ./spots { AnyPath, Atom, Spot, atom_at, atom_under, means, value_at }
-import ./values { Fields, Path, Ref, Value }
+import ./values { Fields, Path, Ref, Value, field_at }
 
 // Two copies of an entity gave different values for a field. If that's inside an item of a keyed
 // list, `key` is the item's key, as it was first spelled.
@@ -22,12 +22,20 @@ pub Disagreement is Shown {
   }
 }
 
+pub data Row { fields: Fields, indexes: Indexes = Map() }
+
 // The keys are a type's name, and then an identifier.
-pub type Rows { tables: Map<Text, Map<Text, Fields>> }
+pub type Rows { tables: Map<Text, Map<Text, Row>> }
 
 pub fn Rows.new() -> Rows { Rows { tables: Map() } }
 
 pub fn Rows.get(self, ref: Ref) -> read Fields? {
+  from self
+
+  (try @row(ref)).fields
+}
+
+pub fn Rows.row(self, ref: Ref) -> read Row? {
   from self
 
   (try @tables.get(ref.type_name)).get(ref.id)
@@ -134,15 +142,32 @@ fn Rows.add(
   claim is_stored(addition(old self, [given], winner, self, result), given)
   claim disputes_no_id(schema, result)
 
+  lists = schema.keyed_lists(entity.ref.type_name)
   edit table = @tables.get_or_insert(entity.ref.type_name, Map())
-  edit stored = table.get(entity.ref.id) else {
-    table[entity.ref.id] = entity.fields
+  edit row = table.get(entity.ref.id) else {
+    var first = Row { fields: entity.fields }
+    update_indexes(edit first.indexes, first.fields, lists)
+    table[entity.ref.id] = first
     return []
   }
 
   EntityCopy { ref, fields } = entity.without_id(schema)
-  keyed = Keying { lists: schema.keyed_lists(ref.type_name), starts_over }
-  disagreements_of(ref, merge_fields(edit stored, fields, winner, keyed))
+  conflicts =
+    merge_fields(edit row.fields, fields, winner, Keying { lists, starts_over }, edit row.indexes)
+  update_indexes(edit row.indexes, row.fields, lists)
+  disagreements_of(ref, conflicts)
+}
+
+// This has to follow every copy. One copy can put a null in place of a list, and the next another
+// list, for which the old index would be wrong.
+fn update_indexes(edit indexes: Indexes, fields: Fields, lists: [KeyedList]) {
+  for list in lists {
+    if list.extent is not :whole and field_at(fields, list.path) is some(:list(items)) {
+      if not indexes.has(list.path) { indexes[list.path] = positions_of(list.key, items) }
+    } else {
+      indexes.swap_remove(list.path)
+    }
+  }
 }
 
 // The paths and values are moved, since they can be large.

@@ -43,6 +43,16 @@ pub type Value =
   | object(Fields)
   | ref(Ref)
 
+// Follows a path through plain objects.
+pub fn field_at(fields: Fields, path: [Text]) -> read Value? {
+  from fields
+
+  value = try fields.get(try path.first())
+  if path.size == 1 { return value }
+  :object(inner) = value else return none
+  field_at(inner, path[1..])
+}
+
 // A value is shown as JSON, apart from a reference, which looks like <user 7>.
 pub Value is Shown {
   fn text(self) -> Text {
