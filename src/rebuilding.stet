@@ -9,10 +9,12 @@ import ./repeating { Plan, Visit }
 import ./schemas { Schema, SchemaError, identifying_fields }
 import ./spots { Spot }
 import ./storing { Rows }
+import ./totals
 import ./values { Fields, Path, Ref, Value, max_nesting }
 import ./views { BlockId, Pick, View, Wanted }
 
-// The fields to fetch for one entity. With no `ref`, they belong to the reply around the entities.
+// The fields to fetch for one entity, and its paged lists that are short of their totals. With no
+// `ref`, they belong to the reply around the entities.
 pub data Missing { ref: Ref?, paths: List<Path> }
 
 pub Missing is Shown {
@@ -106,6 +108,10 @@ fn Builder.list(edit self, items: List<Value>, pick: Pick, edit place: Cursor) -
   spec task = task_at(:list(items), pick, old place)
   claim if succeeds { place == old place and @has_rebuilt(old self, task, result) }
 
+  if place.owner is some(ref) and totals.is_short(@schema, @rows, ref, place.path) {
+    @note_missing(place.owner, place.path)
+  }
+
   var trees = List<Tree>()
   for index, item in items {
     invariant place == old place and trees.size == index and @is_after(old self, task)
@@ -139,7 +145,7 @@ fn Builder.scalar(
     invariant every i in 0..index { @covers_field(task, wanted[i].name) }
 
     proof gaps_in_field(@request(), task, each.name)
-    @note_missing(place, each.name)
+    @note_missing(place.owner, place.path + [each.name])
   }
 
   tree
@@ -246,7 +252,7 @@ fn Builder.object(
       _ = place.path.pop()
     } else {
       absent_bytes += member_bytes(each.name)
-      @note_missing(place, each.name)
+      @note_missing(place.owner, place.path + [each.name])
     }
   }
 
@@ -256,20 +262,18 @@ fn Builder.object(
 }
 
 // The list is part of the result, so it counts toward the limit.
-fn Builder.note_missing(edit self, place: Cursor, name: Text) {
+fn Builder.note_missing(edit self, entity: read Ref?, path: Path) {
   claim if succeeds { @has_paid(old self) }
   claim if succeeds {
     every gap: Place {
-      @lists(gap)
-        == ((old self).lists(gap) or (gap.owner == place.owner and gap.path == place.path + [name]))
+      @lists(gap) == ((old self).lists(gap) or (gap.owner == entity and gap.path == path))
     }
   }
 
-  owner: Ref? = place.owner
+  owner: Ref? = entity
   if not @missing.has(owner) {
     @budget.spend(bytes_per_value + (owner.map(ref => ref_bytes(ref)) else 0))
   }
 
-  path = place.path + [name]
   if @missing.get_or_insert(owner, Set()).add(path) { @budget.spend(path_bytes(path)) }
 }

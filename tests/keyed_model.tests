@@ -1,7 +1,8 @@
 // Compares keyed lists with a plain model, which searches for every key and inserts one item at a
 // time.
 
-import entities { Disagreement, DisagreementsTooLarge, Path, Ref, Tables, Value, Winner }
+import entities { Disagreement, DisagreementsTooLarge, Path, Ref, Tables, Value, View, Winner }
+import json
 import random { Rng }
 import ./helpers { keyed_blog }
 import ./samples { one_of }
@@ -218,5 +219,27 @@ test "the lists, the disagreements and the bytes that they need are the model's"
 
     expect tables.add(:entity("post"), reply, bytes, starts_over).disagreements == model.found
     expect lines(posts(tables)) == lines(rows)
+  }
+}
+
+fn is_short(object: json.Node, list: Str, total: Str) -> Bool {
+  object.at(list).value() is :list(items)
+    and object.at(total).value() is :number(source)
+    and source.to_float() is some(count)
+    and F64(items.map(_ => 1).size) < count
+}
+
+test "just the lists that a rebuilt value shows to be short are missing from it" (
+  seed: Int,
+  winner: Winner,
+) {
+  var rng = random.new(seed), tables = keyed_blog(winner)
+  for _ in 0..12 {
+    added = tables.add(:entity("post"), draw_post(edit rng), starts_over: rng.chance(0.25))
+    result = tables.rebuild(added.root, View.parse(one_of(edit rng, ["*", "* ^"])))
+    var short = List<Text>()
+    if is_short(result.value.root(), "comments", "count") { short.push("comments") }
+    if is_short(result.value.at("page"), "edges", "total") { short.push("page.edges") }
+    expect result.missing.flat_map(each => each.paths.map(path => path.join("."))).sorted() == short
   }
 }
