@@ -82,9 +82,10 @@ pub fn merge_fields(
     }
 
     if edit stored.get(name) is some(known) {
-      conflicts.append(
-        inside_field(name, merge(edit known, value, winner, keyed.inside(name), edit indexes))
-      )
+      found = inside_field(name, merge(edit known, value, winner, keyed.inside(name), edit indexes))
+
+      // An append would move each of them again at every level.
+      if conflicts.is_empty() { conflicts = found } else { conflicts.append(found) }
     } else {
       stored[name] = value
     }
