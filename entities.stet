@@ -4,7 +4,9 @@
 pub module
 
 import json
-import ./src/adding_rules { addition, disputes_no_id, has_contradiction, with_ids_once }
+import ./src/adding_rules {
+  addition, disputes_no_id, gives_keyed_list, has_contradiction, with_ids_once,
+}
 import ./src/budgeting
 import ./src/keying
 import ./src/merging
@@ -71,7 +73,8 @@ spec fn Tables.has_added(self, before: Tables, split: splitting.Split, added: Ad
   identical(@schema, before.schema)
     and @winner == before.winner
     and identical(added.root, split.root)
-    and addition(before.rows, copies, @winner, @rows, added.disagreements).keeps_the_rules()
+    and addition(@schema, before.rows, copies, @winner, @rows, added.disagreements)
+      .keeps_the_rules()
     and disputes_no_id(@schema, added.disagreements)
 }
 
@@ -93,7 +96,9 @@ pub fn Tables.add(
     if succeeds {
       @has_added(old self, split, result)
     } else {
-      fails DisagreementsTooLarge and has_contradiction(old @schema, old @rows, split.copies)
+      fails DisagreementsTooLarge
+        and (has_contradiction(old @schema, old @rows, split.copies)
+          or gives_keyed_list(old @schema, split.copies))
     }
   } else {
     fails
@@ -116,7 +121,9 @@ pub fn Tables.add_node(
     if succeeds {
       @has_added(old self, split, result)
     } else {
-      fails DisagreementsTooLarge and has_contradiction(old @schema, old @rows, split.copies)
+      fails DisagreementsTooLarge
+        and (has_contradiction(old @schema, old @rows, split.copies)
+          or gives_keyed_list(old @schema, split.copies))
     }
   } else {
     fails

@@ -4,7 +4,9 @@ import ./merging { Winner }
 import ./merging_rules { in_dispute, kept_value, lost_value }
 import ./schemas { Schema }
 import ./splitting { EntityCopy }
-import ./spots { Atom, Spot, atom_at, atom_under, differ, field_atom, means, omits, value_at }
+import ./spots {
+  Atom, Spot, atom_at, atom_under, differ, field_atom, is_under, means, omits, value_at,
+}
 import ./storing { Disagreement, Rows }
 import ./values { Fields, Ref, Value }
 
@@ -51,8 +53,17 @@ pub spec fn has_contradiction(schema: Schema, rows: Rows, copies: [EntityCopy]) 
   }
 }
 
+pub spec fn gives_keyed_list(schema: Schema, copies: [EntityCopy]) -> Bool {
+  any each in copies {
+    any list in schema.keyed_lists(each.ref.type_name) {
+      value_at(:object(each.fields), list.path) is some(:list(_))
+    }
+  }
+}
+
 // The tables before and after a reply's copies were added, and what the caller was told.
 pub spec data Addition {
+  schema: Schema,
   before: Rows,
   copies: [EntityCopy],
   winner: Winner,
@@ -61,13 +72,23 @@ pub spec data Addition {
 }
 
 pub spec fn addition(
+  schema: Schema,
   before: Rows,
   copies: [EntityCopy],
   winner: Winner,
   after: Rows,
   disagreements: [Disagreement],
 ) -> Addition {
-  Addition { before, copies, winner, after, disagreements }
+  Addition { schema, before, copies, winner, after, disagreements }
+}
+
+// The rules below leave out what's at a keyed list's path, or inside it.
+pub spec fn Addition.is_keyed(self, ref: Ref, spot: Spot) -> Bool {
+  any list in @schema.keyed_lists(ref.type_name) { is_under(list.path, spot) }
+}
+
+pub spec fn Addition.is_keyed_path(self, ref: Ref, path: [Text]) -> Bool {
+  any list in @schema.keyed_lists(ref.type_name) { list.path.is_prefix_of(path) }
 }
 
 pub spec fn stored_atom(rows: Rows, ref: Ref, spot: Spot) -> Atom? {
@@ -91,7 +112,9 @@ pub spec fn Addition.has_the_right_rows(self) -> Bool {
 
 pub spec fn Addition.invents_nothing(self) -> Bool {
   every ref: Ref, spot: Spot {
-    if stored_atom(@after, ref, spot) is some(atom) { @was_said(ref, spot, atom) }
+    if stored_atom(@after, ref, spot) is some(atom) and not @is_keyed(ref, spot) {
+      @was_said(ref, spot, atom)
+    }
   }
 }
 
@@ -106,7 +129,7 @@ pub spec fn Addition.reports_loss(self, ref: Ref, spot: Spot, atom: Atom) -> Boo
 // Whatever was said is now in the tables, or else the caller has been given it.
 pub spec fn Addition.loses_nothing_silently(self) -> Bool {
   every ref: Ref, spot: Spot, atom: Atom {
-    if @was_said(ref, spot, atom) {
+    if @was_said(ref, spot, atom) and not @is_keyed(ref, spot) {
       means(stored_atom(@after, ref, spot), atom) or @reports_loss(ref, spot, atom)
     }
   }
@@ -120,12 +143,14 @@ pub spec fn Addition.is_real(self, disagreement: Disagreement) -> Bool {
       each.ref == ref and identical(value_at(:object(each.fields), path), some(newer))
     }
     and every spot: Spot {
-      if atom_under(path, older, spot) is some(atom) { @was_said(ref, spot, atom) }
+      if atom_under(path, older, spot) is some(atom) and not @is_keyed(ref, spot) {
+        @was_said(ref, spot, atom)
+      }
     }
 }
 
 pub spec fn Addition.reports_only_real_ones(self) -> Bool {
-  every each in @disagreements { @is_real(each) }
+  every each in @disagreements { @is_keyed_path(each.ref, each.path) or @is_real(each) }
 }
 
 // A field of an entity, or of a plain object in it.
@@ -175,7 +200,9 @@ pub spec fn Addition.is_right_for(self, field: Field) -> Bool {
 }
 
 pub spec fn Addition.is_right_for_each_field(self) -> Bool {
-  every field: Field { @is_right_for(field) }
+  every field: Field {
+    @is_keyed_path(field.ref, field.path) or @is_right_for(field)
+  }
 }
 
 // The newest or the oldest of an entity's stored row and its copies.
@@ -200,7 +227,7 @@ pub spec fn Addition.keeps_winner_at(self, ref: Ref, spot: Spot) -> Bool {
 
 // However many copies disagree, all that the winning one says is in the tables.
 pub spec fn Addition.keeps_each_winner(self) -> Bool {
-  every ref: Ref, spot: Spot { @keeps_winner_at(ref, spot) }
+  every ref: Ref, spot: Spot { @is_keyed(ref, spot) or @keeps_winner_at(ref, spot) }
 }
 
 pub spec fn Addition.keeps_the_rules(self) -> Bool {

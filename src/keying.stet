@@ -1,5 +1,6 @@
 // The user's description of the lists whose items are matched by a key, and those keys.
 
+import ./sites { Site }
 import ./values { Path, Ref, Value, whole_digits }
 
 pub type KeyedBy =
@@ -56,11 +57,14 @@ pub fn positions_of(by: KeyedBy, items: [Value]) -> Positions {
 // Follows a walk through an entity's plain objects, to tell when it comes to a keyed list.
 pub data Keying { lists: [KeyedList], starts_over: Bool = false, path: [Text] = [] }
 
+pub spec fn Keying.site(self) -> Site { Site { lists: @lists, path: @path } }
+
 // For a place that no keyed list's path goes through.
 pub const unkeyed = Keying { lists: [] }
 
 pub fn Keying.inside(self, name: Str) -> Keying {
   from self
+  claim identical(result.site(), @site().inside(name))
 
   depth = @path.size
   for list in @lists {

@@ -76,6 +76,8 @@ fn merge_item(edit stored: Value, incoming: Value, by: KeyedBy, winner: Winner) 
   if incoming is :object(new_fields) and edit stored is :object(fields) {
     others = new_fields.filter((name, _) => name != key_field)
     var no_indexes = Indexes()
+
+    // allow(may-not-terminate): `others` is a copy of part of `incoming`.
     var conflicts = merge_fields(edit fields, others, winner, unkeyed, edit no_indexes)
     for edit conflict in conflicts { conflict.key = fields[key_field] }
     return conflicts

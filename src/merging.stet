@@ -8,6 +8,7 @@ import ./merging_rules {
   are_conflicts, backward, in_dispute, is_conflict, is_disputed_at, is_filled, is_merged,
   keeps_omitted, kept_value, lost_value, plainly_differs,
 }
+import ./sites { Site }
 import ./spots { AnyPath, Atom, Spot, atom_at, atom_under, clash, clash_at, means, omits, value_at }
 import ./values { Fields, Value }
 
@@ -58,8 +59,9 @@ pub fn merge_fields(
     }
   }
 
-  claim is_merged(:object(old stored), :object(incoming), winner, :object(stored))
-  claim are_conflicts(:object(old stored), :object(incoming), result)
+  claim is_merged(keyed.site(), :object(old stored), :object(incoming), winner, :object(stored))
+  claim are_conflicts(keyed.site(), :object(old stored), :object(incoming), result)
+  claim every each in result { each.path().size > 0 and incoming.has(each.path()[0]) }
 
   var conflicts = List<Conflict>()
   for name, value in incoming {
@@ -67,17 +69,42 @@ pub fn merge_fields(
       if _rest.has(other) or not incoming.has(other) {
         identical(stored.get(other), (old stored).get(other))
       } else if (old stored).has(other) {
-        stored.has(other) and is_merged((old stored)[other], incoming[other], winner, stored[other])
+        stored.has(other)
+          and is_merged(
+            keyed.site().inside(other),
+            (old stored)[other],
+            incoming[other],
+            winner,
+            stored[other],
+          )
       } else {
         identical(stored.get(other), incoming.get(other))
       }
     }
 
-    invariant every each in conflicts { is_conflict(:object(old stored), :object(incoming), each) }
+    invariant every each in conflicts { each.path().size > 0 and incoming.has(each.path()[0]) }
+    invariant every each in conflicts {
+      keyed.site().covers_path(each.path())
+        or is_conflict(:object(old stored), :object(incoming), each)
+    }
+
     invariant every any_path: AnyPath {
       spec path = any_path.path
-      if is_disputed_at(:object(old stored), :object(incoming), path) and not _rest.has(path[0]) {
+      if is_disputed_at(:object(old stored), :object(incoming), path)
+          and not keyed.site().covers_path(path)
+          and not _rest.has(path[0]) {
         conflicts.any(each => each.path() == path)
+      }
+    }
+
+    invariant every other: Text {
+      if (old stored).get(other) is some(older)
+          and incoming.get(other) is some(newer)
+          and plainly_differs(older, newer)
+          and not _rest.has(other) {
+        any each in conflicts {
+          each.path() == [other] and identical(each.older, older) and identical(each.newer, newer)
+        }
       }
     }
 
@@ -88,15 +115,6 @@ pub fn merge_fields(
       if conflicts.is_empty() { conflicts = found } else { conflicts.append(found) }
     } else {
       stored[name] = value
-    }
-  }
-
-  prove every name: Text {
-    if (old stored).get(name) is some(older)
-        and incoming.get(name) is some(newer)
-        and plainly_differs(older, newer) {
-      clash_at(older, newer, :here)
-        and is_disputed_at(:object(old stored), :object(incoming), [name])
     }
   }
 
@@ -132,8 +150,8 @@ fn merge(
   keyed: Keying,
   edit indexes: Indexes,
 ) -> List<Conflict> {
-  claim is_merged(old stored, incoming, winner, stored)
-  claim are_conflicts(old stored, incoming, result)
+  claim is_merged(keyed.site(), old stored, incoming, winner, stored)
+  claim are_conflicts(keyed.site(), old stored, incoming, result)
   claim keeps_omitted(old stored, incoming, stored)
   claim if plainly_differs(old stored, incoming) {
     identical(stored, if winner is :newer { incoming } else { old stored })

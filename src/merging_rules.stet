@@ -1,6 +1,7 @@
 // What a merge has to do, for its claims. None of this is built.
 
 import ./merging { Conflict, Winner }
+import ./sites { Site }
 import ./spots { AnyPath, Spot, atom_at, clash, omits, value_at }
 import ./values { Value }
 
@@ -38,8 +39,15 @@ pub spec fn is_filled(before: Value, incoming: Value, after: Value) -> Bool {
   }
 }
 
-// Says what a merge leaves, apart from the order of fields.
-pub spec fn is_merged(before: Value, incoming: Value, winner: Winner, after: Value) -> Bool {
+// Says what a merge leaves, apart from the order of fields, and from two copies of a keyed list.
+pub spec fn is_merged(
+  site: Site,
+  before: Value,
+  incoming: Value,
+  winner: Winner,
+  after: Value,
+) -> Bool {
+  if before is :list(_) and incoming is :list(_) and site.is_keyed() { return true }
   if in_dispute(before, incoming) {
     return identical(after, kept_value(winner, before, incoming))
   }
@@ -48,7 +56,7 @@ pub spec fn is_merged(before: Value, incoming: Value, winner: Winner, after: Val
     (before, incoming) else return is_filled(before, incoming, after)
   after is :object(kept) and every name: Text {
     if older.get(name) is some(was) and newer.get(name) is some(given) {
-      kept.get(name) is some(now) and is_merged(was, given, winner, now)
+      kept.get(name) is some(now) and is_merged(site.inside(name), was, given, winner, now)
     } else {
       identical(kept.get(name), older.get(name) else newer.get(name))
     }
@@ -85,10 +93,21 @@ pub spec fn is_disputed_at(before: Value, incoming: Value, path: [Text]) -> Bool
     and in_dispute(older, newer)
 }
 
-// There's a conflict for each path at which the values are in dispute, and for no other.
-pub spec fn are_conflicts(before: Value, incoming: Value, conflicts: [Conflict]) -> Bool {
-  every each in conflicts { is_conflict(before, incoming, each) } and every any_path: AnyPath {
-    spec path = any_path.path
-    if is_disputed_at(before, incoming, path) { conflicts.any(each => each.path() == path) }
+// Outside keyed lists, there's a conflict for each path at which the values are in dispute, and for
+// no other.
+pub spec fn are_conflicts(
+  site: Site,
+  before: Value,
+  incoming: Value,
+  conflicts: [Conflict],
+) -> Bool {
+  every each in conflicts {
+    site.covers_path(each.path()) or is_conflict(before, incoming, each)
   }
+    and every any_path: AnyPath {
+      spec path = any_path.path
+      if is_disputed_at(before, incoming, path) and not site.covers_path(path) {
+        conflicts.any(each => each.path() == path)
+      }
+    }
 }

@@ -69,6 +69,8 @@ const no_fields = Fields()
 // there. The entity is borrowed, since each level has a cursor and an identifier can be long.
 type Cursor { owner: read Ref?, path: Path = [] }
 
+fn Cursor.path_to(self, name: Text) -> Path { @path + [name] }
+
 type Builder {
   schema: read Schema,
   rows: read Rows,
@@ -108,6 +110,7 @@ fn Builder.list(edit self, items: List<Value>, pick: Pick, edit place: Cursor) -
   spec task = task_at(:list(items), pick, old place)
   claim if succeeds { place == old place and @has_rebuilt(old self, task, result) }
 
+  proof gaps_at_list(@request(), task)
   if place.owner is some(ref) and totals.is_short(@schema, @rows, ref, place.path) {
     @note_missing(place.owner, place.path)
   }
@@ -115,6 +118,10 @@ fn Builder.list(edit self, items: List<Value>, pick: Pick, edit place: Cursor) -
   var trees = List<Tree>()
   for index, item in items {
     invariant place == old place and trees.size == index and @is_after(old self, task)
+    invariant every gap: Place {
+      if rules.is_short_list(@request(), task, gap) { @lists(gap) }
+    }
+
     invariant every i in 0..index { @is_built(task_at(items[i], pick, place), trees[i]) }
 
     proof gaps_in_item(@request(), items, index, pick, place)
@@ -145,7 +152,7 @@ fn Builder.scalar(
     invariant every i in 0..index { @covers_field(task, wanted[i].name) }
 
     proof gaps_in_field(@request(), task, each.name)
-    @note_missing(place.owner, place.path + [each.name])
+    @note_missing(place.owner, place.path_to(each.name))
   }
 
   tree
@@ -252,7 +259,7 @@ fn Builder.object(
       _ = place.path.pop()
     } else {
       absent_bytes += member_bytes(each.name)
-      @note_missing(place.owner, place.path + [each.name])
+      @note_missing(place.owner, place.path_to(each.name))
     }
   }
 

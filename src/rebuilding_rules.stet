@@ -3,8 +3,9 @@
 import json { Tree }
 import ./rebuilding { Missing }
 import ./schemas { Schema }
-import ./spots { Atom, Spot, atom_in_tree, atom_of }
+import ./spots { Atom, Spot, atom_in_tree, atom_of, value_at }
 import ./storing { Rows }
+import ./totals { exceeds }
 import ./values { Path, Ref, Value }
 import ./views { Pick, View }
 
@@ -126,11 +127,32 @@ pub spec fn follows_view(request: Request, task: Task, tree: Tree) -> Bool {
   every spot: Spot { follows_view_to(request, task, tree, spot) }
 }
 
+// The entity has a paged list at this path, with fewer items than the number at its total's path.
+pub spec fn is_short_of_total(schema: Schema, rows: Rows, ref: Ref, path: [Text]) -> Bool {
+  row = rows.get(ref) else return false
+  value_at(:object(row), path) is some(:list(items))
+    and any list in schema.keyed_lists(ref.type_name) {
+      list.path == path
+        and list.extent is :paged_with_total(total_path)
+        and value_at(:object(row), total_path) is some(:number(total))
+        and exceeds(total, items.size)
+    }
+}
+
+pub spec fn is_short_list(request: Request, task: Task, gap: Place) -> Bool {
+  task.value is :list(_)
+    and gap.owner == task.owner
+    and gap.path == task.path
+    and task.owner is some(ref)
+    and is_short_of_total(request.schema, request.rows, ref, task.path)
+}
+
 // The view asks for each field on the way to the spot, and the first that isn't known belongs at
-// `gap`. This follows a `^` without end, and knows nothing of where an entity is written in full.
+// `gap`, or else the spot has a short list that does. This follows a `^` without end, and knows
+// nothing of where an entity is written in full.
 pub spec fn leads_to_gap(request: Request, task: Task, spot: Spot, gap: Place) -> Bool {
   match spot {
-    :here => false
+    :here => is_short_list(request, task, gap)
     :item(index, rest) => {
       :list(items) = task.value else return false
       value = items.get(index) else return false

@@ -6,7 +6,7 @@
 
 part rehearsing_lists, proofs/rehearsing
 
-import ./adding_rules { has_contradiction, is_said }
+import ./adding_rules { gives_keyed_list, has_contradiction, is_said }
 import ./budgeting { Budget, bytes_per_value, name_bytes, ref_bytes }
 import ./keying { ItemKey, KeyedBy, Keying, Positions, item_key, unkeyed }
 import ./merging { Winner, agree }
@@ -45,7 +45,7 @@ pub fn disagreements_fit(
   max_bytes: Size,
   starts_over: Bool = false,
 ) -> Bool {
-  claim result or has_contradiction(schema, rows, copies)
+  claim result or has_contradiction(schema, rows, copies) or gives_keyed_list(schema, copies)
 
   var rehearsal = Rehearsal { winner, starts_over, budget: Budget(max_bytes) }
   rehearsal.add_all(schema, rows, copies) catch _ { return false }
@@ -54,12 +54,14 @@ pub fn disagreements_fit(
 
 // This fails as soon as the budget runs out, and in no other way.
 fn Rehearsal.add_all(edit self, schema: Schema, rows: Rows, copies: [EntityCopy]) {
-  claim if fails { has_contradiction(schema, rows, copies) }
+  claim if fails {
+    has_contradiction(schema, rows, copies) or gives_keyed_list(schema, copies)
+  }
 
   // An entity has a draft once it differs from what's stored.
   var drafts = Map<(Str, Str), DraftObject>()
   for entity in copies {
-    invariant every ref: Ref {
+    invariant gives_keyed_list(schema, copies) or every ref: Ref {
       if drafts.get((ref.type_name, ref.id)) is some(draft) { draft.was_said(rows, copies, ref) }
     }
 
@@ -69,7 +71,11 @@ fn Rehearsal.add_all(edit self, schema: Schema, rows: Rows, copies: [EntityCopy]
     } else if rows.row(entity.ref) is some(stored) {
       var draft = DraftObject { base: stored.fields }
       if not @starts_over {
-        for path, positions in stored.indexes { draft.open_paged(path, positions) }
+        for path, positions in stored.indexes {
+          invariant draft.was_said(rows, copies, entity.ref)
+
+          draft.open_paged(path, positions)
+        }
       }
 
       @merge_copy(schema, edit draft, entity)
@@ -82,8 +88,10 @@ fn Rehearsal.add_all(edit self, schema: Schema, rows: Rows, copies: [EntityCopy]
 
 fn Rehearsal.merge_copy(edit self, schema: Schema, edit row: DraftObject, entity: EntityCopy) {
   from entity
-  claim if succeeds { row.comes_from(old row, entity.fields) }
-  claim if fails {
+  spec has_list = gives_keyed_list(schema, [entity])
+
+  claim if succeeds and not has_list { row.comes_from(old row, entity.fields) }
+  claim if fails and not has_list {
     (old row).clashes(entity.fields, schema.id_fields(entity.ref.type_name))
   }
 
@@ -102,11 +110,12 @@ fn Rehearsal.merge_fields(
   place_bytes: Int,
 ) {
   from incoming
-  claim if succeeds { object.comes_from(old object, incoming) }
-  claim if fails { (old object).clashes(incoming, skipped) }
+  spec has_list = keyed.site().finds_list(:object(incoming))
+  claim if succeeds and not has_list { object.comes_from(old object, incoming) }
+  claim if fails and not has_list { (old object).clashes(incoming, skipped) }
 
   for name, value in incoming {
-    invariant object.comes_from(old object, incoming)
+    invariant has_list or object.comes_from(old object, incoming)
 
     if not skipped.has(name) and object.prepare(name, value) {
       @merge(edit object.changed[name], value, keyed.inside(name), place_bytes + name_bytes(name))
@@ -116,8 +125,11 @@ fn Rehearsal.merge_fields(
 
 fn Rehearsal.merge(edit self, edit draft: Draft, incoming: Value, keyed: Keying, place_bytes: Int) {
   from incoming
-  claim if succeeds { draft.comes_from(old draft, incoming) }
-  claim if fails { (old draft).clashes(incoming) }
+  claim if succeeds and not keyed.site().finds_list(incoming) {
+    draft.comes_from(old draft, incoming)
+  }
+
+  claim if fails and not keyed.site().finds_list(incoming) { (old draft).clashes(incoming) }
 
   if incoming is :object(fields) {
     draft.open_object()
@@ -178,7 +190,7 @@ fn Draft.agrees_with(self, incoming: Value) -> Bool {
   prove if differ(@atom(:here), atom_at(incoming, :here)) { @clashes(incoming) }
   match self {
     :borrowed(value) => agree(value, incoming)
-    :keyed(_) => incoming is :list(_)
+    :keyed(_) => incoming is :list(_)  // Two lists are matched by key before they can get here.
     :object(object) => {
       :object(fields) = incoming else return false
       proof clash_in_object(object, fields)

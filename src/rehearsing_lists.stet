@@ -87,10 +87,13 @@ fn Draft.open_keyed(edit self, by: KeyedBy) {
 // Gives a stored list its index, before any copy can put another list in its place.
 fn DraftObject.open_paged(edit self, path: [Text], positions: Positions) {
   from path, positions
+  decreases path.size
+  claim every name: Text, rest: Spot { @atom(name, rest) == (old self).atom(name, rest) }
 
   edit draft = @changed.get_or_insert(path[0], :borrowed(@base[path[0]]))
   draft.open_object()
   if edit draft is :object(object) {
+    // allow(deep-input): the path leads to a stored list, so it's within max_nesting.
     object.open_paged(path[1..], positions)
   } else if draft is :borrowed(:list(base)) {
     draft = :keyed(DraftList { base, positions })

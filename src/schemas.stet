@@ -54,12 +54,25 @@ pub SchemaError is Shown {
 
 // Entity types that have been checked against each other.
 pub type Schema { types: Map<Text, EntityType> }
+  claim every _, each in @types { keys_no_identifier(each) }
+
+// So an entity that's rebuilt as just its identifier holds no keyed list.
+pub spec fn keys_no_identifier(entity_type: EntityType) -> Bool {
+  every list in entity_type.keyed_lists {
+    list.path.size > 0 and not is_identifying(entity_type, list.path[0])
+  }
+}
+
+pub spec fn is_identifying(entity_type: EntityType, name: Text) -> Bool {
+  entity_type.id_fields.has(name) or (entity_type.tag is some(tag) and tag.field == name)
+}
 
 // The types may come in any order, and may nest each other and themselves.
 pub fn Schema.new(types: List<EntityType>) -> Schema fails SchemaError {
   var schema = Schema { types: Map() }
   for each in types {
     if schema.types.has(each.name) { fail SchemaError.repeated_type(each.name) }
+    check_keyed_lists(each)
     schema.types[each.name] = each
   }
 
@@ -71,7 +84,6 @@ pub fn Schema.new(types: List<EntityType>) -> Schema fails SchemaError {
     }
 
     schema.check_nests(each.nests)
-    check_keyed_lists(each)
   }
 
   schema
@@ -131,6 +143,8 @@ fn Schema.check_nests(self, nests: Nests) {
 }
 
 fn check_keyed_lists(entity_type: EntityType) {
+  claim if succeeds { keys_no_identifier(entity_type) }
+
   EntityType { nests, keyed_lists, .. } = entity_type
   for index, list in keyed_lists {
     check_path(nests, list.path)
@@ -156,7 +170,7 @@ fn enters_entity(shape: Shape, path: [Text]) -> Bool {
   name = path.first() else return false
   match shape {
     :entity(_) | :one_of(_) => true
-    :object(nests) => shape_of(nests, name) is some(inner) and enters_entity(inner, path[1..])
+    :object(nests) => nests.any(nest => nest.0 == name and enters_entity(nest.1, path[1..]))
     :each_field(inner) => enters_entity(inner, path[1..])
   }
 }

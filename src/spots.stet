@@ -108,3 +108,8 @@ pub spec fn atom_under(path: [Text], value: Value, spot: Spot) -> Atom? {
   :field(name, rest) = spot else return none
   if name == path[0] { atom_under(path[1..], value, rest) } else { none }
 }
+
+// The spot is at the path, or inside the value that's there.
+pub spec fn is_under(path: [Text], spot: Spot) -> Bool {
+  path.size == 0 or (spot is :field(name, rest) and name == path[0] and is_under(path[1..], rest))
+}

@@ -7,6 +7,7 @@ import ./keying { Indexes, KeyedList, Keying, positions_of }
 import ./merging { Conflict, Winner, merge_fields }
 import ./merging_rules { is_dispute, is_disputed_at, is_merged, lost_value }
 import ./schemas { Schema }
+import ./sites { Site }
 import ./splitting { EntityCopy }
 import ./spots { AnyPath, Atom, Spot, atom_at, atom_under, means, value_at }
 import ./values { Fields, Path, Ref, Value, field_at }
@@ -85,7 +86,7 @@ pub fn Rows.add_all(
     }
   }
 
-  claim addition(old self, given, winner, self, result).keeps_the_rules()
+  claim addition(schema, old self, given, winner, self, result).keeps_the_rules()
   claim disputes_no_id(schema, result)
 
   spec all = copies
@@ -93,6 +94,7 @@ pub fn Rows.add_all(
   for index, entity in take copies {
     // The rules hold for the copies so far, as if the reply had ended there.
     invariant addition(
+      schema,
       old self,
       with_ids_once(schema, old self, all[..index]),
       winner,
@@ -101,11 +103,11 @@ pub fn Rows.add_all(
     ).keeps_the_rules()
 
     spec earlier = with_ids_once(schema, old self, all[..index])
-    spec done = addition(old self, earlier, winner, self, disagreements)
+    spec done = addition(schema, old self, earlier, winner, self, disagreements)
     spec next = @as_given(schema, all[index])
     prove identical(with_ids_once(schema, old self, all[..index + 1]), earlier + [next])
     found = @add(schema, entity, winner, starts_over)
-    spec step = addition(done.after, [next], winner, self, found)
+    spec step = addition(schema, done.after, [next], winner, self, found)
     proof still_keeps_the_rules(done, step, next)
     disagreements.append(found)
   }
@@ -139,7 +141,7 @@ fn Rows.add(
     }
   }
 
-  claim is_stored(addition(old self, [given], winner, self, result), given)
+  claim is_stored(addition(schema, old self, [given], winner, self, result), given)
   claim disputes_no_id(schema, result)
 
   lists = schema.keyed_lists(entity.ref.type_name)

@@ -1,19 +1,23 @@
 // Tells whether a paged list has fewer items than its total.
 
 import json
-import ./keying { Keying }
+import ./rebuilding_rules { is_short_of_total }
 import ./schemas { Schema }
 import ./storing { Rows }
 import ./values { Path, Ref, field_at }
 
 // This looks the list up in the row, since a list inside another list can have the same path.
 pub fn is_short(schema: Schema, rows: Rows, ref: Ref, path: Path) -> Bool {
-  list = Keying { lists: schema.keyed_lists(ref.type_name), path }.list() else return false
-  list.extent is :paged_with_total(total_path)
-    and rows.get(ref) is some(row)
-    and field_at(row, path) is some(:list(items))
-    and field_at(row, total_path) is some(:number(total))
-    and exceeds(total, items.size)
+  claim result == is_short_of_total(schema, rows, ref, path)
+
+  schema.keyed_lists(ref.type_name).any(list => {
+    list.path == path
+      and list.extent is :paged_with_total(total_path)
+      and rows.get(ref) is some(row)
+      and field_at(row, path) is some(:list(items))
+      and field_at(row, total_path) is some(:number(total))
+      and exceeds(total, items.size)
+  })
 }
 
 pub fn exceeds(total: json.Number, count: Size) -> Bool {

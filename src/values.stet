@@ -1,6 +1,7 @@
 // What the tables hold: JSON values in which each entity has been replaced by a reference.
 
 import json
+import ./spots { value_at }
 
 // Replies, views and rebuilt values are walked by recursion, so the stack limits how deep they go.
 pub const max_nesting = 1_000
@@ -46,6 +47,11 @@ pub type Value =
 // Follows a path through plain objects.
 pub fn field_at(fields: Fields, path: [Text]) -> read Value? {
   from fields
+  claim if path.size > 0 {
+    identical(result, value_at(:object(fields), path))
+  } else {
+    result is none
+  }
 
   value = try fields.get(try path.first())
   if path.size == 1 { return value }

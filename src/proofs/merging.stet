@@ -53,18 +53,20 @@ pub spec fn lost_atom(before: Value, incoming: Value, winner: Winner, spot: Spot
 }
 
 pub proof fn merged_at_spot(
+  site: Site,
   before: Value,
   incoming: Value,
   winner: Winner,
   after: Value,
   spot: Spot,
 ) {
-  require is_merged(before, incoming, winner, after)
+  require is_merged(site, before, incoming, winner, after), not site.covers(spot)
 
   spec older = atom_at(before, spot)
   spec newer = atom_at(incoming, spot)
   spec kept = atom_at(after, spot)
   spec lost = lost_atom(before, incoming, winner, spot)
+  claim not site.covers_path(shared_path(before, incoming, spot))
   claim kept is none or kept == older or kept == newer
   claim older is none or kept == older or lost == older
   claim if newer is some(atom) { means(kept, atom) or lost == newer }
@@ -77,18 +79,19 @@ pub proof fn merged_at_spot(
   }
 
   if spot is :field(name, rest) and left.has(name) and right.has(name) {
-    merged_at_spot(left[name], right[name], winner, merged[name], rest)
+    merged_at_spot(site.inside(name), left[name], right[name], winner, merged[name], rest)
   }
 }
 
 pub proof fn merged_at_path(
+  site: Site,
   before: Value,
   incoming: Value,
   winner: Winner,
   after: Value,
   path: [Text],
 ) {
-  require is_merged(before, incoming, winner, after)
+  require is_merged(site, before, incoming, winner, after), not site.covers_path(path)
 
   spec older = value_at(before, path)
   spec newer = value_at(incoming, path)
@@ -102,6 +105,6 @@ pub proof fn merged_at_path(
 
   (:object(left), :object(right), :object(merged)) = (before, incoming, after) else return
   if path.first() is some(name) and left.has(name) and right.has(name) {
-    merged_at_path(left[name], right[name], winner, merged[name], path[1..])
+    merged_at_path(site.inside(name), left[name], right[name], winner, merged[name], path[1..])
   }
 }

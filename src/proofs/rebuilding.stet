@@ -62,7 +62,7 @@ spec fn leads_directly(
   claim if result { rules.leads_to_gap(request, task, spot, gap) }
 
   match spot {
-    :here => false
+    :here => rules.is_short_list(request, task, gap)
     :item(index, rest) => {
       :list(items) = task.value else return false
       value = items.get(index) else return false
@@ -173,6 +173,14 @@ proof fn entity_is_the_same_anywhere(request: Request, planned: Planned, task: T
   }
 }
 
+proof fn gaps_at_list(request: Request, task: Task) {
+  claim every gap: Place {
+    if rules.is_short_list(request, task, gap) { rules.is_gap(request, task, gap) }
+  } by {
+    prove rules.leads_to_gap(request, task, :here, gap)
+  }
+}
+
 proof fn gaps_in_item(request: Request, items: List<Value>, index: Int, pick: Pick, place: Cursor) {
   require 0 <= index < items.size
 
@@ -271,9 +279,20 @@ proof fn identifier_can_stand_in(request: Request, ref: Ref, id: BlockId) {
   }
 }
 
-// Without braces, only an identifier can be missing.
+// The task is for an entity, or for something in its identifier fields or its tag.
+spec fn is_in_identifier(request: Request, task: Task) -> Bool {
+  task.value is :ref(_)
+    or (task.owner is some(ref)
+      and request.schema.described(ref.type_name) is some(found)
+      and task.path.size > 0
+      and schemas.is_identifying(found, task.path[0]))
+}
+
+// From an entity without braces, only an identifier can be missing.
 proof fn leads_to_id(request: Request, task: Task, spot: Spot, gap: Place) {
-  claim if task.pick is :as_is and rules.leads_to_gap(request, task, spot, gap) {
+  claim if task.pick is :as_is
+      and is_in_identifier(request, task)
+      and rules.leads_to_gap(request, task, spot, gap) {
     rules.is_absent_id(request, gap)
   }
 }

@@ -5,7 +5,12 @@ part of rehearsing
 spec fn Draft.atom(self, spot: Spot) -> Atom? {
   match self {
     :borrowed(value) => atom_at(value, spot)
-    :keyed(_) => none
+    // This is right until a copy gives the list, and the claims stop there.
+    :keyed(list) => {
+      if spot is :here { return Atom.list(list.base.size) }
+      :item(index, rest) = spot else return none
+      atom_at(try list.base.get(index), rest)
+    }
     :object(object) => {
       if spot is :here { return Atom.object }
       :field(name, rest) = spot else return none

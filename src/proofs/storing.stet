@@ -2,23 +2,29 @@
 
 part of storing
 
+spec fn site_of(step: Addition, entity: EntityCopy) -> Site {
+  Site { lists: step.schema.keyed_lists(entity.ref.type_name), path: [] }
+}
+
 // What storing one copy does.
 spec fn is_stored(step: Addition, entity: EntityCopy) -> Bool {
   given = Value.object(entity.fields)
+  site = site_of(step, entity)
   identical(step.copies, [entity])
     and every other: Ref {
       other == entity.ref or identical(step.after.get(other), step.before.get(other))
     }
     and step.after.get(entity.ref) is some(now)
     and if step.before.get(entity.ref) is some(was) {
-      is_merged(:object(was), given, step.winner, :object(now))
+      is_merged(site, :object(was), given, step.winner, :object(now))
         and every each in step.disagreements {
           each.ref == entity.ref
-            and is_dispute(:object(was), given, each.path, each.older, each.newer)
+            and (site.covers_path(each.path)
+              or is_dispute(:object(was), given, each.path, each.older, each.newer))
         }
         and every any_path: AnyPath {
           spec path = any_path.path
-          if is_disputed_at(:object(was), given, path) {
+          if is_disputed_at(:object(was), given, path) and not site.covers_path(path) {
             step.disagreements.any(each => each.path == path)
           }
         }
@@ -37,7 +43,10 @@ spec fn joined(done: Addition, step: Addition) -> Addition {
 }
 
 spec fn is_next(done: Addition, step: Addition, entity: EntityCopy) -> Bool {
-  identical(step.before, done.after) and step.winner == done.winner and is_stored(step, entity)
+  identical(step.schema, done.schema)
+    and identical(step.before, done.after)
+    and step.winner == done.winner
+    and is_stored(step, entity)
 }
 
 proof fn still_keeps_the_rules(done: Addition, step: Addition, entity: EntityCopy) {
@@ -47,13 +56,15 @@ proof fn still_keeps_the_rules(done: Addition, step: Addition, entity: EntityCop
   still_right_at_spots(done, step, entity)
   still_real(done, step, entity)
   still_right_for_fields(done, step, entity)
-  prove every ref: Ref, spot: Spot { joined(done, step).keeps_winner_at(ref, spot) } by {
+  prove every ref: Ref, spot: Spot {
+    if not done.is_keyed(ref, spot) { joined(done, step).keeps_winner_at(ref, spot) }
+  } by {
     still_keeps_winner(done, step, entity, ref, spot)
   }
 }
 
 proof fn step_at_spot(step: Addition, entity: EntityCopy, ref: Ref, spot: Spot) {
-  require is_stored(step, entity)
+  require is_stored(step, entity), not step.is_keyed(ref, spot)
 
   spec kept = stored_atom(step.after, ref, spot)
   claim if kept is some(atom) { step.was_said(ref, spot, atom) }
@@ -65,7 +76,14 @@ proof fn step_at_spot(step: Addition, entity: EntityCopy, ref: Ref, spot: Spot) 
   }
 
   if ref == entity.ref and step.before.get(ref) is some(was) and step.after.get(ref) is some(now) {
-    merging.merged_at_spot(:object(was), :object(entity.fields), step.winner, :object(now), spot)
+    merging.merged_at_spot(
+      site_of(step, entity),
+      :object(was),
+      :object(entity.fields),
+      step.winner,
+      :object(now),
+      spot,
+    )
   }
 }
 
@@ -78,13 +96,15 @@ proof fn still_right_at_spots(done: Addition, step: Addition, entity: EntityCopy
   claim all.loses_nothing_silently()
 
   prove every ref: Ref, spot: Spot {
-    if stored_atom(all.after, ref, spot) is some(atom) { all.was_said(ref, spot, atom) }
+    if stored_atom(all.after, ref, spot) is some(atom) and not all.is_keyed(ref, spot) {
+      all.was_said(ref, spot, atom)
+    }
   } by {
     step_at_spot(step, entity, ref, spot)
   }
 
   prove every ref: Ref, spot: Spot, atom: Atom {
-    if all.was_said(ref, spot, atom) {
+    if all.was_said(ref, spot, atom) and not all.is_keyed(ref, spot) {
       means(stored_atom(all.after, ref, spot), atom) or all.reports_loss(ref, spot, atom)
     }
   } by {
@@ -114,7 +134,9 @@ proof fn still_real(done: Addition, step: Addition, entity: EntityCopy) {
   claim all.reports_only_real_ones()
 
   was = step.before.get(entity.ref) else return
-  prove every each in step.disagreements { all.is_real(each) } by {
+  prove every each in step.disagreements {
+    if not all.is_keyed_path(each.ref, each.path) { all.is_real(each) }
+  } by {
     prove every spot: Spot {
       if atom_under(each.path, each.older, spot) is some(atom) {
         stored_atom(done.after, entity.ref, spot) == atom
@@ -129,13 +151,16 @@ proof fn still_right_for_fields(done: Addition, step: Addition, entity: EntityCo
   require is_next(done, step, entity), done.is_right_for_each_field()
   claim joined(done, step).is_right_for_each_field()
 
-  prove every field: Field { joined(done, step).is_right_for(field) } by {
+  prove every field: Field {
+    if not done.is_keyed_path(field.ref, field.path) { joined(done, step).is_right_for(field) }
+  } by {
     still_right_for(done, step, entity, field)
   }
 }
 
 proof fn still_right_for(done: Addition, step: Addition, entity: EntityCopy, field: Field) {
   require is_next(done, step, entity), done.is_right_for(field)
+  require not done.is_keyed_path(field.ref, field.path)
 
   spec all = joined(done, step)
   claim all.is_right_for(field)
@@ -144,6 +169,7 @@ proof fn still_right_for(done: Addition, step: Addition, entity: EntityCopy, fie
       and step.before.get(field.ref) is some(was)
       and step.after.get(field.ref) is some(now) {
     merging.merged_at_path(
+      site_of(step, entity),
       :object(was),
       :object(entity.fields),
       step.winner,
@@ -164,9 +190,17 @@ proof fn still_keeps_winner(
   spot: Spot,
 ) {
   require is_next(done, step, entity), done.keeps_winner_at(ref, spot)
+  require not done.is_keyed(ref, spot)
   claim joined(done, step).keeps_winner_at(ref, spot)
 
   if ref == entity.ref and step.before.get(ref) is some(was) and step.after.get(ref) is some(now) {
-    merging.merged_at_spot(:object(was), :object(entity.fields), step.winner, :object(now), spot)
+    merging.merged_at_spot(
+      site_of(step, entity),
+      :object(was),
+      :object(entity.fields),
+      step.winner,
+      :object(now),
+      spot,
+    )
   }
 }
