@@ -1,5 +1,6 @@
 // The user's description of the lists whose items are matched by a key, and those keys.
 
+import ./matching_rules { has_each_key_once, is_indexed }
 import ./sites { Site }
 import ./values { Path, Ref, Value, whole_digits }
 
@@ -38,6 +39,8 @@ pub fn key_of(by: KeyedBy, item: Value) -> ItemKey? {
 
 // For an item of a list that splitting has accepted.
 pub fn item_key(by: KeyedBy, item: Value) -> ItemKey {
+  claim key_of(by, item) == result
+
   key_of(by, item) else panic("a reply is refused if an item has no key")
 }
 
@@ -49,9 +52,36 @@ pub type Positions = Map<ItemKey, Size>
 pub type Indexes = Map<Path, Positions>
 
 pub fn positions_of(by: KeyedBy, items: [Value]) -> Positions {
+  claim if has_each_key_once(by, items) { is_indexed(by, items, result) }
+
   var positions = Positions()
-  for at, item in items { positions[item_key(by, item)] = at }
+  index_from(0, by, items, edit positions)
   positions
+}
+
+pub fn index_from(start: Size, by: KeyedBy, items: [Value], edit positions: Positions) {
+  claim if has_each_key_once(by, items) and is_indexed_before(start, by, items, old positions) {
+    is_indexed(by, items, positions)
+  }
+
+  for at in start..items.size {
+    invariant if has_each_key_once(by, items)
+        and is_indexed_before(start, by, items, old positions) {
+      is_indexed_before(at, by, items, positions)
+    }
+
+    positions[item_key(by, items[at])] = at
+  }
+}
+
+// The positions from `end` on may be out of date, but no key has left the list.
+pub spec fn is_indexed_before(end: Int, by: KeyedBy, items: [Value], positions: Positions) -> Bool {
+  every at, item in items {
+    at >= end or (key_of(by, item) is some(key) and positions.get(key) == at)
+  }
+    and every key, _ in positions {
+      any item in items { key_of(by, item) == key }
+    }
 }
 
 // Follows a walk through an entity's plain objects, to tell when it comes to a keyed list.

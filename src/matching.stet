@@ -1,6 +1,15 @@
 // Combines two copies of a keyed list.
 
-import ./keying { Indexes, KeyedBy, Positions, item_key, positions_of, unkeyed }
+part proofs/matching
+
+import ./keying {
+  Indexes, KeyedBy, Positions, index_from, item_key, key_of, key_spelling, positions_of, unkeyed,
+}
+import ./matching_rules {
+  has_each_key_once, has_keys_of, has_same_keys, is_indexed, items_keep_fields, keeps_fields,
+  keeps_order, same_key,
+}
+import ./merging_rules { keeps_omitted }
 import ./merging { Conflict, Winner, merge_fields }
 import ./values { Value }
 
@@ -10,6 +19,12 @@ pub fn merge_whole(
   by: KeyedBy,
   winner: Winner,
 ) -> List<Conflict> {
+  claim if has_each_key_once(by, old items) and has_each_key_once(by, incoming) {
+    has_each_key_once(by, items)
+      and has_same_keys(by, items, if winner is :newer { incoming } else { old items })
+      and items_keep_fields(by, old items, incoming, items)
+  }
+
   positions = positions_of(by, items)
   matches = incoming.map(item => positions.get(item_key(by, item)))
   if is_in_step(matches, items.size) {
@@ -38,10 +53,19 @@ pub fn merge_page(
   by: KeyedBy,
   winner: Winner,
 ) -> List<Conflict> {
+  claim if is_indexed(by, old items, old positions) and has_each_key_once(by, page) {
+    has_each_key_once(by, items)
+      and has_keys_of(by, items, old items)
+      and has_keys_of(by, items, page)
+      and keeps_order(by, old items, items)
+      and items_keep_fields(by, old items, page, items)
+      and is_indexed(by, items, positions)
+  }
+
   matches = page.map(item => positions.get(item_key(by, item)))
   conflicts = merge_matches(edit items, page, matches, by, winner)
-  first_new = insert_new(edit items, page, matches)
-  for at in first_new..items.size { positions[item_key(by, items[at])] = at }
+  first_new = insert_new(edit items, page, matches, proof_only(by))
+  index_from(first_new, by, items, edit positions)
   conflicts
 }
 
@@ -60,8 +84,18 @@ fn merge_matches(
   by: KeyedBy,
   winner: Winner,
 ) -> List<Conflict> {
+  claim if are_matches(by, old items, incoming, matches) {
+    is_combined(by, old items, incoming, items)
+  }
+
   var conflicts = List<Conflict>()
   for index, item in incoming {
+    invariant if are_matches(by, old items, incoming, matches) {
+      is_combined(by, old items, incoming, items) and every later in index..incoming.size {
+        if matches[later] is some(at) { identical(items[at], (old items)[at]) }
+      }
+    }
+
     if matches[index] is some(at) {
       conflicts.append(merge_item(edit items[at], item, by, winner))
     }
@@ -72,6 +106,10 @@ fn merge_matches(
 
 // The key is left out, since it could differ only in its spelling.
 fn merge_item(edit stored: Value, incoming: Value, by: KeyedBy, winner: Winner) -> List<Conflict> {
+  claim keeps_omitted(old stored, incoming, stored)
+  claim identical(key_spelling(by, stored), key_spelling(by, old stored))
+  claim same_key(by, stored, old stored)
+
   :field(key_field) = by else return []
   if incoming is :object(new_fields) and edit stored is :object(fields) {
     others = new_fields.filter((name, _) => name != key_field)
@@ -91,31 +129,88 @@ data Anchored { anchor: Size, item: Value }
 
 // Returns the position of the first new item, or the list's size if there's none. It takes no time
 // for the items before that.
-fn insert_new(edit items: List<Value>, page: [Value], matches: Matches) -> Size {
-  var anchor: Size = matches.filter_map(at => at).first() else items.size
-  var first_new: Size = items.size
-  var leading = List<Anchored>(), following = List<Anchored>(), is_leading = true
+fn insert_new(
+  edit items: List<Value>,
+  page: [Value],
+  matches: Matches,
+  by: ProofOnly<KeyedBy>,
+) -> Size {
+  claim if are_matches(by, old items, page, matches) {
+    has_each_key_once(by, items)
+      and has_keys_of(by, items, old items)
+      and has_keys_of(by, items, page)
+      and keeps_order(by, old items, items)
+      and leaves_alone(by, old items, items)
+      and result <= min((old items).size, items.size)
+      and every at in 0..result { identical(items[at], (old items)[at]) }
+  }
+
+  NewItems { leading, following, start } = new_items(page, matches, items.size)
+
+  // The sort is stable, so this is the order of those that have the same anchor.
+  var tail = leading + anchored_from(start, items.split_off(start)) + following
+  prove if are_matches(by, old items, page, matches) { is_tail(by, old items, page, start, tail) }
+  tail.sort_by_int(each => each.anchor)
+  prove if are_matches(by, old items, page, matches) { is_tail(by, old items, page, start, tail) }
+  spec sorted = tail
+  for index, each in take tail {
+    invariant items.size == start + index
+    invariant every at in 0..start { identical(items[at], (old items)[at]) }
+    invariant every at in start..items.size { identical(items[at], sorted[at - start].item) }
+
+    items.push(each.item)
+  }
+
+  proof tail_fits(by, old items, page, start, sorted, items)
+  start
+}
+
+// `leading` has those before the page's first stored item. `start` is the least position that any
+// of them will have.
+data NewItems { leading: List<Anchored> = [], following: List<Anchored> = [], start: Size }
+
+fn new_items(page: [Value], matches: Matches, stored_size: Size) -> NewItems {
+  claim result.start <= stored_size
+  claim every by: KeyedBy {
+    are_new(by, page, matches, result.leading + result.following)
+  }
+
+  var new = NewItems { start: stored_size }, is_leading = true
+  var anchor: Size = matches.filter_map(at => at).first() else stored_size
   for index, item in page {
+    invariant new.start <= stored_size
+    invariant if is_leading { new.following.is_empty() }
+    invariant every by: KeyedBy {
+      are_new(by, page[..index], matches, new.leading + new.following)
+    }
+
     if matches[index] is some(at) {
       anchor = at
       is_leading = false
     } else if is_leading {
-      leading.push(Anchored { anchor, item })
-      first_new = min(first_new, anchor)
+      new.leading.push(Anchored { anchor, item })
+      new.start = min(new.start, anchor)
     } else {
-      following.push(Anchored { anchor, item })
-      first_new = min(first_new, anchor + 1)
+      new.following.push(Anchored { anchor, item })
+      new.start = min(new.start, anchor + 1)
     }
   }
 
-  // The sort is stable, so this is the order of those that have the same anchor.
-  var tail = leading
-  for index, item in take items.split_off(first_new) {
-    tail.push(Anchored { anchor: first_new + index, item })
+  new
+}
+
+fn anchored_from(start: Size, take items: List<Value>) -> List<Anchored> {
+  claim result.size == (old items).size
+  claim every index, each in result {
+    each.anchor == start + index and identical(each.item, (old items)[index])
   }
 
-  tail.append(following)
-  tail.sort_by_int(each => each.anchor)
-  for each in take tail { items.push(each.item) }
-  first_new
+  var anchored = List<Anchored>()
+  for index, item in take items {
+    invariant anchored.size == index
+
+    anchored.push(Anchored { anchor: start + index, item })
+  }
+
+  anchored
 }
