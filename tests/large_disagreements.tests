@@ -1,6 +1,6 @@
 // A reply whose disagreements would take more than `max_bytes` is refused.
 
-import entities { DisagreementsTooLarge, EntityType, Schema, Tables, Winner }
+import entities { DisagreementsTooLarge, EntityType, KeyedList, Schema, Tables, Winner }
 import json
 import tasks
 import ./helpers { blog, row }
@@ -83,6 +83,7 @@ expect "{DisagreementsTooLarge { max_bytes: 5 }}"
 type Part =
   | type_name
   | identifier
+  | key
   | field_name
   | depth
   | text
@@ -104,7 +105,7 @@ fn Flood.padded(self, part: Part, start: Str) -> Text {
 
 // Returns the copies that give the older values, and those that contradict them.
 fn Flood.copies(self) -> (List<Text>, List<Text>) {
-  if @large is :type_name | :identifier | :field_name | :depth {
+  if @large is :type_name | :identifier | :key | :field_name | :depth {
     return ([@with_many_fields(0)], [@with_many_fields(1)])
   }
 
@@ -118,6 +119,10 @@ fn Flood.with_many_fields(self, value: Int) -> Text {
   levels = if @large is :depth { 990 } else { 1 }
   around = "\"{@padded(:field_name, "b")}\":\{".repeat(levels)
   fields = List.filled_by(@count, n => "\"f{n}\":{value}").join(",")
+  if @large is :key {
+    return "\{\"id\":1,\"items\":[\{\"key\":{@padded(:key, "")},{fields}}]}"
+  }
+
   "\{\"id\":{@padded(:identifier, "1")},{around}{fields}{"}".repeat(levels + 1)}"
 }
 
@@ -131,7 +136,7 @@ fn Flood.large_value(self) -> List<Text> {
     :object => ["\{{List.filled_by(500, n => "\"f{n}\":\{}").join(",")}}"]
     :inner_name => ["\{\"{@padded(:inner_name, "")}\":null}"]
     :gathered_fields => List.filled_by(100, n => "[\{\"f{n}\":\"{"x".repeat(500)}\"}]")
-    :type_name | :identifier | :field_name | :depth => panic("that isn't part of a value")
+    :type_name | :identifier | :key | :field_name | :depth => panic("that isn't part of a value")
   }
 }
 
@@ -145,7 +150,13 @@ test "whatever is large in them, the disagreements keep near max_bytes" (
   max_bytes: Limit,
 ) {
   name = flood.padded(:type_name, "user")
-  schema = Schema([EntityType { name, nests: [("a", :object([("link", :entity(name))]))] }])
+  schema = Schema([
+    EntityType {
+      name,
+      nests: [("a", :object([("link", :entity(name))]))],
+      keyed_lists: [KeyedList { path: ["items"], key: :field("key"), extent: :paged }],
+    },
+  ])
   (older, newer) = flood.copies()
   tasks.isolated(limits: tasks.Limits { memory: 2 * max_bytes + room_for_the_reply }, () => {
     var tables = Tables(schema, flood.winner)
