@@ -49,11 +49,84 @@ Lists need no mention, since a shape applies to each of their items. A null is a
 `7`, `7.0` and `"7"` are one identifier. In an entity's own identifier fields they agree, and the
 first spelling stays, with either winner. In any other field, `7` and `"7"` disagree.
 
+## Keyed lists and pages
+An `EntityType` can name its `keyed_lists`. Items with the same key are combined field by field, as
+plain objects are, wherever they stand. This fetches a post's comments from the first page to the last:
+
+```stet
+import local/entities { EntityType, KeyedList, Schema, Tables, View }
+
+const pages: List<Text> = [
+  `{"id":1,"count":5,"comments":[{"id":1,"body":"a"},{"id":2,"body":"b"}]}`,
+  `{"id":1,"comments":[{"id":3,"body":"c"},{"id":4,"body":"d"}]}`,
+  `{"id":1,"comments":[{"id":5,"body":"e"}]}`,
+]
+
+fn main() {
+  var tables = Tables(Schema([
+    EntityType { name: "comment" },
+    EntityType {
+      name: "post",
+      nests: [("comments", :entity("comment"))],
+      keyed_lists: [
+        KeyedList { path: ["comments"], key: :item, extent: :paged_with_total(["count"]) },
+      ],
+    },
+  ]))
+
+  for reply in pages {
+    post = tables.add(:entity("post"), reply).root
+    thread = tables.rebuild(post, View.parse(`comments { body }`))
+    Console.print(thread.value.json())
+    if thread.missing.is_empty() { break }
+    for missing in thread.missing { Console.print("fetch {missing}") }
+  }
+}
+```
+```text
+{"comments":[{"body":"a"},{"body":"b"}]}
+fetch post 1: comments
+{"comments":[{"body":"a"},{"body":"b"},{"body":"c"},{"body":"d"}]}
+fetch post 1: comments
+{"comments":[{"body":"a"},{"body":"b"},{"body":"c"},{"body":"d"},{"body":"e"}]}
+```
+
+| In a `KeyedList` | What it means |
+|-|-|
+| `path: ["page", "edges"]` | Where the list is in its entity. It goes only through plain objects, and can't be at or inside another keyed list. |
+| `key: :item` | Each item is its own key |
+| `key: :field("name")` | Each item is a plain object, with its key in that field |
+| `extent: :whole` | Each copy has all the items |
+| `extent: :paged` | A copy has only some |
+| `extent: :paged_with_total(["page", "total"])` | The same, and the entity has their number at that path |
+
+**Keys.** A key is an entity, or anything that could be an identifier. Its spellings agree, and the
+first stays. An item with no such key, or with the key of an earlier item in its copy, refuses the
+reply. A disagreement inside an item has the item's `key`, and is shown as in
+`post 1: labels.n for the key 7 was 1, and then 2`.
+
+**Whole lists.** If two copies differ in their keys or their order, that's one disagreement, with both
+lists, before any inside their items. The winner decides which items stay, and their order. Each that
+stays is still combined with its match.
+
+**Paged lists** add up with either winner, and stored items keep their order. New items that begin a
+page go just before its first stored item, or at the end if it has none. Any other new item goes right
+after the one before it in its page. So add pages that don't overlap in their own order.
+
+A rebuilt list with fewer items than its total has the known items, and its path is also listed as
+missing. A total that's unknown, or isn't a number, lists nothing.
+
+To drop deleted items, call `tables.add(shape, reply, starts_over: true)`. That reply's paged lists
+count as whole, so with `:older` the difference is reported, but the stored items stay.
+
+A page that puts no new item before a stored one doesn't get slower as the list grows. Any other copy
+may take time in proportion to the two lists.
+
 ## The calls
 | Call | What it does |
 |-|-|
 | `Tables(schema)` | Makes empty tables. Where copies disagree the newer value stays, or with `Tables(schema, :older)` the older. |
-| `add(shape, reply)` | Stores a reply's entities. Returns the `disagreements`, and the `root`, which is the reply with references in their place. Fails with the path of an entity that it can't identify, or if the disagreements are too large. |
+| `add(shape, reply)` | Stores a reply's entities. Returns the `disagreements`, and the `root`, which is the reply with references in their place. Fails with the path of an entity that it can't identify or an item with no key of its own, or if the disagreements are too large. |
 | `add_node(shape, node)` | The same for parsed JSON, such as `doc.at("data")`. |
 | `refs(type_name)` | Lists a table's entities. |
 | `get(ref)` | Returns an entity's fields. Name it by `Ref("user", "7")`, or `Ref.of_parts("repo", ["acme", "site"])` if it has several identifier fields. |
@@ -62,16 +135,17 @@ first spelling stays, with either winner. In any other field, `7` and `"7"` disa
 ## Where "never erases" stops
 A field that a copy omits stays, in an entity and in its plain objects at any depth. A field can
 only go along with a value around it that loses a disagreement, and that's reported with both whole
-values. It happens in two ways:
-- **A plain object meets something that isn't one,** such as a null.
-- **Two lists differ.** Their items have no identifiers, so they're combined by position only if the
-  lists are equally long, and no two values at the same place in them differ. Otherwise the winner
-  replaces the other list whole, even in the items that agreed.
+values. It happens in three ways:
+- **A plain object or a list meets something that isn't one,** such as a null.
+- **A whole keyed list loses to one that lacks an item.** Only that item goes.
+- **Two lists that aren't keyed differ.** They're combined by position only if they're equally long,
+  and no two values at the same place in them differ. Otherwise the winner replaces the other list
+  whole, even in the items that agreed.
 
 So after `"labels":[{"name":"bug","color":"red"},{"name":"ui","n":1}]`, a copy with
 `"labels":[{"name":"bug"},{"name":"ui","n":2}]` drops the color, because `n` differs. With `:older`
-the first list stays, and gains nothing from the second. To keep such fields, describe the items as
-entities, here with `id_fields: ["name"]`. Do that too if a server may reorder the items, since
+the first list stays, and gains nothing from the second. To keep such fields, describe the list as
+keyed, here by `:field("name")`. Do that too if a server may reorder the items, since
 `[{"name":"bug"},{"name":"ui"}]` and `[{"color":"blue"},{"color":"red"}]` don't differ anywhere, and
 are paired by position with no disagreement.
 
@@ -115,11 +189,13 @@ limit time: a stored number of very many digits may slow each later copy of its 
 **Adding.** These are claims on `add` and `add_node` (src/adding_rules.stet). They start from the
 copies that were found in the reply. Finding those and working out their identifiers is only tested.
 Once an entity has a row, its later copies count as omitting their identifier fields. So those keep
-their first spelling, and no disagreement is about one.
+their first spelling, and no disagreement is about one. From "Nothing is lost silently" on, they leave
+out what's at a keyed list's path or inside it, but cover the rest of its entity.
 - Any reply that can be parsed and split into copies is accepted, or else fails with
   `DisagreementsTooLarge`. One that's refused, for any reason, changes nothing.
 - It only fails that way if a copy contradicts the stored row or another copy, outside the
-  identifier fields. That's so for any `max_bytes`. The limit itself is only tested.
+  identifier fields. That's so for any `max_bytes`, of a reply that gives no keyed list. The limit
+  itself is only tested.
 - The tables get a row for each entity that's found, and for no other. `refs` lists each row once.
   No call removes an entity or one of its own fields.
 - Nothing is lost silently. Each value that was stored, or is in a copy, ends up at the same place in
@@ -135,15 +211,27 @@ their first spelling, and no disagreement is about one.
 - Each disagreement is real. Its newer value is a copy's, its older value is made of what was said
   at that place, and the two differ somewhere.
 
+**Keyed lists.** These are claims on combining one copy of a list with the stored one
+(src/matching.stet). They start from two lists that each have a key for every item and none twice,
+and, for a page, from a correct index of the stored list. That `add` always gives them those is only
+tested.
+- The combined list holds no key twice.
+- An item that stays keeps its key's spelling, and each field that its match omits, in plain objects
+  at any depth. One with no match is unchanged.
+- A whole list ends up with the winner's keys, in the winner's order.
+- A page never removes or reorders the stored items, and each of its own keys is then in the list.
+
 **Rebuilding.** These are claims on `rebuild` (src/rebuilding_rules.stet). They start from the parsed
 view, and apart from the first, they're about calls that succeed.
 - Reading a view always ends, and so does rebuilding.
 - Nothing is invented. All that's in the value is at the same place in the root or the tables, and
-  each list has its full length. An entity with no row counts as `{}`.
+  each list has all its stored items. An entity with no row counts as `{}`.
 - The value has a field just if it's asked for and known. The exception is an entity in a repeating
   part, which may have just its identifier and tag in place of those fields.
 - Each field that the view asks for and that isn't known is listed as missing, however many times a
   `^` has to be followed to reach it. For a `^`, this relies on the check below.
+- So is each paged list that the view asks for and that's short of its total. Comparing the two
+  numbers is only tested.
 - Nothing else is listed, except perhaps an entity's identifier field that isn't known.
 - The missing list fits in `max_bytes`, counting each path as its names and 128 bytes.
 
@@ -153,6 +241,9 @@ A repeating part goes through the fields of each entity that it comes to. If a b
 
 ## What's only tested
 - Finding the entities in a reply, working out their identifiers, and which replies are refused.
+- Which descriptions are refused, and working out an item's key.
+- Where a page's new items go, what an item gains from a copy, and the disagreements at or inside a
+  keyed list.
 - That a view's text is read as it's meant.
 - Once a field has three or more values in one call, which two a disagreement pairs, and which stays
   if the winning copy omits the field.
@@ -163,12 +254,14 @@ A repeating part goes through the fields of each entity that it comes to. If a b
   listed twice as missing.
 - That the value and the work of building it count toward `max_bytes`. tests/memory.tests holds
   real memory to three times that, on generated tables and views.
-- That a reply is refused just if its disagreements are over `max_bytes`. src/rehearsing.tests compares
-  the estimate with the disagreements that are returned, to the byte, and
-  tests/large_disagreements.tests measures real memory.
+- That a reply is refused just if its disagreements are over `max_bytes`. src/rehearsing.tests and
+  tests/keyed_model.tests compare the estimate with the disagreements that are returned, to the byte,
+  and tests/large_disagreements.tests measures real memory.
 
 tests/model.tests compares splitting and merging with a plain model, on generated replies of every
 shape. tests/view_model.tests does that for rebuilding, on views with `*`, `^` and `type:field`.
+tests/keyed_model.tests does it for keyed lists, with both winners and with replies that start over.
 test/large.stet adds and rebuilds 200,000 comments, which takes about a second.
 test/long_views.stet times views of 100,000 names. test/deep_disagreements.stet times long paths, and
-test/small_replies.stet times small replies to large rows.
+test/small_replies.stet times small replies to large rows. test/long_lists.stet adds 10,000 pages of
+20 comments, and reverses 100,000 labels, in under half a second each.
