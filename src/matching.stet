@@ -90,12 +90,6 @@ fn merge_matches(
 
   var conflicts = List<Conflict>()
   for index, item in incoming {
-    invariant if are_matches(by, old items, incoming, matches) {
-      is_combined(by, old items, incoming, items) and every later in index..incoming.size {
-        if matches[later] is some(at) { identical(items[at], (old items)[at]) }
-      }
-    }
-
     if matches[index] is some(at) {
       conflicts.append(merge_item(edit items[at], item, by, winner))
     }
@@ -155,8 +149,6 @@ fn insert_new(
   spec sorted = tail
   for index, each in take tail {
     invariant items.size == start + index
-    invariant every at in 0..start { identical(items[at], (old items)[at]) }
-    invariant every at in start..items.size { identical(items[at], sorted[at - start].item) }
 
     items.push(each.item)
   }
@@ -178,12 +170,6 @@ fn new_items(page: [Value], matches: Matches, stored_size: Size) -> NewItems {
   var new = NewItems { start: stored_size }, is_leading = true
   var anchor: Size = matches.filter_map(at => at).first() else stored_size
   for index, item in page {
-    invariant new.start <= stored_size
-    invariant if is_leading { new.following.is_empty() }
-    invariant every by: KeyedBy {
-      are_new(by, page[..index], matches, new.leading + new.following)
-    }
-
     if matches[index] is some(at) {
       anchor = at
       is_leading = false

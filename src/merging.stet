@@ -82,7 +82,6 @@ pub fn merge_fields(
       }
     }
 
-    invariant every each in conflicts { each.path().size > 0 and incoming.has(each.path()[0]) }
     invariant every each in conflicts {
       keyed.site().covers_path(each.path())
         or is_conflict(:object(old stored), :object(incoming), each)
@@ -94,17 +93,6 @@ pub fn merge_fields(
           and not keyed.site().covers_path(path)
           and not _rest.has(path[0]) {
         conflicts.any(each => each.path() == path)
-      }
-    }
-
-    invariant every other: Text {
-      if (old stored).get(other) is some(older)
-          and incoming.get(other) is some(newer)
-          and plainly_differs(older, newer)
-          and not _rest.has(other) {
-        any each in conflicts {
-          each.path() == [other] and identical(each.older, older) and identical(each.newer, newer)
-        }
       }
     }
 

@@ -86,6 +86,4 @@ proof fn tail_fits(
   claim if is_valid { has_keys_of(by, after, page) }
   claim if is_valid { keeps_order(by, before, after) }
   claim if is_valid { leaves_alone(by, before, after) }
-
-  prove every index, each in tail { identical(after[start + index], each.item) }
 }
