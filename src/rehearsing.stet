@@ -139,22 +139,27 @@ fn Rehearsal.merge(edit self, edit draft: Draft, incoming: Value, keyed: Keying,
     }
   }
 
-  if incoming is :list(items) and keyed.list() is some(list) {
-    draft.open_keyed(list.key)
-    if edit draft is :keyed(known) {
-      if keyed.counts_as_whole(list) {
-        return @merge_whole(edit known.changed, items, list.key, place_bytes)
-      }
-
-      return @merge_page(edit known, items, list.key, place_bytes)
+  if incoming is :list(items)
+      and keyed.list() is some(list)
+      and draft is :keyed(_) | :borrowed(:list(_)) {
+    if keyed.counts_as_whole(list) {
+      // This comes first, so that a refusal doesn't have to open a large list.
+      if not draft.has_same_keys(items, list.key) { @pay_for_dispute(draft, incoming, place_bytes) }
+      return @merge_whole(edit draft.open_keyed(list.key).changed, items, list.key, place_bytes)
     }
+
+    return @merge_page(edit draft.open_keyed(list.key), items, list.key, place_bytes)
   }
 
   if draft.agrees_with(incoming) { return draft.fill_gaps(incoming) }
+  @pay_for_dispute(draft, incoming, place_bytes)
+  if @winner is :newer { draft = :borrowed(incoming) }
+}
+
+fn Rehearsal.pay_for_dispute(edit self, draft: Draft, incoming: Value, place_bytes: Int) {
   @budget.spend(place_bytes)
   draft.pay_for_copy(edit @budget)
   pay_for_value(incoming, edit @budget)
-  if @winner is :newer { draft = :borrowed(incoming) }
 }
 
 // Takes in a field that's new. Returns true if the value has yet to be merged into `changed[name]`.
@@ -255,7 +260,8 @@ fn Draft.pay_for_copy(self, edit budget: Budget) {
   match self {
     :borrowed(value) => pay_for_value(value, edit budget)
     :keyed(list) => {
-      pay_for_items(list.changed, edit budget)
+      budget.spend(bytes_per_value)
+      for _, draft in list.changed { draft.pay_for_copy(edit budget) }
       for key, at in list.positions {
         if not list.changed.has(key) { pay_for_value(list.base[at], edit budget) }
       }

@@ -1,5 +1,6 @@
 import json
 import random { Rng }
+import tasks
 import ./schemas { EntityType }
 import ./splitting
 import ./storing { Disagreement }
@@ -64,4 +65,26 @@ test "a rehearsal counts exactly the disagreements that merging then returns" (
       expect not disagreements_fit(schema, before, copies, winner, bytes - 1)
     }
   }
+}
+
+test "a refusal doesn't copy the keys of a large stored list" {
+  (extent, starts_over) = each((keying.Extent.whole, false), (keying.Extent.paged, true))
+  keyed_lists: List<keying.KeyedList> = [keying.KeyedList { path: ["a"], key: :item, extent }]
+  schema = Schema([EntityType { name: "user", keyed_lists }])
+  var rows = Rows.new()
+  _ = rows.add_all(
+    schema,
+    user_with(schema, List.filled_by(1_000, n => "{n}" + "x".repeat(5_000))),
+    :newer,
+  )
+
+  copies = user_with(schema, [])
+  tasks.isolated(limits: tasks.Limits { memory: 1_000_000 }, () => {
+    expect not disagreements_fit(schema, rows, copies, :newer, 100_000, starts_over)
+  })
+}
+
+fn user_with(schema: Schema, words: List<Text>) -> List<EntityCopy> {
+  reply = json.object().put("id", 1).put("a", words).finish()
+  splitting.split(schema, :entity("user"), json.parse(reply).root()).copies
 }

@@ -2,6 +2,7 @@
 
 part of rehearsing
 
+// Any disagreement between the two lists themselves has been paid for already.
 fn Rehearsal.merge_whole(
   edit self,
   edit items: DraftItems,
@@ -12,20 +13,13 @@ fn Rehearsal.merge_whole(
   from incoming
 
   keys = incoming.map(item => item_key(by, item))
-  is_in_step = keys.size == items.size and every index, key in keys { items.position(key) == index }
-  if not is_in_step {
-    @budget.spend(place_bytes + bytes_per_value)
-    pay_for_items(items, edit @budget)
-    for item in incoming { pay_for_value(item, edit @budget) }
-  }
-
   for index, key in keys {
     if edit items.get(key) is some(draft) {
       @merge_item(edit draft, incoming[index], by, place_bytes)
     }
   }
 
-  if is_in_step or @winner is :older { return }
+  if @winner is :older { return }
   var older = replace(edit items, Map())
   for index, key in keys {
     items[key] = older.swap_remove(key) else :borrowed(incoming[index])
@@ -76,12 +70,24 @@ fn Rehearsal.merge_item(
   panic("an item that's keyed by a field is a plain object")
 }
 
-fn Draft.open_keyed(edit self, by: KeyedBy) {
-  if self is :borrowed(:list(items)) {
-    self = :keyed(DraftList {
-      changed: Map.of(items, item => (item_key(by, item), Draft.borrowed(item))),
-    })
+// For a list that counts as whole. The order has to be the same too.
+fn Draft.has_same_keys(self, incoming: [Value], by: KeyedBy) -> Bool {
+  match self {
+    :borrowed(:list(items)) => items.size == incoming.size
+      and every at, item in incoming { item_key(by, items[at]) == item_key(by, item) }
+    :keyed(list) => list.changed.size == incoming.size
+      and every at, item in incoming { list.changed.key_at(at) == item_key(by, item) }
+    else => panic("only called for a keyed list")
   }
+}
+
+fn Draft.open_keyed(edit self, by: KeyedBy) -> edit DraftList {
+  if self is :borrowed(:list(items)) {
+    changed = Map.of(items, item => (item_key(by, item), Draft.borrowed(item)))
+    self = :keyed(DraftList { changed })
+  }
+
+  if edit self is :keyed(list) { list } else { panic("only called for a keyed list") }
 }
 
 // Gives a stored list its index, before any copy can put another list in its place.
@@ -98,9 +104,4 @@ fn DraftObject.open_paged(edit self, path: [Text], positions: Positions) {
   } else if draft is :borrowed(:list(base)) {
     draft = :keyed(DraftList { base, positions })
   }
-}
-
-fn pay_for_items(items: DraftItems, edit budget: Budget) {
-  budget.spend(bytes_per_value)
-  for _, draft in items { draft.pay_for_copy(edit budget) }
 }
