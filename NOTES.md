@@ -1,7 +1,11 @@
 # Notes
 
 ## Open questions about the spec
-None.
+Should a `false` flag take a list off the missing list when it's still short of its total? The ticket
+for flags says that a list drops off once its flag is `false`. But rule 7 says that a short list is
+always listed, which is proved, and the ticket keeps what's proved. So for now that list stays listed.
+If a server's total counts items that it never sends, describe only its flag, or the loop won't end
+by the missing list.
 
 ## Rules that must always hold
 1. Each entity is stored once, under its type and identifier.
@@ -14,7 +18,8 @@ None.
 5. Rebuilding always ends, even when entities refer to each other.
 6. A rebuilt view holds only what some reply said. Nothing is invented.
 7. Whatever I asked for and didn't get is listed as missing, and nothing else is. That includes the
-   rest of a paged list: a rebuilt list that's short of its total is always listed.
+   rest of a paged list: a rebuilt list that's short of its total is always listed, even if its flag
+   is `false`. One whose stored flag is `true` is always listed too, and just once.
 8. A rebuild fails before it takes much more memory than `max_bytes`, whatever the view. It may go over
    by a copy of one text, one row's names or one pair of braces, which is made before it's counted.
 9. How an identifier is spelled never causes a disagreement about that entity's identifier fields.
@@ -28,6 +33,7 @@ None.
     copy omitted it.
 13. Unless I start over, a page never removes or reorders a stored list's items, and all of its own
     are then in that list.
+14. Describing a flag never changes what's stored, which disagreements I get, or a rebuilt value.
 
 ## Other rules
 - The newer copy wins a disagreement, unless I choose the older.
@@ -58,8 +64,8 @@ None.
 - Nothing is missing from a null or an empty list. A field that's asked of any other scalar is.
 - An entity that no reply has mentioned is rebuilt as `{}`. Under `*`, its identifier is missing.
 - An entity that's left as its identifier also has its tag, if that's known.
-- A description is refused if the path of a keyed list or of a total is empty or goes through an
-  entity, or if a list's path begins at an identifier field or the tag.
+- A description is refused if the path of a keyed list, a total or a flag is empty or goes through an
+  entity, if a list's path begins at an identifier field or the tag, or if a whole list has a flag.
 - Where a reply has a list on the way to a keyed list's path, nothing inside that list is keyed.
 - An item that's an entity has no key in a list that's keyed by a field, so it refuses the reply.
 - A refusal for a key gives the item's path. For a key that comes twice, that's the second item's.
@@ -69,3 +75,6 @@ None.
 - In a reply that starts over, each copy of a paged list counts as whole, so two pages there disagree.
 - A total is compared by its exact value, so two items are short of `2.5`. `"3"` isn't a number.
 - A total of very many digits may slow each rebuild of its list.
+- Two lists may share a flag. A flag with a list on the way to it is unknown.
+- A list that's listed for its flag counts toward `max_bytes`, as any missing path does. So a rebuild
+  that only just fits without the flag can fail with it.
