@@ -14,7 +14,9 @@ pub type Extent =
   | paged
   | paged_with_total(Path)  // The total's path starts at the entity, as the list's does.
 
-pub data KeyedList { path: Path, key: KeyedBy, extent: Extent }
+// A paged list's `flag` is the path, from the entity, of a field that's true while it has more
+// pages.
+pub data KeyedList { path: Path, key: KeyedBy, extent: Extent, flag: Path? = none }
 
 // All the spellings of a key make the same one of these.
 pub type ItemKey = entity(Ref) | id(Text)

@@ -35,6 +35,7 @@ pub type SchemaError =
   | repeated_list(Path)
   | nested_list(Path)
   | bad_path(Path)
+  | flag_on_whole_list(Path)
 
 pub SchemaError is Shown {
   fn text(self) -> Text {
@@ -48,6 +49,7 @@ pub SchemaError is Shown {
       :repeated_list(path) => "the list {path.join(".")} is described twice"
       :nested_list(path) => "the list {path.join(".")} is inside another keyed list"
       :bad_path(path) => "the path \"{path.join(".")}\" doesn't lead to the entity's own data"
+      :flag_on_whole_list(path) => "the list {path.join(".")} isn't paged, so it can't have a flag"
     }
   }
 }
@@ -150,6 +152,10 @@ fn check_keyed_lists(entity_type: EntityType) {
     check_path(nests, list.path)
     if identifying_fields(entity_type).has(list.path[0]) { fail SchemaError.bad_path(list.path) }
     if list.extent is :paged_with_total(total) { check_path(nests, total) }
+    if list.flag is some(flag) {
+      if list.extent is :whole { fail SchemaError.flag_on_whole_list(list.path) }
+      check_path(nests, flag)
+    }
 
     for other_index, other in keyed_lists {
       if other_index == index { continue }

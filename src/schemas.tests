@@ -28,7 +28,7 @@ test "a description that could be read in two ways is refused" {
   expect Schema([EntityType { name: "user", id_fields: [] }]) fails :no_id_fields("user")
 }
 
-fn with_lists(paths: List<Path>, extent: keying.Extent = :whole) -> Schema {
+fn with_lists(paths: List<Path>, extent: keying.Extent = :whole, flag: Path? = none) -> Schema {
   friend: Shape = :entity("user")
   Schema([
     EntityType {
@@ -39,7 +39,7 @@ fn with_lists(paths: List<Path>, extent: keying.Extent = :whole) -> Schema {
         ("roles", :each_field(friend)),
       ],
       tag: Tag { field: "kind", values: ["User"] },
-      keyed_lists: paths.map(path => KeyedList { path, key: :item, extent }),
+      keyed_lists: paths.map(path => KeyedList { path, key: :item, extent, flag }),
     },
   ])
 }
@@ -55,12 +55,21 @@ test "a list that's named twice, or inside another keyed list, is refused" {
   expect with_lists([["a", "b"], ["a"]]) fails :nested_list(["a", "b"])
 }
 
-test "the path of a list or a total has to stay in its entity" {
+test "the path of a list, a total or a flag has to stay in its entity" {
   paths: List<Path> = [[], ["friends", "a"], ["page", "top", "a"], ["roles", "admin", "a"]]
   for path in paths {
     expect with_lists([path]) fails :bad_path(_)
     expect with_lists([["a"]], :paged_with_total(path)) fails :bad_path(_)
+    expect with_lists([["a"]], :paged, path) fails :bad_path(_)
+    expect with_lists([["a"]], :paged_with_total(["n"]), path) fails :bad_path(_)
   }
+}
+
+test "any paged list can have a flag, and a whole one can't" {
+  flag: Path = ["page", "more"]
+  extent = each(keying.Extent.paged, keying.Extent.paged_with_total(["n"]))
+  expect with_lists([["a"]], extent, flag).keyed_lists("user")[0].flag == flag
+  expect with_lists([["a"]], :whole, flag) fails :flag_on_whole_list(["a"])
 }
 
 test "an identifier or a tag can't be a keyed list" {
