@@ -4,17 +4,17 @@ part proofs/rebuilding
 
 import json { Tree }
 import ./budgeting { Budget, RebuildError, bytes_per_value, member_bytes, path_bytes, ref_bytes }
+import ./paging
 import ./rebuilding_rules as rules { Place, Request, Task, invents_nothing }
 import ./repeating { Plan, Visit }
 import ./schemas { Schema, SchemaError, identifying_fields }
 import ./spots { Spot }
 import ./storing { Rows }
-import ./totals
 import ./values { Fields, Path, Ref, Value, max_nesting }
 import ./views { BlockId, Pick, View, Wanted }
 
-// The fields to fetch for one entity, and its paged lists that are short of their totals. With no
-// `ref`, they belong to the reply around the entities.
+// The fields to fetch for one entity, and its paged lists that have more to fetch. With no `ref`,
+// they belong to the reply around the entities.
 pub data Missing { ref: Ref?, paths: List<Path> }
 
 pub Missing is Shown {
@@ -111,7 +111,7 @@ fn Builder.list(edit self, items: List<Value>, pick: Pick, edit place: Cursor) -
   claim if succeeds { place == old place and @has_rebuilt(old self, task, result) }
 
   proof gaps_at_list(@request(), task)
-  if place.owner is some(ref) and totals.is_short(@schema, @rows, ref, place.path) {
+  if place.owner is some(ref) and paging.is_unfinished(@schema, @rows, ref, place.path) {
     @note_missing(place.owner, place.path)
   }
 
@@ -119,7 +119,7 @@ fn Builder.list(edit self, items: List<Value>, pick: Pick, edit place: Cursor) -
   for index, item in items {
     invariant place == old place and trees.size == index and @is_after(old self, task)
     invariant every gap: Place {
-      if rules.is_short_list(@request(), task, gap) { @lists(gap) }
+      if rules.is_unfinished_list(@request(), task, gap) { @lists(gap) }
     }
 
     invariant every i in 0..index { @is_built(task_at(items[i], pick, place), trees[i]) }

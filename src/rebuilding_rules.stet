@@ -1,11 +1,11 @@
 // What a rebuild has to give, for its claims. None of this is built.
 
 import json { Tree }
+import ./paging { exceeds }
 import ./rebuilding { Missing }
 import ./schemas { Schema }
 import ./spots { Atom, Spot, atom_in_tree, atom_of, value_at }
 import ./storing { Rows }
-import ./totals { exceeds }
 import ./values { Path, Ref, Value }
 import ./views { Pick, View }
 
@@ -139,20 +139,31 @@ pub spec fn is_short_of_total(schema: Schema, rows: Rows, ref: Ref, path: [Text]
     }
 }
 
-pub spec fn is_short_list(request: Request, task: Task, gap: Place) -> Bool {
+// The entity has a paged list at this path, and `true` at its flag's path.
+pub spec fn is_flagged(schema: Schema, rows: Rows, ref: Ref, path: [Text]) -> Bool {
+  row = rows.get(ref) else return false
+  value_at(:object(row), path) is some(:list(_)) and any list in schema.keyed_lists(ref.type_name) {
+    list.path == path
+      and list.flag is some(flag_path)
+      and value_at(:object(row), flag_path) is some(:bool(true))
+  }
+}
+
+pub spec fn is_unfinished_list(request: Request, task: Task, gap: Place) -> Bool {
   task.value is :list(_)
     and gap.owner == task.owner
     and gap.path == task.path
     and task.owner is some(ref)
-    and is_short_of_total(request.schema, request.rows, ref, task.path)
+    and (is_flagged(request.schema, request.rows, ref, task.path)
+      or is_short_of_total(request.schema, request.rows, ref, task.path))
 }
 
 // The view asks for each field on the way to the spot, and the first that isn't known belongs at
-// `gap`, or else the spot has a short list that does. This follows a `^` without end, and knows
-// nothing of where an entity is written in full.
+// `gap`, or else the spot has an unfinished list that does. This follows a `^` without end, and
+// knows nothing of where an entity is written in full.
 pub spec fn leads_to_gap(request: Request, task: Task, spot: Spot, gap: Place) -> Bool {
   match spot {
-    :here => is_short_list(request, task, gap)
+    :here => is_unfinished_list(request, task, gap)
     :item(index, rest) => {
       :list(items) = task.value else return false
       value = items.get(index) else return false

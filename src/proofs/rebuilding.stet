@@ -62,7 +62,7 @@ spec fn leads_directly(
   claim if result { rules.leads_to_gap(request, task, spot, gap) }
 
   match spot {
-    :here => rules.is_short_list(request, task, gap)
+    :here => rules.is_unfinished_list(request, task, gap)
     :item(index, rest) => {
       :list(items) = task.value else return false
       value = items.get(index) else return false
@@ -175,7 +175,7 @@ proof fn entity_is_the_same_anywhere(request: Request, planned: Planned, task: T
 
 proof fn gaps_at_list(request: Request, task: Task) {
   claim every gap: Place {
-    if rules.is_short_list(request, task, gap) { rules.is_gap(request, task, gap) }
+    if rules.is_unfinished_list(request, task, gap) { rules.is_gap(request, task, gap) }
   } by {
     prove rules.leads_to_gap(request, task, :here, gap)
   }
