@@ -1,4 +1,4 @@
-import entities { EntityType, KeyedList, Ref, Schema, Tables, Value, View, Winner }
+import entities { EntityType, KeyedList, Path, Ref, Schema, Tables, Value, View, Winner }
 
 pub fn blog(winner: Winner = :newer) -> Tables {
   schema = Schema([
@@ -31,7 +31,9 @@ pub fn rebuilt(tables: Tables, root: Value, view: Str) -> List<Text> {
 // Returns a view of the fields f0, f1 and so on, which no reply has.
 pub fn absent_fields(count: Size) -> Text { List.filled_by(count, n => "f{n}").join(" ") }
 
-pub fn keyed_blog(winner: Winner = :newer) -> Tables {
+// With `has_flags`, the comments and the words share one flag, and the edges have their own.
+pub fn keyed_blog(winner: Winner = :newer, has_flags: Bool = false) -> Tables {
+  flag: Path? = if has_flags { ["has_more"] } else { none }
   post = EntityType {
     name: "post",
     nests: [
@@ -40,13 +42,14 @@ pub fn keyed_blog(winner: Winner = :newer) -> Tables {
     ],
     keyed_lists: [
       KeyedList { path: ["labels"], key: :field("name"), extent: :whole },
-      KeyedList { path: ["comments"], key: :item, extent: :paged_with_total(["count"]) },
+      KeyedList { path: ["comments"], key: :item, extent: :paged_with_total(["count"]), flag },
       KeyedList {
         path: ["page", "edges"],
         key: :field("node"),
         extent: :paged_with_total(["page", "total"]),
+        flag: if has_flags { ["page", "info", "next"] } else { none },
       },
-      KeyedList { path: ["words"], key: :item, extent: :paged },
+      KeyedList { path: ["words"], key: :item, extent: :paged, flag },
     ],
   }
 

@@ -1,7 +1,9 @@
 // Compares keyed lists with a plain model, which searches for every key and inserts one item at a
 // time.
 
-import entities { Disagreement, DisagreementsTooLarge, Path, Ref, Tables, Value, View, Winner }
+import entities {
+  Disagreement, DisagreementsTooLarge, Path, Rebuilt, Ref, Tables, Value, View, Winner,
+}
 import json
 import random { Rng }
 import ./helpers { keyed_blog }
@@ -46,11 +48,20 @@ fn draw_list(edit rng: Rng, key_field: Text?) -> Text {
   "[{items.join(",")}]"
 }
 
+fn draw_flag(edit rng: Rng) -> Text {
+  one_of(edit rng, ["true", "true", "true", "false", "false", "null", `"true"`, "1", "[true]"])
+}
+
 fn draw_post(edit rng: Rng) -> Text {
+  info = draw_object(edit rng, [], [("next", draw_flag(edit rng))])
   page = draw_object(
     edit rng,
     [],
-    [("edges", draw_list(edit rng, "node")), ("total", draw_data(edit rng))],
+    [
+      ("edges", draw_list(edit rng, "node")),
+      ("total", draw_data(edit rng)),
+      ("info", if rng.chance(0.2) { one_of(edit rng, ["null", "[{info}]"]) } else { info }),
+    ],
   )
   draw_object(
     edit rng,
@@ -59,6 +70,7 @@ fn draw_post(edit rng: Rng) -> Text {
       ("labels", draw_list(edit rng, "name")),
       ("comments", draw_list(edit rng, none)),
       ("count", draw_data(edit rng)),
+      ("has_more", draw_flag(edit rng)),
       ("words", draw_list(edit rng, none)),
       ("page", if rng.chance(0.2) { one_of(edit rng, ["null", "[{page}]"]) } else { page }),
     ],
@@ -241,5 +253,61 @@ test "just the lists that a rebuilt value shows to be short are missing from it"
     if is_short(result.value.root(), "comments", "count") { short.push("comments") }
     if is_short(result.value.at("page"), "edges", "total") { short.push("page.edges") }
     expect result.missing.flat_map(each => each.paths.map(path => path.join("."))).sorted() == short
+  }
+}
+
+fn is_flagged(list: json.Node, flag: json.Node) -> Bool {
+  list.value() is :list(_) and flag.value() is :bool(true)
+}
+
+fn missing_lines(result: Rebuilt) -> List<Text> {
+  result.missing.flat_map(each => {
+    owner = each.ref else panic("the root is an entity")
+    each.paths.map(path => "{owner}: {path.join(".")}")
+  })
+}
+
+test "flags change nothing but the missing list, which gains each flagged list that's held, once" (
+  seed: Int,
+  winner: Winner,
+) {
+  var rng = random.new(seed)
+  var plain = keyed_blog(winner)
+  var flagged = keyed_blog(winner, has_flags: true)
+  for _ in 0..12 {
+    reply = draw_post(edit rng)
+    starts_over = rng.chance(0.25)
+    added = flagged.add(:entity("post"), reply, starts_over: starts_over)
+    expect added == plain.add(:entity("post"), reply, starts_over: starts_over)
+    expect lines(posts(flagged)) == lines(posts(plain))
+    expect flagged.refs("comment") == plain.refs("comment")
+
+    view = View.parse(one_of(edit rng, [
+      "*",
+      "* ^",
+      "has_more labels",
+      `words comments { body }`,
+      `page { edges { a } }`,
+      `comments page { info { next } }`,
+    ]))
+
+    result = flagged.rebuild(added.root, view)
+    unflagged = plain.rebuild(added.root, view)
+    expect result.value.json() == unflagged.value.json()
+
+    :ref(ref) = added.root else panic("the reply is a post")
+    held = result.value.root()
+    whole = plain.rebuild(added.root, View.parse("*")).value
+    var expected = missing_lines(unflagged)
+    if is_flagged(held.at("comments"), whole.at("has_more")) {
+      expected.push_unique("{ref}: comments")
+    }
+
+    if is_flagged(held.at("words"), whole.at("has_more")) { expected.push_unique("{ref}: words") }
+    if is_flagged(held.at("page").at("edges"), whole.at("page").at("info").at("next")) {
+      expected.push_unique("{ref}: page.edges")
+    }
+
+    expect missing_lines(result).sorted() == expected.sorted()
   }
 }
