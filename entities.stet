@@ -12,7 +12,8 @@ import ./src/keying
 import ./src/merging
 import ./src/rebuilding
 import ./src/rebuilding_rules {
-  Request, fits, follows_view, invents_nothing, lists_every_gap, lists_only_gaps, root_task,
+  Request, fits, follows_view, invents_nothing, lists_each_once, lists_every_flagged,
+  lists_every_gap, lists_only_gaps, root_task,
 }
 import ./src/rehearsing
 import ./src/schemas
@@ -184,6 +185,8 @@ pub fn Tables.rebuild(
 
   claim if succeeds { lists_only_gaps(request, root, result.missing) }
   claim if succeeds { lists_every_gap(request, root, result.missing) }
+  claim if succeeds { lists_every_flagged(request, root, result) }
+  claim if succeeds { lists_each_once(result.missing) }
   claim if succeeds { fits(result.missing, max_bytes) }
 
   rebuilding.rebuild(@schema, @rows, root, view, max_bytes)

@@ -38,6 +38,8 @@ pub fn rebuild(schema: Schema, rows: Rows, root: Value, view: View, max_bytes: S
 
   claim if succeeds { rules.lists_only_gaps(request, root, result.missing) }
   claim if succeeds { rules.lists_every_gap(request, root, result.missing) }
+  claim if succeeds { rules.lists_every_flagged(request, root, result) }
+  claim if succeeds { rules.lists_each_once(result.missing) }
   claim if succeeds { rules.fits(result.missing, max_bytes) }
 
   for name in views.type_names(view) { _ = schema.type_named(name) }
@@ -48,12 +50,14 @@ pub fn rebuild(schema: Schema, rows: Rows, root: Value, view: View, max_bytes: S
   }
 
   proof covers_everything(builder, rules.root_task(request, root))
+  proof flagged_lists_are_gaps(request, rules.root_task(request, root), value)
   Rebuilt { value, missing: missing_list(take builder.missing) }
 }
 
 fn missing_list(take missing: Map<Ref?, Set<Path>>) -> List<Missing> {
   claim every gap: Place { rules.is_listed(result, gap) == is_noted(old missing, gap) }
   claim result.sum(each => rules.least_bytes(each.paths)) == noted_bytes(old missing)
+  claim rules.lists_each_once(result)
 
   var list = List<Missing>()
   for (ref, paths) in take missing.into_list() {

@@ -2,8 +2,8 @@
 
 import json { Tree }
 import ./paging { exceeds }
-import ./rebuilding { Missing }
-import ./schemas { Schema }
+import ./rebuilding { Missing, Rebuilt }
+import ./schemas { Schema, is_identifying }
 import ./spots { Atom, Spot, atom_in_tree, atom_of, value_at }
 import ./storing { Rows }
 import ./values { Path, Ref, Value }
@@ -209,6 +209,57 @@ pub spec fn lists_every_gap(request: Request, root: Value, missing: [Missing]) -
   every gap: Place {
     if is_gap(request, root_task(request, root), gap) { is_listed(missing, gap) }
   }
+}
+
+// The tree has a list at the spot, and that's stored at `place`. This goes by the tree, whatever
+// the view asked for. It doesn't look into an identifier or a tag, where no keyed list can be.
+pub spec fn holds_list(request: Request, task: Task, tree: Tree, spot: Spot, place: Place) -> Bool {
+  claim if result { atom_in_tree(tree, spot) is some(:list(_)) }
+
+  match spot {
+    :here => tree is :list(_) and place.owner == task.owner and place.path == task.path
+    :item(index, rest) => {
+      :list(items) = task.value else return false
+      :list(trees) = tree else return false
+      value = items.get(index) else return false
+      trees.get(index) is some(item)
+        and holds_list(request, Task { ..task, value }, item, rest, place)
+    }
+    :field(name, rest) => {
+      if task.value is :ref(ref)
+          and request.schema.described(ref.type_name) is some(found)
+          and is_identifying(found, name) {
+        return false
+      }
+
+      value = field_of(request.rows, task.value, name) else return false
+      tree.member_named(name) is some(inner)
+        and holds_list(request, task.inside(name, value, :as_is), inner, rest, place)
+    }
+  }
+}
+
+// A list that has more pages never passes for complete.
+pub spec fn lists_every_flagged(request: Request, root: Value, rebuilt: Rebuilt) -> Bool {
+  every spot: Spot, place: Place {
+    if holds_list(request, root_task(request, root), rebuilt.value, spot, place)
+        and place.owner is some(ref)
+        and is_flagged(request.schema, request.rows, ref, place.path) {
+      is_listed(rebuilt.missing, place)
+    }
+  }
+}
+
+// No entity comes twice, and no path comes twice for one entity.
+pub spec fn lists_each_once(missing: [Missing]) -> Bool {
+  every i in 0..missing.size {
+    every j in 0..i { missing[i].ref != missing[j].ref }
+  }
+    and every each in missing {
+      every i in 0..each.paths.size {
+        every j in 0..i { each.paths[i] != each.paths[j] }
+      }
+    }
 }
 
 // A path counts as its names, and 128 bytes more.

@@ -336,3 +336,53 @@ proof fn covers_spot(builder: Builder, task: Task, spot: Spot, gap: Place) {
     }
   }
 }
+
+// A tree that follows the view only holds lists that the view asks for.
+proof fn flagged_lists_are_gaps(request: Request, task: Task, tree: Tree) {
+  require invents_nothing(request.rows, task.value, tree)
+  require rules.follows_view(request, task, tree)
+
+  claim every spot: Spot, gap: Place {
+    if rules.holds_list(request, task, tree, spot, gap)
+        and gap.owner is some(ref)
+        and rules.is_flagged(request.schema, request.rows, ref, gap.path) {
+      rules.leads_to_gap(request, task, spot, gap)
+    }
+  } by {
+    flagged_list_is_gap(request, task, task.pick, tree, spot, gap)
+  }
+}
+
+proof fn flagged_list_is_gap(
+  request: Request,
+  task: Task,
+  pick: Pick,
+  tree: Tree,
+  spot: Spot,
+  gap: Place,
+) {
+  claim if rules.holds_list(request, Task { ..task, pick }, tree, spot, gap)
+      and rules.known_atom(request.rows, task.value, spot) == spots.atom_in_tree(tree, spot)
+      and rules.follows_view_to(request, task, tree, spot)
+      and gap.owner is some(ref)
+      and rules.is_flagged(request.schema, request.rows, ref, gap.path) {
+    rules.leads_to_gap(request, task, spot, gap)
+  }
+
+  match spot {
+    :here => {}
+    :item(index, rest) => {
+      :list(items) = task.value else return
+      :list(trees) = tree else return
+      value = items.get(index) else return
+      item = trees.get(index) else return
+      flagged_list_is_gap(request, Task { ..task, value }, pick, item, rest, gap)
+    }
+    :field(name, rest) => {
+      asked = rules.asked(request, task, name) else return
+      value = rules.field_of(request.rows, task.value, name) else return
+      member = tree.member_named(name) else return
+      flagged_list_is_gap(request, task.inside(name, value, asked), :as_is, member, rest, gap)
+    }
+  }
+}
