@@ -99,6 +99,7 @@ fetch post 1: comments
 | `extent: :whole` | Each copy has all the items |
 | `extent: :paged` | A copy has only some |
 | `extent: :paged_with_total(["page", "total"])` | The same, and the entity has their number at that path |
+| `flag: ["page", "info", "next"]` | The entity has `true` at that path while there are more pages. Any paged list may have a flag, and a whole one can't. |
 
 **Keys.** A key is an entity, or anything that could be an identifier. Its spellings agree, and the
 first stays. An item with no such key, or with the key of an earlier item in its copy, refuses the
@@ -121,6 +122,63 @@ count as whole, so with `:older` the difference is reported, but the stored item
 
 A page that puts no new item before a stored one doesn't get slower as the list grows. Any other copy
 may take time in proportion to the two lists.
+
+## Paging by a flag
+While a list's stored `flag` is `true`, a rebuilt value has the known items, and the list's path is
+listed as missing. The view needn't ask for the flag, and if it doesn't, the flag is never listed.
+
+```stet
+import json
+import local/entities { EntityType, KeyedList, Ref, Schema, Tables, View }
+
+// Stands in for the server.
+table fetch(cursor: Str) -> Str {
+  ""   => `{"id":1,"comments":[1,2],"has_more":true,"next":"b"}`
+  "b"  => `{"id":1,"comments":[3],"has_more":true,"next":"c"}`
+  else => `{"id":1,"comments":[4],"has_more":false}`
+}
+
+fn main() {
+  var tables = Tables(Schema([
+    EntityType { name: "comment" },
+    EntityType {
+      name: "post",
+      nests: [("comments", :entity("comment"))],
+      keyed_lists: [
+        KeyedList { path: ["comments"], key: :item, extent: :paged, flag: ["has_more"] },
+      ],
+    },
+  ]))
+
+  // No page is asked for twice, even if the list is still missing after the last.
+  post = Ref("post", "1")
+  var cursor = "", asked = Set<Text>()
+  while asked.add(cursor) {
+    reply = fetch(cursor)
+    _ = tables.add(:entity("post"), reply)
+    thread = tables.rebuild(:ref(post), View.parse("comments"))
+    Console.print(thread.value.json())
+    if not thread.missing.any(each => each.ref == post and each.paths.has(["comments"])) { break }
+    cursor = json.parse(reply).at("next").as_text() else break
+  }
+}
+```
+```text
+{"comments":[{"id":1},{"id":2}]}
+{"comments":[{"id":1},{"id":2},{"id":3}]}
+{"comments":[{"id":1},{"id":2},{"id":3},{"id":4}]}
+```
+
+Once the flag is `false`, the list drops off the missing list, unless it also has a total and is short
+of that. So if a server's total counts items that it never sends, describe only the flag. A flag that's
+unknown, or is anything else, such as `"true"` or `1`, counts as no flag.
+
+The flag is stored like any other field. A copy that omits it leaves it alone, a change is a
+disagreement, and the winner decides what stays. That has two limits:
+- **With `:older`, a flag stays `true`,** so its list is still missing after the last page. Page by a
+  flag with the newer winner, or stop by the reply itself.
+- **Adding an early page again makes it `true` again,** so the list is missing again, though it has
+  every item. Add the last page again, or leave the flag out of the early one.
 
 ## The calls
 | Call | What it does |
@@ -168,8 +226,9 @@ braces write an entity in full each time.
 
 A missing field is left out of the value, and is never filled with a null. If `author` itself is
 missing, only `author` is listed, since nobody knows yet whose `name` is needed. So fetch what's
-listed, add it, and rebuild. Stop once the list no longer changes, since a server may never send a
-field.
+listed, add it, and rebuild. A server may never send a field, so ask just once for each field, and for
+each page of a list, and stop when there's nothing new to ask for. Don't stop because the missing list
+hasn't changed, since it's the same from one page to the next.
 
 **Limits.** Replies, views and rebuilt values may be about 1,000 levels deep. Small tables can unfold
 into a huge value or a huge missing list, so `rebuild` fails once those, and the work of building
@@ -230,9 +289,12 @@ view, and apart from the first, they're about calls that succeed.
   part, which may have just its identifier and tag in place of those fields.
 - Each field that the view asks for and that isn't known is listed as missing, however many times a
   `^` has to be followed to reach it. For a `^`, this relies on the check below.
-- So is each paged list that the view asks for and that's short of its total. Comparing the two
-  numbers is only tested.
-- Nothing else is listed, except perhaps an entity's identifier field that isn't known.
+- So is each paged list that the view asks for and that's short of its total, whatever its flag.
+  Comparing the two numbers is only tested.
+- So is each list in the value whose stored flag is `true`, whether or not the view asks for the flag.
+- Nothing else is listed, except perhaps an entity's identifier field that isn't known. So a flag is
+  only listed if it's asked for, and a list with a `false` flag only if it's short of its total.
+- Nothing is listed twice.
 - The missing list fits in `max_bytes`, counting each path as its names and 128 bytes.
 
 ## What's checked on every call
@@ -250,8 +312,8 @@ A repeating part goes through the fields of each entity that it comes to. If a b
 - That a number keeps its first spelling.
 - That a rebuild succeeds when it's within the limits, and so that a cycle ends with a value.
 - That the value has each entity of a repeating part in full, just once, and at its nearest place.
-- The order of fields, that a copy gets at most one disagreement for a field, and that nothing is
-  listed twice as missing.
+- The order of fields, and that a copy gets at most one disagreement for a field.
+- That describing a flag changes nothing that's stored, no disagreement and no rebuilt value.
 - That the value and the work of building it count toward `max_bytes`. tests/memory.tests holds
   real memory to three times that, on generated tables and views.
 - That a reply is refused just if its disagreements are over `max_bytes`. src/rehearsing.tests and
@@ -261,6 +323,7 @@ A repeating part goes through the fields of each entity that it comes to. If a b
 tests/model.tests compares splitting and merging with a plain model, on generated replies of every
 shape. tests/view_model.tests does that for rebuilding, on views with `*`, `^` and `type:field`.
 tests/keyed_model.tests does it for keyed lists, with both winners and with replies that start over.
+It also gives the same replies to tables with and without flags, and compares all that they return.
 test/large.stet adds and rebuilds 200,000 comments, which takes about a second.
 test/long_views.stet times views of 100,000 names. test/deep_disagreements.stet times long paths, and
 test/small_replies.stet times small replies to large rows. test/long_lists.stet adds 10,000 pages of
