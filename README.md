@@ -245,35 +245,38 @@ The reply and the tables don't count, so limit a reply's length yourself. Here t
 limit time: a stored number of very many digits may slow each later copy of its field.
 
 ## What's proved
+The proofs are about calls that return, so they don't rule out a panic. They take the `Schema` as
+given: that it holds the identifier fields, keyed lists and flags that you described is only tested.
+
 **Adding.** These are claims on `add` and `add_node` (src/adding_rules.stet). They start from the
 copies that were found in the reply. Finding those and working out their identifiers is only tested.
-Once an entity has a row, its later copies count as omitting their identifier fields. So those keep
-their first spelling, and no disagreement is about one. From "Nothing is lost silently" on, they leave
-out what's at a keyed list's path or inside it, but cover the rest of its entity.
-- Any reply that can be parsed and split into copies is accepted, or else fails with
+- A reply that can be parsed and split into copies is accepted, or else fails with
   `DisagreementsTooLarge`. One that's refused, for any reason, changes nothing.
-- It only fails that way if a copy contradicts the stored row or another copy, outside the
-  identifier fields. That's so for any `max_bytes`, of a reply that gives no keyed list. The limit
-  itself is only tested.
+- A reply that contradicts neither itself nor the tables is never refused as too large. For a reply
+  that holds a keyed list, this is only tested. So is the limit itself.
+- An entity's identifier fields keep their first spelling, and no disagreement is about one.
 - The tables get a row for each entity that's found, and for no other. `refs` lists each row once.
   No call removes an entity or one of its own fields.
+
+The next five rules leave out keyed lists and everything in them, and later spellings of an entity's
+identifier. They cover the rest of each entity.
 - Nothing is lost silently. Each value that was stored, or is in a copy, ends up at the same place in
   the tables, or else on the losing side of a disagreement that the call returns. That covers any
   depth, in lists too. Two spellings of a number count as one value.
 - Nothing gets into the tables unless a copy gave it, for that entity and at that place.
-- Take a field of an entity, or of a plain object in it, that the stored row and all the copies either
-  give or omit. If just one of them gives it, the tables have exactly that value. If the first two
-  that give it disagree, you get both values, and unless a third gives it, the one you chose stays.
-  This stops at a list or a scalar on the way to the field (see "Where 'never erases' stops").
+- Omitting a field never erases it: if only the stored row or one copy gives it, the tables have
+  exactly that value. If the first two that give it disagree, you get both values, and unless a third
+  gives it, the winner's stays. This covers the fields of plain objects too, unless the row or a copy
+  has a list, a null or another scalar on the way to the field (see "Where 'never erases' stops").
 - However many copies there are, all that the newest one says is in the tables. With `:older`, that's
   so of the stored row, or else of the first copy.
 - Each disagreement is real. Its newer value is a copy's, its older value is made of what was said
   at that place, and the two differ somewhere.
 
-**Keyed lists.** These are claims on combining one copy of a list with the stored one
-(src/matching.stet). They start from two lists that each have a key for every item and none twice,
-and, for a page, from a correct index of the stored list. That `add` always gives them those is only
-tested.
+**Keyed lists.** These are claims on the two functions that combine a whole list or a page with the
+stored list (src/matching.stet), and not on `add`. So it's only tested that `add` treats a list as
+whole or paged as you asked, and that it gives those functions what they need: a key for every item,
+none twice, and a correct index of the stored list.
 - The combined list holds no key twice.
 - An item that stays keeps its key's spelling, and each field that its match omits, in plain objects
   at any depth. One with no match is unchanged.
@@ -304,12 +307,13 @@ A repeating part goes through the fields of each entity that it comes to. If a b
 ## What's only tested
 - Finding the entities in a reply, working out their identifiers, and which replies are refused.
 - Which descriptions are refused, and working out an item's key.
-- Where a page's new items go, what an item gains from a copy, and the disagreements at or inside a
-  keyed list.
+- Everything about a keyed list's contents but the four rules above. That includes where a page's new
+  items go, what an item gains from a copy, that nothing is invented, and that each disagreement at or
+  inside the list is reported.
 - That a view's text is read as it's meant.
 - Once a field has three or more values in one call, which two a disagreement pairs, and which stays
   if the winning copy omits the field.
-- That a number keeps its first spelling.
+- That a number keeps its first spelling, where it isn't an identifier or a key.
 - That a rebuild succeeds when it's within the limits, and so that a cycle ends with a value.
 - That the value has each entity of a repeating part in full, just once, and at its nearest place.
 - The order of fields, and that a copy gets at most one disagreement for a field.
