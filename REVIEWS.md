@@ -60,3 +60,82 @@ TICKET.md's cases.
 8. **`max_bytes` doesn't limit the time of `add`.** A second copy of 500,000 objects, under 490 levels
    of `[{"a":…}]`, took 6 s (4 MB, with no disagreement). And 2,500 pages of 20 that each go before
    the stored items took 5 s, where 10,000 that go after them took 0.2 s.
+
+## 2027-01-07, a second review, at 96d34ac
+Two new bugs. One is about memory, and takes a hostile reply and view. The other is a panic that I saw
+only as Wasm. I found no wrong answer or lost data. The code hasn't changed since the review above, so
+its bug is still open.
+
+### What I tried
+I used a separate program that added the package, and looked where the review above hadn't.
+- 24,000 replies that were cut from known entities, and each added twice, by `add` or by `add_node` on
+  a parsed document or a `Tree`. They had `one_of`, tags, dictionaries, envelopes, lists of lists,
+  identifiers of two fields and plain data that looks like an entity. With `max_bytes` at 0, none was
+  refused or disagreed. The numbers of rows, and 48,000 views with their missing lists, were right.
+- `add_node` with escaped and repeated names, comments, a byte-order mark and a part that's too deep to
+  have been parsed. Identifiers and totals with exponents of about 20 digits.
+- Rule 11, with keyed items of 100,000 fields, paged lists of 300,000, empty and repeated pages, starting
+  over and refusals. Each run of 3,000 small replies took at most 0.02 s.
+- Rule 8, with repeating parts inside each other.
+- The depth limit in a task, as JavaScript and as Wasm.
+
+### Bugs
+In both, a `user` has `friends` that are users.
+
+**1. A rebuild can take 1,900 times its `max_bytes`, and still succeed.**
+- **Input.** Let `boss` hold a user too. Add `{"id":"ID","boss":null,"friends":"ID"}`, where ID is
+  1,000,000 `x`s (2 MB in all). The view is `boss ^ friends {` 990 times, and then 990 `}`s (17 KB).
+  Rebuild the root with a `max_bytes` of 1,000,000.
+- **Right answer.** The value, in a few MB, or else `too_large`. Rule 8 in NOTES.md says that a rebuild
+  fails before it takes much more than `max_bytes`, whatever the view, give or take a copy of one text.
+  README.md offers that limit as the defense when strangers write the views.
+- **What it did.** It returned the 24 KB value, and the process peaked at 1,901 MB. The same view without
+  its `^`s gives a value of the same size in 24 MB.
+
+  | Length of ID | Levels | `max_bytes` | Peak | Peak without the `^`s |
+  |-|-|-|-|-|
+  | 100,000 | 990 | 1,000,000 | 194 MB | 15 MB |
+  | 1,000,000 | 100 | 1,000,000 | 202 MB | 24 MB |
+  | 1,000,000 | 990 | 1,000,000 | 1,901 MB | 24 MB |
+  | 2,000,000 | 990 | the default, 1 GiB | 3,795 MB | 34 MB |
+
+  Inside `tasks.isolated` with a memory limit of 100 MB, the first row is stopped for going over it.
+
+**2. As Wasm, a chain of 400 entities makes `rebuild` panic.**
+- **Input.** For each N from 0 to 399, add `{"id":N,"friends":[N+1]}`, with the sum written out. Rebuild
+  user 0 with `friends ^`, under `stet run --wasm` or `stet test --wasm`. A history of commits, each with
+  its parents, has this shape.
+- **Right answer.** The value, with user 400's `friends` missing, as native code and `--js` give. It's
+  about 800 levels deep, and README.md allows about 1,000 and names no target. A chain of 2,000 should
+  fail with `too_deep`, which a caller can catch.
+- **What it did.** Both chains ended the program with `stopped: Depth`. One of 300 works. `add` panics in
+  the same way on a field of 990 nested lists, though not on 700. Those commands make development
+  builds. I didn't run an optimized Wasm build, whose limit may differ.
+
+### For the owner to decide
+These follow README.md or NOTES.md, but could hurt a user, and aren't in the list above. I saw each. A
+post's `comments` are paged and keyed by the item, with the flag `has_more` unless a total is given.
+
+1. **A preview puts the pages out of order, with no warning.** A feed shows a post's latest comment, as
+   `"comments":[4]`. Then the pages `[1,2]` and `[3,4]` are added, in their own order as README.md asks.
+   The list is 3, 4, 1, 2.
+2. **Starting over cuts the lists of other entities too.** Post 2 has `[7,8,9]` and a `false` flag. Start
+   post 1 over, with a reply that embeds `{"id":2,"comments":[7]}`. That's reported as a disagreement,
+   but post 2 is left with one comment, and nothing is missing.
+3. **A deletion during paging ends a loop early.** Of comments 1 to 4, the first page has `[1,2]` and a
+   total of 4. Comment 1 is deleted, so the next has `[3]` and a total of 3. Nothing is then missing,
+   and 4 is never fetched.
+4. **A count in a list's place is taken for an identifier.** Some servers send `"comments":5` in a
+   summary. That makes a row for comment 5, which `comments { body }` says to fetch. The view `comments`
+   gives `{"comments":{"id":5}}` with nothing missing, even while the flag is `true`.
+5. **One item that can't be identified refuses the whole reply.** So a feed stops loading when its server
+   adds a type that the `one_of` doesn't name, or sends `{"deleted":true}` for a comment.
+6. **README.md's paging loops take quadratic time.** Only a rebuild tells whether a list is missing, and
+   it builds the whole list. With pages of 20, adding, rebuilding and writing out the JSON took 3 s for
+   1,000 pages, 10 s for 2,000 and 60 s for 4,000.
+7. **A long number lets a 1.3 MB reply keep `add` busy for 89 s.** It has `{"id":1,"n":1.000…}`, with
+   1,000,000 zeros, and then `{"id":1,"n":1}` 20,000 times. README.md only says that this "may slow" a copy.
+8. **A reply can take nearly 200 times its length in memory.** `[1,1,…]`, as 5 MB of bare identifiers,
+   peaked at 944 MB to store one row. README.md says to limit a reply's length, but gives no such ratio.
+9. **`add_node` on a `Tree` combines two entities that `add` refuses.** The identifiers `"a\ud83d"` and
+   `"a\ud83e"` become one row with the fields of both, and no disagreement.
