@@ -1,4 +1,4 @@
-import entities { EntityType, KeyedList, Path, Ref, Schema, Tables, Value, View, Winner }
+import entities { EntityType, KeyedList, Path, Ref, Schema, Shape, Tables, Value, View, Winner }
 
 pub fn blog(winner: Winner = :newer) -> Tables {
   schema = Schema([
@@ -14,6 +14,11 @@ pub fn blog(winner: Winner = :newer) -> Tables {
   ])
 
   Tables(schema, winner)
+}
+
+pub fn staff() -> Tables {
+  user: Shape = :entity("user")
+  Tables(Schema([EntityType { name: "user", nests: [("friends", user), ("boss", user)] }]))
 }
 
 pub fn row(tables: Tables, type_name: Str, id: Str) -> Text {

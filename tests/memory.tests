@@ -4,7 +4,7 @@
 import entities { EntityType, RebuildError, Ref, Schema, Shape, Tables, Value, View }
 import json
 import tasks
-import ./helpers { absent_fields, blog }
+import ./helpers { absent_fields, blog, rebuilt, staff }
 
 // Returns false if the rebuild is refused as too large. Either way, the test fails if it takes
 // three times `max_bytes`.
@@ -23,6 +23,22 @@ test "a long identifier isn't held once for each level" {
   id = json.quote("x".repeat(100_000))
   root = tables.add(:entity("user"), "\{\"id\":{id},\"friends\":{id}}").root
   expect fits_in(1_000_000, tables, root, nested("friends", 400))
+}
+
+fn own_friend(edit tables: Tables, id: Str) -> Value {
+  tables.add(:entity("user"), "\{\"id\":\"{id}\",\"boss\":null,\"friends\":\"{id}\"}").root
+}
+
+test "a long identifier isn't held for free by each repeating part that starts at it" {
+  var tables = staff()
+  view = nested("boss ^ friends", 990)
+  long = own_friend(edit tables, "x".repeat(1_000_000))
+  expect not fits_in(1_000_000, tables, long, view)
+
+  short = own_friend(edit tables, "x")
+  expect fits_in(1_000_000, tables, short, view)
+  expect rebuilt(tables, short, view)
+    == [`{"boss":null,"friends":`.repeat(990) + `{}` + "}".repeat(990)]
 }
 
 test "room for a long list isn't taken at each level" {
