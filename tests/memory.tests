@@ -76,7 +76,15 @@ table Layout   | users: Size | blocks: Size {
   some_of_both | 15          | 16
 }
 
-type Ring { large: Set<Part>, layout: Layout, has_wrappers: Bool, has_star: Bool, repeats: Bool }
+// The last block may repeat the first, and each may be a repeating part of its own.
+type Ring {
+  large: Set<Part>,
+  layout: Layout,
+  has_wrappers: Bool,
+  has_star: Bool,
+  repeats: Bool,
+  repeats_each_block: Bool,
+}
 
 fn Ring.size_of(self, part: Part, size: Size) -> Size {
   if @large.has(part) { size } else { 0 }
@@ -114,10 +122,11 @@ fn Ring.names(self, part: Part, prefix: Str) -> Text {
   List.filled_by(@size_of(part, 60), n => " {prefix}{n} ").join("")
 }
 
-// The blocks are inside each other, and the last may repeat the first.
+// The blocks are inside each other.
 fn Ring.view(self) -> Text {
   block = @names(:absent_before, "before")
     + @names(:fields_of_another_type, "post:other")
+    + (if @repeats_each_block { "boss ^ " } else { "" })
     + (if @has_star { "* " } else { "text " })
     + @link()
     + (if @has_wrappers { " \{ to " } else { " " })
@@ -135,4 +144,26 @@ test "whatever is large in the tables or the view, a rebuild keeps near max_byte
   max_bytes: Limit,
 ) {
   _ = fits_in(max_bytes, ring.tables(), :ref(Ref("user", ring.id(0))), ring.view())
+}
+
+// Each of these is in a row, and is thirty times the limit by itself. LONG and WIDE are filled in.
+table Piece    | fields: Str {
+  identifier   | `"id":"LONG"`
+  friend       | `"id":1,"friends":"LONG"`
+  text         | `"id":1,"a":"LONG"`
+  number       | `"id":1,"a":LONG`
+  name         | `"id":1,"LONG":0`
+  inner_name   | `"id":1,"a":{"LONG":0}`
+  row          | `"id":1,WIDE`
+  inner_object | `"id":1,"a":{WIDE}`
+}
+
+test "a rebuild doesn't copy anything that's far over max_bytes by itself" {
+  var tables = staff()
+  wide = List.filled_by(5_000, n => "\"f{n}\":0").join(",")
+  fields = each(Piece.all).fields.replace("LONG", "1".repeat(600_000)).replace("WIDE", wide)
+  root = tables.add(:entity("user"), "\{{fields}}").root
+  for view in ["*", "* ^", "a", "absent", "friends ^", "friends ^ *", `* { absent }`] {
+    _ = fits_in(20_000, tables, root, view)
+  }
 }
