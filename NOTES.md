@@ -20,8 +20,8 @@ by the missing list.
 7. Whatever I asked for and didn't get is listed as missing, and nothing else is. That includes the
    rest of a paged list: a rebuilt list that's short of its total is always listed, even if its flag
    is `false`. One whose stored flag is `true` is always listed too, and just once.
-8. A rebuild fails before it takes much more memory than `max_bytes`, whatever the view. It may go over
-   by a copy of one text, one row's names or one pair of braces, which is made before it's counted.
+8. Whatever the view and the tables, a rebuild fails before it takes much more memory than
+   `max_bytes`. It may go over by a copy of the names between one pair of the view's own braces.
 9. How an identifier is spelled never causes a disagreement about that entity's identifier fields.
 10. Whatever the reply, its disagreements never take much more memory than `max_bytes`, even on the
     way to a refusal. A reply with no disagreement is never refused for their size.

@@ -2,7 +2,7 @@
 // more than any memory holds. A rebuild therefore adds up roughly what it takes. So does adding a
 // reply, for its disagreements.
 
-import ./values { Path, Ref, max_nesting }
+import ./values { Fields, Path, Ref, max_nesting }
 
 pub type RebuildError = too_deep | too_large(Int)
 
@@ -45,6 +45,20 @@ pub fn Budget.new(max_bytes: Size) -> Budget { Budget { max_bytes, spent: 0 } }
 pub fn Budget.spend(edit self, bytes: Int) {
   if bytes > @max_bytes - @spent { fail RebuildError.too_large(@max_bytes) }
   @spent += bytes
+}
+
+// For names that are about to be copied, and are counted afterward.
+pub fn Budget.check_room_for_names(self, fields: Fields) {
+  var room = @max_bytes - @spent
+  for name, _ in fields {
+    room -= member_bytes(name)
+    if room < 0 { fail RebuildError.too_large(@max_bytes) }
+  }
+}
+
+// For something that's about to be copied, and may have been counted already.
+pub fn Budget.check_size(self, bytes: Int) {
+  if bytes > @max_bytes { fail RebuildError.too_large(@max_bytes) }
 }
 
 // Gives back what was spent on something that has been freed.

@@ -92,20 +92,30 @@ fn Builder.value(edit self, value: Value, pick: Pick, edit place: Cursor) -> Tre
     place == old place and @has_rebuilt(old self, task_at(value, pick, place), result)
   }
 
-  @budget.spend(bytes_per_value)
+  @budget.spend(bytes_per_value + scalar_bytes(value))
   task: ProofOnly<Task> = proof_only(task_at(value, pick, place))
   match value {
     :null => :null
-    :bool(flag) => @scalar(:bool(flag), 0, pick, place, task)
-    :number(number) => @scalar(:number(number), number.source.size, pick, place, task)
-    :text(text) => @scalar(:text(text), text.size, pick, place, task)
+    :bool(flag) => @scalar(:bool(flag), pick, place, task)
+    :number(number) => @scalar(:number(number), pick, place, task)
+    :text(text) => @scalar(:text(text), pick, place, task)
     // allow(deep-input): the deepest reply has to be rebuilt, and a test shows that it fits.
     :list(items) => @list(items, pick, edit place)
-    :object(fields) => @object(fields, views.wanted(@view, pick, none, fields), edit place, task)
+    :object(fields) => {
+      @object(fields, views.wanted(@view, pick, none, fields, @budget), edit place, task)
+    }
     :ref(ref) => {
       proof entity_is_the_same_anywhere(@request(), @planned(), task)
       @entity(ref, pick)
     }
+  }
+}
+
+fn scalar_bytes(value: Value) -> Size {
+  match value {
+    :number(number) => number.source.size
+    :text(text) => text.size
+    :null | :bool(_) | :list(_) | :object(_) | :ref(_) => 0
   }
 }
 
@@ -139,7 +149,6 @@ fn Builder.list(edit self, items: List<Value>, pick: Pick, edit place: Cursor) -
 fn Builder.scalar(
   edit self,
   take tree: Tree,
-  size: Size,
   pick: Pick,
   place: Cursor,
   task: ProofOnly<Task>,
@@ -150,8 +159,7 @@ fn Builder.scalar(
     identical(result, old tree) and @is_after(old self, task) and @covers(task)
   }
 
-  @budget.spend(size)
-  wanted = views.wanted(@view, pick, none, no_fields)
+  wanted = views.wanted(@view, pick, none, no_fields, @budget)
   for index, each in wanted {
     invariant every i in 0..index { @covers_field(task, wanted[i].name) }
 
@@ -202,7 +210,7 @@ fn Builder.in_full(edit self, ref: Ref, id: BlockId) -> Tree {
   id_fields = @schema.type_named(ref.type_name).id_fields
   var place = Cursor { owner: ref }
   fields = @rows.get(ref) else no_fields
-  var wanted = views.wanted(@view, :block(id), ref.type_name, fields)
+  var wanted = views.wanted(@view, :block(id), ref.type_name, fields, @budget)
 
   // Otherwise `*` would pass for complete on an entity that no reply has mentioned.
   if fields.is_empty() and views.has_star(@view, id) {
@@ -281,10 +289,10 @@ fn Builder.note_missing(edit self, entity: read Ref?, path: Path) {
     }
   }
 
+  owner_bytes = bytes_per_value + (entity.map(ref => ref_bytes(ref)) else 0)
+  @budget.check_size(owner_bytes)
   owner: Ref? = entity
-  if not @missing.has(owner) {
-    @budget.spend(bytes_per_value + (owner.map(ref => ref_bytes(ref)) else 0))
-  }
+  if not @missing.has(owner) { @budget.spend(owner_bytes) }
 
   if @missing.get_or_insert(owner, Set()).add(path) { @budget.spend(path_bytes(path)) }
 }

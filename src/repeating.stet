@@ -33,6 +33,7 @@ pub fn Plan.new(
 ) -> Plan {
   claim budget.max_bytes == (old budget).max_bytes
 
+  budget.spend(ref_bytes(start))
   var distances = Map<Visit, Int>()
   var reached: List<Visit> = [Visit { ref: start, block }]
 
@@ -47,7 +48,7 @@ pub fn Plan.new(
 
       distances[visit] = distance
       fields = rows.get(visit.ref) else continue
-      wanted = views.wanted(view, :block(visit.block), visit.ref.type_name, fields)
+      wanted = views.wanted(view, :block(visit.block), visit.ref.type_name, fields, budget)
       find_in_fields(view, cycle, fields, wanted, edit reached, edit budget)
     }
   }
@@ -113,7 +114,7 @@ fn find_in_value(
       find_in_value(view, cycle, item, block, edit found, edit budget)
     }
     :object(fields) => {
-      wanted = views.wanted(view, :block(block), none, fields)
+      wanted = views.wanted(view, :block(block), none, fields, budget)
       find_in_fields(view, cycle, fields, wanted, edit found, edit budget)
     }
     :ref(ref) => {

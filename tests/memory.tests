@@ -163,7 +163,8 @@ test "a rebuild doesn't copy anything that's far over max_bytes by itself" {
   wide = List.filled_by(5_000, n => "\"f{n}\":0").join(",")
   fields = each(Piece.all).fields.replace("LONG", "1".repeat(600_000)).replace("WIDE", wide)
   root = tables.add(:entity("user"), "\{{fields}}").root
-  for view in ["*", "* ^", "a", "absent", "friends ^", "friends ^ *", `* { absent }`] {
+  for view in ["*", "* ^", "friends ^ *"] { expect not fits_in(20_000, tables, root, view) }
+  for view in ["a", "absent", "friends ^", `* { absent }`] {
     _ = fits_in(20_000, tables, root, view)
   }
 }
