@@ -34,6 +34,8 @@ by the missing list.
 13. Unless I start over, a page never removes or reorders a stored list's items, and all of its own
     are then in that list.
 14. Describing a flag never changes what's stored, which disagreements I get, or a rebuilt value.
+15. Used as README.md says, no depth of reply, view or stored data ends my program, as native code,
+    JavaScript or WebAssembly.
 
 ## Other rules
 - The newer copy wins a disagreement, unless I choose the older.

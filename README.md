@@ -183,7 +183,7 @@ disagreement, and the winner decides what stays. That has two limits:
 ## The calls
 | Call | What it does |
 |-|-|
-| `Tables(schema)` | Makes empty tables. Where copies disagree the newer value stays, or with `Tables(schema, :older)` the older. |
+| `Tables(schema)` | Makes empty tables. Where copies disagree the newer value stays, or with `Tables(schema, :older)` the older. As WebAssembly, also pass `max_depth: 200` (see "Depth"). |
 | `add(shape, reply)` | Stores a reply's entities. Returns the `disagreements`, and the `root`, which is the reply with references in their place. Fails with the path of an entity that it can't identify or an item with no key of its own, or if the disagreements are too large. |
 | `add_node(shape, node)` | The same for parsed JSON, such as `doc.at("data")`. |
 | `refs(type_name)` | Lists a table's entities. |
@@ -230,7 +230,17 @@ listed, add it, and rebuild. A server may never send a field, so ask just once f
 each page of a list, and stop when there's nothing new to ask for. Don't stop because the missing list
 hasn't changed, since it's the same from one page to the next.
 
-**Limits.** Replies, views and rebuilt values may be about 1,000 levels deep. Small tables can unfold
+**Depth.** Replies, views and rebuilt values may be about 1,000 levels deep. Past that, `add` fails
+with a `json.Error`, `add_node` with a `ReplyError` of `:too_deep`, `View.parse` with a
+`scan.ParseError`, and `rebuild` with `RebuildError.too_deep`. A chain such as `"friends":[2]` takes two
+levels for each entity.
+
+**As WebAssembly, set `max_depth` to 200,** since 1,000 levels don't fit on the stack there, and would
+end your program. Pass it in both places, and you get those same errors past 200 levels:
+`Tables(schema, max_depth: 200)` and `View.parse(text, max_depth: 200)`. That's safe in development and
+optimized builds. Any limit from 1 to 1,000 is allowed.
+
+**Limits.** Small tables can unfold
 into a huge value or a huge missing list, so `rebuild` fails once those, and the work of building
 them, would take about 1 GiB. Pass `max_bytes` to change that, and lower it if strangers write the
 views. It's an estimate of memory and doesn't limit time, so limit the length of their views too.

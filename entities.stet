@@ -32,6 +32,7 @@ pub type Shape = schemas.Shape
 pub type Tag = schemas.Tag
 
 pub type Fields = values.Fields
+pub type MaxDepth = values.MaxDepth
 pub type Path = values.Path
 pub type Ref = values.Ref
 pub type Value = values.Value
@@ -50,7 +51,7 @@ pub type View = views.View
 // `root` is the reply with a reference in place of each entity.
 pub data Added { root: Value, disagreements: List<Disagreement> }
 
-pub type Tables { schema: Schema, winner: Winner, rows: storing.Rows }
+pub type Tables { schema: Schema, winner: Winner, max_depth: MaxDepth, rows: storing.Rows }
   // Nothing ever removes an entity or one of its fields.
   claim every method {
     every ref: Ref, name: Text {
@@ -60,12 +61,18 @@ pub type Tables { schema: Schema, winner: Winner, rows: storing.Rows }
     }
   }
 
-// `winner` says which value stays when two copies of an entity disagree.
-pub fn Tables.new(take schema: Schema, winner: Winner = :newer) -> Tables {
+// `winner` says which value stays when two copies of an entity disagree. `max_depth` limits the
+// levels in a reply or a rebuilt value. As WebAssembly, pass 200.
+pub fn Tables.new(
+  take schema: Schema,
+  winner: Winner = :newer,
+  max_depth: MaxDepth = values.max_nesting,
+) -> Tables {
   claim identical(result.schema, old schema) and result.winner == winner
+  claim result.max_depth == max_depth
   claim every ref: Ref { result.get(ref) is none }
 
-  Tables { schema, winner, rows: storing.Rows.new() }
+  Tables { schema, winner, max_depth, rows: storing.Rows.new() }
 }
 
 // The copies that were found in a reply have been added to `before`, as src/adding_rules.stet says.
@@ -73,13 +80,14 @@ spec fn Tables.has_added(self, before: Tables, split: splitting.Split, added: Ad
   copies = with_ids_once(@schema, before.rows, split.copies)
   identical(@schema, before.schema)
     and @winner == before.winner
+    and @max_depth == before.max_depth
     and identical(added.root, split.root)
     and addition(@schema, before.rows, copies, @winner, @rows, added.disagreements)
       .keeps_the_rules()
     and disputes_no_id(@schema, added.disagreements)
 }
 
-const reply_options = json.Options { max_depth: values.max_nesting }
+fn Tables.reply_options(self) -> json.Options { json.Options { max_depth: @max_depth } }
 
 // Stores every entity in a JSON reply. `shape` says where the outermost ones are. The reply is
 // refused if its disagreements would take more than about `max_bytes` of memory. One that's
@@ -92,8 +100,8 @@ pub fn Tables.add(
   starts_over: Bool = false,
 ) -> Added fails json.Error | ReplyError | SchemaError | DisagreementsTooLarge {
   claim if fails { identical(self, old self) }
-  claim if json.parse_with(reply, reply_options) returns doc
-      and splitting.split(old @schema, shape, doc.root()) returns split {
+  claim if json.parse_with(reply, (old self).reply_options()) returns doc
+      and splitting.split(old @schema, shape, doc.root(), old @max_depth) returns split {
     if succeeds {
       @has_added(old self, split, result)
     } else {
@@ -105,7 +113,7 @@ pub fn Tables.add(
     fails
   }
 
-  doc = json.parse_with(reply, reply_options)
+  doc = json.parse_with(reply, @reply_options())
   @add_node(shape, doc.root(), max_bytes, starts_over)
 }
 
@@ -118,7 +126,7 @@ pub fn Tables.add_node(
   starts_over: Bool = false,
 ) -> Added fails ReplyError | SchemaError | DisagreementsTooLarge {
   claim if fails { identical(self, old self) }
-  claim if splitting.split(old @schema, shape, reply) returns split {
+  claim if splitting.split(old @schema, shape, reply, old @max_depth) returns split {
     if succeeds {
       @has_added(old self, split, result)
     } else {
@@ -130,7 +138,7 @@ pub fn Tables.add_node(
     fails
   }
 
-  splitting.Split { root, copies } = splitting.split(@schema, shape, reply)
+  splitting.Split { root, copies } = splitting.split(@schema, shape, reply, @max_depth)
   if not rehearsing.disagreements_fit(@schema, @rows, copies, @winner, max_bytes, starts_over) {
     fail DisagreementsTooLarge { max_bytes }
   }
@@ -189,5 +197,5 @@ pub fn Tables.rebuild(
   claim if succeeds { lists_each_once(result.missing) }
   claim if succeeds { fits(result.missing, max_bytes) }
 
-  rebuilding.rebuild(@schema, @rows, root, view, max_bytes)
+  rebuilding.rebuild(@schema, @rows, root, view, max_bytes, @max_depth)
 }

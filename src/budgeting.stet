@@ -9,7 +9,8 @@ pub type RebuildError = too_deep | too_large(Int)
 pub RebuildError is Shown {
   fn text(self) -> Text {
     match self {
-      :too_deep => "the rebuilt value would be over {max_nesting} levels deep"
+      :too_deep =>
+        "the rebuilt value would be over {max_nesting} levels deep, or deeper than max_depth"
       :too_large(limit) => "the rebuilt value would take more than max_bytes, which is {limit}"
     }
   }

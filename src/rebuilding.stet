@@ -10,7 +10,7 @@ import ./repeating { Plan, Visit }
 import ./schemas { Schema, SchemaError, identifying_fields }
 import ./spots { Spot }
 import ./storing { Rows }
-import ./values { Fields, Path, Ref, Value, max_nesting }
+import ./values { Fields, MaxDepth, Path, Ref, Value, max_nesting }
 import ./views { BlockId, Pick, View, Wanted }
 
 // The fields to fetch for one entity, and its paged lists that have more to fetch. With no `ref`,
@@ -27,8 +27,14 @@ pub Missing is Shown {
 // A field that's missing is left out of `value`, so a null there is one that a reply sent.
 pub data Rebuilt { value: Tree, missing: List<Missing> }
 
-pub fn rebuild(schema: Schema, rows: Rows, root: Value, view: View, max_bytes: Size) -> Rebuilt
-    fails RebuildError | SchemaError {
+pub fn rebuild(
+  schema: Schema,
+  rows: Rows,
+  root: Value,
+  view: View,
+  max_bytes: Size,
+  max_depth: MaxDepth,
+) -> Rebuilt fails RebuildError | SchemaError {
   claim if succeeds { invents_nothing(rows, root, result.value) }
 
   spec request = Request { schema, rows, view }
@@ -45,7 +51,7 @@ pub fn rebuild(schema: Schema, rows: Rows, root: Value, view: View, max_bytes: S
   for name in views.type_names(view) { _ = schema.type_named(name) }
   var builder = Builder { schema, rows, view, budget: Budget(max_bytes) }
   var place = Cursor { owner: none }
-  value = builder.value(root, :block(views.top(view)), edit place) catch TooDeep {} {
+  value = builder.value(root, :block(views.top(view)), edit place, max_depth) catch TooDeep {} {
     fail RebuildError.too_deep
   }
 
@@ -85,13 +91,21 @@ type Builder {
 }
 
 // A `task` is only for proofs. It names the value that's being rebuilt, and how it's asked for.
-fn Builder.value(edit self, value: Value, pick: Pick, edit place: Cursor) -> Tree {
+// `levels_left` is how many more lists and objects a value may be inside.
+fn Builder.value(
+  edit self,
+  value: Value,
+  pick: Pick,
+  edit place: Cursor,
+  levels_left: Int,
+) -> Tree {
   from constants
   max_depth max_nesting + 1
   claim if succeeds {
     place == old place and @has_rebuilt(old self, task_at(value, pick, place), result)
   }
 
+  if levels_left < 0 { fail TooDeep {} }
   @budget.spend(bytes_per_value + scalar_bytes(value))
   task: ProofOnly<Task> = proof_only(task_at(value, pick, place))
   match value {
@@ -100,13 +114,19 @@ fn Builder.value(edit self, value: Value, pick: Pick, edit place: Cursor) -> Tre
     :number(number) => @scalar(:number(number), pick, place, task)
     :text(text) => @scalar(:text(text), pick, place, task)
     // allow(deep-input): the deepest reply has to be rebuilt, and a test shows that it fits.
-    :list(items) => @list(items, pick, edit place)
+    :list(items) => @list(items, pick, edit place, levels_left)
     :object(fields) => {
-      @object(fields, views.wanted(@view, pick, none, fields, @budget), edit place, task)
+      @object(
+        fields,
+        views.wanted(@view, pick, none, fields, @budget),
+        edit place,
+        levels_left,
+        task,
+      )
     }
     :ref(ref) => {
       proof entity_is_the_same_anywhere(@request(), @planned(), task)
-      @entity(ref, pick)
+      @entity(ref, pick, levels_left)
     }
   }
 }
@@ -119,7 +139,13 @@ fn scalar_bytes(value: Value) -> Size {
   }
 }
 
-fn Builder.list(edit self, items: List<Value>, pick: Pick, edit place: Cursor) -> Tree {
+fn Builder.list(
+  edit self,
+  items: List<Value>,
+  pick: Pick,
+  edit place: Cursor,
+  levels_left: Int,
+) -> Tree {
   from constants
   spec task = task_at(:list(items), pick, old place)
   claim if succeeds { place == old place and @has_rebuilt(old self, task, result) }
@@ -139,7 +165,7 @@ fn Builder.list(edit self, items: List<Value>, pick: Pick, edit place: Cursor) -
     invariant every i in 0..index { @is_built(task_at(items[i], pick, place), trees[i]) }
 
     proof gaps_in_item(@request(), items, index, pick, place)
-    trees.push(@value(item, pick, edit place))
+    trees.push(@value(item, pick, edit place, levels_left - 1))
   }
 
   :list(trees)
@@ -170,17 +196,17 @@ fn Builder.scalar(
   tree
 }
 
-fn Builder.entity(edit self, ref: Ref, pick: Pick) -> Tree {
+fn Builder.entity(edit self, ref: Ref, pick: Pick, levels_left: Int) -> Tree {
   claim if succeeds { @has_rebuilt(old self, entity_task(ref, pick), result) }
 
-  :block(id) = pick else return @identifier(ref)
-  cycle = views.cycle_of(@view, id) else return @in_full(ref, id)
-  if @plan?.cycle == cycle { return @repeated(ref, id) }
+  :block(id) = pick else return @identifier(ref, levels_left)
+  cycle = views.cycle_of(@view, id) else return @in_full(ref, id, levels_left)
+  if @plan?.cycle == cycle { return @repeated(ref, id, levels_left) }
 
   spent_before = @budget.spent
-  outer = replace(edit @plan, Plan(@rows, @view, cycle, ref, id, edit @budget))
+  outer = replace(edit @plan, Plan(@rows, @view, cycle, ref, id, levels_left, edit @budget))
   plan_bytes = @budget.spent - spent_before
-  tree = @repeated(ref, id)
+  tree = @repeated(ref, id, levels_left)
   @current_plan().finish()
   proof covers_everything(self, entity_task(ref, pick))
   @budget.refund(plan_bytes)
@@ -188,13 +214,13 @@ fn Builder.entity(edit self, ref: Ref, pick: Pick) -> Tree {
   tree
 }
 
-fn Builder.repeated(edit self, ref: Ref, id: BlockId) -> Tree {
+fn Builder.repeated(edit self, ref: Ref, id: BlockId, levels_left: Int) -> Tree {
   proved require views.repeats(@view, id)
   claim if succeeds { @has_rebuilt(old self, entity_task(ref, :block(id)), result) }
 
   proof identifier_can_stand_in(@request(), ref, id)
-  if not @current_plan().enter(ref, id) { return @identifier(ref) }
-  tree = @in_full(ref, id)
+  if not @current_plan().enter(ref, id) { return @identifier(ref, levels_left) }
+  tree = @in_full(ref, id, levels_left)
   @current_plan().leave()
   tree
 }
@@ -203,7 +229,7 @@ fn Builder.current_plan(self) -> edit Plan {
   @plan else panic("a repeating part begins with a plan")
 }
 
-fn Builder.in_full(edit self, ref: Ref, id: BlockId) -> Tree {
+fn Builder.in_full(edit self, ref: Ref, id: BlockId, levels_left: Int) -> Tree {
   spec task = entity_task(ref, :block(id))
   claim if succeeds { @has_rebuilt(old self, task, result) and @covers(task) }
 
@@ -217,11 +243,11 @@ fn Builder.in_full(edit self, ref: Ref, id: BlockId) -> Tree {
     wanted = id_fields.map(name => Wanted { name, pick: :as_is }) + wanted
   }
 
-  @object(fields, wanted, edit place, proof_only(task))
+  @object(fields, wanted, edit place, levels_left, proof_only(task))
 }
 
 // Writes just enough to look the entity up: its identifier, and its tag if that's known.
-fn Builder.identifier(edit self, ref: Ref) -> Tree {
+fn Builder.identifier(edit self, ref: Ref, levels_left: Int) -> Tree {
   spec task = entity_task(ref, :as_is)
   claim if succeeds { @has_rebuilt(old self, task, result) }
 
@@ -231,7 +257,7 @@ fn Builder.identifier(edit self, ref: Ref) -> Tree {
   names.retain(name => fields.has(name) or entity_type.id_fields.has(name))
   var place = Cursor { owner: ref }
   wanted = names.map(name => Wanted { name, pick: :as_is })
-  @object(fields, wanted, edit place, proof_only(task))
+  @object(fields, wanted, edit place, levels_left, proof_only(task))
 }
 
 fn Builder.object(
@@ -239,6 +265,7 @@ fn Builder.object(
   fields: Fields,
   wanted: [Wanted],
   edit place: Cursor,
+  levels_left: Int,
   task: ProofOnly<Task>,
 ) -> Tree {
   from constants
@@ -267,7 +294,7 @@ fn Builder.object(
     proof gaps_in_field(@request(), task, each.name)
     if fields.get(each.name) is some(field) {
       place.path.push(each.name)
-      members.push((each.name, @value(field, each.pick, edit place)))
+      members.push((each.name, @value(field, each.pick, edit place, levels_left - 1)))
       _ = place.path.pop()
     } else {
       absent_bytes += member_bytes(each.name)

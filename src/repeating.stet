@@ -7,7 +7,7 @@
 
 import ./budgeting { Budget, member_bytes, ref_bytes }
 import ./storing { Rows }
-import ./values { Fields, Ref, Value, max_nesting }
+import ./values { Fields, Ref, Value }
 import ./views { BlockId, View, Wanted }
 
 // An entity, and the block that it's to be written with.
@@ -29,6 +29,7 @@ pub fn Plan.new(
   cycle: BlockId,
   start: Ref,
   block: BlockId,
+  levels_left: Int,
   edit budget: Budget,
 ) -> Plan {
   claim budget.max_bytes == (old budget).max_bytes
@@ -38,7 +39,7 @@ pub fn Plan.new(
   var reached: List<Visit> = [Visit { ref: start, block }]
 
   // The rebuild fails before it gets any further from the start than this.
-  for distance in 0..=max_nesting {
+  for distance in 0..=levels_left {
     if reached.is_empty() { break }
     for visit in replace(edit reached, []) {
       if distances.has(visit) {
@@ -49,7 +50,7 @@ pub fn Plan.new(
       distances[visit] = distance
       fields = rows.get(visit.ref) else continue
       wanted = views.wanted(view, :block(visit.block), visit.ref.type_name, fields, budget)
-      find_in_fields(view, cycle, fields, wanted, edit reached, edit budget)
+      find_in_fields(view, cycle, fields, wanted, levels_left, edit reached, edit budget)
     }
   }
 
@@ -81,6 +82,7 @@ fn find_in_fields(
   cycle: BlockId,
   fields: Fields,
   wanted: [Wanted],
+  levels_left: Int,
   edit found: List<Visit>,
   edit budget: Budget,
 ) {
@@ -91,7 +93,7 @@ fn find_in_fields(
   for each in wanted {
     :block(inner) = each.pick else continue
     if views.cycle_of(view, inner) == cycle and fields.get(each.name) is some(value) {
-      find_in_value(view, cycle, value, inner, edit found, edit budget)
+      find_in_value(view, cycle, value, inner, levels_left - 1, edit found, edit budget)
     }
   }
 
@@ -103,19 +105,22 @@ fn find_in_value(
   cycle: BlockId,
   value: Value,
   block: BlockId,
+  levels_left: Int,
   edit found: List<Visit>,
   edit budget: Budget,
 ) {
   claim budget.max_bytes == (old budget).max_bytes
 
+  // The rebuild fails before it gets this deep, and its own levels are already on the stack.
+  if levels_left < 0 { return }
   match value {
     :null | :bool(_) | :number(_) | :text(_) => {}
     :list(items) => for item in items {
-      find_in_value(view, cycle, item, block, edit found, edit budget)
+      find_in_value(view, cycle, item, block, levels_left - 1, edit found, edit budget)
     }
     :object(fields) => {
       wanted = views.wanted(view, :block(block), none, fields, budget)
-      find_in_fields(view, cycle, fields, wanted, edit found, edit budget)
+      find_in_fields(view, cycle, fields, wanted, levels_left, edit found, edit budget)
     }
     :ref(ref) => {
       budget.spend(ref_bytes(ref))

@@ -4,7 +4,7 @@
 import json
 import ./keying { ItemKey, KeyedBy, Keying, key_of, unkeyed }
 import ./schemas { EntityType, Nests, Schema, SchemaError, Shape, shape_of }
-import ./values { Fields, Ref, Value, max_nesting, whole_digits }
+import ./values { Fields, MaxDepth, Ref, Value, max_nesting, whole_digits }
 
 // What one place in a reply says about an entity.
 pub data EntityCopy { ref: Ref, fields: Fields }
@@ -51,7 +51,8 @@ pub ReplyError is Shown {
       :wrong_type => "{place} doesn't have the tag of a type that belongs there"
       :no_id => "{place} is needed to identify the entity"
       :bad_id => "{place} should be a whole number, or valid text that isn't empty"
-      :too_deep => "{place} is over {max_nesting} levels deep, or deeper than it was parsed"
+      :too_deep =>
+        "{place} is over {max_nesting} levels deep, or deeper than max_depth or than it was parsed"
       :repeated_name => "{place} is given twice"
       :no_key => "{place} needs a key that's an entity, or that could be an identifier"
       :repeated_key => "{place} has the key of an earlier item"
@@ -59,41 +60,45 @@ pub ReplyError is Shown {
   }
 }
 
-pub fn split(schema: Schema, shape: Shape, reply: json.Node) -> Split
-    fails ReplyError | SchemaError {
+pub fn split(
+  schema: Schema,
+  shape: Shape,
+  reply: json.Node,
+  max_depth: MaxDepth = max_nesting,
+) -> Split fails ReplyError | SchemaError {
   schema.check(shape)
   var copies = List<EntityCopy>()
-  root = lift(schema, shape, unkeyed, reply, 0, edit copies)
+  root = lift(schema, shape, unkeyed, reply, max_depth, edit copies)
   Split { root, copies }
 }
 
 // The shape of a field that the schema doesn't mention.
 const plain: Shape = :object([])
 
-// How many lists and objects are around a node.
-type Depth = Int where 0 <= it <= max_nesting
+// How many more lists and objects may be opened.
+type Levels = Int where 0 <= it <= max_nesting
 
 fn lift(
   schema: Schema,
   shape: Shape,
   keyed: Keying,
   node: json.Node,
-  depth: Depth,
+  levels_left: Levels,
   edit copies: List<EntityCopy>,
 ) -> Value {
-  decreases max_nesting - depth
+  decreases levels_left
   claim terminates
 
   match node.value() {
     :null => :null
     :missing => fail refusal(node, :absent)
     :raw => fail refusal(node, :too_deep)
-    :list(_) | :object(_) if depth >= max_nesting => fail refusal(node, :too_deep)
+    :list(_) | :object(_) if levels_left == 0 => fail refusal(node, :too_deep)
     :list(items) => {
       var keys = Set<ItemKey>()
       :list(items.map(item => {
         // allow(deep-input): the arm above stops at max_nesting.
-        value = lift(schema, shape, unkeyed, item, depth + 1, edit copies)
+        value = lift(schema, shape, unkeyed, item, levels_left - 1, edit copies)
         if keyed.list() is some(list) and not keys.add(checked_key(list.key, value, item)) {
           fail refusal(item, :repeated_key)
         }
@@ -107,8 +112,14 @@ fn lift(
       var fields = Fields()
       for member in members {
         inner = field_shape(entity_type, shape, member.name)
-        value =
-          lift(schema, inner, around.inside(member.name), member.value, depth + 1, edit copies)
+        value = lift(
+          schema,
+          inner,
+          around.inside(member.name),
+          member.value,
+          levels_left - 1,
+          edit copies,
+        )
         if fields.put(member.name, value) is not none { fail refusal(member.value, :repeated_name) }
       }
 

@@ -6,6 +6,9 @@ import ./spots { value_at }
 // Replies, views and rebuilt values are walked by recursion, so the stack limits how deep they go.
 pub const max_nesting = 1_000
 
+// A caller with a small stack, as in WebAssembly, chooses a lower limit.
+pub type MaxDepth = Int where 1 <= it <= max_nesting
+
 // Names one entity. An identifier that was sent as a number is kept as its digits.
 pub data Ref { type_name: Text, id: Text }
 

@@ -3,7 +3,7 @@
 import json
 import scan
 import ./budgeting { Budget }
-import ./values { Fields, max_nesting }
+import ./values { Fields, MaxDepth, max_nesting }
 
 pub type BlockId = index of View.blocks
 
@@ -27,12 +27,14 @@ pub type Block { named: List<Wanted> = [], others: Pick? = none, cycle: BlockId?
 // The first block is the whole view. `type_names` has each type that a `type:field` names.
 pub type View { blocks: List<Block>, type_names: Set<Text> = Set() }
 
-pub fn View.parse(text: Str) -> View fails scan.ParseError {
+// `max_depth` limits the levels of braces, counting the whole view as one. As WebAssembly,
+// pass 200.
+pub fn View.parse(text: Str, max_depth: MaxDepth = max_nesting) -> View fails scan.ParseError {
   claim terminates
 
-  var parser = Parser { input: scan.new(text), view: View { blocks: [] }, open: [] }
+  var parser = Parser { input: scan.new(text), view: View { blocks: [] }, open: [], max_depth }
   _ = parser.block() catch TooDeep {} {
-    fail parser.input.error("a view can't be over {max_nesting} levels deep")
+    fail parser.input.error("a view can't be over {max_depth} levels deep")
   }
 
   parser.input.expect_end()
@@ -110,7 +112,7 @@ pub fn wanted(
 }
 
 // `open` has the blocks that have begun and not yet ended, outermost first.
-type Parser { input: scan.Scanner, view: View, open: List<BlockId> }
+type Parser { input: scan.Scanner, view: View, open: List<BlockId>, max_depth: MaxDepth }
 
 // A block that's being read. `asked` finds the types that a name has been asked of so far.
 type Draft { block: Block = Block {}, asked: Map<Text, Set<Text?>> = Map() }
@@ -123,6 +125,7 @@ fn Parser.block(edit self) -> BlockId {
   max_depth max_nesting
   claim @input.remaining() <= (old @input).remaining()
 
+  if @open.size == @max_depth { fail TooDeep {} }
   @view.blocks.push(Block {})
   id = BlockId.at(@view.blocks, @view.blocks.size - 1)
   @open.push(id)

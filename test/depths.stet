@@ -1,22 +1,25 @@
 // Checks that no depth ends the program. targets.sh runs this as JavaScript and WebAssembly too.
+// Its argument is the limit on depth, if that isn't the default.
 
 import entities {
-  EntityType, KeyedList, RebuildError, Ref, ReplyError, Schema, Shape, Tables, Value, View,
+  EntityType, KeyedList, MaxDepth, RebuildError, Ref, ReplyError, Schema, Shape, Tables, Value,
+  View,
 }
 import json
 import scan
 
-const limit = 1_000
 const far_too_deep = 9_000
 
 fn main() {
-  chains()
-  nested_lists()
-  deep_views()
+  argument = Env.args().first().map(text => text.to_int() else panic("a limit is a number"))
+  limit = MaxDepth.of(argument else 1_000) else panic("a limit is from 1 to 1,000")
+  chains(limit)
+  nested_lists(limit)
+  deep_views(limit)
   for nesting in Nesting.all {
-    deepest_replies(nesting)
-    deeper_replies(nesting)
-    deepest_search(nesting)
+    deepest_replies(nesting, limit)
+    deeper_replies(nesting, limit)
+    deepest_search(nesting, limit)
   }
 }
 
@@ -30,18 +33,21 @@ fn check(is_right: Bool, rule: Str) {
 const user: Shape = :entity("user")
 const first_user: Value = :ref(Ref("user", "0"))
 
-fn new_tables() -> Tables {
+fn new_tables(limit: MaxDepth) -> Tables {
   keyed_lists: List<KeyedList> = [
     KeyedList { path: ["whole"], key: :field("key"), extent: :whole },
     KeyedList { path: ["paged"], key: :field("key"), extent: :paged },
   ]
 
-  Tables(Schema([EntityType { name: "user", nests: [("friends", user)], keyed_lists }]))
+  Tables(
+    Schema([EntityType { name: "user", nests: [("friends", user)], keyed_lists }]),
+    max_depth: limit,
+  )
 }
 
 // Returns the value and a line for each entity with missing fields, or none if it's too deep.
-fn rebuilt(tables: Tables, view: Str) -> List<Text>? {
-  result = tables.rebuild(first_user, View.parse(view)) catch RebuildError(:too_deep) {
+fn rebuilt(tables: Tables, limit: MaxDepth, view: Str) -> List<Text>? {
+  result = tables.rebuild(first_user, View.parse(view, limit)) catch RebuildError(:too_deep) {
     return none
   }
 
@@ -49,9 +55,9 @@ fn rebuilt(tables: Tables, view: Str) -> List<Text>? {
   lines + result.missing.map(each => "{each}")
 }
 
-fn chains() {
+fn chains(limit: MaxDepth) {
   for length in [90, 400, 2_000] {
-    var tables = new_tables()
+    var tables = new_tables(limit)
     for id in 0..length {
       _ = tables.add(user, "\{\"id\":{id},\"friends\":[{id + 1}]}")
     }
@@ -62,16 +68,20 @@ fn chains() {
     ]
 
     expected: List<Text>? = if 2 * length <= limit { whole } else { none }
-    check(rebuilt(tables, "friends ^") == expected, "a chain is whole, or too deep")
+    check(rebuilt(tables, limit, "friends ^") == expected, "a chain is whole, or too deep")
   }
 }
 
-fn nested_lists() {
+fn nested_lists(limit: MaxDepth) {
   for depth in [190, 990] {
-    var tables = new_tables()
+    var tables = new_tables(limit)
     reply = `{"id":0,"a":` + "[".repeat(depth) + "]".repeat(depth) + "}"
-    _ = tables.add(user, reply)
-    check(rebuilt(tables, "*") == [reply], "nested lists come back whole")
+    _ = tables.add(user, reply) catch json.Error { cause: :too_deep, .. } {}
+    if depth < limit {
+      check(rebuilt(tables, limit, "*") == [reply], "nested lists come back whole")
+    } else {
+      check(tables.refs("user").is_empty(), "too many nested lists change nothing")
+    }
   }
 }
 
@@ -79,15 +89,21 @@ fn nested_view(name: Str, depth: Size, innermost: Str) -> Text {
   "{name}\{".repeat(depth - 1) + innermost + "}".repeat(depth - 1)
 }
 
-fn deep_views() {
-  var tables = new_tables()
+fn deep_views(limit: MaxDepth) {
+  var tables = new_tables(limit)
   _ = tables.add(user, `{"id":0,"friends":0}`)
   for name in ["friends", "a ^ friends"] {
-    check(rebuilt(tables, nested_view(name, limit, "id")) is not none, "the deepest view works")
+    check(
+      rebuilt(tables, limit, nested_view(name, limit, "id")) is not none,
+      "the deepest view works",
+    )
   }
 
   for depth in [limit + 1, far_too_deep] {
-    _ = rebuilt(tables, nested_view("friends", depth, "id")) catch scan.ParseError(_) { continue }
+    _ = rebuilt(tables, limit, nested_view("friends", depth, "id")) catch scan.ParseError(_) {
+      continue
+    }
+
     check(false, "a deeper view is refused")
   }
 }
@@ -133,27 +149,27 @@ fn add(edit tables: Tables, reply: Str) -> Size {
   added.disagreements.size
 }
 
-fn deepest_replies(nesting: Nesting) {
-  var tables = new_tables()
+fn deepest_replies(nesting: Nesting, limit: MaxDepth) {
+  var tables = new_tables(limit)
   reply = nesting.reply(limit, `,"n":1`)
   check(add(edit tables, reply) == 0 and add(edit tables, reply) == 0, "a copy agrees")
   for view in ["*", "* ^", nested_view("*", limit, "*")] {
-    check(rebuilt(tables, view) is not none, "the deepest reply can be rebuilt")
+    check(rebuilt(tables, limit, view) is not none, "the deepest reply can be rebuilt")
   }
 
-  check(rebuilt(tables, "* ^") == [reply], "the deepest reply comes back whole")
+  check(rebuilt(tables, limit, "* ^") == [reply], "the deepest reply comes back whole")
   check(add(edit tables, nesting.reply(limit, `,"m":1`)) == 0, "a copy fills a gap")
   check(add(edit tables, nesting.reply(limit, `,"n":2`)) == 1, "a copy disagrees at the bottom")
   nulls = `{"id":0,"a":null,"friends":null,"whole":null,"paged":null}`
   check(add(edit tables, nulls) == 1, "a copy disagrees at the top")
 
-  tables = new_tables()
+  tables = new_tables(limit)
   copies = [`,"n":1`, `,"m":1`, `,"n":1,"m":2`].map(fields => nesting.reply(limit - 1, fields))
   check(add(edit tables, "[{copies.join(",")},{nulls}]") == 2, "copies in one reply disagree")
 }
 
-fn deeper_replies(nesting: Nesting) {
-  var tables = new_tables()
+fn deeper_replies(nesting: Nesting, limit: MaxDepth) {
+  var tables = new_tables(limit)
   for depth in [limit + 1, far_too_deep] {
     reply = nesting.reply(depth, "")
     _ = tables.add(user, reply) catch json.Error { cause: :too_deep, .. } {}
@@ -174,10 +190,10 @@ fn deeper_replies(nesting: Nesting) {
 }
 
 // A repeating part starts at the bottom of the value, and searches the deepest row from there.
-fn deepest_search(nesting: Nesting) {
-  var tables = new_tables()
+fn deepest_search(nesting: Nesting, limit: MaxDepth) {
+  var tables = new_tables(limit)
   _ = tables.add(user, nesting.reply(limit, ""))
   _ = tables.add(user, `{"id":0,"friends":0}`)
-  whole = rebuilt(tables, nested_view("friends", limit, "* ^"))
+  whole = rebuilt(tables, limit, nested_view("friends", limit, "* ^"))
   check(whole is none, "a row doesn't fit at the bottom of the deepest view")
 }
