@@ -106,36 +106,21 @@ fn Builder.value(
   }
 
   if levels_left < 0 { fail TooDeep {} }
-  @budget.spend(bytes_per_value + scalar_bytes(value))
+  @budget.spend(bytes_per_value)
   task: ProofOnly<Task> = proof_only(task_at(value, pick, place))
   match value {
     :null => :null
-    :bool(flag) => @scalar(:bool(flag), pick, place, task)
-    :number(number) => @scalar(:number(number), pick, place, task)
-    :text(text) => @scalar(:text(text), pick, place, task)
+    :bool(_) | :number(_) | :text(_) => @scalar(value, pick, place)
     // allow(deep-input): the deepest reply has to be rebuilt, and a test shows that it fits.
     :list(items) => @list(items, pick, edit place, levels_left)
     :object(fields) => {
-      @object(
-        fields,
-        views.wanted(@view, pick, none, fields, @budget),
-        edit place,
-        levels_left,
-        task,
-      )
+      wanted = views.wanted(@view, pick, none, fields, @budget)
+      @object(fields, wanted, edit place, levels_left, task)
     }
     :ref(ref) => {
       proof entity_is_the_same_anywhere(@request(), @planned(), task)
       @entity(ref, pick, levels_left)
     }
-  }
-}
-
-fn scalar_bytes(value: Value) -> Size {
-  match value {
-    :number(number) => number.source.size
-    :text(text) => text.size
-    :null | :bool(_) | :list(_) | :object(_) | :ref(_) => 0
   }
 }
 
@@ -172,19 +157,13 @@ fn Builder.list(
 }
 
 // A scalar has no fields, so any that the view names in it are missing.
-fn Builder.scalar(
-  edit self,
-  take tree: Tree,
-  pick: Pick,
-  place: Cursor,
-  task: ProofOnly<Task>,
-) -> Tree {
-  proved require task.value is :bool(_) | :number(_) | :text(_)
-  proved require identical(task, task_at(task.value, pick, place))
-  claim if succeeds {
-    identical(result, old tree) and @is_after(old self, task) and @covers(task)
-  }
+fn Builder.scalar(edit self, value: Value, pick: Pick, place: Cursor) -> Tree {
+  from constants
+  proved require value is :bool(_) | :number(_) | :text(_)
+  spec task = task_at(value, pick, place)
+  claim if succeeds { @has_rebuilt(old self, task, result) }
 
+  tree = copy_of_scalar(value, edit @budget)
   wanted = views.wanted(@view, pick, none, no_fields, @budget)
   for index, each in wanted {
     invariant every i in 0..index { @covers_field(task, wanted[i].name) }
@@ -196,32 +175,69 @@ fn Builder.scalar(
   tree
 }
 
-fn Builder.entity(edit self, ref: Ref, pick: Pick, levels_left: Int) -> Tree {
-  claim if succeeds { @has_rebuilt(old self, entity_task(ref, pick), result) }
+// A text is paid for before it's copied.
+fn copy_of_scalar(value: Value, edit budget: Budget) -> Tree {
+  match value {
+    :bool(flag) => :bool(flag)
+    :number(number) => {
+      budget.spend(number.source.size)
+      :number(number)
+    }
+    :text(text) => {
+      budget.spend(text.size)
+      :text(text)
+    }
+    else => panic("only called for a scalar")
+  }
+}
+
+// 1,000 levels only fit on JavaScript's stack if each takes just two small frames. So the steps
+// between `value` and `object` are inline, and do their work in calls that return first.
+inline fn Builder.entity(edit self, ref: Ref, pick: Pick, levels_left: Int) -> Tree {
+  spec task = entity_task(ref, pick)
+  claim if succeeds { @has_rebuilt(old self, task, result) }
 
   :block(id) = pick else return @identifier(ref, levels_left)
-  cycle = views.cycle_of(@view, id) else return @in_full(ref, id, levels_left)
-  if @plan?.cycle == cycle { return @repeated(ref, id, levels_left) }
+  outer = @begin_part(ref, id, levels_left)
+  tree = @in_block(ref, id, levels_left)
+  if take outer is some(suspended) {
+    @current_plan().finish()
+    proof covers_everything(self, task)
+    @budget.refund(suspended.refund)
+    @plan = suspended.plan
+  }
 
-  spent_before = @budget.spent
-  outer = replace(edit @plan, Plan(@rows, @view, cycle, ref, id, levels_left, edit @budget))
-  plan_bytes = @budget.spent - spent_before
-  tree = @repeated(ref, id, levels_left)
-  @current_plan().finish()
-  proof covers_everything(self, entity_task(ref, pick))
-  @budget.refund(plan_bytes)
-  @plan = outer
   tree
 }
 
-fn Builder.repeated(edit self, ref: Ref, id: BlockId, levels_left: Int) -> Tree {
-  proved require views.repeats(@view, id)
-  claim if succeeds { @has_rebuilt(old self, entity_task(ref, :block(id)), result) }
+// The plan to go back to after a repeating part, and what the part's own plan cost.
+data Suspended { plan: Plan?, refund: Int }
 
-  proof identifier_can_stand_in(@request(), ref, id)
-  if not @current_plan().enter(ref, id) { return @identifier(ref, levels_left) }
-  tree = @in_full(ref, id, levels_left)
-  @current_plan().leave()
+// Returns none unless a repeating part begins at this entity.
+fn Builder.begin_part(edit self, ref: Ref, id: BlockId, levels_left: Int) -> Suspended? {
+  cycle = try views.cycle_of(@view, id)
+  if @plan?.cycle == cycle { return none }
+
+  spent_before = @budget.spent
+  plan = replace(edit @plan, Plan(@rows, @view, cycle, ref, id, levels_left, edit @budget))
+  Suspended { plan, refund: @budget.spent - spent_before }
+}
+
+inline fn Builder.in_block(edit self, ref: Ref, id: BlockId, levels_left: Int) -> Tree {
+  spec task = entity_task(ref, :block(id))
+  claim if succeeds { @has_rebuilt(old self, task, result) }
+
+  repeats = views.cycle_of(@view, id) is not none
+  if repeats and not @current_plan().enter(ref, id) {
+    proof identifier_can_stand_in(@request(), ref, id)
+    return @identifier(ref, levels_left)
+  }
+
+  var place = Cursor { owner: ref }
+  fields = @rows.get(ref) else no_fields
+  tree =
+    @object(fields, @wanted_in_full(ref, id, fields), edit place, levels_left, proof_only(task))
+  if repeats { @current_plan().leave() }
   tree
 }
 
@@ -229,21 +245,16 @@ fn Builder.current_plan(self) -> edit Plan {
   @plan else panic("a repeating part begins with a plan")
 }
 
-fn Builder.in_full(edit self, ref: Ref, id: BlockId, levels_left: Int) -> Tree {
-  spec task = entity_task(ref, :block(id))
-  claim if succeeds { @has_rebuilt(old self, task, result) and @covers(task) }
-
+fn Builder.wanted_in_full(self, ref: Ref, id: BlockId, fields: Fields) -> List<Wanted> {
   id_fields = @schema.type_named(ref.type_name).id_fields
-  var place = Cursor { owner: ref }
-  fields = @rows.get(ref) else no_fields
-  var wanted = views.wanted(@view, :block(id), ref.type_name, fields, @budget)
+  wanted = views.wanted(@view, :block(id), ref.type_name, fields, @budget)
 
   // Otherwise `*` would pass for complete on an entity that no reply has mentioned.
   if fields.is_empty() and views.has_star(@view, id) {
-    wanted = id_fields.map(name => Wanted { name, pick: :as_is }) + wanted
+    return id_fields.map(name => Wanted { name, pick: :as_is }) + wanted
   }
 
-  @object(fields, wanted, edit place, levels_left, proof_only(task))
+  wanted
 }
 
 // Writes just enough to look the entity up: its identifier, and its tag if that's known.
