@@ -2,7 +2,7 @@
 // time.
 
 import entities {
-  Disagreement, DisagreementsTooLarge, Path, Rebuilt, Ref, Tables, Value, View, Winner,
+  Disagreement, DisagreementsTooLarge, Path, Rebuilt, Ref, ReplyError, Tables, Value, View, Winner,
 }
 import json
 import random { Rng }
@@ -32,7 +32,11 @@ fn draw_object(edit rng: Rng, needed: List<(Text, Text)>, optional: List<(Text, 
 }
 
 fn draw_list(edit rng: Rng, key_field: Text?) -> Text {
-  if rng.chance(0.1) { return one_of(edit rng, ["null", "1"]) }
+  if rng.chance(0.1) { return "null" }
+  if rng.chance(0.1) {
+    return one_of(edit rng, ["1", `"1"`, "true", `{}`, `{"id":1,"name":1,"node":1}`])
+  }
+
   numbers: List<Int> = [1, 2, 3, 4, 5, 6, 77, 888]
   keys: List<Int> = if rng.chance(0.3) { [1, 2] } else { rng.sample(numbers, rng.below(6)) }
   items = keys.map(number => {
@@ -52,7 +56,7 @@ fn draw_flag(edit rng: Rng) -> Text {
   one_of(edit rng, ["true", "true", "true", "false", "false", "null", `"true"`, "1", "[true]"])
 }
 
-fn draw_post(edit rng: Rng) -> Text {
+fn draw_any_post(edit rng: Rng) -> Text {
   info = draw_object(edit rng, [], [("next", draw_flag(edit rng))])
   page = draw_object(
     edit rng,
@@ -83,6 +87,23 @@ table Keyed | path: Str    | key_field: Str? | is_paged: Bool {
   comments  | "comments"   | none            | true
   edges     | "page.edges" | "node"          | true
   words     | "words"      | none            | true
+}
+
+// Lists the keyed lists' paths at which a post has something other than a list or a null.
+fn stray_paths(post: json.Node) -> List<Text> {
+  Keyed.all.filter_map(list => {
+    var node = post
+    for name in list.path.split('.') { node = node.at(name) }
+    if node.value() is :missing | :null | :list(_) { none } else { copy list.path }
+  })
+}
+
+// Draws a post that isn't refused.
+fn draw_post(edit rng: Rng) -> Text {
+  loop {
+    post = draw_any_post(edit rng)
+    if stray_paths(json.parse(post).root()).is_empty() { return post }
+  }
 }
 
 fn Keyed.spelling(self, item: Value) -> Value {
@@ -231,6 +252,26 @@ test "the lists, the disagreements and the bytes that they need are the model's"
 
     expect tables.add(:entity("post"), reply, bytes, starts_over).disagreements == model.found
     expect lines(posts(tables)) == lines(rows)
+  }
+}
+
+test "whatever is sent, a keyed list's path only ever holds a list or a null" (
+  seed: Int,
+  winner: Winner,
+) {
+  var rng = random.new(seed), tables = keyed_blog(winner)
+  for _ in 0..12 {
+    reply = draw_any_post(edit rng)
+    strays = stray_paths(json.parse(reply).root())
+    before = copy tables
+    added = tables.add(:entity("post"), reply, starts_over: rng.chance(0.25)) catch ReplyError(e) {
+      expect strays.has(e.path)
+      expect posts(tables) == posts(before) and tables.refs("comment") == before.refs("comment")
+      continue
+    }
+
+    expect stray_paths(tables.rebuild(added.root, View.parse("*")).value.root()) == []
+    expect strays == []
   }
 }
 
