@@ -36,6 +36,7 @@ by the missing list.
 14. Describing a flag never changes what's stored, which disagreements I get, or a rebuilt value.
 15. Used as README.md says, no depth of reply, view or stored data ends my program, as native code,
     JavaScript or WebAssembly.
+16. Whatever is stored at a keyed list's path is a list or a null.
 
 ## Other rules
 - The newer copy wins a disagreement, unless I choose the older.

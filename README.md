@@ -101,6 +101,9 @@ fetch post 1: comments
 | `extent: :paged_with_total(["page", "total"])` | The same, and the entity has their number at that path |
 | `flag: ["page", "info", "next"]` | The entity has `true` at that path while there are more pages. Any paged list may have a flag, and a whole one can't. |
 
+At a keyed list's own path, only a list or a null is accepted. Anything else, such as a count in
+`"comments":5`, refuses the reply with a `ReplyError` that has its path and the problem `:not_a_list`.
+
 **Keys.** A key is an entity, or anything that could be an identifier. Its spellings agree, and the
 first stays. An item with no such key, or with the key of an earlier item in its copy, refuses the
 reply. A disagreement inside an item has the item's `key`, and is shown as in
@@ -184,7 +187,7 @@ disagreement, and the winner decides what stays. That has two limits:
 | Call | What it does |
 |-|-|
 | `Tables(schema)` | Makes empty tables. Where copies disagree the newer value stays, or with `Tables(schema, :older)` the older. As WebAssembly, also pass `max_depth: 200` (see "Depth"). |
-| `add(shape, reply)` | Stores a reply's entities. Returns the `disagreements`, and the `root`, which is the reply with references in their place. Fails with the path of an entity that it can't identify or an item with no key of its own, or if the disagreements are too large. |
+| `add(shape, reply)` | Stores a reply's entities. Returns the `disagreements`, and the `root`, which is the reply with references in their place. Fails with the path of an entity that it can't identify, a keyed list that isn't a list or an item with no key of its own, or if the disagreements are too large. |
 | `add_node(shape, node)` | The same for parsed JSON, such as `doc.at("data")`. |
 | `refs(type_name)` | Lists a table's entities. |
 | `get(ref)` | Returns an entity's fields. Name it by `Ref("user", "7")`, or `Ref.of_parts("repo", ["acme", "site"])` if it has several identifier fields. |

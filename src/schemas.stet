@@ -4,7 +4,7 @@ import ./keying { KeyedList }
 import ./values { Path }
 
 // Says where the entities are in a value. Lists need no mention: a shape applies to each item of a
-// list, at any depth. A null is allowed anywhere.
+// list, at any depth. A null is allowed anywhere, except as a keyed list's item or key.
 pub type Shape =
   | entity(Text)        // An entity of the named type, or just its identifier.
   | one_of(List<Text>)  // An entity of whichever of the named types has its tag.

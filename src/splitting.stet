@@ -38,6 +38,7 @@ pub type ReplyProblem =
   | repeated_name
   | no_key
   | repeated_key
+  | not_a_list
 
 // The path is like posts[2].author.id, and is empty for the whole reply.
 pub data ReplyError { path: Text, problem: ReplyProblem }
@@ -56,6 +57,7 @@ pub ReplyError is Shown {
       :repeated_name => "{place} is given twice"
       :no_key => "{place} needs a key that's an entity, or that could be an identifier"
       :repeated_key => "{place} has the key of an earlier item"
+      :not_a_list => "{place} is a keyed list, so it should be a list or a null"
     }
   }
 }
@@ -93,6 +95,10 @@ fn lift(
     :null => :null
     :missing => fail refusal(node, :absent)
     :raw => fail refusal(node, :too_deep)
+    // A count can't be told from an identifier, and either would replace the stored items.
+    :bool(_) | :number(_) | :text(_) | :object(_) if keyed.list() is not none => {
+      fail refusal(node, :not_a_list)
+    }
     :list(_) | :object(_) if levels_left == 0 => fail refusal(node, :too_deep)
     :list(items) => {
       var keys = Set<ItemKey>()

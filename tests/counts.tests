@@ -32,13 +32,13 @@ test "a count in a paged list's place refuses the reply, and the pages stay" {
   starts_over = each(false, true)
   expect tables.add(:entity("post"), reply, starts_over: starts_over) fails ReplyError {
     path: "comments",
-    ..,
+    problem: :not_a_list,
   }
 
   doc = json.parse(reply)
   expect tables.add_node(:entity("post"), doc.root(), starts_over: starts_over) fails ReplyError {
     path: "comments",
-    ..,
+    problem: :not_a_list,
   }
 
   expect row(tables, "comment", "5") == "no row"
@@ -55,6 +55,8 @@ test "anything else that isn't a list or a null is refused too, with its path" {
     (`"comments":{"id":5}`, "comments"),
     (`"comments":{"count":5}`, "comments"),
     (`"comments":true`, "comments"),
+    (`"comments":1,"count":3`, "comments"),
+    (`"labels":{"labels":[null]}`, "labels"),
     (`"labels":3`, "labels"),
     (`"labels":true`, "labels"),
     (`"labels":{"name":"ui"}`, "labels"),
@@ -62,7 +64,7 @@ test "anything else that isn't a list or a null is refused too, with its path" {
     (`"related":[{"id":2,"comments":0}]`, "related[0].comments"),
   )
 
-  expect add_post(edit tables, fields) fails ReplyError { path, .. }
+  expect add_post(edit tables, fields) fails ReplyError { path, problem: :not_a_list }
   expect tables.refs("post") == [] and tables.refs("comment") == []
 }
 

@@ -265,7 +265,7 @@ test "whatever is sent, a keyed list's path only ever holds a list or a null" (
     strays = stray_paths(json.parse(reply).root())
     before = copy tables
     added = tables.add(:entity("post"), reply, starts_over: rng.chance(0.25)) catch ReplyError(e) {
-      expect strays.has(e.path)
+      expect e.problem is :not_a_list and strays.has(e.path)
       expect posts(tables) == posts(before) and tables.refs("comment") == before.refs("comment")
       continue
     }

@@ -70,7 +70,6 @@ test "a list is only keyed at its own path, in its own type, wherever that nests
     `"edges":[null]`,
     `"page":{"words":[null]}`,
     `"page":[{"edges":[null]}]`,
-    `"words":{"words":[null]}`,
     `"labels":[{"name":"a","labels":[null]}]`,
     `"comments":[{"id":1,"words":[null]}]`,
   )

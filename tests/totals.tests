@@ -67,7 +67,6 @@ test "nothing is listed without a number for the total, and a list at the keyed 
       `"comments":[1],"count":null`,
       `"comments":[1],"count":[3]`,
       `"comments":null,"count":3`,
-      `"comments":1,"count":3`,
       `"words":[1],"count":3`,
       `"page":[{"total":3,"edges":[]}]`,
     ),
