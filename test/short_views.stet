@@ -1,0 +1,84 @@
+// Checks that a short view can't stall a rebuild, whatever is in the tables.
+
+import entities { EntityType, RebuildError, Rebuilt, Ref, Schema, Shape, Tables, Value, View }
+import json
+import tasks
+
+// A case takes a few tenths of a second at most. One that's quadratic takes four seconds or more.
+const limits = tasks.Limits { cpu: :total(2s) }
+
+const user: Shape = :entity("user")
+
+fn main() -> u8 {
+  results = [
+    is_quick("a long name", () => long_name()),
+    is_quick("a long identifier over objects", () => long_identifier(`{}`)),
+    is_quick("a long identifier over scalars", () => long_identifier("1")),
+    is_quick("a boss with a long identifier", () => shared_boss(long_text())),
+    is_quick("a boss with a short identifier", () => shared_boss("x")),
+    is_quick("a deep place", () => deep_place()),
+  ]
+
+  if results.all(result => result) { 0 } else { 1 }
+}
+
+fn is_quick<E: Copy + Owned>(title: Str, work: fn() fails E) -> Bool {
+  tasks.isolated(limits: limits, () => work()) catch tasks.StopReport(report) {
+    Console.print("{title}: {report}")
+    return false
+  }
+
+  true
+}
+
+fn long_text() -> Text { "x".repeat(1_000_000) }
+
+fn list_of(count: Size, item: Str) -> Text { "[{item}{",{item}".repeat(count - 1)}]" }
+
+fn new_tables() -> Tables {
+  Tables(Schema([EntityType { name: "user", nests: [("friends", user), ("boss", user)] }]))
+}
+
+fn rebuilt(reply: Str, view: Str, max_bytes: Size = 1 << 30) -> Rebuilt {
+  var tables = new_tables()
+  root = tables.add(user, reply).root
+  tables.rebuild(root, View.parse(view), max_bytes)
+}
+
+fn check(result: Rebuilt, value: Str, missing: List<Text>) {
+  if result.value.json() != value { panic("the value is wrong") }
+  if result.missing.flat_map(each => each.paths.map(path => path.join("."))) != missing {
+    panic("the missing list is wrong")
+  }
+}
+
+fn long_name() {
+  reply = "\{\"id\":1,\"{long_text()}\":{list_of(400_000, `{}`)}}"
+  check(rebuilt(reply, `* { a }`, 60_000_000), reply, ["id.a", "{long_text()}.a"])
+}
+
+fn long_identifier(item: Str) {
+  list = "\"l\":{list_of(200_000, item)}"
+  check(rebuilt("\{\"id\":\"{long_text()}\",{list}}", `l { a }`), "\{{list}}", ["l.a"])
+}
+
+fn shared_boss(id: Str) {
+  first = `{"id":2,"boss":{"id":` + json.quote(id) + `,"n":0}}`
+  reply = `{"id":1,"friends":[` + first + ",2".repeat(99_999) + "]}"
+  result = rebuilt(reply, `friends { boss { n } }`) catch RebuildError(:too_large(_)) {
+    if id == "x" { panic("short identifiers fit") }
+    return
+  }
+
+  check(result, `{"friends":` + list_of(100_000, `{"boss":{"n":0}}`) + "}", [])
+}
+
+fn deep_place() {
+  reply = `{"id":1,` + `"a":{`.repeat(989) + `"a":` + list_of(500_000, `{}`) + "}".repeat(990)
+  missing: List<Text> = ["z", "id.z"]
+  check(
+    rebuilt(reply, "z * ^"),
+    reply,
+    missing + List.filled_by(990, n => "a.".repeat(n + 1) + "z"),
+  )
+}
