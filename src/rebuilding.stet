@@ -3,7 +3,8 @@
 part proofs/rebuilding
 
 import json { Tree }
-import ./budgeting { Budget, RebuildError, bytes_per_value, member_bytes, path_bytes, ref_bytes }
+import ./budgeting { Budget, RebuildError, bytes_per_value, member_bytes }
+import ./noting { Cursor, Notes }
 import ./paging
 import ./rebuilding_rules as rules { Place, Request, Task, invents_nothing }
 import ./repeating { Plan, Visit }
@@ -50,14 +51,14 @@ pub fn rebuild(
 
   for name in views.type_names(view) { _ = schema.type_named(name) }
   var builder = Builder { schema, rows, view, budget: Budget(max_bytes) }
-  var place = Cursor { owner: none }
+  var place = Cursor(none)
   value = builder.value(root, :block(views.top(view)), edit place, max_depth) catch TooDeep {} {
     fail RebuildError.too_deep
   }
 
   proof covers_everything(builder, rules.root_task(request, root))
   proof flagged_lists_are_gaps(request, rules.root_task(request, root), value)
-  Rebuilt { value, missing: missing_list(take builder.missing) }
+  Rebuilt { value, missing: missing_list((take builder.notes).into_map()) }
 }
 
 fn missing_list(take missing: Map<Ref?, Set<Path>>) -> List<Missing> {
@@ -75,18 +76,12 @@ fn missing_list(take missing: Map<Ref?, Set<Path>>) -> List<Missing> {
 
 const no_fields = Fields()
 
-// Where the value that's being rebuilt is stored: the nearest entity around it, and the path from
-// there. The entity is borrowed, since each level has a cursor and an identifier can be long.
-type Cursor { owner: read Ref?, path: Path = [] }
-
-fn Cursor.path_to(self, name: Text) -> Path { @path + [name] }
-
 type Builder {
   schema: read Schema,
   rows: read Rows,
   view: read View,
   budget: Budget,
-  missing: Map<Ref?, Set<Path>> = Map(),
+  notes: Notes = Notes(),
   plan: Plan? = none,  // For the repeating part of the view that was entered last.
 }
 
@@ -110,7 +105,7 @@ fn Builder.value(
   task: ProofOnly<Task> = proof_only(task_at(value, pick, place))
   match value {
     :null => :null
-    :bool(_) | :number(_) | :text(_) => @scalar(value, pick, place)
+    :bool(_) | :number(_) | :text(_) => @scalar(value, pick, edit place)
     // allow(deep-input): the deepest reply has to be rebuilt, and a test shows that it fits.
     :list(items) => @list(items, pick, edit place, levels_left)
     :object(fields) => {
@@ -137,7 +132,7 @@ fn Builder.list(
 
   proof gaps_at_list(@request(), task)
   if place.owner is some(ref) and paging.is_unfinished(@schema, @rows, ref, place.path) {
-    @note_missing(place.owner, place.path)
+    @notes.add(edit place, edit @budget)
   }
 
   var trees = List<Tree>()
@@ -157,10 +152,10 @@ fn Builder.list(
 }
 
 // A scalar has no fields, so any that the view names in it are missing.
-fn Builder.scalar(edit self, value: Value, pick: Pick, place: Cursor) -> Tree {
+fn Builder.scalar(edit self, value: Value, pick: Pick, edit place: Cursor) -> Tree {
   from constants
   proved require value is :bool(_) | :number(_) | :text(_)
-  spec task = task_at(value, pick, place)
+  spec task = task_at(value, pick, old place)
   claim if succeeds { @has_rebuilt(old self, task, result) }
 
   tree = copy_of_scalar(value, edit @budget)
@@ -169,7 +164,7 @@ fn Builder.scalar(edit self, value: Value, pick: Pick, place: Cursor) -> Tree {
     invariant every i in 0..index { @covers_field(task, wanted[i].name) }
 
     proof gaps_in_field(@request(), task, each.name)
-    @note_missing(place.owner, place.path_to(each.name))
+    @note_absent(edit place, each.name)
   }
 
   tree
@@ -233,7 +228,7 @@ inline fn Builder.in_block(edit self, ref: Ref, id: BlockId, levels_left: Int) -
     return @identifier(ref, levels_left)
   }
 
-  var place = Cursor { owner: ref }
+  var place = Cursor(ref)
   fields = @rows.get(ref) else no_fields
   tree =
     @object(fields, @wanted_in_full(ref, id, fields), edit place, levels_left, proof_only(task))
@@ -266,7 +261,7 @@ fn Builder.identifier(edit self, ref: Ref, levels_left: Int) -> Tree {
   fields = @rows.get(ref) else no_fields
   var names = identifying_fields(entity_type)
   names.retain(name => fields.has(name) or entity_type.id_fields.has(name))
-  var place = Cursor { owner: ref }
+  var place = Cursor(ref)
   wanted = names.map(name => Wanted { name, pick: :as_is })
   @object(fields, wanted, edit place, levels_left, proof_only(task))
 }
@@ -304,12 +299,12 @@ fn Builder.object(
 
     proof gaps_in_field(@request(), task, each.name)
     if fields.get(each.name) is some(field) {
-      place.path.push(each.name)
+      place.enter(each.name)
       members.push((each.name, @value(field, each.pick, edit place, levels_left - 1)))
-      _ = place.path.pop()
+      place.leave()
     } else {
       absent_bytes += member_bytes(each.name)
-      @note_missing(place.owner, place.path_to(each.name))
+      @note_absent(edit place, each.name)
     }
   }
 
@@ -318,19 +313,10 @@ fn Builder.object(
   json.from_members(members)
 }
 
-// The list is part of the result, so it counts toward the limit.
-fn Builder.note_missing(edit self, entity: read Ref?, path: Path) {
-  claim if succeeds { @has_paid(old self) }
-  claim if succeeds {
-    every gap: Place {
-      @lists(gap) == ((old self).lists(gap) or (gap.owner == entity and gap.path == path))
-    }
-  }
+fn Builder.note_absent(edit self, edit place: Cursor, name: Str) {
+  from constants
 
-  owner_bytes = bytes_per_value + (entity.map(ref => ref_bytes(ref)) else 0)
-  @budget.check_size(owner_bytes)
-  owner: Ref? = entity
-  if not @missing.has(owner) { @budget.spend(owner_bytes) }
-
-  if @missing.get_or_insert(owner, Set()).add(path) { @budget.spend(path_bytes(path)) }
+  place.enter(name)
+  @notes.add(edit place, edit @budget)
+  place.leave()
 }

@@ -8,14 +8,14 @@ spec fn is_noted(missing: Map<Ref?, Set<Path>>, gap: Place) -> Bool {
   missing.get(gap.owner) is some(paths) and paths.has(gap.path)
 }
 
-spec fn Builder.lists(self, gap: Place) -> Bool { is_noted(@missing, gap) }
+spec fn Builder.lists(self, gap: Place) -> Bool { is_noted(@notes.missing, gap) }
 
 spec fn noted_bytes(missing: Map<Ref?, Set<Path>>) -> Int {
   missing.values().sum(paths => rules.least_bytes(paths.keys()))
 }
 
 // What's been spent on anything but the missing list.
-spec fn Builder.other_bytes(self) -> Int { @budget.spent - noted_bytes(@missing) }
+spec fn Builder.other_bytes(self) -> Int { @budget.spent - noted_bytes(@notes.missing) }
 
 // What the list has gained since `before` is paid for.
 spec fn Builder.has_paid(self, before: Builder) -> Bool {
