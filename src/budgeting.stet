@@ -68,3 +68,26 @@ pub fn Budget.refund(edit self, bytes: Int) {
 
   @spent -= bytes
 }
+
+// Some of a rebuild's work leaves nothing in memory, so a Budget alone wouldn't limit its time.
+pub type Effort { searches: Budget, block_count: Size, id_bytes: Int = 0 }
+
+// Looking up this much takes about a millisecond, so it's allowed under any limit.
+const free_id_bytes = 16 << 20
+
+pub fn Effort.new(max_bytes: Size, block_count: Size) -> Effort {
+  Effort { searches: Budget(max_bytes), block_count }
+}
+
+// For the values and names that a repeating part searches. The rebuild goes on to write each of
+// them, so this only brings forward a failure that would have come anyway.
+pub fn Effort.search(edit self, bytes: Int) { @searches.spend(bytes) }
+
+// Finding a row reads its whole identifier, even if the view leaves that out. A reference counts as
+// a value, and comes here at most twice, so only long identifiers can add up to the limit.
+pub fn Effort.look_up(edit self, ref: Ref) {
+  @id_bytes += ref.id.size
+  if @id_bytes > free_id_bytes and @id_bytes / (2 * @block_count) > @searches.max_bytes {
+    fail RebuildError.too_large(@searches.max_bytes)
+  }
+}

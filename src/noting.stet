@@ -7,18 +7,19 @@
 
 import ./budgeting { Budget, bytes_per_value, path_bytes, ref_bytes }
 import ./rebuilding_rules { Place, least_bytes }
-import ./values { Path, Ref }
+import ./values { Fields, Path, Ref }
 
 // Where the value that's being rebuilt is stored: the nearest entity around it, and the path from
 // there. The entity is borrowed, since each level has a cursor and an identifier can be long.
 pub type Cursor {
   pub readonly owner: read Ref?,
+  pub readonly row: read Fields?,  // So that the owner is only looked up once.
   pub readonly path: Path = [],
   entry: Size? = none,     // The owner's position in the notes, once that's been looked up.
   marks: List<Size> = [],  // For the path's first name, its first two, and so on.
 }
 
-pub fn Cursor.new(owner: read Ref?) -> Cursor { Cursor { owner } }
+pub fn Cursor.new(owner: read Ref?, row: read Fields?) -> Cursor { Cursor { owner, row } }
 
 pub fn Cursor.enter(edit self, name: Str) { @path.push(name) }
 

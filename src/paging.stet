@@ -9,14 +9,16 @@ import ./values { Fields, Path, Ref, field_at }
 
 // This looks the list up in the row, since a list inside another list can have the same path.
 // A false flag doesn't outweigh the total (NOTES.md, rule 7).
-pub fn is_unfinished(schema: Schema, rows: Rows, ref: Ref, path: Path) -> Bool {
-  claim result
-    == (is_flagged(schema, rows, ref, path) or is_short_of_total(schema, rows, ref, path))
+pub fn is_unfinished(schema: Schema, ref: Ref, row: Fields, path: Path) -> Bool {
+  claim every rows: Rows {
+    if rows.get(ref) is some(stored) and identical(stored, row) {
+      result == (is_flagged(schema, rows, ref, path) or is_short_of_total(schema, rows, ref, path))
+    }
+  }
 
   schema.keyed_lists(ref.type_name).any(list => {
     list.path == path
       and (list.flag is not none or list.extent is :paged_with_total(_))
-      and rows.get(ref) is some(row)
       and field_at(row, path) is some(:list(items))
       and (has_true_flag(list, row) or has_total_over(items.size, list, row))
   })

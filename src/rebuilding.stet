@@ -3,7 +3,7 @@
 part proofs/rebuilding
 
 import json { Tree }
-import ./budgeting { Budget, RebuildError, bytes_per_value, member_bytes }
+import ./budgeting { Budget, Effort, RebuildError, bytes_per_value, member_bytes }
 import ./noting { Cursor, Notes }
 import ./paging
 import ./rebuilding_rules as rules { Place, Request, Task, invents_nothing }
@@ -50,8 +50,9 @@ pub fn rebuild(
   claim if succeeds { rules.fits(result.missing, max_bytes) }
 
   for name in views.type_names(view) { _ = schema.type_named(name) }
-  var builder = Builder { schema, rows, view, budget: Budget(max_bytes) }
-  var place = Cursor(none)
+  effort = Effort(max_bytes, views.block_count(view))
+  var builder = Builder { schema, rows, view, budget: Budget(max_bytes), effort }
+  var place = Cursor(none, none)
   value = builder.value(root, :block(views.top(view)), edit place, max_depth) catch TooDeep {} {
     fail RebuildError.too_deep
   }
@@ -81,6 +82,7 @@ type Builder {
   rows: read Rows,
   view: read View,
   budget: Budget,
+  effort: Effort,
   notes: Notes = Notes(),
   plan: Plan? = none,  // For the repeating part of the view that was entered last.
 }
@@ -114,6 +116,7 @@ fn Builder.value(
     }
     :ref(ref) => {
       proof entity_is_the_same_anywhere(@request(), @planned(), task)
+      @effort.look_up(ref)
       @entity(ref, pick, levels_left)
     }
   }
@@ -131,7 +134,9 @@ fn Builder.list(
   claim if succeeds { place == old place and @has_rebuilt(old self, task, result) }
 
   proof gaps_at_list(@request(), task)
-  if place.owner is some(ref) and paging.is_unfinished(@schema, @rows, ref, place.path) {
+  if place.owner is some(ref)
+      and place.row is some(row)
+      and paging.is_unfinished(@schema, ref, row, place.path) {
     @notes.add(edit place, edit @budget)
   }
 
@@ -214,7 +219,8 @@ fn Builder.begin_part(edit self, ref: Ref, id: BlockId, levels_left: Int) -> Sus
   if @plan?.cycle == cycle { return none }
 
   spent_before = @budget.spent
-  plan = replace(edit @plan, Plan(@rows, @view, cycle, ref, id, levels_left, edit @budget))
+  plan =
+    replace(edit @plan, Plan(@rows, @view, cycle, ref, id, levels_left, edit @budget, edit @effort))
   Suspended { plan, refund: @budget.spent - spent_before }
 }
 
@@ -228,8 +234,9 @@ inline fn Builder.in_block(edit self, ref: Ref, id: BlockId, levels_left: Int) -
     return @identifier(ref, levels_left)
   }
 
-  var place = Cursor(ref)
-  fields = @rows.get(ref) else no_fields
+  row = @rows.get(ref)
+  fields = row else no_fields
+  var place = Cursor(ref, row)
   tree =
     @object(fields, @wanted_in_full(ref, id, fields), edit place, levels_left, proof_only(task))
   if repeats { @current_plan().leave() }
@@ -258,10 +265,11 @@ fn Builder.identifier(edit self, ref: Ref, levels_left: Int) -> Tree {
   claim if succeeds { @has_rebuilt(old self, task, result) }
 
   entity_type = @schema.type_named(ref.type_name)
-  fields = @rows.get(ref) else no_fields
+  row = @rows.get(ref)
+  fields = row else no_fields
   var names = identifying_fields(entity_type)
   names.retain(name => fields.has(name) or entity_type.id_fields.has(name))
-  var place = Cursor(ref)
+  var place = Cursor(ref, row)
   wanted = names.map(name => Wanted { name, pick: :as_is })
   @object(fields, wanted, edit place, levels_left, proof_only(task))
 }

@@ -5,7 +5,7 @@
 // near to the start as any. That takes a breadth-first search, made here before the rebuild's own
 // depth-first walk.
 
-import ./budgeting { Budget, member_bytes, ref_bytes }
+import ./budgeting { Budget, Effort, bytes_per_value, member_bytes, ref_bytes }
 import ./storing { Rows }
 import ./values { Fields, Ref, Value }
 import ./views { BlockId, View, Wanted }
@@ -31,6 +31,7 @@ pub fn Plan.new(
   block: BlockId,
   levels_left: Int,
   edit budget: Budget,
+  edit effort: Effort,
 ) -> Plan {
   claim budget.max_bytes == (old budget).max_bytes
 
@@ -50,7 +51,16 @@ pub fn Plan.new(
       distances[visit] = distance
       fields = rows.get(visit.ref) else continue
       wanted = views.wanted(view, :block(visit.block), visit.ref.type_name, fields, budget)
-      find_in_fields(view, cycle, fields, wanted, levels_left, edit reached, edit budget)
+      find_in_fields(
+        view,
+        cycle,
+        fields,
+        wanted,
+        levels_left,
+        edit reached,
+        edit budget,
+        edit effort,
+      )
     }
   }
 
@@ -85,15 +95,26 @@ fn find_in_fields(
   levels_left: Int,
   edit found: List<Visit>,
   edit budget: Budget,
+  edit effort: Effort,
 ) {
   claim budget.max_bytes == (old budget).max_bytes
 
   wanted_bytes = wanted.sum(each => member_bytes(each.name))
   budget.spend(wanted_bytes)
   for each in wanted {
-    :block(inner) = each.pick else continue
-    if views.cycle_of(view, inner) == cycle and fields.get(each.name) is some(value) {
-      find_in_value(view, cycle, value, inner, levels_left - 1, edit found, edit budget)
+    value = fields.get(each.name) else continue
+    effort.search(member_bytes(each.name))
+    if each.pick is :block(inner) and views.cycle_of(view, inner) == cycle {
+      find_in_value(
+        view,
+        cycle,
+        value,
+        inner,
+        levels_left - 1,
+        edit found,
+        edit budget,
+        edit effort,
+      )
     }
   }
 
@@ -108,21 +129,24 @@ fn find_in_value(
   levels_left: Int,
   edit found: List<Visit>,
   edit budget: Budget,
+  edit effort: Effort,
 ) {
   claim budget.max_bytes == (old budget).max_bytes
 
   // The rebuild fails before it gets this deep, and its own levels are already on the stack.
   if levels_left < 0 { return }
+  effort.search(bytes_per_value)
   match value {
     :null | :bool(_) | :number(_) | :text(_) => {}
     :list(items) => for item in items {
-      find_in_value(view, cycle, item, block, levels_left - 1, edit found, edit budget)
+      find_in_value(view, cycle, item, block, levels_left - 1, edit found, edit budget, edit effort)
     }
     :object(fields) => {
       wanted = views.wanted(view, :block(block), none, fields, budget)
-      find_in_fields(view, cycle, fields, wanted, levels_left, edit found, edit budget)
+      find_in_fields(view, cycle, fields, wanted, levels_left, edit found, edit budget, edit effort)
     }
     :ref(ref) => {
+      effort.look_up(ref)
       budget.spend(ref_bytes(ref))
       found.push(Visit { ref, block })
     }

@@ -51,6 +51,8 @@ fn View.join_cycles(edit self) {
 
 pub fn top(view: View) -> BlockId { BlockId.at(view.blocks, 0) }
 
+pub fn block_count(view: View) -> Size { view.blocks.size }
+
 pub fn cycle_of(view: View, id: BlockId) -> BlockId? { view.blocks[id].cycle }
 
 pub fn has_star(view: View, id: BlockId) -> Bool { view.blocks[id].others is not none }
