@@ -1,11 +1,11 @@
 // Gathers the places that a rebuild finds missing.
 //
 // A rebuild can come to one place millions of times, and its owner's identifier and its path can
-// both be long. So each place on the way to a missing one gets a number, its mark, which is found
-// from the mark before it and one name. A cursor keeps its marks, and only has to find the new
-// ones.
+// both be long. So a cursor looks its owner up just once, and each place on a long path gets a
+// number, its mark, which is found from the mark before it and one name. A cursor keeps its marks,
+// and only has to find the new ones.
 
-import ./budgeting { Budget, bytes_per_value, path_bytes, ref_bytes }
+import ./budgeting { Budget, bytes_per_value, name_bytes, path_bytes, ref_bytes }
 import ./rebuilding_rules { Place, least_bytes }
 import ./values { Fields, Path, Ref }
 
@@ -56,18 +56,36 @@ pub fn Notes.into_map(take self) -> Map<Ref?, Set<Path>> { take @missing }
 pub fn Notes.add(edit self, edit place: Cursor, edit budget: Budget) {
   entry = place.entry else @entry_for(place.owner, edit budget)
   place.entry = entry
-  for depth in place.marks.size..place.path.size {
-    step = Step { entry, after: place.marks.last(), name: place.path[depth] }
-    marked = Marked { path: proof_only(place.path[..depth + 1]) }
-    place.marks.push(@steps.position_or_insert(step, marked))
+  if is_short(place.path) { return @add_path(entry, place.path, edit budget) }
+
+  while place.marks.size < place.path.size { @mark_next(entry, edit place, edit budget) }
+  mark = place.marks[place.path.size - 1]
+  if not @steps.value_at(mark).is_listed {
+    @add_path(entry, place.path, edit budget)
+    @steps.value_at(mark).is_listed = true
+  }
+}
+
+// Most paths are quicker to look up whole. The last name is the view's or the schema's, so it
+// doesn't count.
+fn is_short(path: Path) -> Bool {
+  path.size <= 1 or (path.size <= 8 and path[..path.size - 1].all(name => name.size <= 128))
+}
+
+fn Notes.add_path(edit self, entry: Size, path: Path, edit budget: Budget) {
+  if @missing.value_at(entry).add(path) { budget.spend(path_bytes(path)) }
+}
+
+fn Notes.mark_next(edit self, entry: Size, edit place: Cursor, edit budget: Budget) {
+  depth = place.marks.size
+  step = Step { entry, after: place.marks.last(), name: place.path[depth] }
+  mark = @steps.position(step) else {
+    budget.spend(name_bytes(step.name))
+    @steps.put(step, Marked { path: proof_only(place.path[..depth + 1]) })
+    @steps.size - 1
   }
 
-  edit marked = @steps.value_at(place.marks[place.path.size - 1])
-  if not marked.is_listed {
-    budget.spend(path_bytes(place.path))
-    @missing.value_at(entry).add(place.path)
-    marked.is_listed = true
-  }
+  place.marks.push(mark)
 }
 
 fn Notes.entry_for(edit self, entity: read Ref?, edit budget: Budget) -> Size {

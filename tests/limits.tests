@@ -59,6 +59,20 @@ test "a field that's missing in many places counts once" {
   expect missing.map(each => (each.ref, each.paths.size)) == [(Ref("user", "7"), 100)]
 }
 
+test "places that have long paths are told apart, and each is listed once" {
+  var tables = blog()
+  way = each(`"` + "x".repeat(200) + `":{`, `"a":{`.repeat(10))
+  fields = way + `"p":[{},{"z":null},{}],"q":[{"p":{}},{"p":{}}]` + "}".repeat(way.count("\{"))
+  root = tables.add(:entity("user"), "[\{\"id\":1,{fields}},\{\"id\":2,{fields}},1]").root
+  missing = tables.rebuild(root, View.parse("z * ^")).missing
+  expect missing.map(each => each.ref) == [Ref("user", "1"), Ref("user", "2")]
+  for each in missing {
+    expect each.paths.size == way.count("\{") + 5
+    expect each.paths.last_items(3).map(path => path[way.count("\{")..].join("."))
+      == ["p.z", "q.z", "q.p.z"]
+  }
+}
+
 // Makes users who each have the next one as their friend.
 fn chain(length: Size) -> Tables {
   var tables = blog()
