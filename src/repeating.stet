@@ -18,7 +18,8 @@ pub data Visit { ref: Ref, block: BlockId }
 pub type Plan {
   pub readonly cycle: BlockId,
   pub readonly distances: Map<Visit, Int>,
-  pub readonly written: Set<Visit> = Set(),
+  // Positions in `distances`, which has paid for the keys.
+  pub readonly written: Set<Size> = Set(),
   distance: Int = 0,
 }
 
@@ -69,9 +70,9 @@ pub fn Plan.new(
 
 // Returns true if the entity is to be written in full here. If so, call `leave` once it has been.
 pub fn Plan.enter(edit self, ref: Ref, block: BlockId) -> Bool {
-  visit = Visit { ref, block }
-  distance = @distances.get(visit) else panic("the search finds all that the rebuild comes to")
-  if distance != @distance or not @written.add(visit) { return false }
+  at = @distances.position(Visit { ref, block })
+    else panic("the search finds all that the rebuild comes to")
+  if @distances.value_at(at) != @distance or not @written.add(at) { return false }
   @distance += 1
   true
 }
@@ -81,8 +82,8 @@ pub fn Plan.leave(edit self) { @distance -= 1 }
 // Together with the test in `enter`, this stops a fault in the search from silently leaving an
 // entity as its identifier everywhere, with none of its missing fields listed.
 pub fn Plan.finish(self) {
-  if @distances.any((visit, _) => not @written.has(visit)) {
-    panic("the rebuild writes all that the search found")
+  for at in 0..@distances.size {
+    if not @written.has(at) { panic("the rebuild writes all that the search found") }
   }
 }
 

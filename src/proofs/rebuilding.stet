@@ -48,7 +48,7 @@ spec fn Planned.has_task(self, task: Task) -> Bool {
 spec fn visit_task(visit: Visit) -> Task { entity_task(visit.ref, :block(visit.block)) }
 
 spec fn Builder.has_written(self, visit: Visit) -> Bool {
-  @plan is some(plan) and plan.written.has(visit)
+  @plan is some(plan) and plan.distances.position(visit) is some(at) and plan.written.has(at)
 }
 
 // The same as `leads_to_gap`, if the way doesn't go into a planned entity.
