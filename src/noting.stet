@@ -5,6 +5,8 @@
 // number, its mark, which is found from the mark before it and one name. A cursor keeps its marks,
 // and only has to find the new ones.
 
+part proofs/noting
+
 import ./budgeting { Budget, bytes_per_value, name_bytes, path_bytes, ref_bytes }
 import ./rebuilding_rules { Place, least_bytes }
 import ./values { Fields, Path, Ref }
@@ -21,9 +23,24 @@ pub type Cursor {
 
 pub fn Cursor.new(owner: read Ref?, row: read Fields?) -> Cursor { Cursor { owner, row } }
 
-pub fn Cursor.enter(edit self, name: Str) { @path.push(name) }
+pub fn Cursor.enter(edit self, name: Text) {
+  claim @owner == (old self).owner and identical(@row, (old self).row)
+  claim @path == old @path + [name]
+  claim every notes: Notes {
+    if notes.knows(old self) { notes.knows(self) }
+  }
+
+  @path.push(name)
+}
 
 pub fn Cursor.leave(edit self) {
+  proved require @path.size > 0
+  claim @owner == (old self).owner and identical(@row, (old self).row)
+  claim @path == (old @path)[..(old @path).size - 1]
+  claim every notes: Notes {
+    if notes.knows(old self) { notes.knows(self) }
+  }
+
   _ = @path.pop()
   @marks.truncate(@path.size)
 }
@@ -45,7 +62,11 @@ pub type Notes {
       } else {
         marked.path == [step.name]
       })
-      and (not marked.is_listed or @missing.value_at(step.entry).has(marked.path))
+  }
+  claim every step, marked in @steps {
+    every path: Path {
+      if marked.is_listed and path == marked.path { @missing.value_at(step.entry).has(path) }
+    }
   }
 
 pub fn Notes.new() -> Notes { Notes {} }
@@ -54,11 +75,24 @@ pub fn Notes.into_map(take self) -> Map<Ref?, Set<Path>> { take @missing }
 
 // Lists the cursor's place. The list is part of the result, so it counts toward the limit.
 pub fn Notes.add(edit self, edit place: Cursor, edit budget: Budget) {
+  proved require @knows(place)
+  claim if succeeds {
+    place.is_at(old place) and @knows(place) and @keeps_marks(old self)
+  }
+
+  claim if succeeds { @is_paid(budget, old self, old budget) }
+  claim if succeeds { @has_gained(old self, place.owner, place.path) }
+
   entry = place.entry else @entry_for(place.owner, edit budget)
   place.entry = entry
   if is_short(place.path) { return @add_path(entry, place.path, edit budget) }
 
-  while place.marks.size < place.path.size { @mark_next(entry, edit place, edit budget) }
+  while place.marks.size < place.path.size {
+    decreases place.path.size - place.marks.size
+
+    @mark_next(entry, edit place, edit budget)
+  }
+
   mark = place.marks[place.path.size - 1]
   if not @steps.value_at(mark).is_listed {
     @add_path(entry, place.path, edit budget)
@@ -73,10 +107,28 @@ fn is_short(path: Path) -> Bool {
 }
 
 fn Notes.add_path(edit self, entry: Size, path: Path, edit budget: Budget) {
+  proved require entry < @missing.size
+  claim identical(@steps, old @steps) and @keeps_marks(old self)
+  claim @missing.value_at(entry).has(path)
+  claim if succeeds { @is_paid(budget, old self, old budget) }
+  claim @has_gained(old self, (old @missing).key_at(entry), path)
+
   if @missing.value_at(entry).add(path) { budget.spend(path_bytes(path)) }
 }
 
 fn Notes.mark_next(edit self, entry: Size, edit place: Cursor, edit budget: Budget) {
+  proved require @knows(place) and place.entry == entry and place.marks.size < place.path.size
+  claim identical(@missing, old @missing)
+  claim if succeeds {
+    place.is_at(old place) and @knows(place) and @keeps_marks(old self)
+  }
+
+  claim if succeeds {
+    place.entry == entry and place.marks.size == (old place).marks.size + 1
+  }
+
+  claim if succeeds { @is_paid(budget, old self, old budget) }
+
   depth = place.marks.size
   step = Step { entry, after: place.marks.last(), name: place.path[depth] }
   mark = @steps.position(step) else {
@@ -89,6 +141,13 @@ fn Notes.mark_next(edit self, entry: Size, edit place: Cursor, edit budget: Budg
 }
 
 fn Notes.entry_for(edit self, entity: read Ref?, edit budget: Budget) -> Size {
+  claim if succeeds { result < @missing.size and @missing.key_at(result) == entity }
+  claim if succeeds {
+    @keeps_marks(old self) and @is_paid(budget, old self, old budget)
+  }
+
+  claim every gap: Place { is_noted(@missing, gap) == is_noted(old @missing, gap) }
+
   bytes = bytes_per_value + (entity.map(ref => ref_bytes(ref)) else 0)
   budget.check_size(bytes)
   owner: Ref? = entity

@@ -4,7 +4,7 @@ part proofs/rebuilding
 
 import json { Tree }
 import ./budgeting { Budget, Effort, RebuildError, bytes_per_value, member_bytes }
-import ./noting { Cursor, Notes }
+import ./noting { Cursor, Notes, is_noted, noted_bytes }
 import ./paging
 import ./rebuilding_rules as rules { Place, Request, Task, invents_nothing }
 import ./repeating { Plan, Visit }
@@ -97,9 +97,10 @@ fn Builder.value(
   levels_left: Int,
 ) -> Tree {
   from constants
+  proved require @knows(place)
   max_depth max_nesting + 1
   claim if succeeds {
-    place == old place and @has_rebuilt(old self, task_at(value, pick, place), result)
+    @is_back(place, old place) and @has_rebuilt(old self, task_at(value, pick, place), result)
   }
 
   if levels_left < 0 { fail TooDeep {} }
@@ -130,8 +131,11 @@ fn Builder.list(
   levels_left: Int,
 ) -> Tree {
   from constants
+  proved require @knows(place)
   spec task = task_at(:list(items), pick, old place)
-  claim if succeeds { place == old place and @has_rebuilt(old self, task, result) }
+  claim if succeeds {
+    @is_back(place, old place) and @has_rebuilt(old self, task, result)
+  }
 
   proof gaps_at_list(@request(), task)
   if place.owner is some(ref)
@@ -142,7 +146,7 @@ fn Builder.list(
 
   var trees = List<Tree>()
   for index, item in items {
-    invariant place == old place and trees.size == index and @is_after(old self, task)
+    invariant @is_back(place, old place) and trees.size == index and @is_after(old self, task)
     invariant every gap: Place {
       if rules.is_unfinished_list(@request(), task, gap) { @lists(gap) }
     }
@@ -159,9 +163,12 @@ fn Builder.list(
 // A scalar has no fields, so any that the view names in it are missing.
 fn Builder.scalar(edit self, value: Value, pick: Pick, edit place: Cursor) -> Tree {
   from constants
+  proved require @knows(place)
   proved require value is :bool(_) | :number(_) | :text(_)
   spec task = task_at(value, pick, old place)
-  claim if succeeds { @has_rebuilt(old self, task, result) }
+  claim if succeeds {
+    @is_back(place, old place) and @has_rebuilt(old self, task, result)
+  }
 
   tree = copy_of_scalar(value, edit @budget)
   wanted = views.wanted(@view, pick, none, no_fields, @budget)
@@ -283,9 +290,10 @@ fn Builder.object(
   task: ProofOnly<Task>,
 ) -> Tree {
   from constants
+  proved require @knows(place)
   proved require is_object_task(@request(), task, fields, wanted, place)
   claim if succeeds {
-    place == old place and @has_rebuilt(old self, task, result) and @covers(task)
+    @is_back(place, old place) and @has_rebuilt(old self, task, result) and @covers(task)
   }
 
   // Each level holds its list of wanted fields while those below it are built. So it pays first,
@@ -297,7 +305,7 @@ fn Builder.object(
 
     invariant @other_bytes() >= (old self).other_bytes() + paid_ahead + absent_bytes
     invariant absent_bytes >= 0
-    invariant place == old place and @is_after(old self, task)
+    invariant @is_back(place, old place) and @is_after(old self, task)
     invariant every i in 0..index { @covers_field(task, wanted[i].name) }
     invariant every i in 0..index {
       not fields.has(wanted[i].name) or members.any(member => member.0 == wanted[i].name)
@@ -321,8 +329,17 @@ fn Builder.object(
   json.from_members(members)
 }
 
-fn Builder.note_absent(edit self, edit place: Cursor, name: Str) {
+fn Builder.note_absent(edit self, edit place: Cursor, name: Text) {
   from constants
+  proved require @knows(place)
+  claim if succeeds {
+    @is_back(place, old place) and @notes.keeps_marks(old @notes)
+  }
+
+  claim if succeeds { @has_paid(old self) }
+  claim if succeeds {
+    @notes.has_gained(old @notes, place.owner, place.path + [name])
+  }
 
   place.enter(name)
   @notes.add(edit place, edit @budget)

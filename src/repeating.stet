@@ -82,6 +82,10 @@ pub fn Plan.leave(edit self) { @distance -= 1 }
 // Together with the test in `enter`, this stops a fault in the search from silently leaving an
 // entity as its identifier everywhere, with none of its missing fields listed.
 pub fn Plan.finish(self) {
+  claim every visit: Visit {
+    if @distances.position(visit) is some(at) { @written.has(at) }
+  }
+
   for at in 0..@distances.size {
     if not @written.has(at) { panic("the rebuild writes all that the search found") }
   }

@@ -4,15 +4,7 @@ part of rebuilding
 
 spec fn Builder.request(self) -> Request { Request { schema: @schema, rows: @rows, view: @view } }
 
-spec fn is_noted(missing: Map<Ref?, Set<Path>>, gap: Place) -> Bool {
-  missing.get(gap.owner) is some(paths) and paths.has(gap.path)
-}
-
 spec fn Builder.lists(self, gap: Place) -> Bool { is_noted(@notes.missing, gap) }
-
-spec fn noted_bytes(missing: Map<Ref?, Set<Path>>) -> Int {
-  missing.values().sum(paths => rules.least_bytes(paths.keys()))
-}
 
 // What's been spent on anything but the missing list.
 spec fn Builder.other_bytes(self) -> Int { @budget.spent - noted_bytes(@notes.missing) }
@@ -20,6 +12,16 @@ spec fn Builder.other_bytes(self) -> Int { @budget.spent - noted_bytes(@notes.mi
 // What the list has gained since `before` is paid for.
 spec fn Builder.has_paid(self, before: Builder) -> Bool {
   @budget.max_bytes == before.budget.max_bytes and @other_bytes() >= before.other_bytes()
+}
+
+// What the cursor remembers of the notes and the tables is right.
+spec fn Builder.knows(self, place: Cursor) -> Bool {
+  @notes.knows(place)
+    and (if place.owner is some(ref) { identical(place.row, @rows.get(ref)) } else { true })
+}
+
+spec fn Builder.is_back(self, place: Cursor, before: Cursor) -> Bool {
+  place.is_at(before) and @knows(place)
 }
 
 spec fn task_at(value: Value, pick: Pick, place: Cursor) -> Task {
@@ -98,6 +100,7 @@ spec fn Builder.handles(self, task: Task) -> Bool { @planned().has_task(task) or
 // The list has only gained gaps of this task, and has those of each entity that's been written.
 spec fn Builder.is_after(self, before: Builder, task: Task) -> Bool {
   @has_paid(before)
+    and @notes.keeps_marks(before.notes)
     and identical(@planned(), before.planned())
     and every gap: Place {
       if before.lists(gap) { @lists(gap) }
