@@ -1,5 +1,6 @@
-import entities { RebuildError, Ref, Tables, Value, View }
+import entities { EntityType, MaxDepth, RebuildError, Ref, ReplyError, Schema, Tables, Value, View }
 import json
+import scan
 import ./helpers { absent_fields, blog }
 
 test "a view that asks for 2^60 values stops at the limit" {
@@ -107,4 +108,46 @@ test "a search's memory stops counting once its part of the view is written" {
   _ = tables.add(:entity("user"), `{"id":1,"friends":{"id":"` + long + `","friends":[]}}`)
   root = tables.add(:entity("user"), json.encode(List.filled(20, 1))).root
   expect tables.rebuild(root, View.parse("friends ^"), 40_000).missing == []
+}
+
+// Returns tables, and a root that refers to one user `count` times.
+fn many_references(id_size: Size, count: Size) -> (Tables, Value) {
+  var tables = blog()
+  user = tables.add(:entity("user"), json.quote("x".repeat(id_size))).root
+  (tables, :list(List.filled(count, user)))
+}
+
+test "identifiers that are looked up count toward the limit, even if the view leaves them out" {
+  (tables, root) = many_references(100_000, 200)
+  expect tables.rebuild(root, View.parse(""), 9_000_000) fails RebuildError.too_large(9_000_000)
+  expect tables.rebuild(root, View.parse(""), 10_000_000) succeeds
+}
+
+test "identifiers of 128 bytes never make a value too large that would fit" {
+  set_time_limit(120s)
+  (tables, root) = many_references(128, 140_000)
+  expect tables.rebuild(root, View.parse(""), 128 * 140_001) succeeds
+}
+
+fn nested_lists(depth: Size) -> Text { "[".repeat(depth) + "0" + "]".repeat(depth) }
+
+test "with a lower max_depth, that many levels are allowed and no more" {
+  limit: MaxDepth = each(1, 2, 200)
+  schema = Schema([EntityType { name: "user" }])
+  var tables = Tables(schema, max_depth: limit), unlimited = Tables(schema)
+  root = tables.add(:object([]), nested_lists(limit)).root
+  expect tables.rebuild(root, View.parse("*")).value.json() == nested_lists(limit)
+
+  deeper = nested_lists(limit + 1)
+  doc = json.parse_with(deeper, json.Options { max_depth: 1_000 })
+  expect tables.add(:object([]), deeper) fails json.Error { cause: :too_deep, .. }
+  expect tables.add_node(:object([]), doc.root()) fails ReplyError { problem: :too_deep, .. }
+  expect tables.rebuild(
+    unlimited.add(:object([]), deeper).root,
+    View.parse("*"),
+  ) fails RebuildError.too_deep
+
+  view = "a\{".repeat(limit - 1) + "}".repeat(limit - 1)
+  expect View.parse(view, max_depth: limit) succeeds
+  expect View.parse("a\{{view}}", max_depth: limit) fails scan.ParseError { .. }
 }
