@@ -1,11 +1,7 @@
 # Notes
 
 ## Open questions about the spec
-Should a `false` flag take a list off the missing list when it's still short of its total? The ticket
-for flags says that a list drops off once its flag is `false`. But rule 7 says that a short list is
-always listed, which is proved, and the ticket keeps what's proved. So for now that list stays listed.
-If a server's total counts items that it never sends, describe only its flag, or the loop won't end
-by the missing list.
+None.
 
 ## Rules that must always hold
 1. Each entity is stored once, under its type and identifier.
@@ -22,6 +18,7 @@ by the missing list.
    is `false`. One whose stored flag is `true` is always listed too, and just once.
 8. Whatever the view and the tables, a rebuild fails before it takes much more memory than
    `max_bytes`. It may go over by a copy of the names between one pair of the view's own braces.
+   Its time grows at worst as `max_bytes` times the view's length, apart from a total of many digits.
 9. How an identifier is spelled never causes a disagreement about that entity's identifier fields.
 10. Whatever the reply, its disagreements never take much more memory than `max_bytes`, even on the
     way to a refusal. A reply with no disagreement is never refused for their size.
@@ -43,8 +40,11 @@ by the missing list.
 - Two lists that aren't keyed pair by position if they're equally long and contradict each other
   nowhere. Otherwise they disagree, and one replaces the other whole.
 - Each item of a root list starts its repeating part afresh.
-- `max_bytes` doesn't limit time, in adding or in rebuilding. A stored number of very many digits may
-  slow each later copy of its field.
+- In adding, `max_bytes` doesn't limit time. A stored number of very many digits may slow each later
+  copy of its field.
+- A rebuild is too large once the identifiers that it looks up add up to over 16 MiB, and also to over
+  twice `max_bytes` for the view and each pair of braces in it. A repeating part looks each up twice.
+- A rebuild that's both too large and too deep may fail as either.
 - A null is a value. It disagrees with any other value, and can replace it.
 - Numbers are never rounded, and agree if their values are equal. The first spelling stays. With an
   exponent of over 15 digits, only the same spelling agrees.

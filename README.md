@@ -44,7 +44,8 @@ which pair each field that holds entities with a `Shape`. All other fields are p
 | `:each_field(shape)` | An object that's used as a dictionary |
 | `:one_of(["post", "photo"])` | One of several types. Give each a tag, as in `tag: Tag { field: "kind", values: ["Post"] }` |
 
-Lists need no mention, since a shape applies to each of their items. A null is allowed anywhere.
+Lists need no mention, since a shape applies to each of their items. A null is allowed anywhere,
+except as a keyed list's item or key.
 
 `7`, `7.0` and `"7"` are one identifier. In an entity's own identifier fields they agree, and the
 first spelling stays, with either winner. In any other field, `7` and `"7"` disagree.
@@ -186,7 +187,7 @@ disagreement, and the winner decides what stays. That has two limits:
 ## The calls
 | Call | What it does |
 |-|-|
-| `Tables(schema)` | Makes empty tables. Where copies disagree the newer value stays, or with `Tables(schema, :older)` the older. As WebAssembly, also pass `max_depth: 200` (see "Depth"). |
+| `Tables(schema)` | Makes empty tables. Where copies disagree the newer value stays, or with `Tables(schema, :older)` the older. As WebAssembly, also pass `max_depth: 200` (see "Limits"). |
 | `add(shape, reply)` | Stores a reply's entities. Returns the `disagreements`, and the `root`, which is the reply with references in their place. Fails with the path of an entity that it can't identify, a keyed list that isn't a list or an item with no key of its own, or if the disagreements are too large. |
 | `add_node(shape, node)` | The same for parsed JSON, such as `doc.at("data")`. |
 | `refs(type_name)` | Lists a table's entities. |
@@ -233,29 +234,42 @@ listed, add it, and rebuild. A server may never send a field, so ask just once f
 each page of a list, and stop when there's nothing new to ask for. Don't stop because the missing list
 hasn't changed, since it's the same from one page to the next.
 
-**Depth.** Replies, views and rebuilt values may be about 1,000 levels deep. Past that, `add` fails
-with a `json.Error`, `add_node` with a `ReplyError` of `:too_deep`, `View.parse` with a
-`scan.ParseError`, and `rebuild` with `RebuildError.too_deep`. A chain such as `"friends":[2]` takes two
-levels for each entity.
+## Limits
+**Depth.** Replies, views and rebuilt values may be about 1,000 levels deep, as native code or
+JavaScript. A chain such as `"friends":[2]` takes two levels for each entity. Past the limit, `add`
+fails with a `json.Error`, `add_node` with a `ReplyError` of `:too_deep`, `View.parse` with a
+`scan.ParseError`, and `rebuild` with `RebuildError.too_deep`.
 
 **As WebAssembly, set `max_depth` to 200,** since 1,000 levels don't fit on the stack there, and would
-end your program. Pass it in both places, and you get those same errors past 200 levels:
-`Tables(schema, max_depth: 200)` and `View.parse(text, max_depth: 200)`. That's safe in development and
-optimized builds. Any limit from 1 to 1,000 is allowed.
+end your program. Pass it in both places: `Tables(schema, max_depth: 200)` and
+`View.parse(text, max_depth: 200)`. You then get those same errors past 200 levels. That's safe in
+development and optimized builds. `max_depth` can be from 1 to 1,000. As JavaScript, 1,000 levels take
+about three quarters of Node's stack, so lower it there too if your engine has less.
 
-**Limits.** Small tables can unfold
-into a huge value or a huge missing list, so `rebuild` fails once those, and the work of building
-them, would take about 1 GiB. Pass `max_bytes` to change that, and lower it if strangers write the
-views. It's an estimate of memory and doesn't limit time, so limit the length of their views too.
-At worst, the time grows as `max_bytes` times the view's length.
+**Rebuilding.** Small tables can unfold into a huge value or a huge missing list, so `rebuild` fails
+with `too_large` once those, and the work of building them, would take about 1 GiB. Pass `max_bytes` to
+change that, and lower it if strangers write the views. It's an estimate of memory, so limit the length
+of their views too. At worst, the time grows as `max_bytes` times the view's length, apart from a total
+of very many digits. To keep to that, a rebuild is also `too_large` if it would look up very long
+identifiers too often, even though the view leaves them out. Those of up to 128 bytes never cause that.
 
-Each copy that disagrees is reported, with its entity's type and identifier, the whole path and both
-whole values. So the disagreements can be far larger than the reply. `add` and `add_node` take a
-`max_bytes` too, with the same default. If the disagreements would take more than about that, the call
-fails with `DisagreementsTooLarge { max_bytes }` before it builds any, and nothing has changed. Neither
-the list nor a value in it is ever shortened. The estimate can be about twice what they really take.
-The reply and the tables don't count, so limit a reply's length yourself. Here too, `max_bytes` doesn't
-limit time: a stored number of very many digits may slow each later copy of its field.
+**Adding.** Each copy that disagrees is reported, with its entity's type and identifier, the whole path
+and both whole values. So the disagreements can be far larger than the reply. `add` and `add_node` take
+a `max_bytes` too, with the same default. If the disagreements would take more than about that, the
+call fails with `DisagreementsTooLarge { max_bytes }` before it builds any, and nothing has changed.
+Neither the list nor a value in it is ever shortened. The estimate can be about twice what they really
+take. The reply and the tables don't count, and a reply can take about 200 times its length in memory,
+so limit its length yourself. Here `max_bytes` doesn't limit time: a stored number of very many digits
+may slow each later copy of its field.
+
+**Keyed lists and paging.**
+- A short list can pass for complete after a null between pages, a deletion during paging, or a total
+  that grows under the older winner.
+- Starting over applies to every paged list in that reply, even another entity's, and keeps any flag
+  that the reply omits.
+- A preview, such as the latest comment, that's added before the pages can put them out of order.
+- A null can't be a keyed list's item or key. One refuses the whole reply.
+- Rebuilding after every page, as the examples above do, takes quadratic time.
 
 ## What's proved
 The proofs are about calls that return, so they don't rule out a panic. They take the `Schema` as
@@ -331,8 +345,13 @@ A repeating part goes through the fields of each entity that it comes to. If a b
 - That the value has each entity of a repeating part in full, just once, and at its nearest place.
 - The order of fields, and that a copy gets at most one disagreement for a field.
 - That describing a flag changes nothing that's stored, no disagreement and no rebuilt value.
+- That only a list or a null is stored at a keyed list's path.
 - That the value and the work of building it count toward `max_bytes`. tests/memory.tests holds
   real memory to three times that, on generated tables and views.
+- A rebuild's time. test/short_views.stet and test/rebuild_time.stet time long names, long
+  identifiers, deep places and large rows.
+- The limit on depth, and that it fits on the stack. test/targets.sh runs test/depths.stet as
+  JavaScript and WebAssembly, in development and optimized builds.
 - That a reply is refused just if its disagreements are over `max_bytes`. src/rehearsing.tests and
   tests/keyed_model.tests compare the estimate with the disagreements that are returned, to the byte,
   and tests/large_disagreements.tests measures real memory.
