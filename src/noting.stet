@@ -50,7 +50,7 @@ data Step { entry: Size, after: Size?, name: Text }
 
 type Marked { is_listed: Bool = false, path: ProofOnly<[Text]> }
 
-// A mark is a position in `steps`.
+// A mark is a position in `steps`. Each has its place's path, and is listed only if that place is.
 pub type Notes {
   pub readonly missing: Map<Ref?, Set<Path>> = Map(),
   steps: Map<Step, Marked> = Map(),
@@ -65,7 +65,9 @@ pub type Notes {
   }
   claim every step, marked in @steps {
     every path: Path {
-      if marked.is_listed and path == marked.path { @missing.value_at(step.entry).has(path) }
+      if marked.is_listed and path == marked.path {
+        step.entry < @missing.size and @missing.value_at(step.entry).has(path)
+      }
     }
   }
 

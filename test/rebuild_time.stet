@@ -4,7 +4,7 @@
 import entities { EntityType, KeyedList, RebuildError, Ref, Schema, Shape, Tables, Value, View }
 import tasks
 
-// A case takes a few tenths of a second at most. One that does unpaid work takes several seconds.
+// A case takes about half a second at most. One that does unpaid work takes several seconds.
 const limits = tasks.Limits { cpu: :total(2s) }
 
 // A place in user 1. LONG and DEEP are filled in, and MANY is what's there.
@@ -23,7 +23,7 @@ table Many    | item: Str      | is_object: Bool {
   paged_lists | `{"edges":[]}` | false
 }
 
-// These come to user 1 over and over, through a root's `friends` or user 2's `boss`.
+// Each is rebuilt from user 1, and from user 3, whose many friends all have user 1 as their boss.
 const views: List<Text> = [
   "z * ^",
   `page { z * { z * { z } } }`,

@@ -4,7 +4,7 @@ import entities { EntityType, RebuildError, Rebuilt, Ref, Schema, Shape, Tables,
 import json
 import tasks
 
-// A case takes a few tenths of a second at most. One that's quadratic takes four seconds or more.
+// A case takes about half a second at most. One that's quadratic takes four seconds or more.
 const limits = tasks.Limits { cpu: :total(2s) }
 
 const user: Shape = :entity("user")
