@@ -1,0 +1,20 @@
+#!/bin/sh
+# A program that imports the package can be released, whichever calls it uses.
+. test/importing/helpers.sh
+
+repeat() { for _ in $(seq "$2"); do printf %s "$1"; done; }
+
+copy_program test/importing/only_adding.stet
+release_prints 'user 7'
+
+copy_program test/importing/every_call.stet
+release_prints 'user 7
+user 8
+{"id":7,"name":"Ann"}
+{}
+fetch user 8: name'
+
+copy_program test/importing/chains.stet
+release_prints "$(repeat '{"friends":[' 90){}$(repeat ']}' 90)
+fetch user 90: friends
+400 users are too deep"
