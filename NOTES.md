@@ -34,6 +34,8 @@ None.
 15. Used as README.md says, no depth of reply, view or stored data ends my program, as native code,
     JavaScript or WebAssembly.
 16. Whatever is stored at a keyed list's path is a list or a null.
+17. A program that imports the package as README.md says can be released, whichever calls it uses, as
+    native code, JavaScript or WebAssembly. That includes one whose own claims rely on the package's.
 
 ## Other rules
 - The newer copy wins a disagreement, unless I choose the older.
