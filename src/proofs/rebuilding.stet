@@ -186,6 +186,7 @@ proof fn gaps_at_list(request: Request, task: Task) {
 
 proof fn gaps_in_item(request: Request, items: List<Value>, index: Int, pick: Pick, place: Cursor) {
   require 0 <= index < items.size
+  require items.size <= Size.max_items()  // Only an importer's proof needs this spelled out.
 
   spec item = task_at(items[index], pick, place)
   spec list = task_at(:list(items), pick, place)
