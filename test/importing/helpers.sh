@@ -41,3 +41,12 @@ release_prints() {
   prints "$1" stet run --js --release
   prints "$1" stet run --wasm --release
 }
+
+# The last release repeated none of the package's proofs. A time limit wouldn't show that, since
+# this machine may have them in its cache.
+skipped_our_proofs() {
+  grep -q '^claims: .*not proved here, because they all belong to packages' out/main.report || {
+    echo "wrong: a first release would wait for the package's proofs"
+    return 1
+  }
+}
