@@ -36,6 +36,7 @@ None.
 16. Whatever is stored at a keyed list's path is a list or a null.
 17. A program that imports the package as README.md says can be released, whichever calls it uses, as
     native code, JavaScript or WebAssembly. That includes one whose own claims rely on the package's.
+18. Releasing a program that has no claims of its own never waits for the package's proofs.
 
 ## Other rules
 - The newer copy wins a disagreement, unless I choose the older.
