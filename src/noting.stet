@@ -4,6 +4,9 @@
 // both be long. So a cursor looks its owner up just once, and each place on a long path gets a
 // number, its mark, which is found from the mark before it and one name. A cursor keeps its marks,
 // and only has to find the new ones.
+//
+// A method with a `proved require` is `internal`. If it were `pub`, each importer's release would
+// have to prove that of its callers, and so repeat all the proofs of rebuilding.
 
 part proofs/noting
 
@@ -33,7 +36,7 @@ pub fn Cursor.enter(edit self, name: Text) {
   @path.push(name)
 }
 
-pub fn Cursor.leave(edit self) {
+internal fn Cursor.leave(edit self) {
   proved require @path.size > 0
   claim @owner == (old self).owner and identical(@row, (old self).row)
   claim @path == (old @path)[..(old @path).size - 1]
@@ -76,7 +79,7 @@ pub fn Notes.new() -> Notes { Notes {} }
 pub fn Notes.into_map(take self) -> Map<Ref?, Set<Path>> { take @missing }
 
 // Lists the cursor's place. The list is part of the result, so it counts toward the limit.
-pub fn Notes.add(edit self, edit place: Cursor, edit budget: Budget) {
+internal fn Notes.add(edit self, edit place: Cursor, edit budget: Budget) {
   proved require @knows(place)
   claim if succeeds {
     place.is_at(old place) and @knows(place) and @keeps_marks(old self)
