@@ -271,6 +271,11 @@ may slow each later copy of its field.
 - A null can't be a keyed list's item or key. One refuses the whole reply.
 - Rebuilding after every page, as the examples above do, takes quadratic time.
 
+**Releasing.** A program with no claims of its own is released without repeating the package's proofs.
+One that has any claim, even about something else, repeats some of them, so its first release takes a
+minute or so. A program with `must not panic` or `must terminate` can't be released with this package.
+`must only panic explicitly` is fine.
+
 ## What's proved
 The proofs are about calls that return, so they don't rule out a panic. They take the `Schema` as
 given: that it holds the identifier fields, keyed lists and flags that you described is only tested.
@@ -355,6 +360,11 @@ A repeating part goes through the fields of each entity that it comes to. If a b
 - That a reply is refused just if its disagreements are over `max_bytes`. src/rehearsing.tests and
   tests/keyed_model.tests compare the estimate with the disagreements that are returned, to the byte,
   and tests/large_disagreements.tests measures real memory.
+- That a program that imports the package can be released. test/releases.sh and
+  test/readme_releases.sh add it to new programs, and release those as native code, JavaScript and
+  WebAssembly. A proof can pass here and fail there, so test/release_with_a_claim.sh and
+  slow/own_claims.sh repeat the proofs from a program with claims. Run the slow one by hand after
+  changing a proof.
 
 tests/model.tests compares splitting and merging with a plain model, on generated replies of every
 shape. tests/view_model.tests does that for rebuilding, on views with `*`, `^` and `type:field`.
