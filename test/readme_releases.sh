@@ -1,6 +1,6 @@
 #!/bin/sh
 # Each of README.md's examples can be released as a program of its own, and prints what's shown.
-. test/importing/helpers.sh
+. importers/helpers.sh
 
 for number in $(seq "$(grep -c '^```stet' README.md)"); do
   new_program "example$number" "$(readme_block stet "$number")"

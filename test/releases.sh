@@ -1,15 +1,15 @@
 #!/bin/sh
 # A program that imports the package can be released, whichever calls it uses, and without
 # waiting for the package's proofs.
-. test/importing/helpers.sh
+. importers/helpers.sh
 
 repeat() { for _ in $(seq "$2"); do printf %s "$1"; done; }
 
-copy_program test/importing/only_adding.stet
+copy_program importers/only_adding.stet
 release_prints 'user 7'
 skipped_our_proofs
 
-copy_program test/importing/every_call.stet
+copy_program importers/every_call.stet
 release_prints 'user 7
 user 8
 {"id":7,"name":"Ann"}
@@ -17,7 +17,7 @@ user 8
 fetch user 8: name'
 skipped_our_proofs
 
-copy_program test/importing/chains.stet
+copy_program importers/chains.stet
 release_prints "$(repeat '{"friends":[' 90){}$(repeat ']}' 90)
 fetch user 90: friends
 400 users are too deep"

@@ -1,4 +1,4 @@
-// Uses every call in README.md's table. ../releases.sh releases this as a program of its own.
+// Uses every call in README.md's table. test/releases.sh releases this as a program of its own.
 
 import entities { EntityType, Ref, Schema, Tables, Value, View }
 import json

@@ -1,5 +1,5 @@
 // Has a claim on each of the package's calls, so its release has to repeat the package's proofs.
-// own_claims.sh releases this as a program of its own.
+// slow/own_claims.sh releases this as a program of its own.
 
 import entities { Added, EntityType, Rebuilt, Ref, Schema, Shape, Tables, Value, View }
 import json

@@ -1,5 +1,5 @@
 // Rebuilds a chain of friends that fits in WebAssembly's depth, and one that doesn't.
-// ../releases.sh releases this as a program of its own.
+// test/releases.sh releases this as a program of its own.
 
 import entities { EntityType, RebuildError, Ref, Schema, Tables, View }
 

@@ -1,4 +1,4 @@
-// Has a claim that isn't about the package. ../release_with_a_claim.sh releases this as a program
+// Has a claim that isn't about the package. test/release_with_a_claim.sh releases this as a program
 // of its own.
 
 import entities { EntityType, Schema, Tables, View }

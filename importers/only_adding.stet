@@ -1,4 +1,4 @@
-// Never rebuilds a view. ../releases.sh releases this as a program of its own.
+// Never rebuilds a view. test/releases.sh releases this as a program of its own.
 
 import entities { EntityType, Schema, Tables }
 
