@@ -8,7 +8,7 @@ import ./storing { Rows }
 import ./values { Fields, Path, Ref, field_at }
 
 // This looks the list up in the row, since a list inside another list can have the same path.
-// A false flag doesn't outweigh the total (NOTES.md, rule 7).
+// A false flag doesn't outweigh the total, or a last page alone would pass for complete.
 pub fn is_unfinished(schema: Schema, ref: Ref, row: Fields, path: Path) -> Bool {
   claim every rows: Rows {
     if rows.get(ref) is some(stored) and identical(stored, row) {

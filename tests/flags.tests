@@ -96,7 +96,7 @@ test "a list with a flag and a total is listed once, and again if its flag comes
   expect rebuilt(tables, post, edges_view) == [all, "post 1: page.edges"]
 }
 
-// The ticket would drop the list for a false flag, but NOTES.md's rule 7 outranks it.
+// Otherwise a last page alone would pass for complete.
 test "a list that's short of its total is listed, whatever its flag" {
   info = each(`{"next":false}`, `{"next":null}`, `{}`, "null")
   expect rebuilt_after(`"page":{"total":2,"edges":[{"node":1}],"info":` + info + "}", edges_view)
