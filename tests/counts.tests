@@ -1,32 +1,11 @@
 // Only a list or a null is accepted at a keyed list's own path.
 
-import entities { EntityType, KeyedList, Ref, ReplyError, Schema, Shape, Tables, Value, Winner }
+import entities { ReplyError, Winner }
 import json
-import ./helpers { add_post, post_with, rebuilt, row }
-
-const post: Value = :ref(Ref("post", "1"))
-
-fn new_tables(winner: Winner = :newer) -> Tables {
-  comment: Shape = :entity("comment")
-  post_type = EntityType {
-    name: "post",
-    nests: [
-      ("related", :entity("post")),
-      ("comments", comment),
-      ("page", :object([("edges", :object([("node", comment)]))])),
-    ],
-    keyed_lists: [
-      KeyedList { path: ["comments"], key: :item, extent: :paged, flag: ["has_more"] },
-      KeyedList { path: ["labels"], key: :field("name"), extent: :whole },
-      KeyedList { path: ["page", "edges"], key: :field("node"), extent: :paged },
-    ],
-  }
-
-  Tables(Schema([post_type, EntityType { name: "comment" }]), winner)
-}
+import ./helpers { add_post, first_post, keyed_blog, post_with, rebuilt, row }
 
 test "a count in a paged list's place refuses the reply, and the pages stay" {
-  var tables = new_tables(each(Winner.all))
+  var tables = keyed_blog(each(Winner.all), :by_flags)
   _ = add_post(edit tables, `"comments":[1,2],"has_more":true`)
   reply = post_with(`"title":"t","comments":5`)
   starts_over = each(false, true)
@@ -44,12 +23,12 @@ test "a count in a paged list's place refuses the reply, and the pages stay" {
   expect row(tables, "comment", "5") == "no row"
   expect row(tables, "post", "1")
     == post_with(`"comments":[<comment 1>,<comment 2>],"has_more":true`)
-  expect rebuilt(tables, post, "comments")
+  expect rebuilt(tables, first_post, "comments")
     == [`{"comments":[{"id":1},{"id":2}]}`, "post 1: comments"]
 }
 
 test "anything else that isn't a list or a null is refused too, with its path" {
-  var tables = new_tables()
+  var tables = keyed_blog(paging: :by_flags)
   (fields, path) = each(
     (`"comments":"5"`, "comments"),
     (`"comments":{"id":5}`, "comments"),
@@ -69,7 +48,7 @@ test "anything else that isn't a list or a null is refused too, with its path" {
 }
 
 test "a null, a value on the way to a keyed list, and a list that isn't keyed take any value" {
-  var tables = new_tables()
+  var tables = keyed_blog(paging: :by_flags)
   replies = [
     `"comments":[1,2]`,
     `"comments":null`,
@@ -78,6 +57,6 @@ test "a null, a value on the way to a keyed list, and a list that isn't keyed ta
     `"related":2`,
   ]
   expect replies.map(fields => add_post(edit tables, fields).size) == [0, 1, 0, 1, 0]
-  expect rebuilt(tables, post, "comments page related")
+  expect rebuilt(tables, first_post, "comments page related")
     == [`{"comments":null,"page":[{"edges":7}],"related":{"id":2}}`]
 }

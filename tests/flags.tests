@@ -1,32 +1,9 @@
 // A server's flag says whether a paged list has more pages.
 
-import entities { EntityType, KeyedList, Path, Ref, Schema, Tables, Value, Winner }
-import ./helpers { add_post, post_with, rebuilt }
+import entities { EntityType, KeyedList, Path, Schema }
+import ./helpers { Paging, add_post, first_post, keyed_blog, post_with, rebuilt }
 
-const post: Value = :ref(Ref("post", "1"))
 const edges_view = `page { edges { node } }`
-
-fn flagged_blog(winner: Winner = :newer) -> Tables {
-  post_type = EntityType {
-    name: "post",
-    nests: [
-      ("comments", :entity("comment")),
-      ("page", :object([("edges", :object([("node", :entity("comment"))]))])),
-    ],
-    keyed_lists: [
-      KeyedList { path: ["comments"], key: :item, extent: :paged, flag: ["has_more"] },
-      KeyedList {
-        path: ["page", "edges"],
-        key: :field("node"),
-        extent: :paged_with_total(["page", "total"]),
-        flag: ["page", "info", "next"],
-      },
-    ],
-  }
-
-  comment_type = EntityType { name: "comment", nests: [("post", :entity("post"))] }
-  Tables(Schema([post_type, comment_type]), winner)
-}
 
 fn with_flag(flag: Path) -> Schema {
   Schema([
@@ -45,32 +22,33 @@ test "a flag's path can't be empty, or go through another entity" {
 }
 
 test "a list is missing until its flag is false, if the view holds it" {
-  var tables = flagged_blog()
+  var tables = keyed_blog(paging: :by_flags)
   _ = add_post(edit tables, `"comments":[1,2],"has_more":true`)
-  expect rebuilt(tables, post, "comments")
+  expect rebuilt(tables, first_post, "comments")
     == [`{"comments":[{"id":1},{"id":2}]}`, "post 1: comments"]
-  expect rebuilt(tables, post, "*")[1..] == ["post 1: comments"]
-  expect rebuilt(tables, post, "has_more") == [`{"has_more":true}`]
+  expect rebuilt(tables, first_post, "*")[1..] == ["post 1: comments"]
+  expect rebuilt(tables, first_post, "has_more") == [`{"has_more":true}`]
 
   expect add_post(edit tables, `"comments":[3]`) == []
-  expect rebuilt(tables, post, "comments")[1..] == ["post 1: comments"]
+  expect rebuilt(tables, first_post, "comments")[1..] == ["post 1: comments"]
 
   expect add_post(edit tables, `"comments":[4],"has_more":false`)
     == ["post 1: has_more was true, and then false"]
-  expect rebuilt(tables, post, "comments") == [`{"comments":[{"id":1},{"id":2},{"id":3},{"id":4}]}`]
+  expect rebuilt(tables, first_post, "comments")
+    == [`{"comments":[{"id":1},{"id":2},{"id":3},{"id":4}]}`]
 }
 
 test "a flag that's unknown, or isn't true or false, counts as no flag" {
-  var tables = flagged_blog()
+  var tables = keyed_blog(paging: :by_flags)
   flag = each("", `,"has_more":null`, `,"has_more":"true"`, `,"has_more":1`, `,"has_more":[true]`)
   _ = add_post(edit tables, `"comments":[1]` + flag)
-  expect rebuilt(tables, post, "comments") == [`{"comments":[{"id":1}]}`]
+  expect rebuilt(tables, first_post, "comments") == [`{"comments":[{"id":1}]}`]
 }
 
-fn rebuilt_after(fields: Str, view: Str) -> List<Text> {
-  var tables = flagged_blog()
+fn rebuilt_after(fields: Str, view: Str, paging: Paging = :by_flags) -> List<Text> {
+  var tables = keyed_blog(paging: paging)
   _ = add_post(edit tables, fields)
-  rebuilt(tables, post, view)
+  rebuilt(tables, first_post, view)
 }
 
 test "a true flag lists an empty list, but not a null, and an absent one just once" {
@@ -81,51 +59,52 @@ test "a true flag lists an empty list, but not a null, and an absent one just on
 }
 
 test "a list with a flag and a total is listed once, and again if its flag comes back" {
-  var tables = flagged_blog()
+  var tables = keyed_blog(paging: :by_both)
   _ = add_post(
     edit tables,
     `"page":{"total":3,"edges":[{"node":1},{"node":2}],"info":{"next":true}}`,
   )
-  expect rebuilt(tables, post, edges_view)[1..] == ["post 1: page.edges"]
+  expect rebuilt(tables, first_post, edges_view)[1..] == ["post 1: page.edges"]
 
   all = `{"page":{"edges":[{"node":{"id":1}},{"node":{"id":2}},{"node":{"id":3}}]}}`
   _ = add_post(edit tables, `"page":{"edges":[{"node":3}],"info":{"next":false}}`)
-  expect rebuilt(tables, post, edges_view) == [all]
+  expect rebuilt(tables, first_post, edges_view) == [all]
 
   _ = add_post(edit tables, `"page":{"info":{"next":true}}`)
-  expect rebuilt(tables, post, edges_view) == [all, "post 1: page.edges"]
+  expect rebuilt(tables, first_post, edges_view) == [all, "post 1: page.edges"]
 }
 
 // Otherwise a last page alone would pass for complete.
 test "a list that's short of its total is listed, whatever its flag" {
   info = each(`{"next":false}`, `{"next":null}`, `{}`, "null")
-  expect rebuilt_after(`"page":{"total":2,"edges":[{"node":1}],"info":` + info + "}", edges_view)
+  fields = `"page":{"total":2,"edges":[{"node":1}],"info":` + info + "}"
+  expect rebuilt_after(fields, edges_view, :by_both)
     == [`{"page":{"edges":[{"node":{"id":1}}]}}`, "post 1: page.edges"]
 }
 
 test "starting over brings back the first page's flag" {
-  var tables = flagged_blog()
+  var tables = keyed_blog(paging: :by_flags)
   _ = add_post(edit tables, `"comments":[1,2,3],"has_more":false`)
   added =
     tables.add(:entity("post"), post_with(`"comments":[1],"has_more":true`), starts_over: true)
   expect added.disagreements.map(each => each.path.join(".")) == ["comments", "has_more"]
-  expect rebuilt(tables, post, "comments") == [`{"comments":[{"id":1}]}`, "post 1: comments"]
+  expect rebuilt(tables, first_post, "comments") == [`{"comments":[{"id":1}]}`, "post 1: comments"]
 }
 
 test "with the older winner, a flag stays true" {
-  var tables = flagged_blog(:older)
+  var tables = keyed_blog(:older, :by_flags)
   _ = add_post(edit tables, `"comments":[1],"has_more":true`)
   expect add_post(edit tables, `"comments":[2],"has_more":false`)
     == ["post 1: has_more was true, and then false"]
-  expect rebuilt(tables, post, "comments")
+  expect rebuilt(tables, first_post, "comments")
     == [`{"comments":[{"id":1},{"id":2}]}`, "post 1: comments"]
 }
 
 test "adding an early page again makes its flag true again" {
-  var tables = flagged_blog()
+  var tables = keyed_blog(paging: :by_flags)
   first = `"comments":[1],"has_more":true`
   for page in [first, `"comments":[2],"has_more":false`, first] { _ = add_post(edit tables, page) }
-  expect rebuilt(tables, post, "comments")
+  expect rebuilt(tables, first_post, "comments")
     == [`{"comments":[{"id":1},{"id":2}]}`, "post 1: comments"]
 }
 
@@ -136,6 +115,7 @@ test "a flag is only missing if it's asked for, and the items' fields are listed
   expect rebuilt_after(
     `"page":{"edges":[{"node":1}],"info":{"next":true}}`,
     `page { edges { at } }`,
+    :by_both,
   )[1..] == ["post 1: page.edges, page.edges.at"]
 }
 
@@ -154,5 +134,5 @@ test "a flag only counts at its own path, for its own entity's list" {
     `"page":[{"edges":[],"info":{"next":true}}]`,
   )
 
-  expect rebuilt_after(fields, "* ^").size == 1
+  expect rebuilt_after(fields, "* ^", each(Paging.by_flags, :by_both)).size == 1
 }

@@ -1,4 +1,6 @@
-import entities { EntityType, KeyedList, Path, Ref, Schema, Shape, Tables, Value, View, Winner }
+import entities {
+  EntityType, Extent, KeyedList, Path, Ref, Schema, Shape, Tables, Value, View, Winner,
+}
 
 pub fn blog(winner: Winner = :newer) -> Tables {
   schema = Schema([
@@ -21,6 +23,19 @@ pub fn staff() -> Tables {
   Tables(Schema([EntityType { name: "user", nests: [("friends", user), ("boss", user)] }]))
 }
 
+pub const first_user: Value = :ref(Ref("user", "0"))
+
+// Makes users from the first on, who each have the next one as their friend.
+pub fn chain(length: Size, is_in_list: Bool = false) -> Tables {
+  var tables = blog()
+  for id in 0..length {
+    friends = if is_in_list { "[{id + 1}]" } else { "{id + 1}" }
+    _ = tables.add(:entity("user"), "\{\"id\":{id},\"friends\":{friends}}")
+  }
+
+  tables
+}
+
 pub fn row(tables: Tables, type_name: Str, id: Str) -> Text {
   fields = tables.get(Ref(type_name, id)) else return "no row"
   "{Value.object(fields)}"
@@ -36,30 +51,46 @@ pub fn rebuilt(tables: Tables, root: Value, view: Str) -> List<Text> {
 // Returns a view of the fields f0, f1 and so on, which no reply has.
 pub fn absent_fields(count: Size) -> Text { List.filled_by(count, n => "f{n}").join(" ") }
 
-// With `has_flags`, the comments and the words share one flag, and the edges have their own.
-pub fn keyed_blog(winner: Winner = :newer, has_flags: Bool = false) -> Tables {
-  flag: Path? = if has_flags { ["has_more"] } else { none }
+// How the paged lists of `keyed_blog` tell that they have more to fetch.
+pub type Paging = by_totals | by_flags | by_both
+
+fn Paging.extent(self, take total: Path) -> Extent {
+  if self is :by_flags { :paged } else { :paged_with_total(total) }
+}
+
+fn Paging.flag(self, take flag: Path) -> Path? {
+  if self is :by_totals { none } else { flag }
+}
+
+// A post has a keyed list of each kind. Its words never have a total, and share the comments' flag.
+pub fn keyed_blog(winner: Winner = :newer, paging: Paging = :by_totals) -> Tables {
+  flag = paging.flag(["has_more"])
   post = EntityType {
     name: "post",
     nests: [
+      ("author", :entity("user")),
+      ("related", :entity("post")),
       ("comments", :entity("comment")),
       ("page", :object([("edges", :object([("node", :entity("comment"))]))])),
     ],
     keyed_lists: [
       KeyedList { path: ["labels"], key: :field("name"), extent: :whole },
-      KeyedList { path: ["comments"], key: :item, extent: :paged_with_total(["count"]), flag },
+      KeyedList { path: ["comments"], key: :item, extent: paging.extent(["count"]), flag },
       KeyedList {
         path: ["page", "edges"],
         key: :field("node"),
-        extent: :paged_with_total(["page", "total"]),
-        flag: if has_flags { ["page", "info", "next"] } else { none },
+        extent: paging.extent(["page", "total"]),
+        flag: paging.flag(["page", "info", "next"]),
       },
       KeyedList { path: ["words"], key: :item, extent: :paged, flag },
     ],
   }
 
-  Tables(Schema([post, EntityType { name: "comment", nests: [("post", :entity("post"))] }]), winner)
+  comment = EntityType { name: "comment", nests: [("post", :entity("post"))] }
+  Tables(Schema([post, comment, EntityType { name: "user" }]), winner)
 }
+
+pub const first_post: Value = :ref(Ref("post", "1"))
 
 // Returns a copy of post 1 with these fields.
 pub fn post_with(fields: Str) -> Text { "\{\"id\":1,{fields}}" }

@@ -313,8 +313,8 @@ test "flags change nothing but the missing list, which gains each flagged list t
   winner: Winner,
 ) {
   var rng = random.new(seed)
-  var plain = keyed_blog(winner)
-  var flagged = keyed_blog(winner, has_flags: true)
+  var plain = keyed_blog(winner, :by_totals)
+  var flagged = keyed_blog(winner, :by_both)
   for _ in 0..12 {
     reply = draw_post(edit rng)
     starts_over = rng.chance(0.25)

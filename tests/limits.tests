@@ -1,7 +1,7 @@
 import entities { EntityType, MaxDepth, RebuildError, Ref, ReplyError, Schema, Tables, Value, View }
 import json
 import scan
-import ./helpers { absent_fields, blog }
+import ./helpers { absent_fields, blog, chain, first_user }
 
 test "a view that asks for 2^60 values stops at the limit" {
   var tables = blog()
@@ -73,18 +73,6 @@ test "places that have long paths are told apart, and each is listed once" {
       == ["p.z", "q.z", "q.p.z"]
   }
 }
-
-// Makes users who each have the next one as their friend.
-fn chain(length: Size) -> Tables {
-  var tables = blog()
-  for id in 0..length {
-    _ = tables.add(:entity("user"), "\{\"id\":{id},\"friends\":{id + 1}}")
-  }
-
-  tables
-}
-
-const first_user: Value = :ref(Ref("user", "0"))
 
 // In the next two tests, a rebuild that didn't count its work would go on until it was too deep.
 test "the fields that each level has yet to look up count toward the limit" {

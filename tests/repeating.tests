@@ -1,6 +1,6 @@
 import entities { EntityType, RebuildError, Ref, Schema, Shape, Tables, View }
 import json { Tree }
-import ./helpers { blog, rebuilt }
+import ./helpers { blog, chain, first_user, rebuilt }
 
 test "a thread is rebuilt to any depth, with its author in full each time" {
   var tables = blog()
@@ -100,7 +100,7 @@ fn written(tree: Tree, depth: Int = 0) -> List<(Int, Int)> {
 }
 
 fn from_first_user(tables: Tables) -> List<(Int, Int)> {
-  written(tables.rebuild(:ref(Ref("user", "0")), View.parse("n friends ^")).value)
+  written(tables.rebuild(first_user, View.parse("n friends ^")).value)
 }
 
 test "fifty people who all know each other are each written once" {
@@ -129,23 +129,14 @@ test "in any network, each user who can be reached is written once, as near as c
 }
 
 test "a chain is never cut short: it's whole, or too deep" {
-  var tables = blog()
-  for id in 0..1001 {
-    _ = tables.add(:entity("user"), "\{\"id\":{id},\"friends\":{id + 1}}")
-  }
-
+  tables = chain(1_001)
   view = View.parse("friends ^")
   expect tables.rebuild(:ref(Ref("user", "1")), view).missing.map(each => "{each}")
     == ["user 1001: friends"]
-  expect tables.rebuild(:ref(Ref("user", "0")), view) fails RebuildError.too_deep
+  expect tables.rebuild(first_user, view) fails RebuildError.too_deep
 }
 
 test "a chain that's far too deep fails cleanly, however many levels each link takes" {
-  var tables = blog()
-  (before, after) = each(("", ""), ("[", "]"))
-  for id in 0..1_100 {
-    _ = tables.add(:entity("user"), "\{\"id\":{id},\"friends\":{before}{id + 1}{after}}")
-  }
-
-  expect tables.rebuild(:ref(Ref("user", "0")), View.parse("friends ^")) fails RebuildError.too_deep
+  tables = chain(1_100, is_in_list: each(false, true))
+  expect tables.rebuild(first_user, View.parse("friends ^")) fails RebuildError.too_deep
 }

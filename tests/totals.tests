@@ -1,45 +1,43 @@
 // A paged list that's short of its total is listed as missing.
 
-import entities { Ref, Value, View }
-import ./helpers { add_post, keyed_blog, rebuilt }
-
-const post: Value = :ref(Ref("post", "1"))
+import entities { Ref, View }
+import ./helpers { add_post, first_post, keyed_blog, rebuilt }
 
 test "a list is missing until it has its total, if the view holds it" {
   var tables = keyed_blog()
   _ = add_post(edit tables, `"count":3,"comments":[1,2]`)
-  expect rebuilt(tables, post, "comments")
+  expect rebuilt(tables, first_post, "comments")
     == [`{"comments":[{"id":1},{"id":2}]}`, "post 1: comments"]
-  expect rebuilt(tables, post, "count") == [`{"count":3}`]
+  expect rebuilt(tables, first_post, "count") == [`{"count":3}`]
 
   _ = add_post(edit tables, `"comments":[3]`)
-  expect rebuilt(tables, post, "comments") == [`{"comments":[{"id":1},{"id":2},{"id":3}]}`]
-  expect rebuilt(tables, post, "count") == [`{"count":3}`]
+  expect rebuilt(tables, first_post, "comments") == [`{"comments":[{"id":1},{"id":2},{"id":3}]}`]
+  expect rebuilt(tables, first_post, "count") == [`{"count":3}`]
 }
 
 test "a short list in a plain object is listed, however the view comes to it" {
   var tables = keyed_blog()
   _ = add_post(edit tables, `"page":{"total":3,"edges":[{"cursor":"a","node":{"id":1}}]}`)
   expect add_post(edit tables, `"page":{"edges":[{"node":"1"},{"node":2}]}`) == []
-  expect rebuilt(tables, post, `page { edges { cursor node } }`) == [
+  expect rebuilt(tables, first_post, `page { edges { cursor node } }`) == [
     `{"page":{"edges":[{"cursor":"a","node":{"id":1}},{"node":{"id":2}}]}}`,
     "post 1: page.edges, page.edges.cursor",
   ]
 
-  expect rebuilt(tables, post, each("*", "page", "* ^"))[1..] == ["post 1: page.edges"]
+  expect rebuilt(tables, first_post, each("*", "page", "* ^"))[1..] == ["post 1: page.edges"]
 }
 
 test "a short list is listed once, and not where its entity is just an identifier" {
   var tables = keyed_blog()
   _ = add_post(edit tables, `"count":3,"comments":[{"id":1,"post":1},{"id":2,"post":1}]`)
-  expect rebuilt(tables, post, `comments { post { comments } }`)[1..] == ["post 1: comments"]
+  expect rebuilt(tables, first_post, `comments { post { comments } }`)[1..] == ["post 1: comments"]
   expect rebuilt(tables, :ref(Ref("comment", "1")), "post") == [`{"post":{"id":1}}`]
 }
 
 fn is_listed(total: Str, items: Str) -> Bool {
   var tables = keyed_blog()
   _ = add_post(edit tables, "\"count\":{total},\"comments\":{items}")
-  rebuilt(tables, post, "comments").size > 1
+  rebuilt(tables, first_post, "comments").size > 1
 }
 
 test "a total is compared by its exact value" {
@@ -72,5 +70,5 @@ test "nothing is listed without a number for the total, and a list at the keyed 
     ),
   )
 
-  expect tables.rebuild(post, View.parse("*")).missing == []
+  expect tables.rebuild(first_post, View.parse("*")).missing == []
 }
