@@ -3,7 +3,7 @@ import random { Rng }
 import tasks
 import ./schemas { EntityType }
 import ./splitting
-import ./storing { Disagreement }
+import /tests/byte_sums { disagreement_bytes }
 
 // Most values have the kind that their depth suggests, so that copies often agree and fill each
 // other's gaps, in lists too, before one of them disagrees.
@@ -31,22 +31,6 @@ fn draw_user(edit rng: Rng) -> Text {
     .raw("friend", ids[rng.below(3)])
     .raw(["a", "b"][rng.below(2)], draw_value(edit rng, 5))
     .finish()
-}
-
-fn value_bytes(value: Value) -> Int {
-  128 + match value {
-    :null | :bool(_) => 0
-    :number(number) => number.source.size
-    :text(text) => text.size
-    :ref(ref) => ref.type_name.size + ref.id.size
-    :list(items) => items.sum(item => value_bytes(item))
-    :object(fields) => fields.map((name, field) => 48 + name.size + value_bytes(field)).sum()
-  }
-}
-
-fn disagreement_bytes(found: Disagreement) -> Int {
-  values: List<Value> = [:ref(found.ref), found.older, found.newer]
-  128 + found.path.sum(name => 48 + name.size) + values.sum(value => value_bytes(value))
 }
 
 test "a rehearsal counts exactly the disagreements that merging then returns" (

@@ -6,6 +6,7 @@ import entities {
 }
 import json
 import random { Rng }
+import ./byte_sums { disagreement_bytes }
 import ./helpers { keyed_blog }
 import ./samples { one_of }
 
@@ -191,23 +192,6 @@ fn Model.merge_item(edit self, list: Keyed, older: Value, take newer: Value, at:
   key = list.spelling(older)
   if edit newer is :object(fields) { fields[name] = key }
   @merge(older, newer, Place { ..at, key, is_in_list: true })
-}
-
-fn value_bytes(value: Value) -> Int {
-  128 + match value {
-    :null | :bool(_) => 0
-    :number(number) => number.source.size
-    :text(text) => text.size
-    :ref(ref) => ref.type_name.size + ref.id.size
-    :list(items) => items.sum(item => value_bytes(item))
-    :object(fields) => fields.map((name, field) => 48 + name.size + value_bytes(field)).sum()
-  }
-}
-
-fn disagreement_bytes(found: Disagreement) -> Int {
-  var values: List<Value> = [:ref(found.ref), found.older, found.newer]
-  if found.key is some(key) { values.push(key) }
-  128 + found.path.sum(name => 48 + name.size) + values.sum(value => value_bytes(value))
 }
 
 fn posts(tables: Tables) -> Map<Ref, Value> {
