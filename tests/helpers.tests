@@ -1,5 +1,5 @@
 import entities {
-  EntityType, Extent, KeyedList, Path, Ref, Schema, Shape, Tables, Value, View, Winner,
+  EntityType, Extent, KeyedList, MaxDepth, Path, Ref, Schema, Shape, Tables, Value, View, Winner,
 }
 
 pub fn blog(winner: Winner = :newer) -> Tables {
@@ -63,7 +63,11 @@ fn Paging.flag(self, take flag: Path) -> Path? {
 }
 
 // A post has a keyed list of each kind. Its words never have a total, and share the comments' flag.
-pub fn keyed_blog(winner: Winner = :newer, paging: Paging = :by_totals) -> Tables {
+pub fn keyed_blog(
+  winner: Winner = :newer,
+  paging: Paging = :by_totals,
+  max_depth: MaxDepth = 1_000,
+) -> Tables {
   flag = paging.flag(["has_more"])
   post = EntityType {
     name: "post",
@@ -87,7 +91,7 @@ pub fn keyed_blog(winner: Winner = :newer, paging: Paging = :by_totals) -> Table
   }
 
   comment = EntityType { name: "comment", nests: [("post", :entity("post"))] }
-  Tables(Schema([post, comment, EntityType { name: "user" }]), winner)
+  Tables(Schema([post, comment, EntityType { name: "user" }]), winner, max_depth)
 }
 
 pub const first_post: Value = :ref(Ref("post", "1"))
