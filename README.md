@@ -353,7 +353,7 @@ A repeating part goes through the fields of each entity that it comes to. If a b
 - That only a list or a null is stored at a keyed list's path.
 - That the value and the work of building it count toward `max_bytes`. tests/memory.tests holds
   real memory to three times that, on generated tables and views.
-- A rebuild's time. test/short_views.stet and test/rebuild_time.stet time long names, long
+- A rebuild's time. test/rebuild_answers_in_time.stet and test/rebuild_stops_in_time.stet time long names, long
   identifiers, deep places and large rows.
 - The limit on depth, and that it fits on the stack. test/targets.sh runs test/depths.stet as
   JavaScript and WebAssembly, in development and optimized builds.

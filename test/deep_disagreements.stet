@@ -1,10 +1,11 @@
 // Checks that reporting disagreements takes time in proportion to their size.
 
 import entities { Disagreement, DisagreementsTooLarge, EntityType, Schema, Tables }
-import tasks
+import ./timing { Timer }
 
 // A case takes under a second. If a path's time grows as its length squared, some take over ten.
-const limits = tasks.Limits { cpu: :total(5s) }
+const time_limit = 5s
+const time_limit_to_refuse = 1s
 
 // Each user has objects nested to a `depth`, with fields that disagree in the `innermost` one and
 // in each of the `outer` ones. In every layout, the paths have about ten million `names` in all.
@@ -26,18 +27,13 @@ fn fields(count: Size, value: Int) -> Text {
 }
 
 fn main() -> u8 {
-  var slow_count = 0
+  var timer = Timer()
   for layout in Layout.all {
-    {
-      expect_quick_report(layout)
-      expect_quick_refusal(layout)
-    } catch tasks.StopReport(report) {
-      Console.print("{layout.name}: {report}")
-      slow_count += 1
-    }
+    timer.run("{layout.name}, reported", time_limit, () => expect_report(layout))
+    timer.run("{layout.name}, refused", time_limit_to_refuse, () => expect_refusal(layout))
   }
 
-  if slow_count == 0 { 0 } else { 1 }
+  timer.finish()
 }
 
 fn Layout.disagreements(self, max_bytes: Size) -> List<Disagreement> {
@@ -46,20 +42,16 @@ fn Layout.disagreements(self, max_bytes: Size) -> List<Disagreement> {
   tables.add(:entity("user"), @reply(1), max_bytes).disagreements
 }
 
-fn expect_quick_report(layout: Layout) {
-  tasks.isolated(limits: limits, () => {
-    found = layout.disagreements(4_000_000_000)
-    if found.size != layout.users * (layout.innermost + layout.depth * layout.outer) {
-      panic("each field should be reported")
-    }
+fn expect_report(layout: Layout) {
+  found = layout.disagreements(4_000_000_000)
+  if found.size != layout.users * (layout.innermost + layout.depth * layout.outer) {
+    panic("each field should be reported")
+  }
 
-    if found.sum(each => each.path.size) != layout.names { panic("each path should be whole") }
-  })
+  if found.sum(each => each.path.size) != layout.names { panic("each path should be whole") }
 }
 
-fn expect_quick_refusal(layout: Layout) {
-  tasks.isolated(limits: tasks.Limits { cpu: :total(1s) }, () => {
-    _ = layout.disagreements(1_000_000) catch DisagreementsTooLarge(_) { return }
-    panic("ten million names can't fit")
-  })
+fn expect_refusal(layout: Layout) {
+  _ = layout.disagreements(1_000_000) catch DisagreementsTooLarge(_) { return }
+  panic("ten million names can't fit")
 }

@@ -2,6 +2,7 @@
 
 import entities { EntityType, RebuildError, Ref, Schema, Tables, Value, View }
 import json
+import ./timing { timed }
 
 const user_count = 20_000
 const comment_count = 200_000
@@ -18,12 +19,6 @@ fn main() {
   timed("a view too large to build", () => endless_view(tables))
   timed("a missing list too large to build", () => absent_fields(tables))
   timed("200,000 users who each disagree", () => many_disagreements(edit tables))
-}
-
-fn timed<E>(title: Str, work: fn() fails E) {
-  start = Clock.monotonic()
-  work()
-  Console.print("{title}: {Clock.monotonic() - start}")
 }
 
 // Each author is in ten comments, with a different field in each.

@@ -2,10 +2,10 @@
 // proportion.
 
 import entities { DisagreementsTooLarge, EntityType, KeyedList, Ref, Schema, Tables }
-import tasks
+import ./timing { Timer }
 
 // A case takes about half a second. One that walks the list for each page or item takes minutes.
-const limits = tasks.Limits { cpu: :total(5s) }
+const time_limit = 5s
 
 const page_count = 10_000
 const page_size = 20
@@ -20,18 +20,9 @@ type Case =
   | reversed_labels
 
 fn main() -> u8 {
-  if Case.all.count(case => not is_quick(case)) == 0 { 0 } else { 1 }
-}
-
-fn is_quick(case: Case) -> Bool {
-  start = Clock.monotonic()
-  tasks.isolated(limits: limits, () => run(case)) catch tasks.StopReport(report) {
-    Console.print("{case.name}: {report}")
-    return false
-  }
-
-  Console.print("{case.name}: {Clock.monotonic() - start}")
-  true
+  var timer = Timer()
+  for case in Case.all { timer.run(case.name, time_limit, () => run(case)) }
+  timer.finish()
 }
 
 fn run(case: Case) {

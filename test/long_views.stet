@@ -1,12 +1,12 @@
 // Checks that a view's time grows with its length, and not with the square of that.
 
 import entities { EntityType, Ref, Schema, Tables, View }
-import tasks
+import ./timing { Timer }
 
 const size = 100_000
 
 // Each case takes about a tenth of a second. One that compares all pairs takes ten seconds or more.
-const limits = tasks.Limits { cpu: :total(3s) }
+const time_limit = 3s
 
 // Each piece of a view's syntax, repeated between one pair of braces. The # becomes a number.
 table Piece             | text: Str {
@@ -24,22 +24,13 @@ fn main() -> u8 {
   fields = List.filled_by(size, n => ",\"known{n}\":1").join("")
   _ = tables.add(:entity("type0"), "\{\"id\":1{fields}}")
 
-  var slow_count = 0
+  var timer = Timer()
   for piece in Piece.all {
-    view = List.filled_by(size, n => piece.text.replace("#", "{n}")).join(" ")
-    if not is_quick("{piece.name} and a *", tables, "{view} *") { slow_count += 1 }
+    view = List.filled_by(size, n => piece.text.replace("#", "{n}")).join(" ") + " *"
+    timer.run("{piece.name} and a *", time_limit, () => {
+      _ = tables.rebuild(:ref(Ref("type0", "1")), View.parse(view))
+    })
   }
 
-  if slow_count == 0 { 0 } else { 1 }
-}
-
-fn is_quick(title: Str, tables: Tables, view: Str) -> Bool {
-  tasks.isolated(limits: limits, () => {
-    _ = tables.rebuild(:ref(Ref("type0", "1")), View.parse(view))
-  }) catch tasks.StopReport(report) {
-    Console.print("{title}: {report}")
-    return false
-  }
-
-  true
+  timer.finish()
 }

@@ -2,10 +2,10 @@
 
 import entities { DisagreementsTooLarge, EntityType, Schema, Tables }
 import json
-import tasks
+import ./timing { Timer }
 
 // A case takes about a tenth of a second. One that copies or walks the row takes several seconds.
-const limits = tasks.Limits { cpu: :total(1s) }
+const time_limit = 1s
 
 // WIDE becomes 50,000 fields, and # becomes a different number in each call.
 table Case              | stored: Str    | sent: Str          | is_refused: Bool {
@@ -17,16 +17,9 @@ table Case              | stored: Str    | sent: Str          | is_refused: Bool
 }
 
 fn main() -> u8 {
-  if Case.all.count(case => not is_quick(case)) == 0 { 0 } else { 1 }
-}
-
-fn is_quick(case: Case) -> Bool {
-  tasks.isolated(limits: limits, () => add_many_times(case)) catch tasks.StopReport(report) {
-    Console.print("{case.name}: {report}")
-    return false
-  }
-
-  true
+  var timer = Timer()
+  for case in Case.all { timer.run(case.name, time_limit, () => add_many_times(case)) }
+  timer.finish()
 }
 
 fn add_many_times(case: Case) {

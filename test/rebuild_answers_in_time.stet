@@ -1,34 +1,24 @@
-// Checks that a short view can't stall a rebuild, whatever is in the tables.
+// Checks that a short view of awkward tables gets its whole, right answer in time. Each case once
+// stalled a rebuild. rebuild_stops_in_time.stet tries many more, but doesn't look at the answers.
 
 import entities { EntityType, RebuildError, Rebuilt, Ref, Schema, Shape, Tables, Value, View }
 import json
-import tasks
+import ./timing { Timer }
 
 // A case takes about half a second at most. One that's quadratic takes four seconds or more.
-const limits = tasks.Limits { cpu: :total(2s) }
+const time_limit = 2s
 
 const user: Shape = :entity("user")
 
 fn main() -> u8 {
-  results = [
-    is_quick("a long name", () => long_name()),
-    is_quick("a long identifier over objects", () => long_identifier(`{}`)),
-    is_quick("a long identifier over scalars", () => long_identifier("1")),
-    is_quick("a boss with a long identifier", () => shared_boss(long_text())),
-    is_quick("a boss with a short identifier", () => shared_boss("x")),
-    is_quick("a deep place", () => deep_place()),
-  ]
-
-  if results.all(result => result) { 0 } else { 1 }
-}
-
-fn is_quick<E: Copy + Owned>(title: Str, work: fn() fails E) -> Bool {
-  tasks.isolated(limits: limits, () => work()) catch tasks.StopReport(report) {
-    Console.print("{title}: {report}")
-    return false
-  }
-
-  true
+  var timer = Timer()
+  timer.run("a long name", time_limit, () => long_name())
+  timer.run("a long identifier over objects", time_limit, () => long_identifier(`{}`))
+  timer.run("a long identifier over scalars", time_limit, () => long_identifier("1"))
+  timer.run("a boss with a long identifier", time_limit, () => shared_boss(long_text()))
+  timer.run("a boss with a short identifier", time_limit, () => shared_boss("x"))
+  timer.run("a deep place", time_limit, () => deep_place())
+  timer.finish()
 }
 
 fn long_text() -> Text { "x".repeat(1_000_000) }

@@ -1,11 +1,12 @@
-// Checks that a rebuild's time goes by max_bytes, and not by what's in the tables. It pairs each
-// thing that can be large with each way of coming to it many times.
+// Checks that a rebuild stops in a time that goes by max_bytes, and not by what's in the tables. It
+// pairs each thing that can be large with each way of coming to it many times. Being too large
+// counts as stopping, so it's rebuild_answers_in_time.stet that checks answers.
 
 import entities { EntityType, KeyedList, RebuildError, Ref, Schema, Shape, Tables, Value, View }
-import tasks
+import ./timing { Timer }
 
 // A case takes about half a second at most. One that does unpaid work takes several seconds.
-const limits = tasks.Limits { cpu: :total(2s) }
+const time_limit = 2s
 
 // A place in user 1. LONG and DEEP are filled in, and MANY is what's there.
 table Place       | fields: Str {
@@ -57,32 +58,31 @@ fn Place.tables(self, many: Many) -> Tables {
 }
 
 fn main() -> u8 {
-  var slow_count = 0
+  var timer = Timer()
   for place in Place.all {
     for many in Many.all {
       tables = place.tables(many)
       for view in views {
-        // The same memory in all, so a small limit has to stop early however large the tables are.
-        for (max_bytes, times) in [(100_000_000, 1), (100_000, 1_000)] {
-          rebuild_often(tables, View.parse(view), max_bytes, times) catch tasks.StopReport(report) {
-            Console.print("{place.name}, {many.name}, {view}, {max_bytes}: {report}")
-            slow_count += 1
-          }
-        }
+        time_view(edit timer, "{place.name}, {many.name}", tables, view)
       }
     }
   }
 
-  if slow_count == 0 { 0 } else { 1 }
+  timer.finish()
 }
 
-fn rebuild_often(tables: Tables, view: View, max_bytes: Size, times: Size) {
-  for root in [tables.refs("user")[0], Ref("user", "3")] {
-    value = Value.ref(root)
-    tasks.isolated(limits: limits, () => {
-      for _ in 0..times {
-        _ = tables.rebuild(value, view, max_bytes) catch RebuildError(:too_large(_)) {}
-      }
-    })
+fn time_view(edit timer: Timer, title: Str, tables: Tables, view_text: Str) {
+  view = View.parse(view_text)
+  for (user_name, ref) in [("user 1", tables.refs("user")[0]), ("user 3", Ref("user", "3"))] {
+    root = Value.ref(ref)
+
+    // The same memory in all, so a small limit has to stop early however large the tables are.
+    for (max_bytes, times) in [(100_000_000, 1), (100_000, 1_000)] {
+      timer.run("{title}, {view_text}, {user_name}, {max_bytes}", time_limit, () => {
+        for _ in 0..times {
+          _ = tables.rebuild(root, view, max_bytes) catch RebuildError(:too_large(_)) {}
+        }
+      })
+    }
   }
 }
