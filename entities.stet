@@ -7,7 +7,9 @@ import json
 import ./src/adding_rules {
   addition, disputes_no_id, gives_keyed_list, has_contradiction, with_ids_once,
 }
+import ./src/allowance
 import ./src/budgeting
+import ./src/costs
 import ./src/keying
 import ./src/merging
 import ./src/rebuilding
@@ -38,7 +40,7 @@ pub type Ref = values.Ref
 pub type Value = values.Value
 
 pub type Disagreement = storing.Disagreement
-pub type DisagreementsTooLarge = budgeting.DisagreementsTooLarge
+pub type DisagreementsTooLarge = allowance.DisagreementsTooLarge
 pub type ReplyError = splitting.ReplyError
 pub type ReplyProblem = splitting.ReplyProblem
 pub type Winner = merging.Winner
@@ -96,7 +98,7 @@ pub fn Tables.add(
   edit self,
   shape: Shape,
   reply: [u8],
-  max_bytes: Size = budgeting.default_max_bytes,
+  max_bytes: Size = costs.default_max_bytes,
   starts_over: Bool = false,
 ) -> Added fails json.Error | ReplyError | SchemaError | DisagreementsTooLarge {
   claim if fails { identical(self, old self) }
@@ -122,7 +124,7 @@ pub fn Tables.add_node(
   edit self,
   shape: Shape,
   reply: json.Node,
-  max_bytes: Size = budgeting.default_max_bytes,
+  max_bytes: Size = costs.default_max_bytes,
   starts_over: Bool = false,
 ) -> Added fails ReplyError | SchemaError | DisagreementsTooLarge {
   claim if fails { identical(self, old self) }
@@ -139,10 +141,7 @@ pub fn Tables.add_node(
   }
 
   splitting.Split { root, copies } = splitting.split(@schema, shape, reply, @max_depth)
-  if not rehearsing.disagreements_fit(@schema, @rows, copies, @winner, max_bytes, starts_over) {
-    fail DisagreementsTooLarge { max_bytes }
-  }
-
+  rehearsing.check_disagreements_fit(@schema, @rows, copies, @winner, max_bytes, starts_over)
   Added { root, disagreements: @rows.add_all(@schema, copies, @winner, starts_over) }
 }
 
@@ -181,7 +180,7 @@ pub fn Tables.rebuild(
   self,
   root: Value,
   view: View,
-  max_bytes: Size = budgeting.default_max_bytes,
+  max_bytes: Size = costs.default_max_bytes,
 ) -> Rebuilt fails RebuildError | SchemaError {
   claim terminates
   claim if succeeds { invents_nothing(@rows, root, result.value) }

@@ -10,7 +10,8 @@
 
 part proofs/noting
 
-import ./budgeting { Budget, bytes_per_value, name_bytes, path_bytes, ref_bytes }
+import ./budgeting { Budget }
+import ./costs { bytes_per_value, name_bytes, path_bytes, ref_bytes }
 import ./rebuilding_rules { Place, least_bytes }
 import ./values { Fields, Path, Ref }
 

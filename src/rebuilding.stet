@@ -3,7 +3,9 @@
 part proofs/rebuilding
 
 import json { Tree }
-import ./budgeting { Budget, Effort, RebuildError, bytes_per_value, member_bytes }
+import ./budgeting { Budget, RebuildError }
+import ./costs { bytes_per_value, member_bytes }
+import ./effort { Effort }
 import ./noting { Cursor, Notes, is_noted, noted_bytes }
 import ./paging
 import ./rebuilding_rules as rules { Place, Request, Task, invents_nothing }

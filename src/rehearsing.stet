@@ -7,7 +7,8 @@
 part rehearsing_lists, proofs/rehearsing
 
 import ./adding_rules { gives_keyed_list, has_contradiction, is_said }
-import ./budgeting { Budget, bytes_per_value, name_bytes, ref_bytes }
+import ./allowance { Allowance, DisagreementsTooLarge }
+import ./costs { bytes_per_value, name_bytes, ref_bytes }
 import ./keying { ItemKey, KeyedBy, Keying, Positions, item_key, unkeyed }
 import ./merging { Winner, agree }
 import ./schemas { Schema }
@@ -35,28 +36,22 @@ type DraftItems = Map<ItemKey, Draft>
 
 const no_positions = Positions()
 
-type Rehearsal { winner: Winner, starts_over: Bool, budget: Budget }
+type Rehearsal { winner: Winner, starts_over: Bool, allowance: Allowance }
 
-pub fn disagreements_fit(
+// Fails as soon as the disagreements would take more than `max_bytes`.
+pub fn check_disagreements_fit(
   schema: Schema,
   rows: Rows,
   copies: [EntityCopy],
   winner: Winner,
   max_bytes: Size,
   starts_over: Bool = false,
-) -> Bool {
-  claim result or has_contradiction(schema, rows, copies) or gives_keyed_list(schema, copies)
-
-  var rehearsal = Rehearsal { winner, starts_over, budget: Budget(max_bytes) }
-  rehearsal.add_all(schema, rows, copies) catch _ { return false }
-  true
-}
-
-// This fails as soon as the budget runs out, and in no other way.
-fn Rehearsal.add_all(edit self, schema: Schema, rows: Rows, copies: [EntityCopy]) {
+) fails DisagreementsTooLarge {
   claim if fails {
     has_contradiction(schema, rows, copies) or gives_keyed_list(schema, copies)
   }
+
+  var rehearsal = Rehearsal { winner, starts_over, allowance: Allowance(max_bytes) }
 
   // An entity has a draft once it differs from what's stored.
   var drafts = Map<(Str, Str), DraftObject>()
@@ -67,10 +62,10 @@ fn Rehearsal.add_all(edit self, schema: Schema, rows: Rows, copies: [EntityCopy]
 
     key: (Str, Str) = (entity.ref.type_name, entity.ref.id)
     if edit drafts.get(key) is some(draft) {
-      @merge_copy(schema, edit draft, entity)
+      rehearsal.merge_copy(schema, edit draft, entity)
     } else if rows.row(entity.ref) is some(stored) {
       var draft = DraftObject { base: stored.fields }
-      if not @starts_over {
+      if not starts_over {
         for path, positions in stored.indexes {
           invariant draft.was_said(rows, copies, entity.ref)
 
@@ -78,7 +73,7 @@ fn Rehearsal.add_all(edit self, schema: Schema, rows: Rows, copies: [EntityCopy]
         }
       }
 
-      @merge_copy(schema, edit draft, entity)
+      rehearsal.merge_copy(schema, edit draft, entity)
       if not draft.changed.is_empty() { drafts[key] = draft }
     } else {
       drafts[key] = DraftObject { base: entity.fields }
@@ -157,9 +152,9 @@ fn Rehearsal.merge(edit self, edit draft: Draft, incoming: Value, keyed: Keying,
 }
 
 fn Rehearsal.pay_for_dispute(edit self, draft: Draft, incoming: Value, place_bytes: Int) {
-  @budget.spend(place_bytes)
-  draft.pay_for_copy(edit @budget)
-  pay_for_value(incoming, edit @budget)
+  @allowance.spend(place_bytes)
+  draft.pay_for_copy(edit @allowance)
+  pay_for_value(incoming, edit @allowance)
 }
 
 // Takes in a field that's new. Returns true if the value has yet to be merged into `changed[name]`.
@@ -256,45 +251,45 @@ fn Draft.fill_gaps(edit self, incoming: Value) {
 }
 
 // Each part is paid for as it's reached, so a refusal doesn't wait for the end of a large value.
-fn Draft.pay_for_copy(self, edit budget: Budget) {
+fn Draft.pay_for_copy(self, edit allowance: Allowance) {
   match self {
-    :borrowed(value) => pay_for_value(value, edit budget)
+    :borrowed(value) => pay_for_value(value, edit allowance)
     :keyed(list) => {
-      budget.spend(bytes_per_value)
-      for _, draft in list.changed { draft.pay_for_copy(edit budget) }
+      allowance.spend(bytes_per_value)
+      for _, draft in list.changed { draft.pay_for_copy(edit allowance) }
       for key, at in list.positions {
-        if not list.changed.has(key) { pay_for_value(list.base[at], edit budget) }
+        if not list.changed.has(key) { pay_for_value(list.base[at], edit allowance) }
       }
     }
     :list(drafts) => {
-      budget.spend(bytes_per_value)
-      for draft in drafts { draft.pay_for_copy(edit budget) }
+      allowance.spend(bytes_per_value)
+      for draft in drafts { draft.pay_for_copy(edit allowance) }
     }
     :object(object) => {
-      budget.spend(bytes_per_value)
+      allowance.spend(bytes_per_value)
       for name, draft in object.changed {
-        budget.spend(name_bytes(name))
-        draft.pay_for_copy(edit budget)
+        allowance.spend(name_bytes(name))
+        draft.pay_for_copy(edit allowance)
       }
 
       for name, value in object.base {
-        if not object.changed.has(name) { pay_for_field(name, value, edit budget) }
+        if not object.changed.has(name) { pay_for_field(name, value, edit allowance) }
       }
     }
   }
 }
 
-fn pay_for_field(name: Str, value: Value, edit budget: Budget) {
-  budget.spend(name_bytes(name))
-  pay_for_value(value, edit budget)
+fn pay_for_field(name: Str, value: Value, edit allowance: Allowance) {
+  allowance.spend(name_bytes(name))
+  pay_for_value(value, edit allowance)
 }
 
-fn pay_for_value(value: Value, edit budget: Budget) {
-  budget.spend(bytes_per_value + text_bytes(value))
+fn pay_for_value(value: Value, edit allowance: Allowance) {
+  allowance.spend(bytes_per_value + text_bytes(value))
   if value is :list(items) {
-    for item in items { pay_for_value(item, edit budget) }
+    for item in items { pay_for_value(item, edit allowance) }
   } else if value is :object(fields) {
-    for name, field in fields { pay_for_field(name, field, edit budget) }
+    for name, field in fields { pay_for_field(name, field, edit allowance) }
   }
 }
 

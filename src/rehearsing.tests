@@ -44,9 +44,9 @@ test "a rehearsal counts exactly the disagreements that merging then returns" (
     copies = splitting.split(schema, :entity("user"), json.parse(reply).root()).copies
     before = copy rows
     bytes = rows.add_all(schema, copies, winner).sum(each => disagreement_bytes(each))
-    expect disagreements_fit(schema, before, copies, winner, bytes)
+    expect check_disagreements_fit(schema, before, copies, winner, bytes) succeeds
     if bytes > 0 {
-      expect not disagreements_fit(schema, before, copies, winner, bytes - 1)
+      expect check_disagreements_fit(schema, before, copies, winner, bytes - 1) fails
     }
   }
 }
@@ -64,7 +64,7 @@ test "a refusal doesn't copy the keys of a large stored list" {
 
   copies = user_with(schema, [])
   tasks.isolated(limits: tasks.Limits { memory: 1_000_000 }, () => {
-    expect not disagreements_fit(schema, rows, copies, :newer, 100_000, starts_over)
+    expect check_disagreements_fit(schema, rows, copies, :newer, 100_000, starts_over) fails
   })
 }
 

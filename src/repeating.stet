@@ -5,7 +5,9 @@
 // near to the start as any. That takes a breadth-first search, made here before the rebuild's own
 // depth-first walk.
 
-import ./budgeting { Budget, Effort, bytes_per_value, member_bytes, ref_bytes }
+import ./budgeting { Budget }
+import ./costs { bytes_per_value, member_bytes, ref_bytes }
+import ./effort { Effort }
 import ./storing { Rows }
 import ./values { Fields, Ref, Value }
 import ./views { BlockId, View, Wanted }
