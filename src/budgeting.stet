@@ -3,6 +3,7 @@
 
 import ./costs { member_bytes }
 import ./values { Fields, max_nesting }
+import ./views { Pick, View, Wanted }
 
 pub type RebuildError = too_deep | too_large(Int)
 
@@ -26,15 +27,6 @@ pub fn Budget.spend(edit self, bytes: Int) {
   @spent += bytes
 }
 
-// For names that are about to be copied, and are counted afterward.
-pub fn Budget.check_room_for_names(self, fields: Fields) {
-  var room = @max_bytes - @spent
-  for name, _ in fields {
-    room -= member_bytes(name)
-    if room < 0 { fail RebuildError.too_large(@max_bytes) }
-  }
-}
-
 // For something that's about to be copied, and may have been counted already.
 pub fn Budget.check_size(self, bytes: Int) {
   if bytes > @max_bytes { fail RebuildError.too_large(@max_bytes) }
@@ -45,4 +37,21 @@ pub fn Budget.refund(edit self, bytes: Int) {
   require bytes >= 0
 
   @spent -= bytes
+}
+
+// Lists what a pick asks of these fields. The list can copy every name in a row that's far larger
+// than the budget, so this first makes sure that the caller will be able to pay for those.
+pub fn Budget.list_wanted(
+  self,
+  view: View,
+  pick: Pick,
+  type_name: Str?,
+  fields: Fields,
+) -> List<Wanted> {
+  if views.takes_every_field(view, pick) {
+    var trial = copy self
+    for name, _ in fields { trial.spend(member_bytes(name)) }
+  }
+
+  views.wanted(view, pick, type_name, fields)
 }

@@ -114,7 +114,7 @@ fn Builder.value(
     // allow(deep-input): the deepest reply has to be rebuilt, and a test shows that it fits.
     :list(items) => @list(items, pick, edit place, levels_left)
     :object(fields) => {
-      wanted = views.wanted(@view, pick, none, fields, @budget)
+      wanted = @budget.list_wanted(@view, pick, none, fields)
       @object(fields, wanted, edit place, levels_left, task)
     }
     :ref(ref) => {
@@ -173,7 +173,7 @@ fn Builder.scalar(edit self, value: Value, pick: Pick, edit place: Cursor) -> Tr
   }
 
   tree = copy_of_scalar(value, edit @budget)
-  wanted = views.wanted(@view, pick, none, no_fields, @budget)
+  wanted = views.wanted(@view, pick, none, no_fields)
   for index, each in wanted {
     invariant every i in 0..index { @covers_field(task, wanted[i].name) }
 
@@ -258,7 +258,7 @@ fn Builder.current_plan(self) -> edit Plan {
 
 fn Builder.wanted_in_full(self, ref: Ref, id: BlockId, fields: Fields) -> List<Wanted> {
   id_fields = @schema.type_named(ref.type_name).id_fields
-  wanted = views.wanted(@view, :block(id), ref.type_name, fields, @budget)
+  wanted = @budget.list_wanted(@view, :block(id), ref.type_name, fields)
 
   // Otherwise `*` would pass for complete on an entity that no reply has mentioned.
   if fields.is_empty() and views.has_star(@view, id) {

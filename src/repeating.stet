@@ -53,7 +53,7 @@ pub fn Plan.new(
 
       distances[visit] = distance
       fields = rows.get(visit.ref) else continue
-      wanted = views.wanted(view, :block(visit.block), visit.ref.type_name, fields, budget)
+      wanted = budget.list_wanted(view, :block(visit.block), visit.ref.type_name, fields)
       find_in_fields(
         view,
         cycle,
@@ -149,7 +149,7 @@ fn find_in_value(
       find_in_value(view, cycle, item, block, levels_left - 1, edit found, edit budget, edit effort)
     }
     :object(fields) => {
-      wanted = views.wanted(view, :block(block), none, fields, budget)
+      wanted = budget.list_wanted(view, :block(block), none, fields)
       find_in_fields(view, cycle, fields, wanted, levels_left, edit found, edit budget, edit effort)
     }
     :ref(ref) => {

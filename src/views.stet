@@ -2,7 +2,6 @@
 
 import json
 import scan
-import ./budgeting { Budget }
 import ./values { Fields, MaxDepth, max_nesting }
 
 pub type BlockId = index of View.blocks
@@ -81,28 +80,17 @@ pub spec fn pick_for(view: View, pick: Pick, type_name: Str?, name: Text, is_kno
 }
 
 // Lists what a pick asks of an entity or a plain object that has these fields: first what it names,
-// whether or not that's there, and then the others. It fails if there's no room for their names.
-pub fn wanted(
-  view: View,
-  pick: Pick,
-  type_name: Str?,
-  fields: Fields,
-  budget: Budget,
-) -> List<Wanted> {
-  claim if succeeds {
-    every each in result {
-      pick_for(view, pick, type_name, each.name, fields.has(each.name)) == each.pick
-    }
+// whether or not that's there, and then the others.
+pub fn wanted(view: View, pick: Pick, type_name: Str?, fields: Fields) -> List<Wanted> {
+  claim every each in result {
+    pick_for(view, pick, type_name, each.name, fields.has(each.name)) == each.pick
   }
 
-  claim if succeeds {
-    every name: Text {
-      pick_for(view, pick, type_name, name, fields.has(name)) is none
-        or result.any(each => each.name == name)
-    }
+  claim every name: Text {
+    pick_for(view, pick, type_name, name, fields.has(name)) is none
+      or result.any(each => each.name == name)
   }
 
-  if takes_every_field(view, pick) { budget.check_room_for_names(fields) }
   :block(id) = pick else return fields.map((name, _) => Wanted { name, pick: :as_is })
   block = view.blocks[id]
   named = block.named.filter(each => each.type_name is none or each.type_name == type_name)
