@@ -3,7 +3,7 @@ import ./schemas { Schema }
 import ./splitting
 
 fn fields(object: Str) -> Fields {
-  split = splitting.split(Schema([]), :object([]), json.parse(object).root())
+  split = splitting.split(Schema([]), :object([]), json.parse(object).root(), values.max_nesting)
   :object(result) = split.root else panic("the test gives an object")
   result
 }

@@ -45,7 +45,7 @@ pub fn check_disagreements_fit(
   copies: [EntityCopy],
   winner: Winner,
   max_bytes: Size,
-  starts_over: Bool = false,
+  starts_over: Bool,
 ) fails DisagreementsTooLarge {
   claim if fails {
     has_contradiction(schema, rows, copies) or gives_keyed_list(schema, copies)

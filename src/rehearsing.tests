@@ -33,6 +33,10 @@ fn draw_user(edit rng: Rng) -> Text {
     .finish()
 }
 
+fn copies_in(schema: Schema, reply: Str) -> List<EntityCopy> {
+  splitting.split(schema, :entity("user"), json.parse(reply).root(), values.max_nesting).copies
+}
+
 test "a rehearsal counts exactly the disagreements that merging then returns" (
   seed: Int,
   winner: Winner,
@@ -41,12 +45,13 @@ test "a rehearsal counts exactly the disagreements that merging then returns" (
   var rng = random.new(seed), rows = Rows.new()
   for _ in 0..3 {
     reply = "[{List.filled_by(rng.below(12), _ => draw_user(edit rng)).join(",")}]"
-    copies = splitting.split(schema, :entity("user"), json.parse(reply).root()).copies
+    copies = copies_in(schema, reply)
     before = copy rows
-    bytes = rows.add_all(schema, copies, winner).sum(each => disagreement_bytes(each))
-    expect check_disagreements_fit(schema, before, copies, winner, bytes) succeeds
+    found = rows.add_all(schema, copies, winner, false)
+    bytes = found.sum(each => disagreement_bytes(each))
+    expect check_disagreements_fit(schema, before, copies, winner, bytes, false) succeeds
     if bytes > 0 {
-      expect check_disagreements_fit(schema, before, copies, winner, bytes - 1) fails
+      expect check_disagreements_fit(schema, before, copies, winner, bytes - 1, false) fails
     }
   }
 }
@@ -60,6 +65,7 @@ test "a refusal doesn't copy the keys of a large stored list" {
     schema,
     user_with(schema, List.filled_by(1_000, n => "{n}" + "x".repeat(5_000))),
     :newer,
+    false,
   )
 
   copies = user_with(schema, [])
@@ -70,5 +76,5 @@ test "a refusal doesn't copy the keys of a large stored list" {
 
 fn user_with(schema: Schema, words: List<Text>) -> List<EntityCopy> {
   reply = json.object().put("id", 1).put("a", words).finish()
-  splitting.split(schema, :entity("user"), json.parse(reply).root()).copies
+  copies_in(schema, reply)
 }

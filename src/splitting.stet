@@ -62,12 +62,8 @@ pub ReplyError is Shown {
   }
 }
 
-pub fn split(
-  schema: Schema,
-  shape: Shape,
-  reply: json.Node,
-  max_depth: MaxDepth = max_nesting,
-) -> Split fails ReplyError | SchemaError {
+pub fn split(schema: Schema, shape: Shape, reply: json.Node, max_depth: MaxDepth) -> Split
+    fails ReplyError | SchemaError {
   schema.check(shape)
   var copies = List<EntityCopy>()
   root = lift(schema, shape, unkeyed, reply, max_depth, edit copies)

@@ -17,7 +17,7 @@ fn blog() -> Schema {
 // Returns a line for the root, and then one for each copy.
 fn lines(shape: Shape, reply: Str) -> List<Text> {
   options = json.Options { max_depth: 2 * max_nesting }
-  result = split(blog(), shape, json.parse_with(reply, options).root())
+  result = split(blog(), shape, json.parse_with(reply, options).root(), max_nesting)
   var all: List<Text> = ["{result.root}"]
   all + result.copies.map(each => "{each.ref} {Value.object(each.fields)}")
 }
@@ -81,7 +81,10 @@ test "a value that can't stand for an entity is refused" {
   expect post(`{"id":1,"author":""}`) fails ReplyError { path: "author", problem: :bad_id }
   expect lines(:entity("pots"), "null") fails SchemaError.unknown_type("pots")
   doc = json.parse("\{}")
-  expect split(blog(), plain, doc.at("data")) fails ReplyError { path: "data", problem: :absent }
+  expect split(blog(), plain, doc.at("data"), max_nesting) fails ReplyError {
+    path: "data",
+    problem: :absent,
+  }
 }
 
 test "a reply may be as deep as the limit, and no deeper" {
@@ -92,6 +95,6 @@ test "a reply may be as deep as the limit, and no deeper" {
 
 test "plain data passes through unchanged" (sample: json.Sample) {
   tree = sample.tree()
-  result = split(blog(), plain, tree.root())
+  result = split(blog(), plain, tree.root(), max_nesting)
   expect "{result.root}" == tree.json() and result.copies.is_empty()
 }

@@ -67,7 +67,7 @@ pub fn Rows.add_all(
   schema: Schema,
   take copies: List<EntityCopy>,
   winner: Winner,
-  starts_over: Bool = false,
+  starts_over: Bool,
 ) -> List<Disagreement> {
   spec given = with_ids_once(schema, old self, old copies)
 
