@@ -4,7 +4,7 @@
 import json
 import ./keying { ItemKey, KeyedBy, Keying, key_of, unkeyed }
 import ./schemas { EntityType, Nests, Schema, SchemaError, Shape, shape_of }
-import ./values { Fields, MaxDepth, Ref, Value, max_nesting, whole_digits }
+import ./values { Fields, Levels, MaxDepth, Ref, Value, max_nesting, whole_digits }
 
 // What one place in a reply says about an entity.
 pub data EntityCopy { ref: Ref, fields: Fields }
@@ -65,78 +65,127 @@ pub ReplyError is Shown {
 pub fn split(schema: Schema, shape: Shape, reply: json.Node, max_depth: MaxDepth) -> Split
     fails ReplyError | SchemaError {
   schema.check(shape)
-  var copies = List<EntityCopy>()
-  root = lift(schema, shape, unkeyed, reply, max_depth, edit copies)
-  Split { root, copies }
+  var splitter = Splitter { schema }
+  root = splitter.lift(shape, unkeyed, reply, max_depth)
+  Split { root, copies: take splitter.copies }
 }
 
 // The shape of a field that the schema doesn't mention.
 const plain: Shape = :object([])
 
-// How many more lists and objects may be opened.
-type Levels = Int where 0 <= it <= max_nesting
+type Splitter { schema: read Schema, copies: List<EntityCopy> = [] }
 
-fn lift(
-  schema: Schema,
+// A reply is refused for the first fault that this comes to, in the order of its text. A value is
+// checked against its place, then for its depth, and only then is anything inside it read.
+//
+// The steps for a list and an object are inline, so each level takes one frame of a small stack.
+fn Splitter.lift(
+  edit self,
   shape: Shape,
   keyed: Keying,
   node: json.Node,
   levels_left: Levels,
-  edit copies: List<EntityCopy>,
 ) -> Value {
-  decreases levels_left
+  decreases (levels_left, 0)
   claim terminates
 
-  match node.value() {
-    :null => :null
+  value = node.value()
+  check_list_or_null(keyed, value, node)
+  match value {
     :missing => fail refusal(node, :absent)
     :raw => fail refusal(node, :too_deep)
-    // A count can't be told from an identifier, and either would replace the stored items.
-    :bool(_) | :number(_) | :text(_) | :object(_) if keyed.list() is not none => {
-      fail refusal(node, :not_a_list)
-    }
-    :list(_) | :object(_) if levels_left == 0 => fail refusal(node, :too_deep)
-    :list(items) => {
-      var keys = Set<ItemKey>()
-      :list(items.map(item => {
-        // allow(deep-input): the arm above stops at max_nesting.
-        value = lift(schema, shape, unkeyed, item, levels_left - 1, edit copies)
-        if keyed.list() is some(list) and not keys.add(checked_key(list.key, value, item)) {
-          fail refusal(item, :repeated_key)
-        }
-
-        value
-      }))
-    }
-    :object(members) => {
-      entity_type = type_of(schema, shape, node)
-      around = if entity_type is some(found) { Keying { lists: found.keyed_lists } } else { keyed }
-      var fields = Fields()
-      for member in members {
-        inner = field_shape(entity_type, shape, member.name)
-        value = lift(
-          schema,
-          inner,
-          around.inside(member.name),
-          member.value,
-          levels_left - 1,
-          edit copies,
-        )
-        if fields.put(member.name, value) is not none { fail refusal(member.value, :repeated_name) }
-      }
-
-      ref = identify(entity_type else return :object(fields), node)
-      copies.push(EntityCopy { ref, fields })
-      :ref(ref)
-    }
-    :bool(_) | :number(_) | :text(_) => {
-      match shape {
-        :entity(type_name) => lift_bare_id(schema.type_named(type_name), node, edit copies)
-        :one_of(_) => fail refusal(node, :not_an_entity)
-        :object(_) | :each_field(_) => scalar(node)
-      }
-    }
+    :null => :null
+    :bool(_) | :number(_) | :text(_) => @lift_scalar(shape, node)
+    :list(items) => @lift_list(shape, keyed, items, levels_inside(node, levels_left))
+    :object(members) => @lift_object(shape, keyed, node, members, levels_inside(node, levels_left))
   }
+}
+
+// In a keyed list's place, a count can't be told from an identifier, and either would replace the
+// stored items.
+fn check_list_or_null(keyed: Keying, value: json.Value, node: json.Node) {
+  if value is :bool(_) | :number(_) | :text(_) | :object(_) and keyed.list() is not none {
+    fail refusal(node, :not_a_list)
+  }
+}
+
+// A list or an object takes a level even if it's empty.
+fn levels_inside(node: json.Node, levels_left: Levels) -> Levels {
+  if levels_left == 0 { fail refusal(node, :too_deep) }
+  levels_left - 1
+}
+
+// Each item's key is checked after that item is read, and before the next one is.
+inline fn Splitter.lift_list(
+  edit self,
+  shape: Shape,
+  keyed: Keying,
+  items: json.Items,
+  levels_left: Levels,
+) -> Value {
+  decreases (levels_left, 1)
+
+  var values = List<Value>(), keys = Set<ItemKey>()
+  for item in items {
+    value = @lift(shape, unkeyed, item, levels_left)
+    if keyed.list() is some(list) { add_key(edit keys, list.key, value, item) }
+    values.push(value)
+  }
+
+  :list(values)
+}
+
+// An entity's tag is checked before its fields are read, and its identifier after.
+inline fn Splitter.lift_object(
+  edit self,
+  shape: Shape,
+  keyed: Keying,
+  node: json.Node,
+  members: json.Members,
+  levels_left: Levels,
+) -> Value {
+  decreases (levels_left, 1)
+
+  entity_type = type_of(@schema, shape, node)
+  around = if entity_type is some(found) { Keying { lists: found.keyed_lists } } else { keyed }
+  var fields = Fields()
+  for member in members {
+    inner = field_shape(entity_type, shape, member.name)
+    value = @lift(inner, around.inside(member.name), member.value, levels_left)
+    if fields.put(member.name, value) is not none { fail refusal(member.value, :repeated_name) }
+  }
+
+  if entity_type is some(found) {
+    @add_copy(identify(found, node), fields)
+  } else {
+    :object(fields)
+  }
+}
+
+fn Splitter.lift_scalar(edit self, shape: Shape, node: json.Node) -> Value {
+  match shape {
+    :entity(type_name) => @lift_bare_id(@schema.type_named(type_name), node)
+    :one_of(_) => fail refusal(node, :not_an_entity)
+    :object(_) | :each_field(_) => scalar(node)
+  }
+}
+
+// An identifier that stands in for its entity is the smallest possible copy of it. So every
+// reference has a row in the tables.
+fn Splitter.lift_bare_id(edit self, entity_type: EntityType, node: json.Node) -> Value {
+  [id_field] = entity_type.id_fields else fail refusal(node, :not_an_entity)
+  if node.value() is :bool(_) { fail refusal(node, :not_an_entity) }
+
+  ref = Ref(entity_type.name, id_text(node))
+  var fields = Fields()
+  fields[id_field] = scalar(node)
+  @add_copy(ref, fields)
+}
+
+// Returns the reference that takes the copy's place.
+fn Splitter.add_copy(edit self, take ref: Ref, take fields: Fields) -> Value {
+  @copies.push(EntityCopy { ref, fields })
+  :ref(ref)
 }
 
 // Returns none if the object is plain data.
@@ -173,19 +222,6 @@ fn field_shape(entity_type: read EntityType?, shape: Shape, field: Str) -> read 
   if shape is :each_field(inner) { inner } else { plain }
 }
 
-// An identifier that stands in for its entity is the smallest possible copy of it. So every
-// reference has a row in the tables.
-fn lift_bare_id(entity_type: EntityType, node: json.Node, edit copies: List<EntityCopy>) -> Value {
-  [id_field] = entity_type.id_fields else fail refusal(node, :not_an_entity)
-  if node.value() is :bool(_) { fail refusal(node, :not_an_entity) }
-
-  ref = Ref(entity_type.name, id_text(node))
-  var fields = Fields()
-  fields[id_field] = scalar(node)
-  copies.push(EntityCopy { ref, fields })
-  :ref(ref)
-}
-
 fn identify(entity_type: EntityType, object: json.Node) -> Ref {
   Ref.of_parts(entity_type.name, entity_type.id_fields.map(name => id_text(object.at(name))))
 }
@@ -201,14 +237,14 @@ fn id_text(node: json.Node) -> Text {
   }
 }
 
-fn checked_key(by: KeyedBy, item: Value, node: json.Node) -> ItemKey {
+fn add_key(edit keys: Set<ItemKey>, by: KeyedBy, item: Value, node: json.Node) {
   key = key_of(by, item) else fail refusal(node, :no_key)
   if key is :id(text)
       and has_half_a_pair(text, if by is :field(name) { node.at(name) } else { node }) {
     fail refusal(node, :no_key)
   }
 
-  key
+  if not keys.add(key) { fail refusal(node, :repeated_key) }
 }
 
 // The parser reads every half of a surrogate pair as U+FFFD, which would combine entities too.

@@ -9,6 +9,9 @@ pub const max_nesting = 1_000
 // A caller with a small stack, as in WebAssembly, chooses a lower limit.
 pub type MaxDepth = Int where 1 <= it <= max_nesting
 
+// How many more lists and objects a walk may go into. It starts at a MaxDepth.
+pub type Levels = Int where 0 <= it <= max_nesting
+
 // Names one entity. An identifier that was sent as a number is kept as its digits.
 pub data Ref { type_name: Text, id: Text }
 
