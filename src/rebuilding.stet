@@ -13,7 +13,7 @@ import ./repeating { Plan, Visit }
 import ./schemas { Schema, SchemaError, identifying_fields }
 import ./spots { Spot }
 import ./storing { Rows }
-import ./values { Fields, MaxDepth, Path, Ref, Value, max_nesting }
+import ./values { Fields, Levels, MaxDepth, Path, Ref, Value }
 import ./views { BlockId, Pick, View, Wanted }
 
 // The fields to fetch for one entity, and its paged lists that have more to fetch. With no `ref`,
@@ -55,10 +55,7 @@ pub fn rebuild(
   effort = Effort(max_bytes, views.block_count(view))
   var builder = Builder { schema, rows, view, budget: Budget(max_bytes), effort }
   var place = Cursor(none, none)
-  value = builder.value(root, :block(views.top(view)), edit place, max_depth) catch TooDeep {} {
-    fail RebuildError.too_deep
-  }
-
+  value = builder.value(root, :block(views.top(view)), edit place, max_depth)
   proof covers_everything(builder, rules.root_task(request, root))
   proof flagged_lists_are_gaps(request, rules.root_task(request, root), value)
   Rebuilt { value, missing: missing_list((take builder.notes).into_map()) }
@@ -90,28 +87,25 @@ type Builder {
 }
 
 // A `task` is only for proofs. It names the value that's being rebuilt, and how it's asked for.
-// `levels_left` is how many more lists and objects a value may be inside.
 fn Builder.value(
   edit self,
   value: Value,
   pick: Pick,
   edit place: Cursor,
-  levels_left: Int,
+  levels_left: Levels,
 ) -> Tree {
   from constants
+  decreases (levels_left, 4)
   proved require @knows(place)
-  max_depth max_nesting + 1
   claim if succeeds {
     @is_back(place, old place) and @has_rebuilt(old self, task_at(value, pick, place), result)
   }
 
-  if levels_left < 0 { fail TooDeep {} }
   @budget.spend(bytes_per_value)
   task: ProofOnly<Task> = proof_only(task_at(value, pick, place))
   match value {
     :null => :null
     :bool(_) | :number(_) | :text(_) => @scalar(value, pick, edit place)
-    // allow(deep-input): the deepest reply has to be rebuilt, and a test shows that it fits.
     :list(items) => @list(items, pick, edit place, levels_left)
     :object(fields) => {
       wanted = @budget.list_wanted(@view, pick, none, fields)
@@ -125,14 +119,21 @@ fn Builder.value(
   }
 }
 
+// For an item or a field that's about to be written. So an empty list or object takes no level.
+fn levels_inside(levels_left: Levels) -> Levels {
+  if levels_left == 0 { fail RebuildError.too_deep }
+  levels_left - 1
+}
+
 fn Builder.list(
   edit self,
   items: List<Value>,
   pick: Pick,
   edit place: Cursor,
-  levels_left: Int,
+  levels_left: Levels,
 ) -> Tree {
   from constants
+  decreases (levels_left, 0)
   proved require @knows(place)
   spec task = task_at(:list(items), pick, old place)
   claim if succeeds {
@@ -156,7 +157,7 @@ fn Builder.list(
     invariant every i in 0..index { @is_built(task_at(items[i], pick, place), trees[i]) }
 
     proof gaps_in_item(@request(), items, index, pick, place)
-    trees.push(@value(item, pick, edit place, levels_left - 1))
+    trees.push(@value(item, pick, edit place, levels_inside(levels_left)))
   }
 
   :list(trees)
@@ -202,7 +203,8 @@ fn copy_of_scalar(value: Value, edit budget: Budget) -> Tree {
 
 // 1,000 levels only fit on JavaScript's stack if each takes just two small frames. So the steps
 // between `value` and `object` are inline, and do their work in calls that return first.
-inline fn Builder.entity(edit self, ref: Ref, pick: Pick, levels_left: Int) -> Tree {
+inline fn Builder.entity(edit self, ref: Ref, pick: Pick, levels_left: Levels) -> Tree {
+  decreases (levels_left, 3)
   spec task = entity_task(ref, pick)
   claim if succeeds { @has_rebuilt(old self, task, result) }
 
@@ -223,7 +225,7 @@ inline fn Builder.entity(edit self, ref: Ref, pick: Pick, levels_left: Int) -> T
 data Suspended { plan: Plan?, refund: Int }
 
 // Returns none unless a repeating part begins at this entity.
-fn Builder.begin_part(edit self, ref: Ref, id: BlockId, levels_left: Int) -> Suspended? {
+fn Builder.begin_part(edit self, ref: Ref, id: BlockId, levels_left: Levels) -> Suspended? {
   cycle = try views.cycle_of(@view, id)
   if @plan?.cycle == cycle { return none }
 
@@ -233,7 +235,8 @@ fn Builder.begin_part(edit self, ref: Ref, id: BlockId, levels_left: Int) -> Sus
   Suspended { plan, refund: @budget.spent - spent_before }
 }
 
-inline fn Builder.in_block(edit self, ref: Ref, id: BlockId, levels_left: Int) -> Tree {
+inline fn Builder.in_block(edit self, ref: Ref, id: BlockId, levels_left: Levels) -> Tree {
+  decreases (levels_left, 2)
   spec task = entity_task(ref, :block(id))
   claim if succeeds { @has_rebuilt(old self, task, result) }
 
@@ -269,7 +272,8 @@ fn Builder.wanted_in_full(self, ref: Ref, id: BlockId, fields: Fields) -> List<W
 }
 
 // Writes just enough to look the entity up: its identifier, and its tag if that's known.
-fn Builder.identifier(edit self, ref: Ref, levels_left: Int) -> Tree {
+fn Builder.identifier(edit self, ref: Ref, levels_left: Levels) -> Tree {
+  decreases (levels_left, 1)
   spec task = entity_task(ref, :as_is)
   claim if succeeds { @has_rebuilt(old self, task, result) }
 
@@ -288,10 +292,11 @@ fn Builder.object(
   fields: Fields,
   wanted: [Wanted],
   edit place: Cursor,
-  levels_left: Int,
+  levels_left: Levels,
   task: ProofOnly<Task>,
 ) -> Tree {
   from constants
+  decreases (levels_left, 0)
   proved require @knows(place)
   proved require is_object_task(@request(), task, fields, wanted, place)
   claim if succeeds {
@@ -318,7 +323,7 @@ fn Builder.object(
     proof gaps_in_field(@request(), task, each.name)
     if fields.get(each.name) is some(field) {
       place.enter(each.name)
-      members.push((each.name, @value(field, each.pick, edit place, levels_left - 1)))
+      members.push((each.name, @value(field, each.pick, edit place, levels_inside(levels_left))))
       place.leave()
     } else {
       absent_bytes += member_bytes(each.name)

@@ -9,7 +9,7 @@ import ./budgeting { Budget }
 import ./costs { bytes_per_value, member_bytes, ref_bytes }
 import ./effort { Effort }
 import ./storing { Rows }
-import ./values { Fields, Ref, Value }
+import ./values { Fields, Levels, Ref, Value }
 import ./views { BlockId, View, Wanted }
 
 // An entity, and the block that it's to be written with.
@@ -32,7 +32,7 @@ pub fn Plan.new(
   cycle: BlockId,
   start: Ref,
   block: BlockId,
-  levels_left: Int,
+  levels_left: Levels,
   edit budget: Budget,
   edit effort: Effort,
 ) -> Plan {
@@ -93,13 +93,14 @@ pub fn Plan.finish(self) {
   }
 }
 
-// Finds the references that the view follows from these fields without leaving the cycle.
+// Finds the references that the view follows from these fields without leaving the cycle. It stops
+// where the rebuild would be too deep, whose own levels are already on the stack.
 fn find_in_fields(
   view: View,
   cycle: BlockId,
   fields: Fields,
   wanted: [Wanted],
-  levels_left: Int,
+  levels_left: Levels,
   edit found: List<Visit>,
   edit budget: Budget,
   edit effort: Effort,
@@ -111,7 +112,7 @@ fn find_in_fields(
   for each in wanted {
     value = fields.get(each.name) else continue
     effort.search(member_bytes(each.name))
-    if each.pick is :block(inner) and views.cycle_of(view, inner) == cycle {
+    if levels_left > 0 and each.pick is :block(inner) and views.cycle_of(view, inner) == cycle {
       find_in_value(
         view,
         cycle,
@@ -133,20 +134,30 @@ fn find_in_value(
   cycle: BlockId,
   value: Value,
   block: BlockId,
-  levels_left: Int,
+  levels_left: Levels,
   edit found: List<Visit>,
   edit budget: Budget,
   edit effort: Effort,
 ) {
   claim budget.max_bytes == (old budget).max_bytes
 
-  // The rebuild fails before it gets this deep, and its own levels are already on the stack.
-  if levels_left < 0 { return }
   effort.search(bytes_per_value)
   match value {
     :null | :bool(_) | :number(_) | :text(_) => {}
-    :list(items) => for item in items {
-      find_in_value(view, cycle, item, block, levels_left - 1, edit found, edit budget, edit effort)
+    :list(items) => {
+      if levels_left == 0 { return }
+      for item in items {
+        find_in_value(
+          view,
+          cycle,
+          item,
+          block,
+          levels_left - 1,
+          edit found,
+          edit budget,
+          edit effort,
+        )
+      }
     }
     :object(fields) => {
       wanted = budget.list_wanted(view, :block(block), none, fields)
