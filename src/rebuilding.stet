@@ -9,8 +9,9 @@ import ./effort { Effort }
 import ./noting { Cursor, Notes, is_noted, noted_bytes }
 import ./paging
 import ./rebuilding_rules as rules { Place, Request, Task, invents_nothing }
-import ./repeating { Plan, Visit }
+import ./repeating { Plan }
 import ./schemas { Schema, SchemaError, identifying_fields }
+import ./searching { Visit }
 import ./spots { Spot }
 import ./storing { Rows }
 import ./values { Fields, Levels, MaxDepth, Path, Ref, Value }
@@ -106,6 +107,7 @@ fn Builder.value(
   match value {
     :null => :null
     :bool(_) | :number(_) | :text(_) => @scalar(value, pick, edit place)
+    // allow(deep-input): levels_inside fails past max_depth, and test/depths.stet shows that fits.
     :list(items) => @list(items, pick, edit place, levels_left)
     :object(fields) => {
       wanted = @budget.list_wanted(@view, pick, none, fields)

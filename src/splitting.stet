@@ -127,6 +127,7 @@ inline fn Splitter.lift_list(
 
   var values = List<Value>(), keys = Set<ItemKey>()
   for item in items {
+    // allow(deep-input): levels_inside fails past max_depth, and test/depths.stet shows that fits.
     value = @lift(shape, unkeyed, item, levels_left)
     if keyed.list() is some(list) { add_key(edit keys, list.key, value, item) }
     values.push(value)
