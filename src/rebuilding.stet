@@ -9,7 +9,7 @@ import ./effort { Effort }
 import ./noting { Cursor, Notes, is_noted, noted_bytes }
 import ./paging
 import ./rebuilding_rules as rules { Place, Request, Task, invents_nothing }
-import ./repeating { Plan }
+import ./repeating { Part, Parts }
 import ./schemas { Schema, SchemaError, identifying_fields }
 import ./searching { Visit }
 import ./spots { Spot }
@@ -54,7 +54,8 @@ pub fn rebuild(
 
   for name in views.type_names(view) { _ = schema.type_named(name) }
   effort = Effort(max_bytes, views.block_count(view))
-  var builder = Builder { schema, rows, view, budget: Budget(max_bytes), effort }
+  parts = Parts(rows, view)
+  var builder = Builder { schema, rows, view, budget: Budget(max_bytes), effort, parts }
   var place = Cursor(none, none)
   value = builder.value(root, :block(views.top(view)), edit place, max_depth)
   proof covers_everything(builder, rules.root_task(request, root))
@@ -83,8 +84,8 @@ type Builder {
   view: read View,
   budget: Budget,
   effort: Effort,
+  parts: Parts,
   notes: Notes = Notes(),
-  plan: Plan? = none,  // For the repeating part of the view that was entered last.
 }
 
 // A `task` is only for proofs. It names the value that's being rebuilt, and how it's asked for.
@@ -96,7 +97,7 @@ fn Builder.value(
   levels_left: Levels,
 ) -> Tree {
   from constants
-  decreases (levels_left, 4)
+  decreases (levels_left, 3)
   proved require @knows(place)
   claim if succeeds {
     @is_back(place, old place) and @has_rebuilt(old self, task_at(value, pick, place), result)
@@ -203,47 +204,16 @@ fn copy_of_scalar(value: Value, edit budget: Budget) -> Tree {
   }
 }
 
-// 1,000 levels only fit on JavaScript's stack if each takes just two small frames. So the steps
-// between `value` and `object` are inline, and do their work in calls that return first.
+// 1,000 levels only fit on JavaScript's stack if each takes just two small frames. So this step
+// between `value` and `object` is inline, and does its work in calls that return first.
 inline fn Builder.entity(edit self, ref: Ref, pick: Pick, levels_left: Levels) -> Tree {
-  decreases (levels_left, 3)
+  decreases (levels_left, 2)
   spec task = entity_task(ref, pick)
   claim if succeeds { @has_rebuilt(old self, task, result) }
 
   :block(id) = pick else return @identifier(ref, levels_left)
-  outer = @begin_part(ref, id, levels_left)
-  tree = @in_block(ref, id, levels_left)
-  if take outer is some(suspended) {
-    @current_plan().finish()
-    proof covers_everything(self, task)
-    @budget.refund(suspended.refund)
-    @plan = suspended.plan
-  }
-
-  tree
-}
-
-// The plan to go back to after a repeating part, and what the part's own plan cost.
-data Suspended { plan: Plan?, refund: Int }
-
-// Returns none unless a repeating part begins at this entity.
-fn Builder.begin_part(edit self, ref: Ref, id: BlockId, levels_left: Levels) -> Suspended? {
-  cycle = try views.cycle_of(@view, id)
-  if @plan?.cycle == cycle { return none }
-
-  spent_before = @budget.spent
-  plan =
-    replace(edit @plan, Plan(@rows, @view, cycle, ref, id, levels_left, edit @budget, edit @effort))
-  Suspended { plan, refund: @budget.spent - spent_before }
-}
-
-inline fn Builder.in_block(edit self, ref: Ref, id: BlockId, levels_left: Levels) -> Tree {
-  decreases (levels_left, 2)
-  spec task = entity_task(ref, :block(id))
-  claim if succeeds { @has_rebuilt(old self, task, result) }
-
   repeats = views.cycle_of(@view, id) is not none
-  if repeats and not @current_plan().enter(ref, id) {
+  if repeats and not @parts.enter(ref, id, levels_left, edit @budget, edit @effort) {
     proof identifier_can_stand_in(@request(), ref, id)
     return @identifier(ref, levels_left)
   }
@@ -253,12 +223,10 @@ inline fn Builder.in_block(edit self, ref: Ref, id: BlockId, levels_left: Levels
   var place = Cursor(ref, row)
   tree =
     @object(fields, @wanted_in_full(ref, id, fields), edit place, levels_left, proof_only(task))
-  if repeats { @current_plan().leave() }
+  spec written = self
+  if repeats { @parts.leave(edit @budget) }
+  proof if @parts.open.size < written.parts.open.size { covers_everything(written, task) }
   tree
-}
-
-fn Builder.current_plan(self) -> edit Plan {
-  @plan else panic("a repeating part begins with a plan")
 }
 
 fn Builder.wanted_in_full(self, ref: Ref, id: BlockId, fields: Fields) -> List<Wanted> {

@@ -36,7 +36,7 @@ spec fn entity_task(ref: Ref, pick: Pick) -> Task {
 spec data Planned { distances: Map<Visit, Int>? }
 
 spec fn Builder.planned(self) -> Planned {
-  Planned { distances: @plan.map(plan => plan.distances) }
+  Planned { distances: @parts.open.last().map(part => part.distances) }
 }
 
 spec fn Planned.has(self, visit: Visit) -> Bool {
@@ -50,7 +50,19 @@ spec fn Planned.has_task(self, task: Task) -> Bool {
 spec fn visit_task(visit: Visit) -> Task { entity_task(visit.ref, :block(visit.block)) }
 
 spec fn Builder.has_written(self, visit: Visit) -> Bool {
-  @plan is some(plan) and plan.distances.position(visit) is some(at) and plan.written.has(at)
+  @parts.open.last() is some(part)
+    and part.distances.position(visit) is some(at)
+    and part.written.has(at)
+}
+
+// The same parts are open, and only the innermost may have written more.
+spec fn is_in_same_parts(open: [Part], before: [Part]) -> Bool {
+  open.size == before.size and every at, part in before {
+    identical(
+      open[at],
+      if at == open.size - 1 { Part { ..part, written: open[at].written } } else { part },
+    )
+  }
 }
 
 // The same as `leads_to_gap`, if the way doesn't go into a planned entity.
@@ -101,6 +113,7 @@ spec fn Builder.handles(self, task: Task) -> Bool { @planned().has_task(task) or
 spec fn Builder.is_after(self, before: Builder, task: Task) -> Bool {
   @has_paid(before)
     and @notes.keeps_marks(before.notes)
+    and is_in_same_parts(@parts.open, before.parts.open)
     and identical(@planned(), before.planned())
     and every gap: Place {
       if before.lists(gap) { @lists(gap) }
