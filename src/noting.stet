@@ -80,36 +80,43 @@ pub fn Notes.new() -> Notes { Notes {} }
 pub fn Notes.into_map(take self) -> Map<Ref?, Set<Path>> { take @missing }
 
 // Lists the cursor's place. The list is part of the result, so it counts toward the limit.
-internal fn Notes.add(edit self, edit place: Cursor, edit budget: Budget) {
-  proved require @knows(place)
+internal fn Notes.add(edit self, edit cursor: Cursor, edit budget: Budget) {
+  proved require @knows(cursor)
   claim if succeeds {
-    place.is_at(old place) and @knows(place) and @keeps_marks(old self)
+    cursor.is_at(old cursor) and @knows(cursor) and @keeps_marks(old self)
   }
 
   claim if succeeds { @is_paid(budget, old self, old budget) }
-  claim if succeeds { @has_gained(old self, place.owner, place.path) }
+  claim if succeeds { @has_gained(old self, cursor.owner, cursor.path) }
 
-  entry = place.entry else @entry_for(place.owner, edit budget)
-  place.entry = entry
-  if is_short(place.path) { return @add_path(entry, place.path, edit budget) }
+  entry = cursor.entry else @entry_for(cursor.owner, edit budget)
+  cursor.entry = entry
+  if is_quick_to_look_up(cursor.path) { return @add_path(entry, cursor.path, edit budget) }
 
-  while place.marks.size < place.path.size {
-    decreases place.path.size - place.marks.size
+  while cursor.marks.size < cursor.path.size {
+    decreases cursor.path.size - cursor.marks.size
 
-    @mark_next(entry, edit place, edit budget)
+    @mark_next(entry, edit cursor, edit budget)
   }
 
-  mark = place.marks[place.path.size - 1]
+  mark = cursor.marks[cursor.path.size - 1]
   if not @steps.value_at(mark).is_listed {
-    @add_path(entry, place.path, edit budget)
+    @add_path(entry, cursor.path, edit budget)
     @steps.value_at(mark).is_listed = true
   }
 }
 
-// Most paths are quicker to look up whole. The last name is the view's or the schema's, so it
-// doesn't count.
-fn is_short(path: Path) -> Bool {
-  path.size <= 1 or (path.size <= 8 and path[..path.size - 1].all(name => name.size <= 128))
+// Marking every place would make a long missing list a third slower, and double its memory. So a
+// path is looked up whole if that reads at most about a kilobyte, which covers ordinary data. Marks
+// count toward `max_bytes`, so changing either number moves the byte at which a rebuild fails.
+const max_unmarked_names = 8
+const max_unmarked_name_size = 128
+
+// The last name is the view's or the schema's, and not a reply's, so it may be of any size.
+fn is_quick_to_look_up(path: Path) -> Bool {
+  path.size <= 1
+    or (path.size <= max_unmarked_names
+      and path[..path.size - 1].all(name => name.size <= max_unmarked_name_size))
 }
 
 fn Notes.add_path(edit self, entry: Size, path: Path, edit budget: Budget) {
@@ -122,28 +129,28 @@ fn Notes.add_path(edit self, entry: Size, path: Path, edit budget: Budget) {
   if @missing.value_at(entry).add(path) { budget.spend(path_bytes(path)) }
 }
 
-fn Notes.mark_next(edit self, entry: Size, edit place: Cursor, edit budget: Budget) {
-  proved require @knows(place) and place.entry == entry and place.marks.size < place.path.size
+fn Notes.mark_next(edit self, entry: Size, edit cursor: Cursor, edit budget: Budget) {
+  proved require @knows(cursor) and cursor.entry == entry and cursor.marks.size < cursor.path.size
   claim identical(@missing, old @missing)
   claim if succeeds {
-    place.is_at(old place) and @knows(place) and @keeps_marks(old self)
+    cursor.is_at(old cursor) and @knows(cursor) and @keeps_marks(old self)
   }
 
   claim if succeeds {
-    place.entry == entry and place.marks.size == (old place).marks.size + 1
+    cursor.entry == entry and cursor.marks.size == (old cursor).marks.size + 1
   }
 
   claim if succeeds { @is_paid(budget, old self, old budget) }
 
-  depth = place.marks.size
-  step = Step { entry, after: place.marks.last(), name: place.path[depth] }
+  depth = cursor.marks.size
+  step = Step { entry, after: cursor.marks.last(), name: cursor.path[depth] }
   mark = @steps.position(step) else {
     budget.spend(name_bytes(step.name))
-    @steps.put(step, Marked { path: proof_only(place.path[..depth + 1]) })
+    @steps.put(step, Marked { path: proof_only(cursor.path[..depth + 1]) })
     @steps.size - 1
   }
 
-  place.marks.push(mark)
+  cursor.marks.push(mark)
 }
 
 fn Notes.entry_for(edit self, entity: read Ref?, edit budget: Budget) -> Size {

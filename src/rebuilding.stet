@@ -56,8 +56,8 @@ pub fn rebuild(
   effort = Effort(max_bytes, views.block_count(view))
   parts = Parts(rows, view)
   var builder = Builder { schema, rows, view, budget: Budget(max_bytes), effort, parts }
-  var place = Cursor(none, none)
-  value = builder.value(root, :block(views.top(view)), edit place, max_depth)
+  var cursor = Cursor(none, none)
+  value = builder.value(root, :block(views.top(view)), edit cursor, max_depth)
   proof covers_everything(builder, rules.root_task(request, root))
   proof flagged_lists_are_gaps(request, rules.root_task(request, root), value)
   Rebuilt { value, missing: missing_list((take builder.notes).into_map()) }
@@ -93,26 +93,26 @@ fn Builder.value(
   edit self,
   value: Value,
   pick: Pick,
-  edit place: Cursor,
+  edit cursor: Cursor,
   levels_left: Levels,
 ) -> Tree {
   from constants
   decreases (levels_left, 3)
-  proved require @knows(place)
+  proved require @knows(cursor)
   claim if succeeds {
-    @is_back(place, old place) and @has_rebuilt(old self, task_at(value, pick, place), result)
+    @is_back(cursor, old cursor) and @has_rebuilt(old self, task_at(value, pick, cursor), result)
   }
 
   @budget.spend(bytes_per_value)
-  task: ProofOnly<Task> = proof_only(task_at(value, pick, place))
+  task: ProofOnly<Task> = proof_only(task_at(value, pick, cursor))
   match value {
     :null => :null
-    :bool(_) | :number(_) | :text(_) => @scalar(value, pick, edit place)
+    :bool(_) | :number(_) | :text(_) => @scalar(value, pick, edit cursor)
     // allow(deep-input): levels_inside fails past max_depth, and test/depths.stet shows that fits.
-    :list(items) => @list(items, pick, edit place, levels_left)
+    :list(items) => @list(items, pick, edit cursor, levels_left)
     :object(fields) => {
       wanted = @budget.list_wanted(@view, pick, none, fields)
-      @object(fields, wanted, edit place, levels_left, task)
+      @object(fields, wanted, edit cursor, levels_left, task)
     }
     :ref(ref) => {
       proof entity_is_the_same_anywhere(@request(), @planned(), task)
@@ -132,48 +132,48 @@ fn Builder.list(
   edit self,
   items: List<Value>,
   pick: Pick,
-  edit place: Cursor,
+  edit cursor: Cursor,
   levels_left: Levels,
 ) -> Tree {
   from constants
   decreases (levels_left, 0)
-  proved require @knows(place)
-  spec task = task_at(:list(items), pick, old place)
+  proved require @knows(cursor)
+  spec task = task_at(:list(items), pick, old cursor)
   claim if succeeds {
-    @is_back(place, old place) and @has_rebuilt(old self, task, result)
+    @is_back(cursor, old cursor) and @has_rebuilt(old self, task, result)
   }
 
   proof gaps_at_list(@request(), task)
-  if place.owner is some(ref)
-      and place.row is some(row)
-      and paging.is_unfinished(@schema, ref, row, place.path) {
-    @notes.add(edit place, edit @budget)
+  if cursor.owner is some(ref)
+      and cursor.row is some(row)
+      and paging.is_unfinished(@schema, ref, row, cursor.path) {
+    @notes.add(edit cursor, edit @budget)
   }
 
   var trees = List<Tree>()
   for index, item in items {
-    invariant @is_back(place, old place) and trees.size == index and @is_after(old self, task)
+    invariant @is_back(cursor, old cursor) and trees.size == index and @is_after(old self, task)
     invariant every gap: Place {
       if rules.is_unfinished_list(@request(), task, gap) { @lists(gap) }
     }
 
-    invariant every i in 0..index { @is_built(task_at(items[i], pick, place), trees[i]) }
+    invariant every i in 0..index { @is_built(task_at(items[i], pick, cursor), trees[i]) }
 
-    proof gaps_in_item(@request(), items, index, pick, place)
-    trees.push(@value(item, pick, edit place, levels_inside(levels_left)))
+    proof gaps_in_item(@request(), items, index, pick, cursor)
+    trees.push(@value(item, pick, edit cursor, levels_inside(levels_left)))
   }
 
   :list(trees)
 }
 
 // A scalar has no fields, so any that the view names in it are missing.
-fn Builder.scalar(edit self, value: Value, pick: Pick, edit place: Cursor) -> Tree {
+fn Builder.scalar(edit self, value: Value, pick: Pick, edit cursor: Cursor) -> Tree {
   from constants
-  proved require @knows(place)
+  proved require @knows(cursor)
   proved require value is :bool(_) | :number(_) | :text(_)
-  spec task = task_at(value, pick, old place)
+  spec task = task_at(value, pick, old cursor)
   claim if succeeds {
-    @is_back(place, old place) and @has_rebuilt(old self, task, result)
+    @is_back(cursor, old cursor) and @has_rebuilt(old self, task, result)
   }
 
   tree = copy_of_scalar(value, edit @budget)
@@ -182,7 +182,7 @@ fn Builder.scalar(edit self, value: Value, pick: Pick, edit place: Cursor) -> Tr
     invariant every i in 0..index { @covers_field(task, wanted[i].name) }
 
     proof gaps_in_field(@request(), task, each.name)
-    @note_absent(edit place, each.name)
+    @note_absent(edit cursor, each.name)
   }
 
   tree
@@ -220,9 +220,9 @@ inline fn Builder.entity(edit self, ref: Ref, pick: Pick, levels_left: Levels) -
 
   row = @rows.get(ref)
   fields = row else no_fields
-  var place = Cursor(ref, row)
+  var cursor = Cursor(ref, row)
   tree =
-    @object(fields, @wanted_in_full(ref, id, fields), edit place, levels_left, proof_only(task))
+    @object(fields, @wanted_in_full(ref, id, fields), edit cursor, levels_left, proof_only(task))
   spec written = self
   if repeats { @parts.leave(edit @budget) }
   proof if @parts.open.size < written.parts.open.size { covers_everything(written, task) }
@@ -252,25 +252,25 @@ fn Builder.identifier(edit self, ref: Ref, levels_left: Levels) -> Tree {
   fields = row else no_fields
   var names = identifying_fields(entity_type)
   names.retain(name => fields.has(name) or entity_type.id_fields.has(name))
-  var place = Cursor(ref, row)
+  var cursor = Cursor(ref, row)
   wanted = names.map(name => Wanted { name, pick: :as_is })
-  @object(fields, wanted, edit place, levels_left, proof_only(task))
+  @object(fields, wanted, edit cursor, levels_left, proof_only(task))
 }
 
 fn Builder.object(
   edit self,
   fields: Fields,
   wanted: [Wanted],
-  edit place: Cursor,
+  edit cursor: Cursor,
   levels_left: Levels,
   task: ProofOnly<Task>,
 ) -> Tree {
   from constants
   decreases (levels_left, 0)
-  proved require @knows(place)
-  proved require is_object_task(@request(), task, fields, wanted, place)
+  proved require @knows(cursor)
+  proved require is_object_task(@request(), task, fields, wanted, cursor)
   claim if succeeds {
-    @is_back(place, old place) and @has_rebuilt(old self, task, result) and @covers(task)
+    @is_back(cursor, old cursor) and @has_rebuilt(old self, task, result) and @covers(task)
   }
 
   // Each level holds its list of wanted fields while those below it are built. So it pays first,
@@ -282,7 +282,7 @@ fn Builder.object(
 
     invariant @other_bytes() >= (old self).other_bytes() + paid_ahead + absent_bytes
     invariant absent_bytes >= 0
-    invariant @is_back(place, old place) and @is_after(old self, task)
+    invariant @is_back(cursor, old cursor) and @is_after(old self, task)
     invariant every i in 0..index { @covers_field(task, wanted[i].name) }
     invariant every i in 0..index {
       not fields.has(wanted[i].name) or members.any(member => member.0 == wanted[i].name)
@@ -292,12 +292,12 @@ fn Builder.object(
 
     proof gaps_in_field(@request(), task, each.name)
     if fields.get(each.name) is some(field) {
-      place.enter(each.name)
-      members.push((each.name, @value(field, each.pick, edit place, levels_inside(levels_left))))
-      place.leave()
+      cursor.enter(each.name)
+      members.push((each.name, @value(field, each.pick, edit cursor, levels_inside(levels_left))))
+      cursor.leave()
     } else {
       absent_bytes += member_bytes(each.name)
-      @note_absent(edit place, each.name)
+      @note_absent(edit cursor, each.name)
     }
   }
 
@@ -306,19 +306,19 @@ fn Builder.object(
   json.from_members(members)
 }
 
-fn Builder.note_absent(edit self, edit place: Cursor, name: Text) {
+fn Builder.note_absent(edit self, edit cursor: Cursor, name: Text) {
   from constants
-  proved require @knows(place)
+  proved require @knows(cursor)
   claim if succeeds {
-    @is_back(place, old place) and @notes.keeps_marks(old @notes)
+    @is_back(cursor, old cursor) and @notes.keeps_marks(old @notes)
   }
 
   claim if succeeds { @has_paid(old self) }
   claim if succeeds {
-    @notes.has_gained(old @notes, place.owner, place.path + [name])
+    @notes.has_gained(old @notes, cursor.owner, cursor.path + [name])
   }
 
-  place.enter(name)
-  @notes.add(edit place, edit @budget)
-  place.leave()
+  cursor.enter(name)
+  @notes.add(edit cursor, edit @budget)
+  cursor.leave()
 }

@@ -105,7 +105,7 @@ pub fn wanted(view: View, pick: Pick, type_name: Str?, fields: Fields) -> List<W
 type Parser { input: scan.Scanner, view: View, open: List<BlockId>, max_depth: MaxDepth }
 
 // A block that's being read. `asked` finds the types that a name has been asked of so far.
-type Draft { block: Block = Block {}, asked: Map<Text, Set<Text?>> = Map() }
+type PartialBlock { block: Block = Block {}, asked: Map<Text, Set<Text?>> = Map() }
   claim every each in @block.named {
     @asked.get(each.name) is some(types) and types.has(each.type_name)
   }
@@ -119,42 +119,42 @@ fn Parser.block(edit self) -> BlockId {
   @view.blocks.push(Block {})
   id = BlockId.at(@view.blocks, @view.blocks.size - 1)
   @open.push(id)
-  var draft = Draft {}
+  var partial = PartialBlock {}
   while @input.skip_to_token() is some(next) and next != '}' {
     decreases @input.remaining()
 
-    @entry(edit draft)
+    @entry(edit partial)
     _ = @input.eat_token(",")
   }
 
-  @view.blocks[id] = Block { ..draft.block, cycle: @view.blocks[id].cycle }
+  @view.blocks[id] = Block { ..partial.block, cycle: @view.blocks[id].cycle }
   _ = @open.pop()
   id
 }
 
 // A field that's asked for twice is refused, since one of its picks would be ignored.
-fn Parser.entry(edit self, edit draft: Draft) {
+fn Parser.entry(edit self, edit partial: PartialBlock) {
   claim @input.remaining() <= (old @input).remaining()
   claim if succeeds { @input.remaining() < (old @input).remaining() }
 
   start = @input.offset()
   if @input.eat("*") {
-    if draft.block.others is not none { fail @input.error_at(start, "* is asked for twice") }
-    draft.block.others = @pick()
+    if partial.block.others is not none { fail @input.error_at(start, "* is asked for twice") }
+    partial.block.others = @pick()
     return
   }
 
   var name = read_name(edit @input), type_name: Text? = none
   if @input.eat(":") { type_name = replace(edit name, read_name(edit @input)) }
-  if draft.asked.get(name) is some(types)
+  if partial.asked.get(name) is some(types)
       and (type_name is none or types.has(none) or types.has(type_name)) {
     fail @input.error_at(start, "{name} is asked for twice")
   }
 
   if type_name is some(only) { @view.type_names.add(only) }
   pick = @pick()
-  draft.asked.get_or_insert(name, Set()).add(type_name)
-  draft.block.named.push(Wanted { name, pick, type_name })
+  partial.asked.get_or_insert(name, Set()).add(type_name)
+  partial.block.named.push(Wanted { name, pick, type_name })
 }
 
 spec fn Wanted.overlaps(self, name: Str, type_name: Text?) -> Bool {

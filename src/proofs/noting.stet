@@ -16,22 +16,22 @@ pub spec fn Cursor.is_at(self, other: Cursor) -> Bool {
 }
 
 // What the cursor remembers is right for these notes.
-pub spec fn Notes.knows(self, place: Cursor) -> Bool {
-  entry = place.entry else return place.marks.size == 0
+pub spec fn Notes.knows(self, cursor: Cursor) -> Bool {
+  entry = cursor.entry else return cursor.marks.size == 0
   entry < @missing.size
-    and @missing.key_at(entry) == place.owner
-    and place.marks.size <= place.path.size
-    and every depth, mark in place.marks {
+    and @missing.key_at(entry) == cursor.owner
+    and cursor.marks.size <= cursor.path.size
+    and every depth, mark in cursor.marks {
       mark < @steps.size
         and @steps.key_at(mark).entry == entry
-        and @steps.value_at(mark).path == place.path[..depth + 1]
+        and @steps.value_at(mark).path == cursor.path[..depth + 1]
     }
 }
 
 // Each cursor that was right is still right.
 pub spec fn Notes.keeps_marks(self, before: Notes) -> Bool {
-  every place: Cursor {
-    if before.knows(place) { @knows(place) }
+  every cursor: Cursor {
+    if before.knows(cursor) { @knows(cursor) }
   }
 }
 

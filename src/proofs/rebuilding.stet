@@ -15,17 +15,17 @@ spec fn Builder.has_paid(self, before: Builder) -> Bool {
 }
 
 // What the cursor remembers of the notes and the tables is right.
-spec fn Builder.knows(self, place: Cursor) -> Bool {
-  @notes.knows(place)
-    and (if place.owner is some(ref) { identical(place.row, @rows.get(ref)) } else { true })
+spec fn Builder.knows(self, cursor: Cursor) -> Bool {
+  @notes.knows(cursor)
+    and (if cursor.owner is some(ref) { identical(cursor.row, @rows.get(ref)) } else { true })
 }
 
-spec fn Builder.is_back(self, place: Cursor, before: Cursor) -> Bool {
-  place.is_at(before) and @knows(place)
+spec fn Builder.is_back(self, cursor: Cursor, before: Cursor) -> Bool {
+  cursor.is_at(before) and @knows(cursor)
 }
 
-spec fn task_at(value: Value, pick: Pick, place: Cursor) -> Task {
-  Task { value, pick, owner: place.owner, path: place.path }
+spec fn task_at(value: Value, pick: Pick, cursor: Cursor) -> Task {
+  Task { value, pick, owner: cursor.owner, path: cursor.path }
 }
 
 spec fn entity_task(ref: Ref, pick: Pick) -> Task {
@@ -147,18 +147,18 @@ spec fn is_member(request: Request, task: Task, name: Text, tree: Tree) -> Bool 
     and rules.follows_view(request, task.inside(name, field, pick), tree)
 }
 
-// The task's value has these fields, stored at `place`, and `wanted` has just those asked of it.
+// The task's value has these fields, stored at `cursor`, and `wanted` has just those asked of it.
 spec fn is_object_task(
   request: Request,
   task: Task,
   fields: Fields,
   wanted: [Wanted],
-  place: Cursor,
+  cursor: Cursor,
 ) -> Bool {
-  task.owner == place.owner
-    and task.path == place.path
+  task.owner == cursor.owner
+    and task.path == cursor.path
     and (if task.value is :ref(ref) {
-      place.owner == ref and place.path.is_empty()
+      cursor.owner == ref and cursor.path.is_empty()
     } else {
       task.value is :object(_)
     })
@@ -197,12 +197,18 @@ proof fn gaps_at_list(request: Request, task: Task) {
   }
 }
 
-proof fn gaps_in_item(request: Request, items: List<Value>, index: Int, pick: Pick, place: Cursor) {
+proof fn gaps_in_item(
+  request: Request,
+  items: List<Value>,
+  index: Int,
+  pick: Pick,
+  cursor: Cursor,
+) {
   require 0 <= index < items.size
   require items.size <= Size.max_items()  // Only an importer's proof needs this spelled out.
 
-  spec item = task_at(items[index], pick, place)
-  spec list = task_at(:list(items), pick, place)
+  spec item = task_at(items[index], pick, cursor)
+  spec list = task_at(:list(items), pick, cursor)
   claim every gap: Place {
     if rules.is_gap(request, item, gap) { rules.is_gap(request, list, gap) }
   }
