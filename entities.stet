@@ -77,6 +77,21 @@ pub fn Tables.new(
   Tables { schema, winner, max_depth, rows: storing.Rows.new() }
 }
 
+// What `add` and `add_node` promise once a reply has been split. It's either added, or refused as
+// too large, and that's only if it could have a disagreement. `added` is none for a refusal.
+spec fn Tables.has_answered(
+  self,
+  before: Tables,
+  split: splitting.Split,
+  added: Added?,
+  is_too_large: Bool,
+) -> Bool {
+  if added is some(accepted) { return @has_added(before, split, accepted) }
+  is_too_large
+    and (has_contradiction(before.schema, before.rows, split.copies)
+      or gives_keyed_list(before.schema, split.copies))
+}
+
 // The copies that were found in a reply have been added to `before`, as src/adding_rules.stet says.
 spec fn Tables.has_added(self, before: Tables, split: splitting.Split, added: Added) -> Bool {
   copies = with_ids_once(@schema, before.rows, split.copies)
@@ -104,13 +119,8 @@ pub fn Tables.add(
   claim if fails { identical(self, old self) }
   claim if json.parse_with(reply, (old self).reply_options()) returns doc
       and splitting.split(old @schema, shape, doc.root(), old @max_depth) returns split {
-    if succeeds {
-      @has_added(old self, split, result)
-    } else {
-      fails DisagreementsTooLarge
-        and (has_contradiction(old @schema, old @rows, split.copies)
-          or gives_keyed_list(old @schema, split.copies))
-    }
+    spec added: Added? = if succeeds { result } else { none }
+    @has_answered(old self, split, added, fails DisagreementsTooLarge)
   } else {
     fails
   }
@@ -129,13 +139,8 @@ pub fn Tables.add_node(
 ) -> Added fails ReplyError | SchemaError | DisagreementsTooLarge {
   claim if fails { identical(self, old self) }
   claim if splitting.split(old @schema, shape, reply, old @max_depth) returns split {
-    if succeeds {
-      @has_added(old self, split, result)
-    } else {
-      fails DisagreementsTooLarge
-        and (has_contradiction(old @schema, old @rows, split.copies)
-          or gives_keyed_list(old @schema, split.copies))
-    }
+    spec added: Added? = if succeeds { result } else { none }
+    @has_answered(old self, split, added, fails DisagreementsTooLarge)
   } else {
     fails
   }
