@@ -22,3 +22,13 @@ release_prints "$(repeat '{"friends":[' 90){}$(repeat ']}' 90)
 fetch user 90: friends
 400 users are too deep"
 skipped_our_proofs
+
+copy_program importers/paging_by_total.stet
+release_prints '{"comments":[{"body":"a"},{"body":"b"}]}
+fetch post 1: comments
+{"comments":[{"body":"a"},{"body":"b"},{"body":"c"},{"body":"d"}]}
+fetch post 1: comments
+{"comments":[{"body":"a"},{"body":"b"},{"body":"c"},{"body":"d"},{"body":"e"}]}'
+skipped_our_proofs
+stet prove
+stet prove --thorough
